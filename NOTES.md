@@ -1,0 +1,23 @@
+# Notes
+
+## Open questions about the spec
+1. **What if a supporter already carries more than the new level?** That can only happen after a
+   reserved position, which may be won at a high level. Making all the supporters' totals level
+   would then *lower* that voter's load and push it onto others, and the voter's approval would
+   count against the candidate. So that voter keeps the load and takes no share, and the others
+   come out level. The worksheet says where this happens. Without reserved positions, both
+   readings give the same count.
+2. **What if nobody is eligible for a reserved position?** It stays vacant, and the count goes on.
+   It isn't opened to others, and nobody is held back from an earlier position to save them for it.
+   A clerk whose rules open it can delete the reservation and count again.
+3. **What can be declared as the tiebreak?** An order of candidates, such as one drawn by lot. If
+   it doesn't name all who are tied, the count stops at the tie.
+
+## What must always hold
+1. After every round, the voters' loads add up exactly to the number of positions filled.
+2. Each position goes to the eligible candidate with the lowest resulting load.
+3. True ties are announced, and are settled only by the declared tiebreak.
+4. Nobody is listed twice, or after withdrawing, or in a position that's reserved for others.
+5. My load never goes down, and only goes up for a candidate whom I approved.
+6. An observer can recheck every figure from the worksheet alone.
+7. No ballot is dropped or guessed at: a file with a mistake is refused, with its line number.

@@ -1,0 +1,3 @@
+# phragmen
+
+Orders candidates from approval ballots by Phragmén's load-sharing method, in exact fractions.
