@@ -8,3 +8,11 @@ pub type Voters = Int where it >= 1
 // All the voters who approved the same candidates.
 pub data Ballot { voters: Voters, approved: List<Candidate> }
   where every i in 1..approved.size { approved[i - 1] < approved[i] }
+
+pub data Election {
+  names: List<Text>,
+  positions: Int,
+  ballots: List<Ballot>,
+  tiebreak: List<Candidate> = [],  // The earlier of two candidates wins a tie between them.
+}
+  where positions >= 1

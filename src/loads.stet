@@ -22,11 +22,10 @@ pub data Level {
 }
 
 // How many of a candidate's supporters are in each tier.
-pub type Support = List<Size>
+pub type Support = List<Headcount>
+pub type Headcount = Int where it >= 0
 
-fn times(amount: Nat, count: Int) -> Nat {
-  require count >= 0
-
+fn times(amount: Nat, count: Headcount) -> Nat {
   amount.mul(Nat.from_u64(u64(count)))
 }
 
@@ -45,7 +44,7 @@ pub fn Loads.new(ballots: [Ballot]) -> Loads {
 
 // Returns the support of every candidate, from one pass over the ballots.
 pub fn Loads.tally(self, ballots: [Ballot], candidate_count: Size) -> List<Support> {
-  var supports = List.filled(candidate_count, List<Size>.filled(@numerators.size, 0))
+  var supports = List.filled(candidate_count, List<Headcount>.filled(@numerators.size, 0))
   for at, ballot in ballots {
     for candidate in ballot.approved { supports[candidate][@tiers[at]] += ballot.voters }
   }
@@ -59,7 +58,7 @@ pub fn Loads.is_above(self, tier: Size, level: Level) -> Bool {
 }
 
 // Shares one unit among the supporters who aren't above the ceiling, if there are any.
-fn Loads.share(self, support: Support, ceiling: Level?) -> Level? {
+fn Loads.share(self, support: Support, ceiling: read Level?) -> Level? {
   var total = copy @denominator, sharers = 0
   for tier, voters in support {
     if voters == 0 or (ceiling is some(level) and @is_above(tier, level)) { continue }
