@@ -1,0 +1,139 @@
+// Reads the clerk's file, whose format README.md describes.
+import unicode
+import ./election { Ballot, Candidate, Election }
+
+pub data Mistake { line_number: Int?, message: Text }
+
+// A line is `heading: body`.
+type Line { number: Int, heading: Str, body: Str }
+
+fn Line.mistake(self, take message: Text) -> Mistake { Mistake { line_number: @number, message } }
+
+// The file's lines, by what they declare.
+type Sections {
+  positions: Line? = none,
+  candidates: Line? = none,
+  tiebreak: Line? = none,
+  ballots: List<Line> = [],
+}
+
+// Returns none for a blank line or a comment.
+fn read_line(number: Int, bytes: [u8]) -> Line? {
+  text = bytes.utf8() else fail Mistake { line_number: number, message: "this isn't UTF-8 text" }
+  trimmed = unicode.trim(text)
+
+  // Checked before comments, since an editor may show what follows such a character as a new line.
+  if trimmed.chars.any(char => char is '\r' | '\u{85}' | '\u{2028}' | '\u{2029}') {
+    fail Mistake { line_number: number, message: "lines have to end with LF or CR LF" }
+  }
+
+  if trimmed.is_empty() or trimmed.starts_with("#") { return none }
+  (heading, some(body)) = trimmed.cut(':')
+    else fail Mistake { line_number: number, message: "expected a colon, as in \"3: Ann, Bo\"" }
+  Line { number, heading: unicode.trim(heading), body: unicode.trim(body) }
+}
+
+fn only_one(earlier: Line?, line: Line) -> Line {
+  from line
+
+  if earlier is some(first) {
+    fail line.mistake("\"{line.heading}\" was already given on line {first.number}")
+  }
+
+  line
+}
+
+fn read_sections(file: [u8]) -> Sections {
+  var sections = Sections {}, number = 0
+  for bytes in (file.strip_prefix("\u{feff}") else file).split('\n') {
+    number += 1
+    line = read_line(number, bytes) else continue
+    match line.heading.lower_ascii() {
+      "positions" => sections.positions = only_one(sections.positions, line)
+      "candidates" => sections.candidates = only_one(sections.candidates, line)
+      "tiebreak" => sections.tiebreak = only_one(sections.tiebreak, line)
+      _ if line.heading.get(0) is some('0'..='9') => sections.ballots.push(line)
+      else => fail line.mistake("\"{line.heading}\" is neither a heading nor a number of voters")
+    }
+  }
+
+  sections
+}
+
+fn missing(heading: Str) -> Mistake {
+  Mistake { line_number: none, message: "there's no \"{heading}:\" line" }
+}
+
+// `what` says what the number is, for a message.
+fn Line.read_number(self, text: Str, what: Str) -> Int {
+  claim if succeeds { result >= 1 }
+
+  is_digits = not text.is_empty() and text.bytes.all(byte => byte.is_digit())
+  if not is_digits { fail @mistake("expected {what}, but found \"{text}\"") }
+  number = text.to_int() else fail @mistake("{text} is too large")
+  if number < 1 { fail @mistake("{what} has to be at least 1") }
+  number
+}
+
+fn Line.read_names(self) -> List<Str> {
+  if @body.is_empty() { return [] }
+  names = @body.split(',').map(name => unicode.trim(name))
+  if names.any(name => name.is_empty()) { fail @mistake("a name is missing beside a comma") }
+  names
+}
+
+// Each candidate, by a key that ignores case and how an accent was typed.
+type Roll = Map<Text, Candidate>
+
+fn Line.read_roll(self) -> Roll {
+  var roll = Roll()
+  for candidate, name in @read_names() {
+    if name.chars.any(char => char.is_unsafe_to_print()) {
+      fail @mistake("a name has a tab or another control character in it")
+    }
+
+    key = unicode.name_key(name)
+    if roll.has(key) { fail @mistake("\"{name}\" is named twice") }
+    roll[key] = candidate
+  }
+
+  if roll.is_empty() { fail @mistake("there are no candidates") }
+  roll
+}
+
+// Returns the candidates that the line names, in its order.
+fn Line.read_candidates(self, roll: Roll) -> List<Candidate> {
+  var named = Set<Candidate>()
+  for name in @read_names() {
+    candidate = roll.get(unicode.name_key(name)) else fail @mistake("\"{name}\" isn't a candidate")
+    if not named.add(candidate) { fail @mistake("\"{name}\" is named twice") }
+  }
+
+  named.keys()
+}
+
+// Ballots that approve the same candidates are put together, where the first of them was.
+fn read_ballots(lines: [Line], roll: Roll) -> List<Ballot> {
+  var voters_by_choice = Map<List<Candidate>, Int>(), all_voters = 0
+  for line in lines {
+    voters = line.read_number(line.heading, "a number of voters")
+    all_voters = all_voters.checked_add(voters) else fail line.mistake("there are too many voters")
+    voters_by_choice.get_or_insert(line.read_candidates(roll).sorted(), 0) += voters
+  }
+
+  voters_by_choice.map((approved, voters) => Ballot { voters, approved })
+}
+
+pub fn parse(file: [u8]) -> Election {
+  sections = read_sections(file)
+  positions = sections.positions else fail missing("positions")
+  candidates = sections.candidates else fail missing("candidates")
+  roll = candidates.read_roll()
+
+  Election {
+    names: candidates.read_names().map(name => "{name}"),
+    positions: positions.read_number(positions.body, "a number of positions"),
+    ballots: read_ballots(sections.ballots, roll),
+    tiebreak: if sections.tiebreak is some(line) { line.read_candidates(roll) } else { [] },
+  }
+}

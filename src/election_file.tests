@@ -1,0 +1,64 @@
+const start = "positions: 2\ncandidates: Ann, Bo, Zoë\n"
+
+fn mistake_in(file: [u8]) -> Text {
+  _ = parse(file) catch mistake { return "{mistake.line_number else 0}: {mistake.message}" }
+  "none"
+}
+
+test "lines may come in any order, and equal ballots are put together" {
+  file = """
+    # The spring meeting
+    3: Zoë, Ann
+    1:
+
+    Tiebreak: Bo, Ann
+    2 : Ann,Zoë
+    candidates: Ann, Bo, Zoë
+    positions: 2
+    """
+  expect parse(file) == Election {
+    names: ["Ann", "Bo", "Zoë"],
+    positions: 2,
+    ballots: [Ballot { voters: 5, approved: [0, 2] }, Ballot { voters: 1, approved: [] }],
+    tiebreak: [1, 0],
+  }
+}
+
+test "a name matches whatever its case, and however its accent was typed" {
+  expect parse(start + "1: ANN, zoe\u{308}").ballots == [Ballot { voters: 1, approved: [0, 2] }]
+}
+
+test "a file from Windows is read the same" {
+  file = start + "1: Bo\n"
+  expect parse("\u{feff}" + file.replace("\n", "\r\n")) == parse(file)
+}
+
+test "a bad ballot is refused" {
+  expect mistake_in(start + "1: Anne") == "3: \"Anne\" isn't a candidate"
+  expect mistake_in(start + "1: Ann, ann") == "3: \"ann\" is named twice"
+  expect mistake_in(start + "1: Ann,, Bo") == "3: a name is missing beside a comma"
+  expect mistake_in(start + "\nAnn, Bo") == "4: expected a colon, as in \"3: Ann, Bo\""
+  expect mistake_in(start + "0: Ann") == "3: a number of voters has to be at least 1"
+  expect mistake_in(start + "1.5: Ann") == "3: expected a number of voters, but found \"1.5\""
+  expect mistake_in(start + "-1: Ann") == "3: \"-1\" is neither a heading nor a number of voters"
+  expect mistake_in(start + "9223372036854775808: Ann") == "3: 9223372036854775808 is too large"
+  expect mistake_in(start + "9223372036854775807: Ann\n1: Bo") == "4: there are too many voters"
+  expect mistake_in(concat([start, "1: Zo", [0xeb]])) == "3: this isn't UTF-8 text"
+}
+
+test "a ballot can't hide in a comment" {
+  expect mistake_in(start + "# late\r9: Bo") == "3: lines have to end with LF or CR LF"
+}
+
+test "a bad declaration is refused" {
+  expect mistake_in("") == "0: there's no \"positions:\" line"
+  expect mistake_in("positions: 1") == "0: there's no \"candidates:\" line"
+  expect mistake_in(start + "positions: 3") == "3: \"positions\" was already given on line 1"
+  expect mistake_in(start + "tiebreak: Bo, Bo") == "3: \"Bo\" is named twice"
+  expect mistake_in("positions: 0\ncandidates: A")
+    == "1: a number of positions has to be at least 1"
+  expect mistake_in("positions: 1\ncandidates:") == "2: there are no candidates"
+  expect mistake_in("positions: 1\ncandidates: A, a") == "2: \"a\" is named twice"
+  expect mistake_in("positions: 1\ncandidates: A\u{1b}[2J")
+    == "2: a name has a tab or another control character in it"
+}
