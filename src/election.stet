@@ -14,5 +14,8 @@ pub data Election {
   positions: Int,
   ballots: List<Ballot>,
   tiebreak: List<Candidate> = [],  // The earlier of two candidates wins a tie between them.
+} where positions >= 1
+
+pub fn Election.names_of(self, candidates: [Candidate]) -> Text {
+  candidates.map(candidate => @names[candidate]).join(", ")
 }
-  where positions >= 1

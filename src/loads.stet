@@ -25,9 +25,7 @@ pub data Level {
 pub type Support = List<Headcount>
 pub type Headcount = Int where it >= 0
 
-fn times(amount: Nat, count: Headcount) -> Nat {
-  amount.mul(Nat.from_u64(u64(count)))
-}
+fn times(amount: Nat, count: Headcount) -> Nat { amount.mul(Nat.from_u64(u64(count))) }
 
 // Returns -1, 0 or 1, as this level is below, equal to or above the other.
 pub fn Level.compare(self, other: Level) -> Int {

@@ -1,0 +1,61 @@
+// These tests run the real main on a simulated machine.
+import server/scenarios { CommandResult, run_command }
+
+fn expect_list(file: Str, list: Str, exit_code: u8 = 0, complaint: Str = "") {
+  stderr = if complaint.is_empty() { "" } else { "phragmen: {complaint}\n" }
+  scenarios.run(main, autostart: false, files: [("in", file.bytes)], () => {
+    expect run_command("in") == CommandResult { exit_code, stdout: list, stderr }
+    expect run_command("-", input: file) == CommandResult { exit_code, stdout: list, stderr }
+  })
+}
+
+test "Phragmén's own example of 1894" with scenarios {
+  file = """
+    positions: 3
+    candidates: A, B, C, P, Q, R
+    tiebreak: A, B, C, P, Q, R
+    1034: A, B, C
+    519: P, Q, R
+    90: A, B, Q
+    47: A, P, Q
+    """
+  expect_list(file, "1  A\n2  Q\n3  B\n")
+}
+
+const tied = "positions: 2\ncandidates: Ann, Bo, Cy\n3: Ann\n2: Bo, Cy\n"
+
+test "a settled tie is announced" with scenarios {
+  expect_list(tied + "tiebreak: Cy, Bo", "1  Ann\n2  Cy   tied with Bo; won by the tiebreak\n")
+}
+
+test "a tie with no tiebreak stops the count" with scenarios {
+  expect_list(
+    tied,
+    "1  Ann\n2  (undecided)  tied: Bo, Cy\n",
+    exit_code: 3,
+    complaint: "the count stopped at a tie for position 2. "
+      + "To go on, declare a \"tiebreak:\" that names Bo, Cy",
+  )
+}
+
+test "positions are vacant once the approved candidates run out" with scenarios {
+  expect_list(
+    "positions: 4\ncandidates: Ann, Bo\n3: Bo",
+    "  1  Bo\n2-4  (vacant)  no candidate with any approvals is left\n",
+    exit_code: 1,
+    complaint: "filled only 1 of 4 positions",
+  )
+}
+
+test "a file with a mistake prints no list" with scenarios {
+  expect_list(tied + "1: Di", "", exit_code: 2, complaint: "line 5: \"Di\" isn't a candidate")
+  expect_list("", "", exit_code: 2, complaint: "there's no \"positions:\" line")
+}
+
+test "a missing file or argument is reported" with scenarios {
+  scenarios.run(main, autostart: false, () => {
+    expect run_command("x")
+      == CommandResult { exit_code: 2, stderr: "phragmen: \"x\": no such file or folder\n" }
+    expect run_command("").exit_code == 2
+  })
+}
