@@ -39,7 +39,7 @@ fn Count.is_listed(self, candidate: Candidate) -> Bool {
 fn Count.contenders(self) -> List<Contender> {
   var contenders = List<Contender>()
   for candidate, support in @loads.tally(@election.ballots, @election.names.size) {
-    if @is_listed(candidate) { continue }
+    if @is_listed(candidate) or @election.withdrawn.has(candidate) { continue }
     level = @loads.solve(support) else continue
     contenders.push(Contender { candidate, support, level })
   }

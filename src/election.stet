@@ -13,6 +13,7 @@ pub data Election {
   names: List<Text>,
   positions: Int,
   ballots: List<Ballot>,
+  withdrawn: List<Candidate> = [],
   tiebreak: List<Candidate> = [],  // The earlier of two candidates wins a tie between them.
 } where positions >= 1
 

@@ -13,6 +13,7 @@ fn Line.mistake(self, take message: Text) -> Mistake { Mistake { line_number: @n
 type Sections {
   positions: Line? = none,
   candidates: Line? = none,
+  withdrawn: Line? = none,
   tiebreak: Line? = none,
   ballots: List<Line> = [],
 }
@@ -51,6 +52,7 @@ fn read_sections(file: [u8]) -> Sections {
     match line.heading.lower_ascii() {
       "positions" => sections.positions = only_one(sections.positions, line)
       "candidates" => sections.candidates = only_one(sections.candidates, line)
+      "withdrawn" => sections.withdrawn = only_one(sections.withdrawn, line)
       "tiebreak" => sections.tiebreak = only_one(sections.tiebreak, line)
       _ if line.heading.get(0) is some('0'..='9') => sections.ballots.push(line)
       else => fail line.mistake("\"{line.heading}\" is neither a heading nor a number of voters")
@@ -134,6 +136,7 @@ pub fn parse(file: [u8]) -> Election {
     names: candidates.read_names().map(name => "{name}"),
     positions: positions.read_number(positions.body, "a number of positions"),
     ballots: read_ballots(sections.ballots, roll),
+    withdrawn: if sections.withdrawn is some(line) { line.read_candidates(roll) } else { [] },
     tiebreak: if sections.tiebreak is some(line) { line.read_candidates(roll) } else { [] },
   }
 }

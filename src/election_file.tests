@@ -54,6 +54,7 @@ test "a bad declaration is refused" {
   expect mistake_in("") == "0: there's no \"positions:\" line"
   expect mistake_in("positions: 1") == "0: there's no \"candidates:\" line"
   expect mistake_in(start + "positions: 3") == "3: \"positions\" was already given on line 1"
+  expect mistake_in(start + "withdrawn: Di") == "3: \"Di\" isn't a candidate"
   expect mistake_in(start + "tiebreak: Bo, Bo") == "3: \"Bo\" is named twice"
   expect mistake_in("positions: 0\ncandidates: A")
     == "1: a number of positions has to be at least 1"

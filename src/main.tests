@@ -38,6 +38,17 @@ test "a tie with no tiebreak stops the count" with scenarios {
   )
 }
 
+test "a withdrawn candidate is passed over, and the rest of each ballot still counts"
+    with scenarios {
+  file = "positions: 2\ncandidates: Ann, Bo, Cy\n3: Ann, Bo\n1: Ann\n2: Cy\n"
+  expect_list(file, "1  Ann\n2  Cy\n")
+  expect_list(file + "withdrawn: Ann", "1  Bo\n2  Cy\n")
+}
+
+test "a withdrawn candidate is in no tie" with scenarios {
+  expect_list(tied + "withdrawn: Bo", "1  Ann\n2  Cy\n")
+}
+
 test "positions are vacant once the approved candidates run out" with scenarios {
   expect_list(
     "positions: 4\ncandidates: Ann, Bo\n3: Bo",
