@@ -9,6 +9,7 @@ pub data Contender { candidate: Candidate, support: Support, level: Level }
 pub type Outcome =
   | filled(winner: Candidate, lowest: List<Candidate>)
   | deadlocked(lowest: List<Candidate>)  // The tiebreak doesn't settle the tie, so the count stops.
+  | vacant                               // Nobody is eligible for this reserved position.
   | exhausted                            // Nobody is left for this position, or for any later one.
 
 pub fn Outcome.winner(self) -> Candidate? {
@@ -39,7 +40,7 @@ fn Count.is_listed(self, candidate: Candidate) -> Bool {
 fn Count.contenders(self) -> List<Contender> {
   var contenders = List<Contender>()
   for candidate, support in @loads.tally(@election.ballots, @election.names.size) {
-    if @is_listed(candidate) or @election.withdrawn.has(candidate) { continue }
+    if @is_listed(candidate) or not @election.admits(candidate, @outcomes.size + 1) { continue }
     level = @loads.solve(support) else continue
     contenders.push(Contender { candidate, support, level })
   }
@@ -64,12 +65,15 @@ fn settle(lowest: [Candidate], tiebreak: [Candidate]) -> Candidate? {
   tiebreak.first_where(candidate => lowest.has(candidate))
 }
 
-fn decide(contenders: [Contender], tiebreak: [Candidate]) -> Outcome {
-  level = lowest_level(contenders) else return :exhausted
+fn decide(election: Election, position: Int, contenders: [Contender]) -> Outcome {
+  level = lowest_level(contenders) else {
+    return if election.reserved_for(position) is none { :exhausted } else { :vacant }
+  }
+
   lowest = contenders
     .filter(contender => contender.level.compare(level) == 0)
     .map(contender => contender.candidate)
-  winner = settle(lowest, tiebreak) else return :deadlocked(lowest)
+  winner = settle(lowest, election.tiebreak) else return :deadlocked(lowest)
   :filled(winner, lowest)
 }
 
@@ -77,8 +81,9 @@ fn decide(contenders: [Contender], tiebreak: [Candidate]) -> Outcome {
 pub fn Count.next_round(edit self) -> Round {
   require not @is_over()
 
+  position = @outcomes.size + 1
   contenders = @contenders()
-  outcome = decide(contenders, @election.tiebreak)
+  outcome = decide(@election, position, contenders)
   if outcome.winner() is some(winner) {
     chosen = contenders.first_where(contender => contender.candidate == winner)
       else panic("the winner is a contender")
@@ -86,5 +91,5 @@ pub fn Count.next_round(edit self) -> Round {
   }
 
   @outcomes.push(outcome)
-  Round { position: @outcomes.size, contenders, outcome }
+  Round { position, contenders, outcome }
 }

@@ -9,13 +9,28 @@ pub type Voters = Int where it >= 1
 pub data Ballot { voters: Voters, approved: List<Candidate> }
   where every i in 1..approved.size { approved[i - 1] < approved[i] }
 
+// Positions that only a group's members may take. They also contend for the open positions.
+pub data Reservation { positions: List<Int>, group: Text, members: List<Candidate> }
+
 pub data Election {
   names: List<Text>,
   positions: Int,
   ballots: List<Ballot>,
   withdrawn: List<Candidate> = [],
+  reservations: List<Reservation> = [],
   tiebreak: List<Candidate> = [],  // The earlier of two candidates wins a tie between them.
 } where positions >= 1
+
+// Returns the group that a position is reserved for, or none if it's open.
+pub fn Election.reserved_for(self, position: Int) -> Str? {
+  (try @reservations.first_where(reservation => reservation.positions.has(position))).group
+}
+
+// Returns true if neither a withdrawal nor a reservation keeps the candidate from the position.
+pub fn Election.admits(self, candidate: Candidate, position: Int) -> Bool {
+  not @withdrawn.has(candidate)
+    and @reservations.all(rule => not rule.positions.has(position) or rule.members.has(candidate))
+}
 
 pub fn Election.names_of(self, candidates: [Candidate]) -> Text {
   candidates.map(candidate => @names[candidate]).join(", ")

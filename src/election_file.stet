@@ -1,6 +1,6 @@
 // Reads the clerk's file, whose format README.md describes.
 import unicode
-import ./election { Ballot, Candidate, Election }
+import ./election { Ballot, Candidate, Election, Reservation }
 
 pub data Mistake { line_number: Int?, message: Text }
 
@@ -14,6 +14,7 @@ type Sections {
   positions: Line? = none,
   candidates: Line? = none,
   withdrawn: Line? = none,
+  reservations: List<Line> = [],
   tiebreak: Line? = none,
   ballots: List<Line> = [],
 }
@@ -54,6 +55,7 @@ fn read_sections(file: [u8]) -> Sections {
       "candidates" => sections.candidates = only_one(sections.candidates, line)
       "withdrawn" => sections.withdrawn = only_one(sections.withdrawn, line)
       "tiebreak" => sections.tiebreak = only_one(sections.tiebreak, line)
+      heading if heading.words().first() == "reserved" => sections.reservations.push(line)
       _ if line.heading.get(0) is some('0'..='9') => sections.ballots.push(line)
       else => fail line.mistake("\"{line.heading}\" is neither a heading nor a number of voters")
     }
@@ -84,16 +86,19 @@ fn Line.read_names(self) -> List<Str> {
   names
 }
 
+fn Line.check_printable(self, name: Str) {
+  if name.chars.any(char => char.is_unsafe_to_print()) {
+    fail @mistake("a name has a tab or another control character in it")
+  }
+}
+
 // Each candidate, by a key that ignores case and how an accent was typed.
 type Roll = Map<Text, Candidate>
 
 fn Line.read_roll(self) -> Roll {
   var roll = Roll()
   for candidate, name in @read_names() {
-    if name.chars.any(char => char.is_unsafe_to_print()) {
-      fail @mistake("a name has a tab or another control character in it")
-    }
-
+    @check_printable(name)
     key = unicode.name_key(name)
     if roll.has(key) { fail @mistake("\"{name}\" is named twice") }
     roll[key] = candidate
@@ -126,17 +131,48 @@ fn read_ballots(lines: [Line], roll: Roll) -> List<Ballot> {
   voters_by_choice.map((approved, voters) => Ballot { voters, approved })
 }
 
+// Reads a line such as "reserved 2, 4 for youth: Ann, Bo".
+fn Line.read_reservation(self, roll: Roll) -> Reservation {
+  (numbers, some(group)) = @heading["reserved".size..].cut_text(" for ")
+    else fail @mistake("expected a line like \"reserved 2, 4 for youth: Ann, Bo\"")
+  @check_printable(group)
+
+  var positions = List<Int>()
+  for number in numbers.split(',') {
+    positions.push(@read_number(unicode.trim(number), "a position"))
+  }
+
+  Reservation { positions, group: unicode.trim(group), members: @read_candidates(roll) }
+}
+
+fn read_reservations(lines: [Line], roll: Roll, last_position: Int) -> List<Reservation> {
+  var reservations = List<Reservation>(), reserved = Set<Int>()
+  for line in lines {
+    reservation = line.read_reservation(roll)
+    for position in reservation.positions {
+      if position > last_position { fail line.mistake("the list has no position {position}") }
+      if not reserved.add(position) { fail line.mistake("position {position} is reserved twice") }
+    }
+
+    reservations.push(reservation)
+  }
+
+  reservations
+}
+
 pub fn parse(file: [u8]) -> Election {
   sections = read_sections(file)
-  positions = sections.positions else fail missing("positions")
+  size_line = sections.positions else fail missing("positions")
+  positions = size_line.read_number(size_line.body, "a number of positions")
   candidates = sections.candidates else fail missing("candidates")
   roll = candidates.read_roll()
 
   Election {
     names: candidates.read_names().map(name => "{name}"),
-    positions: positions.read_number(positions.body, "a number of positions"),
+    positions,
     ballots: read_ballots(sections.ballots, roll),
     withdrawn: if sections.withdrawn is some(line) { line.read_candidates(roll) } else { [] },
+    reservations: read_reservations(sections.reservations, roll, positions),
     tiebreak: if sections.tiebreak is some(line) { line.read_candidates(roll) } else { [] },
   }
 }

@@ -63,3 +63,19 @@ test "a bad declaration is refused" {
   expect mistake_in("positions: 1\ncandidates: A\u{1b}[2J")
     == "2: a name has a tab or another control character in it"
 }
+
+test "a reservation has its positions, its group and the members" {
+  expect parse(start + "Reserved 2,1 for Work for All: Bo, Ann").reservations
+    == [Reservation { positions: [2, 1], group: "Work for All", members: [1, 0] }]
+}
+
+test "a bad reservation is refused" {
+  form = "3: expected a line like \"reserved 2, 4 for youth: Ann, Bo\""
+  expect mistake_in(start + "reserved 2: Bo") == form
+  expect mistake_in(start + "reserved 2 for : Bo") == form
+  expect mistake_in(start + "reserved for x: Bo") == "3: expected a position, but found \"\""
+  expect mistake_in(start + "reserved 3 for x: Bo") == "3: the list has no position 3"
+  expect mistake_in(start + "reserved 1 for x: Di") == "3: \"Di\" isn't a candidate"
+  expect mistake_in(start + "reserved 1 for x: Bo\nreserved 2, 1 for y: Ann")
+    == "4: position 1 is reserved twice"
+}

@@ -3,24 +3,42 @@ import unicode
 import ./count { Count, Outcome }
 import ./election { Election }
 
-fn row(election: Election, position: Int, outcome: Outcome) -> List<Text> {
+fn holder(election: Election, outcome: Outcome) -> Text {
+  match outcome {
+    :filled(winner, _) => election.names[winner]
+    :deadlocked(_) => "(undecided)"
+    :vacant | :exhausted => "(vacant)"
+  }
+}
+
+fn remark(election: Election, outcome: Outcome) -> Text? {
   match outcome {
     :filled(winner, lowest) => {
-      var cells: List<Text> = ["{position}", election.names[winner]]
       others = lowest.filter(candidate => candidate != winner)
-      if not others.is_empty() {
-        cells.push("tied with {election.names_of(others)}; won by the tiebreak")
+      if others.is_empty() {
+        none
+      } else {
+        "tied with {election.names_of(others)}; won by the tiebreak"
       }
-
-      cells
     }
-    :deadlocked(lowest) => ["{position}", "(undecided)", "tied: {election.names_of(lowest)}"]
-    :exhausted => {
-      last = election.positions
-      span = if position == last { "{position}" } else { "{position}-{last}" }
-      [span, "(vacant)", "no candidate with any approvals is left"]
-    }
+    :deadlocked(lowest) => "tied: {election.names_of(lowest)}"
+    :vacant => "none of them is eligible"
+    :exhausted => "no candidate with any approvals is left"
   }
+}
+
+fn row(election: Election, position: Int, outcome: Outcome) -> List<Text> {
+  is_span = outcome is :exhausted and position < election.positions
+  var cells: List<Text> = [
+    if is_span { "{position}-{election.positions}" } else { "{position}" },
+    holder(election, outcome),
+  ]
+
+  var notes = List<Text>()
+  if election.reserved_for(position) is some(group) { notes.push("reserved for {group}") }
+  if remark(election, outcome) is some(note) { notes.push(note) }
+  if not notes.is_empty() { cells.push(notes.join("; ")) }
+  cells
 }
 
 pub fn text(count: Count) -> Text {

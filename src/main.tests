@@ -49,6 +49,31 @@ test "a withdrawn candidate is in no tie" with scenarios {
   expect_list(tied + "withdrawn: Bo", "1  Ann\n2  Cy\n")
 }
 
+const ranked = "positions: 3\ncandidates: Ann, Bo, Cy, Di\n9: Ann\n8: Bo\n7: Cy\n1: Di\n"
+
+test "a reserved position goes to the group's lowest contender" with scenarios {
+  expect_list(
+    ranked + "reserved 2 for youth: Di, Cy",
+    "1  Ann\n2  Cy   reserved for youth\n3  Bo\n",
+  )
+}
+
+test "a reserved position with nobody eligible stays vacant, and the count goes on" with scenarios {
+  expect_list(
+    ranked + "reserved 2 for youth: Ann, Di\nwithdrawn: Di",
+    "1  Ann\n2  (vacant)  reserved for youth; none of them is eligible\n3  Bo\n",
+    exit_code: 1,
+    complaint: "filled only 2 of 3 positions",
+  )
+}
+
+test "the approval of a heavily loaded voter doesn't count against a candidate" with scenarios {
+  // If Di's one voter had to come out level with Ann's ten, Ann's 2/11 would lose to Bo's 1/9.
+  file =
+    "positions: 2\ncandidates: Ann, Bo, Di\nreserved 1 for youth: Di\n10: Ann\n9: Bo\n1: Di, Ann"
+  expect_list(file, "1  Di   reserved for youth\n2  Ann\n")
+}
+
 test "positions are vacant once the approved candidates run out" with scenarios {
   expect_list(
     "positions: 4\ncandidates: Ann, Bo\n3: Bo",
