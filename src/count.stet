@@ -16,7 +16,12 @@ pub fn Outcome.winner(self) -> Candidate? {
   if self is :filled(winner, _) { winner } else { none }
 }
 
-pub data Round { position: Int, contenders: List<Contender>, outcome: Outcome }
+pub data Round {
+  position: Int,
+  loads_before: Loads,  // what the contenders' levels were solved for
+  contenders: List<Contender>,
+  outcome: Outcome,
+}
 
 pub type Count {
   pub readonly election: Election,
@@ -82,6 +87,7 @@ pub fn Count.next_round(edit self) -> Round {
   require not @is_over()
 
   position = @outcomes.size + 1
+  loads_before = copy @loads
   contenders = @contenders()
   outcome = decide(@election, position, contenders)
   if outcome.winner() is some(winner) {
@@ -91,5 +97,5 @@ pub fn Count.next_round(edit self) -> Round {
   }
 
   @outcomes.push(outcome)
-  Round { position, contenders, outcome }
+  Round { position, loads_before, contenders, outcome }
 }

@@ -93,6 +93,18 @@ pub fn Loads.raise(edit self, ballots: [Ballot], winner: Candidate, level: Level
 // Returns the load of each voter in the tier.
 pub fn Loads.of_tier(self, tier: Size) -> Fraction { Fraction(@numerators[tier], @denominator) }
 
+// Returns what this many voters in the tier carry together.
+pub fn Loads.of_voters(self, tier: Size, voters: Headcount) -> Fraction {
+  Fraction(times(@numerators[tier], voters), @denominator)
+}
+
+// Returns what these voters carry together, given how many are in each tier.
+pub fn Loads.of_all(self, voters_by_tier: [Headcount]) -> Fraction {
+  var total = Nat.zero()
+  for tier, voters in voters_by_tier { total = total.add(times(@numerators[tier], voters)) }
+  Fraction(total, @denominator)
+}
+
 pub fn Loads.of_level(self, level: Level) -> Fraction {
   Fraction(level.total, times(@denominator, level.sharers))
 }

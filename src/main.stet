@@ -1,4 +1,4 @@
-// phragmen FILE
+// phragmen [--list-only] FILE
 //
 // Reads an election, counts it and prints the result. Only this module does input and output.
 import cli
@@ -7,10 +7,12 @@ import system
 import ./count { Count }
 import ./election_file
 import ./listing
+import ./worksheet
 
 // Orders candidates from approval ballots by Phragmén's load-sharing method.
 data Options {
   file: cli.FileOrDash,  // the election, or - for standard input
+  list_only: Bool,       // print the list without the worksheet
 }
 
 Options is cli.Cli { file as "FILE" }
@@ -62,7 +64,18 @@ fn main() -> u8 {
 
   var count = Count(election)
   io.with_stdout(print => {
-    while not count.is_over() { _ = count.next_round() }
+    if options.list_only {
+      while not count.is_over() { _ = count.next_round() }
+    } else {
+      print(worksheet.opening(count.election))
+      while not count.is_over() {
+        round = count.next_round()
+        print(worksheet.page(count, round))
+      }
+
+      print("THE LIST\n")
+    }
+
     print(listing.text(count))
   }) catch e {
     return report(:lost_output, "the output is incomplete: {e}")

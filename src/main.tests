@@ -4,8 +4,9 @@ import server/scenarios { CommandResult, run_command }
 fn expect_list(file: Str, list: Str, exit_code: u8 = 0, complaint: Str = "") {
   stderr = if complaint.is_empty() { "" } else { "phragmen: {complaint}\n" }
   scenarios.run(main, autostart: false, files: [("in", file.bytes)], () => {
-    expect run_command("in") == CommandResult { exit_code, stdout: list, stderr }
-    expect run_command("-", input: file) == CommandResult { exit_code, stdout: list, stderr }
+    expect run_command("--list-only in") == CommandResult { exit_code, stdout: list, stderr }
+    expect run_command("--list-only -", input: file)
+      == CommandResult { exit_code, stdout: list, stderr }
   })
 }
 
@@ -93,5 +94,28 @@ test "a missing file or argument is reported" with scenarios {
     expect run_command("x")
       == CommandResult { exit_code: 2, stderr: "phragmen: \"x\": no such file or folder\n" }
     expect run_command("").exit_code == 2
+  })
+}
+
+const board: [u8] = embed "../examples/board.txt"
+const board_worksheet: [u8] = embed "../examples/board.out"
+
+test "the example's whole worksheet" with scenarios {
+  scenarios.run(main, autostart: false, () => {
+    expect run_command("-", input: board) == CommandResult { stdout: board_worksheet.utf8_lossy() }
+  })
+}
+
+test "the worksheet says why a position wasn't filled" with scenarios {
+  scenarios.run(main, autostart: false, () => {
+    expect run_command("-", input: tied).stdout.contains(
+      "  TIE at the lowest level: Bo, Cy.\n  No declared tiebreak names them all, so the count stops here.\n"
+    )
+
+    file = "positions: 9\ncandidates: Ann, Bo\nreserved 1 for youth:\n3: Ann"
+    sheet = run_command("-", input: file).stdout
+    expect sheet.contains("POSITION 1, reserved for youth\n  Each of the group is listed")
+    expect sheet.contains("Ballots that now carry L2: 1\n")
+    expect sheet.contains("POSITION 3\n  Each candidate is listed")
   })
 }

@@ -1,0 +1,173 @@
+// The worksheet, which has all that an observer needs to repeat the count by hand.
+import unicode
+import ./count { Contender, Count, Round }
+import ./election { Election }
+import ./loads { Headcount }
+
+const method = """
+  Every voter starts with a load of 0. Each winner adds 1, shared among the
+  winner's supporters so that their loads come out level. A contender's level is
+
+      (1 + the loads that the supporters already carry) / the number of supporters
+
+  and the lowest level wins. L1 is the winning level for position 1, and so on.
+  Only the exact fractions are compared. The decimals are there to guide the eye.
+  """
+
+const method_with_reservations = """
+  After a reserved position, a supporter may already carry more than a level.
+  That voter keeps the load, and is left out of both the sum and the number.
+  """
+
+fn voter_count(election: Election) -> Int { election.ballots.sum(ballot => ballot.voters) }
+
+fn voters_text(voters: Int) -> Text {
+  if voters == 1 { "1 voter" } else { "{voters} voters" }
+}
+
+fn indented(block: Str) -> Text {
+  block.lines().map(line => if line.is_empty() { "\n" } else { "  {line}\n" }).join("")
+}
+
+fn declarations(election: Election) -> Text {
+  var text = "Positions: {election.positions}\nCandidates: {election.names.join(", ")}\n"
+  if not election.withdrawn.is_empty() {
+    text.add("Withdrawn: {election.names_of(election.withdrawn)}\n")
+  }
+
+  for reservation in election.reservations {
+    positions = reservation.positions.map(position => "{position}").join(", ")
+    members = if reservation.members.is_empty() {
+      "(nobody)"
+    } else {
+      election.names_of(reservation.members)
+    }
+
+    text.add("Reserved {positions} for {reservation.group}: {members}\n")
+  }
+
+  tiebreak = if election.tiebreak.is_empty() {
+    "(none declared)"
+  } else {
+    election.names_of(election.tiebreak)
+  }
+
+  text + "Tiebreak: {tiebreak}\n"
+}
+
+fn ballot_table(election: Election) -> Text {
+  var rows: List<List<Text>> = [["Ballot", "Voters", "Approves"]]
+  for at, ballot in election.ballots {
+    approved = if ballot.approved.is_empty() {
+      "(nobody)"
+    } else {
+      election.names_of(ballot.approved)
+    }
+
+    rows.push(["{at + 1}", "{ballot.voters}", approved])
+  }
+
+  rows.push(["Total", "{voter_count(election)}"])
+  unicode.format_table(rows, [:right, :right])
+}
+
+// Returns what comes before the first round.
+pub fn opening(election: Election) -> Text {
+  var text = "ELECTION\n{indented(declarations(election))}\n{indented(ballot_table(election))}\n"
+  text.add("METHOD\n{indented(method)}")
+  if not election.reservations.is_empty() { text.add(indented(method_with_reservations)) }
+  text + "\n"
+}
+
+// Returns each tier's name. A vacant position adds no tier, so a level is named by its position.
+fn tier_names(count: Count) -> List<Text> {
+  var names: List<Text> = ["0"]
+  for at, outcome in count.outcomes {
+    if outcome is :filled(_, _) { names.push("L{at + 1}") }
+  }
+
+  names
+}
+
+// Returns the sum that gives a contender's level.
+fn working(round: Round, contender: Contender, names: [Text]) -> Text {
+  var terms = "", left_out = List<Text>()
+  for tier, voters in contender.support {
+    if tier == 0 or voters == 0 { continue }
+    if round.loads_before.is_above(tier, contender.level) {
+      left_out.push("{voters_text(voters)} at {names[tier]}")
+    } else {
+      terms.add(" + {voters}×{names[tier]}")
+    }
+  }
+
+  sum = if terms.is_empty() { "1" } else { "(1{terms})" }
+  aside = if left_out.is_empty() { "" } else { ", leaving out {left_out.join(" and ")}" }
+  "{sum} / {contender.level.sharers}{aside}"
+}
+
+fn contender_table(election: Election, round: Round, names: [Text]) -> Text {
+  // No level is below 1 / voters, so this always shows at least four significant digits.
+  places = "{voter_count(election)}".size + 3
+  var ranked = copy round.contenders
+  ranked.sort_with((a, b) => a.level.compare(b.level) < 0)
+
+  var rows: List<List<Text>> = [["Contender", "About", "Level", "Working"]]
+  for contender in ranked {
+    level = round.loads_before.of_level(contender.level)
+    name = election.names[contender.candidate]
+    rows.push([name, level.rounded(places), level.text(), working(round, contender, names)])
+  }
+
+  unicode.format_table(rows, [:left, :right])
+}
+
+fn verdict(election: Election, round: Round) -> Text {
+  match round.outcome {
+    :filled(winner, [_]) =>
+      "{election.names[winner]} has the lowest level, and takes position {round.position}."
+    :filled(winner, tied) => "TIE at the lowest level: {election.names_of(tied)}.\n"
+      + "{election.names[winner]} is first of these in the tiebreak, and takes position {round.position}."
+    :deadlocked(tied) => "TIE at the lowest level: {election.names_of(tied)}.\n"
+      + "No declared tiebreak names them all, so the count stops here."
+    :vacant =>
+      "Each of the group is listed, has withdrawn or has no approvals.\nThe position stays vacant."
+    :exhausted => "Each candidate is listed, has withdrawn or has no approvals.\nThe rest of the list stays vacant."
+  }
+}
+
+// Returns who carries each load. The total is added up from the rows, as an observer would.
+fn load_table(count: Count, names: [Text]) -> Text {
+  var voters = List<Headcount>.filled(names.size, 0), raised = List<Text>()
+  for at, tier in count.loads.tiers {
+    voters[tier] += count.election.ballots[at].voters
+    if tier == names.size - 1 { raised.push("{at + 1}") }
+  }
+
+  var rows: List<List<Text>> = [["Load", "Voters", "Each", "Together"]]
+  for tier, name in names {
+    if voters[tier] == 0 { continue }
+    together = count.loads.of_voters(tier, voters[tier])
+    rows.push([name, "{voters[tier]}", count.loads.of_tier(tier).text(), together.text()])
+  }
+
+  rows.push(["Total", "{voters.sum()}", "", count.loads.of_all(voters).text()])
+  "Ballots that now carry {names[names.size - 1]}: {raised.join(", ")}\n\n"
+    + unicode.format_table(rows, [:left, :right])
+}
+
+// Returns the page for the round that the count has just finished.
+pub fn page(count: Count, round: Round) -> Text {
+  election = count.election
+  names = tier_names(count)
+  var text = "POSITION {round.position}"
+  if election.reserved_for(round.position) is some(group) { text.add(", reserved for {group}") }
+  text.add("\n")
+  if not round.contenders.is_empty() {
+    text.add("{indented(contender_table(election, round, names))}\n")
+  }
+
+  text.add(indented(verdict(election, round)))
+  if round.outcome is :filled(_, _) { text.add(indented(load_table(count, names))) }
+  text + "\n"
+}
