@@ -1,0 +1,175 @@
+part of loads
+
+// Lemmas that connect sums over tiers, which the code works with, to sums over ballots.
+
+// What the supporters in the first `count` tiers would take on at a level.
+pub spec fn Loads.shares_by_tier(self, support: Support, level: Level, count: Int) -> Int {
+  range_list(0, count).sum(tier => (support.get(tier) else 0) * @rise(tier, level))
+}
+
+// The supporters in a tier who aren't above the ceiling.
+spec fn Loads.sharers_in(self, support: Support, ceiling: Level?, tier: Int) -> Int {
+  if ceiling is some(level) and @numerator(tier) * level.sharers > level.total.value() { return 0 }
+  support.get(tier) else 0
+}
+
+spec fn Loads.sharers_up_to(self, support: Support, ceiling: Level?, count: Int) -> Int {
+  range_list(0, count).sum(tier => @sharers_in(support, ceiling, tier))
+}
+
+spec fn Loads.carried_up_to(self, support: Support, ceiling: Level?, count: Int) -> Int {
+  range_list(0, count).sum(tier => @sharers_in(support, ceiling, tier) * @numerator(tier))
+}
+
+// Each sharer takes on the level, less what that voter already carries.
+proof fn shares_are_differences(loads: Loads, support: Support, level: Level, count: Int) {
+  require count >= 0
+  decreases count
+  claim loads.shares_by_tier(support, level, count)
+    == level.total.value() * loads.sharers_up_to(support, level, count)
+      - level.sharers * loads.carried_up_to(support, level, count)
+
+  if count > 0 {
+    last = count - 1
+    shares_are_differences(loads, support, level, last)
+    sharers = loads.sharers_in(support, level, last)
+    share = (support.get(last) else 0) * loads.rise(last, level)
+    prove share == level.total.value() * sharers - level.sharers * (sharers * loads.numerator(last))
+    prove loads.shares_by_tier(support, level, count)
+      == loads.shares_by_tier(support, level, last) + share
+    prove loads.sharers_up_to(support, level, count)
+      == loads.sharers_up_to(support, level, last) + sharers
+    prove loads.carried_up_to(support, level, count)
+      == loads.carried_up_to(support, level, last) + sharers * loads.numerator(last)
+  }
+}
+
+// The shares add up to the same, whether by tier or by ballot.
+pub proof fn regroup(
+  loads: Loads,
+  ballots: [Ballot],
+  candidate: Candidate,
+  support: Support,
+  level: Level,
+) {
+  require loads.tiers.size == ballots.size, loads.is_support(ballots, candidate, support)
+  claim loads.shares(ballots, candidate, level)
+    == loads.shares_by_tier(support, level, support.size)
+
+  rows = range_list(0, ballots.size)
+  columns = range_list(0, support.size)
+  prove every at in rows {
+    columns.sum(tier => loads.supporters_at(ballots, candidate, tier, at) * loads.rise(tier, level))
+      == loads.share_at(ballots, candidate, level, at)
+  } by {
+    one_tier(loads, ballots, candidate, level, at, support.size)
+  }
+
+  prove every tier in columns {
+    rows.sum(at => loads.supporters_at(ballots, candidate, tier, at) * loads.rise(tier, level))
+      == (support.get(tier) else 0) * loads.rise(tier, level)
+  } by {
+    sum_scaled(
+      rows,
+      loads.rise(tier, level),
+      at => loads.supporters_at(ballots, candidate, tier, at),
+      at => loads.supporters_at(ballots, candidate, tier, at) * loads.rise(tier, level),
+    )
+  }
+
+  sum_by_rows_or_columns(
+    rows,
+    columns,
+    (at, tier) => loads.supporters_at(ballots, candidate, tier, at) * loads.rise(tier, level),
+    at => loads.share_at(ballots, candidate, level, at),
+    tier => (support.get(tier) else 0) * loads.rise(tier, level),
+  )
+}
+
+// A ballot is in just one tier.
+proof fn one_tier(
+  loads: Loads,
+  ballots: [Ballot],
+  candidate: Candidate,
+  level: Level,
+  at: Int,
+  count: Int,
+) {
+  require loads.tiers.size == ballots.size, 0 <= at < ballots.size, count >= 0
+  decreases count
+  claim range_list(0, count)
+      .sum(tier => loads.supporters_at(ballots, candidate, tier, at) * loads.rise(tier, level))
+    == if loads.tiers[at] < count { loads.share_at(ballots, candidate, level, at) } else { 0 }
+
+  if count > 0 { one_tier(loads, ballots, candidate, level, at, count - 1) }
+}
+
+// Each ballot's load rises by its share.
+proof fn ballot_rises(
+  before: Loads,
+  after: Loads,
+  ballots: [Ballot],
+  winner: Candidate,
+  level: Level,
+  at: Int,
+) {
+  require 0 <= at < ballots.size, after.is_raised(before, ballots, winner, level)
+  claim after.carried_at(ballots, at)
+    == level.sharers * before.carried_at(ballots, at) + before.share_at(ballots, winner, level, at)
+
+  rise = if ballots[at].approved.has(winner) { before.rise(before.tier_at(at), level) } else { 0 }
+  prove after.load_at(at) == before.load_at(at) * level.sharers + rise
+  prove before.share_at(ballots, winner, level, at) == ballots[at].voters * rise
+}
+
+// Raising a winner's supporters to the level adds exactly one unit to the total.
+pub proof fn adds_one_unit(
+  before: Loads,
+  after: Loads,
+  ballots: [Ballot],
+  winner: Candidate,
+  level: Level,
+  units: Int,
+) {
+  require before.adds_up_to(ballots, units), before.is_level(ballots, winner, level)
+  require after.is_raised(before, ballots, winner, level)
+  claim after.adds_up_to(ballots, units + 1)
+
+  all = range_list(0, ballots.size)
+  prove every at in all {
+    after.carried_at(ballots, at)
+      == level.sharers * before.carried_at(ballots, at)
+        + before.share_at(ballots, winner, level, at)
+  } by {
+    ballot_rises(before, after, ballots, winner, level, at)
+  }
+
+  sum_scaled(
+    all,
+    level.sharers,
+    at => before.carried_at(ballots, at),
+    at => level.sharers * before.carried_at(ballots, at),
+  )
+  prove all.sum(at => after.carried_at(ballots, at))
+    == all.sum(at => level.sharers * before.carried_at(ballots, at))
+      + before.shares(ballots, winner, level)
+}
+
+// The tiers hold no supporters just if no ballot approves the candidate.
+pub proof fn no_support_means_no_approvals(
+  loads: Loads,
+  ballots: [Ballot],
+  candidate: Candidate,
+  support: Support,
+) {
+  require loads.tiers.size == ballots.size, loads.is_support(ballots, candidate, support)
+  claim (every voters in support { voters == 0 })
+    == every ballot in ballots { not ballot.approved.has(candidate) }
+
+  prove every at, ballot in ballots {
+    if ballot.approved.has(candidate) { support[loads.tiers[at]] > 0 }
+  } by {
+    prove loads.supporters_at(ballots, candidate, loads.tiers[at], at) > 0
+    prove range_list(0, ballots.size)[at] == at
+  }
+}
