@@ -1,6 +1,8 @@
 // The count: one round for each position, which goes to the contender with the lowest level.
+part proofs/count
+
 import ./election { Candidate, Election }
-import ./loads { Level, Loads, Support }
+import ./loads { Level, Loads, Support, adds_one_unit, no_support_means_no_approvals, regroup }
 
 // An eligible candidate in one round.
 pub data Contender { candidate: Candidate, support: Support, level: Level }
@@ -28,8 +30,103 @@ pub type Count {
   pub readonly loads: Loads,
   pub readonly outcomes: List<Outcome> = [],  // for each position so far
 }
+  claim @loads.tiers.size == @election.ballots.size
+
+  // The voters' loads add up exactly to the number of positions filled.
+  claim @loads.adds_up_to(@election.ballots, @outcomes.count(outcome => outcome is :filled(_, _)))
+
+  // Nobody is listed twice.
+  claim every at, outcome in @outcomes {
+    if outcome is :filled(winner, _) { not lists(@outcomes[..at], winner) }
+  }
+
+  // Nobody is listed after withdrawing, or in a position that's reserved for others.
+  claim every at, outcome in @outcomes {
+    if outcome is :filled(winner, _) { @election.allows(winner, at + 1) }
+  }
+
+spec fn lists(outcomes: [Outcome], candidate: Candidate) -> Bool {
+  any outcome in outcomes { outcome is :filled(winner, _) and winner == candidate }
+}
+
+// The candidate may take the next position.
+spec fn Count.is_eligible(self, candidate: Candidate) -> Bool {
+  candidate < @election.names.size
+    and not lists(@outcomes, candidate)
+    and @election.allows(candidate, @outcomes.size + 1)
+    and any ballot in @election.ballots { ballot.approved.has(candidate) }
+}
+
+// These are all the eligible candidates, once each, with the levels that they would reach.
+spec fn Count.has_contenders(self, contenders: [Contender]) -> Bool {
+  (every candidate in 0..@election.names.size {
+    if @is_eligible(candidate) {
+      any contender in contenders { contender.candidate == candidate }
+    }
+  })
+    and (every contender in contenders {
+      @is_eligible(contender.candidate)
+        and @loads.is_level(@election.ballots, contender.candidate, contender.level)
+    })
+    and is_in_order(contenders)
+}
+
+spec fn is_in_order(contenders: [Contender]) -> Bool {
+  every later in 0..contenders.size, at in 0..later {
+    contenders[at].candidate < contenders[later].candidate
+  }
+}
+
+spec fn is_lowest(level: Level, contenders: [Contender]) -> Bool {
+  every other in contenders { level.is_at_most(other.level) }
+}
+
+// These are just the contenders with the lowest level, once each.
+spec fn are_lowest(lowest: [Candidate], contenders: [Contender]) -> Bool {
+  lowest.size > 0
+    and (every contender in contenders {
+      lowest.has(contender.candidate) == is_lowest(contender.level, contenders)
+    })
+    and (every candidate in lowest {
+      any contender in contenders { contender.candidate == candidate }
+    })
+    and every later in 0..lowest.size, at in 0..later { lowest[at] < lowest[later] }
+}
+
+spec fn can_settle(lowest: [Candidate], tiebreak: [Candidate]) -> Bool {
+  lowest.size == 1 or every candidate in lowest { tiebreak.has(candidate) }
+}
+
+// The winner is alone at the lowest level, or the tiebreak has none of the others any earlier.
+spec fn prevails(winner: Candidate, lowest: [Candidate], tiebreak: [Candidate]) -> Bool {
+  lowest.has(winner)
+    and (lowest.size == 1 or any at, candidate in tiebreak {
+      candidate == winner and every earlier in tiebreak[..at] { not lowest.has(earlier) }
+    })
+}
+
+// The outcome is the one that the rules give for these contenders.
+spec fn Outcome.follows_from(
+  self,
+  election: Election,
+  position: Int,
+  contenders: [Contender],
+) -> Bool {
+  is_reserved = any reservation in election.reservations { reservation.positions.has(position) }
+  match self {
+    :filled(winner, lowest) => are_lowest(lowest, contenders)
+      and can_settle(lowest, election.tiebreak)
+      and prevails(winner, lowest, election.tiebreak)
+    :deadlocked(lowest) =>
+      are_lowest(lowest, contenders) and not can_settle(lowest, election.tiebreak)
+    :vacant => contenders.size == 0 and is_reserved
+    :exhausted => contenders.size == 0 and not is_reserved
+  }
+}
 
 pub fn Count.new(take election: Election) -> Count {
+  claim result.election == old election and result.outcomes.is_empty()
+
   loads = Loads(election.ballots)
   Count { election, loads }
 }
@@ -39,14 +136,33 @@ pub fn Count.is_over(self) -> Bool {
 }
 
 fn Count.is_listed(self, candidate: Candidate) -> Bool {
+  claim result == lists(@outcomes, candidate)
+
   @outcomes.any(outcome => outcome.winner() == candidate)
 }
 
 fn Count.contenders(self) -> List<Contender> {
+  claim @has_contenders(result)
+
   var contenders = List<Contender>()
   for candidate, support in @loads.tally(@election.ballots, @election.names.size) {
+    invariant is_in_order(contenders)
+    invariant every contender in contenders {
+      contender.candidate < candidate
+        and @is_eligible(contender.candidate)
+        and @loads.is_level(@election.ballots, contender.candidate, contender.level)
+    }
+
+    invariant every earlier in 0..candidate {
+      if @is_eligible(earlier) {
+        any contender in contenders { contender.candidate == earlier }
+      }
+    }
+
+    proof no_support_means_no_approvals(@loads, @election.ballots, candidate, support)
     if @is_listed(candidate) or not @election.admits(candidate, @outcomes.size + 1) { continue }
     level = @loads.solve(support) else continue
+    proof regroup(@loads, @election.ballots, candidate, support, level)
     contenders.push(Contender { candidate, support, level })
   }
 
@@ -54,8 +170,24 @@ fn Count.contenders(self) -> List<Contender> {
 }
 
 fn lowest_level(contenders: [Contender]) -> Level? {
+  claim (result is none) == contenders.is_empty()
+  claim if result is some(level) {
+    is_lowest(level, contenders) and any contender in contenders { contender.level == level }
+  }
+
   var lowest = (try contenders.first()).level
-  for contender in contenders {
+  for at, contender in contenders {
+    invariant every earlier in 0..at { lowest.is_at_most(contenders[earlier].level) }
+    invariant any other in contenders { other.level == lowest }
+
+    prove every earlier in 0..at {
+      if contender.level.is_at_most(lowest) {
+        contender.level.is_at_most(contenders[earlier].level)
+      }
+    } by {
+      is_transitive(contender.level, lowest, contenders[earlier].level)
+    }
+
     if contender.level.compare(lowest) < 0 { lowest = contender.level }
   }
 
@@ -65,16 +197,24 @@ fn lowest_level(contenders: [Contender]) -> Level? {
 // Returns the winner among those with the lowest level. An order can't settle a tie unless it
 // names all who are in it.
 fn settle(lowest: [Candidate], tiebreak: [Candidate]) -> Candidate? {
+  require not lowest.is_empty()
+  claim (result is not none) == can_settle(lowest, tiebreak)
+  claim if result is some(winner) { prevails(winner, lowest, tiebreak) }
+
   if lowest is [only] { return only }
   if not lowest.all(candidate => tiebreak.has(candidate)) { return none }
   tiebreak.first_where(candidate => lowest.has(candidate))
 }
 
 fn decide(election: Election, position: Int, contenders: [Contender]) -> Outcome {
+  proved require is_in_order(contenders)
+  claim result.follows_from(election, position, contenders)
+
   level = lowest_level(contenders) else {
     return if election.reserved_for(position) is none { :exhausted } else { :vacant }
   }
 
+  proof lowest_are_equal(level, contenders)
   lowest = contenders
     .filter(contender => contender.level.compare(level) == 0)
     .map(contender => contender.candidate)
@@ -85,6 +225,31 @@ fn decide(election: Election, position: Int, contenders: [Contender]) -> Outcome
 // Decides the next position.
 pub fn Count.next_round(edit self) -> Round {
   require not @is_over()
+  claim @election == old @election and @outcomes == old @outcomes + [result.outcome]
+  claim result.position == @outcomes.size and result.loads_before == old @loads
+
+  // The position goes to the eligible candidate with the lowest resulting load. The outcome names
+  // all who tie for it, and only the tiebreak chooses among them.
+  claim (old self).has_contenders(result.contenders)
+  claim result.outcome.follows_from(@election, result.position, result.contenders)
+
+  // The winner's supporters are brought up to the winner's level.
+  claim if result.outcome is :filled(winner, _) {
+    any contender in result.contenders {
+      contender.candidate == winner
+        and @loads.is_raised(old @loads, @election.ballots, winner, contender.level)
+    }
+  } else {
+    @loads == old @loads
+  }
+
+  // No voter's load goes down, and it only goes up for a winner whom that voter approved.
+  claim every at, ballot in @election.ballots {
+    before = (old @loads).load_at(at) * @loads.denominator.value()
+    after = @loads.load_at(at) * (old @loads).denominator.value()
+    is_supporter = result.outcome is :filled(winner, _) and ballot.approved.has(winner)
+    after >= before and (is_supporter or after == before)
+  }
 
   position = @outcomes.size + 1
   loads_before = copy @loads
@@ -94,6 +259,14 @@ pub fn Count.next_round(edit self) -> Round {
     chosen = contenders.first_where(contender => contender.candidate == winner)
       else panic("the winner is a contender")
     @loads.raise(@election.ballots, winner, chosen.level)
+    proof adds_one_unit(
+      loads_before,
+      @loads,
+      @election.ballots,
+      winner,
+      chosen.level,
+      @outcomes.count(earlier => earlier is :filled(_, _)),
+    )
   }
 
   @outcomes.push(outcome)

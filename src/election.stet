@@ -23,11 +23,22 @@ pub data Election {
 
 // Returns the group that a position is reserved for, or none if it's open.
 pub fn Election.reserved_for(self, position: Int) -> Str? {
+  claim (result is none)
+    == every reservation in @reservations { not reservation.positions.has(position) }
+
   (try @reservations.first_where(reservation => reservation.positions.has(position))).group
+}
+
+pub spec fn Election.allows(self, candidate: Candidate, position: Int) -> Bool {
+  not @withdrawn.has(candidate) and every reservation in @reservations {
+    if reservation.positions.has(position) { reservation.members.has(candidate) }
+  }
 }
 
 // Returns true if neither a withdrawal nor a reservation keeps the candidate from the position.
 pub fn Election.admits(self, candidate: Candidate, position: Int) -> Bool {
+  claim result == @allows(candidate, position)
+
   not @withdrawn.has(candidate)
     and @reservations.all(rule => not rule.positions.has(position) or rule.members.has(candidate))
 }
