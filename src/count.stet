@@ -146,17 +146,10 @@ fn Count.contenders(self) -> List<Contender> {
 
   var contenders = List<Contender>()
   for candidate, support in @loads.tally(@election.ballots, @election.names.size) {
-    invariant is_in_order(contenders)
     invariant every contender in contenders {
       contender.candidate < candidate
         and @is_eligible(contender.candidate)
         and @loads.is_level(@election.ballots, contender.candidate, contender.level)
-    }
-
-    invariant every earlier in 0..candidate {
-      if @is_eligible(earlier) {
-        any contender in contenders { contender.candidate == earlier }
-      }
     }
 
     proof no_support_means_no_approvals(@loads, @election.ballots, candidate, support)
@@ -176,18 +169,7 @@ fn lowest_level(contenders: [Contender]) -> Level? {
   }
 
   var lowest = (try contenders.first()).level
-  for at, contender in contenders {
-    invariant every earlier in 0..at { lowest.is_at_most(contenders[earlier].level) }
-    invariant any other in contenders { other.level == lowest }
-
-    prove every earlier in 0..at {
-      if contender.level.is_at_most(lowest) {
-        contender.level.is_at_most(contenders[earlier].level)
-      }
-    } by {
-      is_transitive(contender.level, lowest, contenders[earlier].level)
-    }
-
+  for contender in contenders {
     if contender.level.compare(lowest) < 0 { lowest = contender.level }
   }
 

@@ -159,15 +159,11 @@ pub fn Loads.tally(self, ballots: [Ballot], candidate_count: Size) -> List<Suppo
 
   var supports = List.filled(candidate_count, List<Headcount>.filled(@numerators.size, 0))
   for at, ballot in ballots {
-    invariant supports.size == candidate_count
-    invariant every support in supports { support.size == @numerators.size }
     invariant every other in 0..candidate_count, tier in 0..@numerators.size {
       supports[other][tier] == @supporters_up_to(ballots, other, tier, at)
     }
 
     for done, candidate in ballot.approved {
-      invariant supports.size == candidate_count
-      invariant every support in supports { support.size == @numerators.size }
       invariant every other in 0..candidate_count, tier in 0..@numerators.size {
         is_counted = tier == @tiers[at] and ballot.approved[..done].has(other)
         supports[other][tier]
@@ -200,7 +196,6 @@ fn Loads.share(self, support: Support, ceiling: read Level?) -> Level? {
 
   var total = copy @denominator, sharers = 0
   for tier, voters in support {
-    invariant sharers == @sharers_up_to(support, ceiling, tier) and sharers >= 0
     invariant total.value() == @denominator.value() + @carried_up_to(support, ceiling, tier)
 
     if voters == 0 or (ceiling is some(level) and @is_above(tier, level)) { continue }

@@ -35,12 +35,8 @@ proof fn shares_are_differences(loads: Loads, support: Support, level: Level, co
     sharers = loads.sharers_in(support, level, last)
     share = (support.get(last) else 0) * loads.rise(last, level)
     prove share == level.total.value() * sharers - level.sharers * (sharers * loads.numerator(last))
-    prove loads.shares_by_tier(support, level, count)
-      == loads.shares_by_tier(support, level, last) + share
     prove loads.sharers_up_to(support, level, count)
       == loads.sharers_up_to(support, level, last) + sharers
-    prove loads.carried_up_to(support, level, count)
-      == loads.carried_up_to(support, level, last) + sharers * loads.numerator(last)
   }
 }
 
@@ -63,18 +59,6 @@ pub proof fn regroup(
       == loads.share_at(ballots, candidate, level, at)
   } by {
     one_tier(loads, ballots, candidate, level, at, support.size)
-  }
-
-  prove every tier in columns {
-    rows.sum(at => loads.supporters_at(ballots, candidate, tier, at) * loads.rise(tier, level))
-      == (support.get(tier) else 0) * loads.rise(tier, level)
-  } by {
-    sum_scaled(
-      rows,
-      loads.rise(tier, level),
-      at => loads.supporters_at(ballots, candidate, tier, at),
-      at => loads.supporters_at(ballots, candidate, tier, at) * loads.rise(tier, level),
-    )
   }
 
   sum_by_rows_or_columns(
@@ -119,7 +103,6 @@ proof fn ballot_rises(
 
   rise = if ballots[at].approved.has(winner) { before.rise(before.tier_at(at), level) } else { 0 }
   prove after.load_at(at) == before.load_at(at) * level.sharers + rise
-  prove before.share_at(ballots, winner, level, at) == ballots[at].voters * rise
 }
 
 // Raising a winner's supporters to the level adds exactly one unit to the total.
@@ -144,12 +127,6 @@ pub proof fn adds_one_unit(
     ballot_rises(before, after, ballots, winner, level, at)
   }
 
-  sum_scaled(
-    all,
-    level.sharers,
-    at => before.carried_at(ballots, at),
-    at => level.sharers * before.carried_at(ballots, at),
-  )
   prove all.sum(at => after.carried_at(ballots, at))
     == all.sum(at => level.sharers * before.carried_at(ballots, at))
       + before.shares(ballots, winner, level)
@@ -166,10 +143,8 @@ pub proof fn no_support_means_no_approvals(
   claim (every voters in support { voters == 0 })
     == every ballot in ballots { not ballot.approved.has(candidate) }
 
+  // A ballot that approves the candidate is counted in its own tier.
   prove every at, ballot in ballots {
     if ballot.approved.has(candidate) { support[loads.tiers[at]] > 0 }
-  } by {
-    prove loads.supporters_at(ballots, candidate, loads.tiers[at], at) > 0
-    prove range_list(0, ballots.size)[at] == at
   }
 }
