@@ -5,6 +5,9 @@ import ./election { Election }
 import ./loads { Headcount }
 
 const method = """
+  The contenders for a position are the candidates who have an approval, haven't
+  withdrawn and aren't listed yet. If it's reserved, they must be in its group.
+
   Every voter starts with a load of 0. Each winner adds 1, shared among the
   winner's supporters so that their loads come out level. A contender's level is
 
