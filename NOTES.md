@@ -21,3 +21,18 @@
 5. My load never goes down, and only goes up for a candidate whom I approved.
 6. An observer can recheck every figure from the worksheet alone.
 7. No ballot is dropped or guessed at: a file with a mistake is refused, with its line number.
+
+## Other rules
+- A candidate whom nobody approved has no level, and is never listed.
+- A withdrawal holds for the whole count, as if the name had been on no ballot.
+- A vacant position adds no load, and later positions keep their numbers.
+- There may be more positions than candidates. The count ends at the first open position that
+  nobody can take, and the rest are vacant.
+- Every tie for the lowest level needs the tiebreak, even if all who are in it would be listed anyway.
+- A reservation may have no members. Its positions are then vacant.
+- The file is refused for a name that isn't a candidate's, a name that's twice on one line, a
+  repeated heading, or a position that's reserved twice or is past the end of the list.
+- Names match however their accents were typed, and are printed as the `candidates:` line has them.
+  They can't hold a comma or a control character, and a group's name can't hold a colon.
+- The worksheet puts equal ballots together, and numbers them in the order that they first appear.
+- The number of positions, and of voters in all, can be at most 2^63 - 1. Fractions have no limit.

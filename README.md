@@ -1,3 +1,82 @@
 # phragmen
 
-Orders candidates from approval ballots by Phragmén's load-sharing method, in exact fractions.
+Orders candidates from approval ballots by Phragmén's load-sharing method, and prints a worksheet
+in exact fractions that observers can recheck. Each winner adds one unit of load, shared so that
+the winner's supporters come out level. Each position goes to the contender whose level is lowest.
+
+    stet build                                 # writes tmp/main
+    tmp/main examples/board.txt                # the worksheet, and then the list
+    tmp/main --list-only examples/board.txt    # just the list
+
+Give `-` as the file to read standard input.
+
+## The election file
+
+    # The list for the board, from 30 members' ballots
+    positions: 4
+    candidates: Ann, Bo, Cleo, Dev, Eli, Fay
+    withdrawn: Fay
+    reserved 2 for youth: Eli, Fay
+    tiebreak: Cleo, Ann, Eli, Dev, Bo, Fay
+
+    14: Ann, Bo, Cleo
+    4: Ann, Fay
+    9: Dev
+    2: Dev, Eli
+    1:
+
+| Line | Meaning |
+|-|-|
+| `positions: N` | The length of the list. Required. |
+| `candidates: NAMES` | All who were nominated, including any who withdrew. Required. |
+| `withdrawn: NAMES` | They're passed over. The rest of each ballot still counts. |
+| `reserved 2, 4 for GROUP: NAMES` | Only these may take those positions. They contend for the open ones too. Write a line for each group. |
+| `tiebreak: NAMES` | Of those in a tie, the one who's first here wins. Unless it names all of them, the count stops. |
+| `N: NAMES` | N voters approved these candidates. With no names, their ballots were blank. |
+
+The file is UTF-8, and its lines may be in any order. Names are separated by commas, and their case
+doesn't matter. A line that starts with `#` is a comment.
+
+## The result
+
+    1  Ann
+    2  Eli   reserved for youth
+    3  Dev
+    4  Cleo  tied with Bo; won by the tiebreak
+
+For each position, the worksheet shows every contender's level and the sum that gives it, any tie,
+and the loads afterward. [examples/board.out](examples/board.out) has all of it.
+
+| Exit code | Meaning |
+|-|-|
+| 0 | Every position is filled. |
+| 1 | Some positions are vacant, because nobody was eligible. |
+| 2 | The file or the command line has a mistake, or the file can't be read. Nothing is counted. |
+| 3 | The count stopped at a tie that no declared tiebreak settles. |
+| 4 | The output couldn't be written. |
+
+A worksheet for 100 candidates, 100 positions and 100,000 different ballots takes about two seconds.
+The fractions grow with each round, so it's about 25 MB long.
+
+## What's proved
+
+These hold for every round that finishes, of any election, once its file has been read:
+
+- The voters' loads add up exactly to the number of positions filled.
+- Every eligible candidate contends, and nobody else. Bringing a contender's supporters up to that
+  contender's level takes exactly one unit. Those who are above it already stay where they are
+  (see [NOTES.md](NOTES.md)).
+- The winner has the lowest level. A round leaves its position vacant only if nobody is eligible.
+- A round's outcome names exactly those who share the lowest level. If there are several, the
+  first of them in the tiebreak wins, or nobody does if it doesn't name them all.
+- Nobody is listed twice, or after withdrawing, or in a position that's reserved for others.
+- No voter's load goes down, and it only goes up for a winner whom that voter approved.
+
+## What's only tested
+
+- Reading the file, ending the count at the right round, and all that's printed, including how
+  fractions are reduced and ties are announced. test/observer.py rechecks 400 worksheets from their
+  text alone, and src/model.tests compares each round with a slow model.
+- That every round finishes.
+- That on a list with no reservations, voters who agree get their share of each top part of it.
+- That the order of the ballots and of the `candidates:` line doesn't change who is listed where.
