@@ -55,12 +55,19 @@ def read_election(opening):
     return Election(int(positions), names(candidates), names(withdrawn), reservations, names(tiebreak), ballots)
 
 
+# The kinds of round that the elections reached
+seen = set()
+
+
 class Observer:
     def __init__(self, election):
+        self.positions = election.positions
         self.tiebreak = election.tiebreak
         self.ballots = election.ballots
         self.reserved = {
-            position: members for positions, _, members in election.reservations for position in positions
+            position: (group, members)
+            for positions, group, members in election.reservations
+            for position in positions
         }
         approved = set().union(*(choice for _, choice in self.ballots))
         self.standing = [
@@ -68,7 +75,8 @@ class Observer:
         ]
         self.carries = ["0"] * len(self.ballots)
         self.values = {"0": Fraction(0)}
-        self.holders = []
+        self.listing = []  # the rows that the final list has to have
+        self.open_tie = None
 
     def voters_by_load(self, approving=None):
         found = Counter()
@@ -91,55 +99,91 @@ class Observer:
         assert (1 + sum(n * self.values[load] for load, n in terms.items())) / Fraction(sharers) == level
         assert terms | left_out == {load: n for load, n in support.items() if load != "0"}
         assert all(self.values[load] > level for load in left_out)
+        if left_out:
+            seen.add("supporters left out")
         return level
 
     def check_loads(self, table):
         *lines, total = rows(table)
         assert {line[0]: int(line[1]) for line in lines} == self.voters_by_load()
         for load, voters, each, together in lines:
-            assert Fraction(each) == self.values[load]
-            assert Fraction(together) == int(voters) * Fraction(each)
+            assert each == str(self.values[load])
+            assert together == str(int(voters) * self.values[load])
         filled = len(self.values) - 1
         assert sum(Fraction(line[3]) for line in lines) == filled
         assert total == ["Total", str(sum(voters for voters, _ in self.ballots)), str(filled)]
 
+    def expect_row(self, holder, remark=None, last_position=None):
+        position = len(self.listing) + 1
+        label = f"{position}" if last_position in (None, position) else f"{position}-{last_position}"
+        notes = [f"reserved for {self.reserved[position][0]}"] if position in self.reserved else []
+        notes += [remark] if remark else []
+        self.listing.append([label, holder] + (["; ".join(notes)] if notes else []))
+
     def check_round(self, page):
         """Returns whether the count may go on."""
-        position = len(self.holders) + 1
+        position = len(self.listing) + 1
+        group, members = self.reserved.get(position, (None, self.standing))
         heading, body = page.split("\n", 1)
-        assert heading.split(",")[0] == f"POSITION {position}"
-        assert ("reserved" in heading) == (position in self.reserved)
-        eligible = [name for name in self.standing if name in self.reserved.get(position, [name])]
+        assert heading == f"POSITION {position}" + (f", reserved for {group}" if group else "")
+        eligible = [name for name in self.standing if name in members]
+        if not eligible and group:
+            assert body.endswith("The position stays vacant.")
+            self.expect_row("(vacant)", "none of them is eligible")
+            return True
         if not eligible:
-            assert "stays vacant" in body
-            self.holders.append("(vacant)")
-            return position in self.reserved
+            assert body.endswith("The rest of the list stays vacant.")
+            self.expect_row("(vacant)", "no candidate with any approvals is left", self.positions)
+            return False
 
         table, verdict, *loads = body.split("\n\n")
         levels = {row[0]: self.check_contender(*row) for row in rows(table)}
-        assert sorted(levels) == sorted(eligible)
+        assert [row[0] for row in rows(table)] == sorted(eligible, key=levels.get)
         level = min(levels.values())
         lowest = [name for name in eligible if levels[name] == level]
-        assert (f"TIE at the lowest level: {', '.join(lowest)}." in verdict) == (len(lowest) > 1)
-        if len(lowest) > 1 and not set(lowest) <= set(self.tiebreak):
-            assert "the count stops here" in verdict
-            self.holders.append("(undecided)")
+        said = [line.strip() for line in verdict.splitlines()]
+        tie = f"TIE at the lowest level: {', '.join(lowest)}."
+        kind = f"tie of {'many' if len(lowest) > 2 else 'two'}, {'reserved' if group else 'open'}"
+        if len(lowest) == 1:
+            winner = lowest[0]
+            assert said[:-1] == [f"{winner} has the lowest level, and takes position {position}."]
+            self.expect_row(winner)
+        elif set(lowest) <= set(self.tiebreak):
+            seen.add(f"settled {kind}")
+            winner = min(lowest, key=self.tiebreak.index)
+            assert said[:-1] == [tie, f"{winner} is first of these in the tiebreak, and takes position {position}."]
+            others = ", ".join(name for name in lowest if name != winner)
+            self.expect_row(winner, f"tied with {others}; won by the tiebreak")
+        else:
+            seen.add(f"unsettled {kind}")
+            assert said == [tie, "No declared tiebreak names them all, so the count stops here."] and not loads
+            self.expect_row("(undecided)", f"tied: {', '.join(lowest)}")
+            self.open_tie = lowest
             return False
 
-        winner = min(lowest, key=self.tiebreak.index) if len(lowest) > 1 else lowest[0]
-        assert re.search(rf"^  {re.escape(winner)} .* takes position {position}\.$", verdict, re.M)
         raised = [
             at for at, (_, choice) in enumerate(self.ballots)
             if winner in choice and self.values[self.carries[at]] <= level
         ]
-        assert verdict.endswith(f"carry L{position}: {', '.join(str(at + 1) for at in raised)}")
+        assert said[-1] == f"Ballots that now carry L{position}: {', '.join(str(at + 1) for at in raised)}"
         for at in raised:
             self.carries[at] = f"L{position}"
         self.values[f"L{position}"] = level
         self.check_loads(loads[0])
         self.standing.remove(winner)
-        self.holders.append(winner)
         return True
+
+    def ending(self):
+        """Returns the exit code and the complaint that the count has to end with."""
+        filled = len(self.values) - 1
+        if self.open_tie:
+            return 3, (
+                f"phragmen: the count stopped at a tie for position {len(self.listing)}. "
+                f"To go on, declare a \"tiebreak:\" that names {', '.join(self.open_tie)}\n"
+            )
+        if filled < self.positions:
+            return 1, f"phragmen: filled only {filled} of {self.positions} position{'s' * (self.positions > 1)}\n"
+        return 0, ""
 
 
 def write_file(rng, election):
@@ -177,10 +221,15 @@ def with_equal_ballots_together(election):
     return replace(election, ballots=[(voters, list(choice)) for choice, voters in cast.items()])
 
 
+def run_program(file, *options):
+    command = [os.environ["PROGRAM"], *options, "-"]
+    return subprocess.run(command, input=file, capture_output=True, encoding="utf-8")
+
+
 def recheck(rng, election):
     """Counts the election, rechecks its worksheet and returns the exit code."""
     file = write_file(rng, election)
-    run = subprocess.run([os.environ["PROGRAM"], "-"], input=file, capture_output=True, encoding="utf-8")
+    run = run_program(file)
     opening, _method, *pages, listing = re.split(r"\n\n(?=METHOD|POSITION|THE LIST)", run.stdout)
     printed = read_election(opening)
     assert printed == with_equal_ballots_together(election), file
@@ -189,9 +238,11 @@ def recheck(rng, election):
     goes_on = [observer.check_round(page) for page in pages]
     assert all(goes_on[:-1]) and len(pages) <= election.positions
     assert len(pages) == election.positions or not goes_on[-1]
-    assert [row[1] for row in rows(listing)] == observer.holders
-    holders = observer.holders
-    assert run.returncode == (3 if "(undecided)" in holders else 1 if "(vacant)" in holders else 0)
+    assert rows(listing) == observer.listing, file
+    assert (run.returncode, run.stderr) == observer.ending(), file
+
+    brief = run_program(file, "--list-only")
+    assert (brief.returncode, brief.stderr, "THE LIST\n" + brief.stdout) == (run.returncode, run.stderr, listing)
     return run.returncode
 
 
@@ -219,6 +270,12 @@ def random_election(rng, candidates, lines, most_voters):
 rng = random.Random(1894)
 small = [recheck(rng, random_election(rng, rng.randint(1, 8), rng.randint(0, 12), 4)) for _ in range(400)]
 assert set(small) == {0, 1, 3}
+assert seen == {"supporters left out"} | {
+    f"{fate} tie of {size}, {position}"
+    for fate in ("settled", "unsettled")
+    for size in ("two", "many")
+    for position in ("open", "reserved")
+}, seen
 
 # These have fractions of hundreds of digits, and the second has nearly the most voters there can be.
 recheck(rng, random_election(rng, 60, 1500, 1000))
