@@ -10,7 +10,14 @@ type Who = Int where 0 <= it < candidate_count
 type Copies = Int where 1 <= it <= 3
 type Paper { copies: Copies, approves: [Bool; 5] }
 type Papers = List<Paper> where it.size <= 8
-type Rules { withdrawn: Who?, members: [Bool; 5], is_reserved: [Bool; 6], tiebreak: List<Who> }
+type Group = Int where 0 <= it < 3
+
+type Rules {
+  withdrawn: List<Who>,
+  members: [[Bool; 5]; 3],    // of each group
+  reserved_for: [Group?; 6],  // each position
+  tiebreak: List<Who>,
+}
 
 fn chosen(marks: [Bool]) -> List<Size> {
   var found = List<Size>()
@@ -28,6 +35,37 @@ fn election_of(papers: [Paper], take tiebreak: List<Size>) -> Election {
     ballots: papers.map(paper => Ballot { voters: paper.copies, approved: chosen(paper.approves) }),
     tiebreak,
   }
+}
+
+fn once_each(some_of_them: [Who]) -> List<Size> {
+  Set.of(some_of_them.map(who => Size(who))).keys()
+}
+
+fn election_under(rules: Rules, papers: [Paper]) -> Election {
+  var election = election_of(papers, once_each(rules.tiebreak))
+  election.withdrawn = once_each(rules.withdrawn)
+  for group, members in rules.members {
+    election.reservations.push(Reservation {
+      positions: chosen(rules.reserved_for.map(owner => owner == group)).map(at => at + 1),
+      group: "group {group}",
+      members: chosen(members),
+    })
+  }
+
+  election
+}
+
+// Few drawn rules would let a count get far, so each is also tried with fewer withdrawals, and with
+// a full tiebreak.
+fn variations(rules: Rules) -> List<Rules> {
+  var all = List<Rules>()
+  for most in [0, 1, 2, rules.withdrawn.size] {
+    withdrawn = copy rules.withdrawn.first_items(most)
+    all.push_unique(Rules { ..rules, withdrawn })
+    all.push_unique(Rules { ..rules, withdrawn, tiebreak: rules.tiebreak + [3, 0, 4, 1, 2] })
+  }
+
+  all
 }
 
 type Ratio { top: Int, bottom: Int }
@@ -63,25 +101,18 @@ fn poured_level(voters: [Voter], candidate: Int) -> Ratio? {
 }
 
 fn check_against_model(papers: [Paper], rules: Rules) {
-  tiebreak = Set.of(rules.tiebreak.map(who => Size(who))).keys()
-  var election = election_of(papers, tiebreak)
-  if rules.withdrawn is some(who) { election.withdrawn.push(who) }
-  election.reservations.push(Reservation {
-    positions: chosen(rules.is_reserved).map(at => at + 1),
-    group: "some",
-    members: chosen(rules.members),
-  })
-
-  var count = Count(election), voters = List<Voter>(), listed = List<Size>()
+  tiebreak = once_each(rules.tiebreak)
+  var count = Count(election_under(rules, papers)), voters = List<Voter>(), listed = List<Size>()
   for paper in papers {
     voters.grow_by(paper.copies, Voter { approves: paper.approves, load: ratio(0, 1) })
   }
 
-  for is_reserved in rules.is_reserved {
+  for owner in rules.reserved_for {
+    is_reserved = owner is not none
     var levels = List<(Size, Ratio)>()
     for candidate in 0..candidate_count {
-      if listed.has(candidate) or rules.withdrawn == candidate { continue }
-      if is_reserved and not rules.members[candidate] { continue }
+      if listed.has(candidate) or rules.withdrawn.has(candidate) { continue }
+      if owner is some(group) and not rules.members[group][candidate] { continue }
       if poured_level(voters, candidate) is some(level) { levels.push((candidate, level)) }
     }
 
@@ -124,10 +155,36 @@ fn check_against_model(papers: [Paper], rules: Rules) {
 }
 
 test "every round matches the model" (papers: Papers, rules: Rules) {
-  check_against_model(papers, rules)
+  for variation in variations(rules) { check_against_model(papers, variation) }
+}
 
-  // With a full tiebreak, the count gets past its ties to the later rounds.
-  check_against_model(papers, Rules { ..rules, tiebreak: rules.tiebreak + [3, 0, 4, 1, 2] })
+// Returns each round's outcome, the contenders' levels and the loads afterward.
+fn history_of(take election: Election) -> List<(Outcome, List<Text>, List<Text>)> {
+  var count = Count(election), history = List<(Outcome, List<Text>, List<Text>)>()
+  while not count.is_over() {
+    round = count.next_round()
+    history.push(
+      (
+        round.outcome,
+        round.contenders.map(one => "{one.candidate}: {round.loads_before.of_level(one.level)}"),
+        count.loads.tiers.map(tier => count.loads.of_tier(tier).text()),
+      )
+    )
+  }
+
+  history
+}
+
+test "a withdrawal counts as if the name had been on no ballot" (papers: Papers, rules: Rules) {
+  for variation in variations(rules) {
+    var struck = copy papers
+    for edit paper in struck {
+      for who in variation.withdrawn { paper.approves[who] = false }
+    }
+
+    expect history_of(election_under(variation, papers))
+      == history_of(election_under(Rules { ..variation, withdrawn: [] }, struck))
+  }
 }
 
 fn list_of(take election: Election) -> List<Size> {
