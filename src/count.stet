@@ -45,16 +45,55 @@ pub type Count {
     if outcome is :filled(winner, _) { @election.allows(winner, at + 1) }
   }
 
+  // The count never goes on past the last position, or past a tie that isn't settled.
+  claim @outcomes.size <= @election.positions
+  claim every at, outcome in @outcomes {
+    if outcome is :deadlocked(_) | :exhausted { at == @outcomes.size - 1 }
+  }
+
+  // It only stops at a tie of two or more, of whom the tiebreak leaves someone out.
+  claim every outcome in @outcomes {
+    if outcome is :deadlocked(tied) {
+      tied.size >= 2 and any candidate in tied { not @election.tiebreak.has(candidate) }
+    }
+  }
+
+  // A position is only left vacant if nobody could take it.
+  claim every at, outcome in @outcomes, candidate in 0..@election.names.size {
+    if outcome is :vacant {
+      not could_take(@election, @outcomes[..at], candidate, at + 1)
+    }
+  }
+
+  // The rest of the list is only given up if nobody is left for any position.
+  claim if @outcomes.last() is some(:exhausted) {
+    every candidate in 0..@election.names.size { not is_standing(@election, @outcomes, candidate) }
+  }
+
 spec fn lists(outcomes: [Outcome], candidate: Candidate) -> Bool {
   any outcome in outcomes { outcome is :filled(winner, _) and winner == candidate }
 }
 
+// The candidate has an approval, hasn't withdrawn and isn't listed yet.
+spec fn is_standing(election: Election, earlier: [Outcome], candidate: Candidate) -> Bool {
+  candidate < election.names.size
+    and not lists(earlier, candidate)
+    and not election.withdrawn.has(candidate)
+    and any ballot in election.ballots { ballot.approved.has(candidate) }
+}
+
+spec fn could_take(
+  election: Election,
+  earlier: [Outcome],
+  candidate: Candidate,
+  position: Int,
+) -> Bool {
+  is_standing(election, earlier, candidate) and election.allows(candidate, position)
+}
+
 // The candidate may take the next position.
 spec fn Count.is_eligible(self, candidate: Candidate) -> Bool {
-  candidate < @election.names.size
-    and not lists(@outcomes, candidate)
-    and @election.allows(candidate, @outcomes.size + 1)
-    and any ballot in @election.ballots { ballot.approved.has(candidate) }
+  could_take(@election, @outcomes, candidate, @outcomes.size + 1)
 }
 
 // These are all the eligible candidates, once each, with the levels that they would reach.
@@ -132,6 +171,18 @@ pub fn Count.new(take election: Election) -> Count {
 }
 
 pub fn Count.is_over(self) -> Bool {
+  claim result
+    == (@outcomes.size == @election.positions
+      or any outcome in @outcomes { outcome is :deadlocked(_) | :exhausted })
+
+  // Short of an unsettled tie, the count never stops while a position could still be filled.
+  claim if result and @outcomes.last() is not some(:deadlocked(_)) {
+    every position in @outcomes.size + 1
+      ..=@election.positions, candidate in 0..@election.names.size {
+        not could_take(@election, @outcomes, candidate, position)
+      }
+  }
+
   @outcomes.size >= @election.positions or @outcomes.last() is some(:deadlocked(_) | :exhausted)
 }
 
@@ -207,6 +258,7 @@ fn decide(election: Election, position: Int, contenders: [Contender]) -> Outcome
 // Decides the next position.
 pub fn Count.next_round(edit self) -> Round {
   require not @is_over()
+  proved require not @is_over()
   claim @election == old @election and @outcomes == old @outcomes + [result.outcome]
   claim result.position == @outcomes.size and result.loads_before == old @loads
 
@@ -253,4 +305,11 @@ pub fn Count.next_round(edit self) -> Round {
 
   @outcomes.push(outcome)
   Round { position, loads_before, contenders, outcome }
+}
+
+// Decides all the positions that are left.
+pub fn Count.finish(edit self) {
+  claim @is_over() and @election == old @election
+
+  while not @is_over() { _ = @next_round() }
 }

@@ -2,7 +2,7 @@ import ./election { Ballot }
 
 fn outcomes_of(take election: Election) -> List<Outcome> {
   var count = Count(election)
-  while not count.is_over() { _ = count.next_round() }
+  count.finish()
   count.outcomes
 }
 

@@ -42,6 +42,8 @@ fn row(election: Election, position: Int, outcome: Outcome) -> List<Text> {
 }
 
 pub fn text(count: Count) -> Text {
+  proved require count.is_over()
+
   rows = List.filled_by(count.outcomes.size, at => row(count.election, at + 1, count.outcomes[at]))
   unicode.format_table(rows, [:right])
 }

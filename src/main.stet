@@ -31,6 +31,13 @@ fn report(shortfall: Shortfall, message: Str) -> u8 {
 
 // Returns the exit code of a count that's over.
 fn conclude(count: Count) -> u8 {
+  proved require count.is_over()
+  claim (result == 0)
+    == (count.outcomes.size == count.election.positions
+      and every outcome in count.outcomes { outcome is :filled(_, _) })
+  claim (result == 3) == any outcome in count.outcomes { outcome is :deadlocked(_) }
+  claim result is 0 | 1 | 3
+
   if count.outcomes.last() is some(:deadlocked(tied)) {
     return report(
       :open_tie,
@@ -65,7 +72,7 @@ fn main() -> u8 {
   var count = Count(election)
   io.with_stdout(print => {
     if options.list_only {
-      while not count.is_over() { _ = count.next_round() }
+      count.finish()
     } else {
       print(worksheet.opening(count.election))
       while not count.is_over() {

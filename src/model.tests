@@ -189,7 +189,7 @@ test "a withdrawal counts as if the name had been on no ballot" (papers: Papers,
 
 fn list_of(take election: Election) -> List<Size> {
   var count = Count(election)
-  while not count.is_over() { _ = count.next_round() }
+  count.finish()
   count.outcomes.filter_map(outcome => outcome.winner())
 }
 
