@@ -259,6 +259,7 @@ fn decide(election: Election, position: Int, contenders: [Contender]) -> Outcome
 pub fn Count.next_round(edit self) -> Round {
   require not @is_over()
   proved require not @is_over()
+  claim terminates
   claim @election == old @election and @outcomes == old @outcomes + [result.outcome]
   claim result.position == @outcomes.size and result.loads_before == old @loads
 
@@ -309,7 +310,12 @@ pub fn Count.next_round(edit self) -> Round {
 
 // Decides all the positions that are left.
 pub fn Count.finish(edit self) {
+  claim terminates
   claim @is_over() and @election == old @election
 
-  while not @is_over() { _ = @next_round() }
+  while not @is_over() {
+    decreases @election.positions - @outcomes.size
+
+    _ = @next_round()
+  }
 }

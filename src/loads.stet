@@ -188,11 +188,7 @@ pub fn Loads.is_above(self, tier: Size, level: Level) -> Bool {
 // Shares one unit among the supporters who aren't above the ceiling, if there are any.
 fn Loads.share(self, support: Support, ceiling: read Level?) -> Level? {
   claim (result is none) == (@sharers_up_to(support, ceiling, support.size) == 0)
-  claim if result is some(level) {
-    level.sharers == @sharers_up_to(support, ceiling, support.size)
-      and level.total.value()
-        == @denominator.value() + @carried_up_to(support, ceiling, support.size)
-  }
+  claim if result is some(level) { @is_shared(support, ceiling, level) }
 
   var total = copy @denominator, sharers = 0
   for tier, voters in support {
@@ -208,6 +204,7 @@ fn Loads.share(self, support: Support, ceiling: read Level?) -> Level? {
 
 // Returns the level that this support would reach, or none if there are no supporters.
 pub fn Loads.solve(self, support: Support) -> Level? {
+  claim terminates
   claim (result is none) == every voters in support { voters == 0 }
   claim if result is some(found) {
     @shares_by_tier(support, found, support.size) == @denominator.value() * found.sharers
@@ -215,10 +212,17 @@ pub fn Loads.solve(self, support: Support) -> Level? {
 
   // Leaving out those above the level lowers it, which may leave others above it in turn.
   var level = try @share(support, none)
+  spec var ceiling: Level? = none
   loop {
+    invariant @is_shared(support, ceiling, level) and is_under(level, ceiling)
+    decreases level.sharers
+
+    proof level_settles(self, support, ceiling, level)
     next = @share(support, level) else panic("the least loaded supporter is below any level")
     proof shares_are_differences(self, support, level, support.size)
+    proof next.total.equals_by_value(level.total)
     if next == level { return level }
+    spec ceiling = some(level)
     level = next
   }
 }

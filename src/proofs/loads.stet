@@ -21,6 +21,98 @@ spec fn Loads.carried_up_to(self, support: Support, ceiling: Level?, count: Int)
   range_list(0, count).sum(tier => @sharers_in(support, ceiling, tier) * @numerator(tier))
 }
 
+// The level comes from sharing one unit among the supporters who aren't above the ceiling.
+spec fn Loads.is_shared(self, support: Support, ceiling: Level?, level: Level) -> Bool {
+  level.sharers == @sharers_up_to(support, ceiling, support.size)
+    and level.total.value() == @denominator.value() + @carried_up_to(support, ceiling, support.size)
+}
+
+spec fn is_under(level: Level, ceiling: Level?) -> Bool {
+  if ceiling is some(higher) { level.is_at_most(higher) }
+}
+
+// Sharing again under a level leaves someone to share, and gives a level that's no higher. It
+// either leaves more supporters out, or changes nothing.
+proof fn level_settles(loads: Loads, support: Support, ceiling: Level?, level: Level) {
+  require loads.is_shared(support, ceiling, level), is_under(level, ceiling)
+
+  spec sharers = loads.sharers_up_to(support, level, support.size)
+  spec total = loads.denominator.value() + loads.carried_up_to(support, level, support.size)
+  claim 0 < sharers <= level.sharers
+  claim total * level.sharers <= level.total.value() * sharers
+  claim if sharers == level.sharers { total == level.total.value() }
+
+  those_left_out_are_above(loads, support, ceiling, level, support.size)
+}
+
+// A lower ceiling only leaves more supporters out, and each of those carries more than it.
+proof fn those_left_out_are_above(
+  loads: Loads,
+  support: Support,
+  ceiling: Level?,
+  level: Level,
+  count: Int,
+) {
+  require count >= 0, is_under(level, ceiling)
+  decreases count
+
+  spec voters =
+    loads.sharers_up_to(support, ceiling, count) - loads.sharers_up_to(support, level, count)
+  spec carried =
+    loads.carried_up_to(support, ceiling, count) - loads.carried_up_to(support, level, count)
+  claim voters >= 0 and carried * level.sharers >= level.total.value() * voters
+  claim if voters == 0 { carried == 0 }
+
+  if count > 0 {
+    last = count - 1
+    those_left_out_are_above(loads, support, ceiling, level, last)
+    tier_is_kept_or_above(loads, support, ceiling, level, last)
+    left_out = loads.sharers_in(support, ceiling, last) - loads.sharers_in(support, level, last)
+    voters_before =
+      loads.sharers_up_to(support, ceiling, last) - loads.sharers_up_to(support, level, last)
+    carried_before =
+      loads.carried_up_to(support, ceiling, last) - loads.carried_up_to(support, level, last)
+    prove voters == voters_before + left_out
+    prove carried == carried_before + left_out * loads.numerator(last)
+  }
+}
+
+proof fn tier_is_kept_or_above(
+  loads: Loads,
+  support: Support,
+  ceiling: Level?,
+  level: Level,
+  tier: Int,
+) {
+  require is_under(level, ceiling)
+
+  spec left_out = loads.sharers_in(support, ceiling, tier) - loads.sharers_in(support, level, tier)
+  claim left_out >= 0
+    and left_out * loads.numerator(tier) * level.sharers >= level.total.value() * left_out
+
+  if ceiling is some(higher) and loads.numerator(tier) * level.sharers <= level.total.value() {
+    at_most_is_transitive(
+      loads.numerator(tier),
+      level.total.value(),
+      level.sharers,
+      higher.total.value(),
+      higher.sharers,
+    )
+  }
+}
+
+proof fn at_most_is_transitive(
+  load: Int,
+  total: Int,
+  sharers: Int,
+  higher_total: Int,
+  higher_sharers: Int,
+) {
+  require sharers > 0, higher_sharers > 0
+  require load * sharers <= total, total * higher_sharers <= higher_total * sharers
+  claim load * higher_sharers <= higher_total
+}
+
 // Each sharer takes on the level, less what that voter already carries.
 proof fn shares_are_differences(loads: Loads, support: Support, level: Level, count: Int) {
   require count >= 0
