@@ -1,8 +1,10 @@
 // The count: one round for each position, which goes to the contender with the lowest level.
 part proofs/count
 
-import ./election { Candidate, Election }
-import ./loads { Level, Loads, Support, adds_one_unit, no_support_means_no_approvals, regroup }
+import ./election { Candidate, Election, can_be_counted }
+import ./loads {
+  Level, Loads, Support, adds_one_unit, no_support_means_no_approvals, regroup, support_is_bounded,
+}
 
 // An eligible candidate in one round.
 pub data Contender { candidate: Candidate, support: Support, level: Level }
@@ -31,6 +33,7 @@ pub type Count {
   pub readonly outcomes: List<Outcome> = [],  // for each position so far
 }
   claim @loads.tiers.size == @election.ballots.size
+  claim can_be_counted(@election.ballots, @election.names.size)
 
   // The voters' loads add up exactly to the number of positions filled.
   claim @loads.adds_up_to(@election.ballots, @outcomes.count(outcome => outcome is :filled(_, _)))
@@ -164,6 +167,7 @@ spec fn Outcome.follows_from(
 }
 
 pub fn Count.new(take election: Election) -> Count {
+  proved require can_be_counted(election.ballots, election.names.size)
   claim result.election == old election and result.outcomes.is_empty()
 
   loads = Loads(election.ballots)
@@ -205,6 +209,7 @@ fn Count.contenders(self) -> List<Contender> {
 
     proof no_support_means_no_approvals(@loads, @election.ballots, candidate, support)
     if @is_listed(candidate) or not @election.admits(candidate, @outcomes.size + 1) { continue }
+    proof support_is_bounded(@loads, @election.ballots, candidate, support)
     level = @loads.solve(support) else continue
     proof regroup(@loads, @election.ballots, candidate, support, level)
     contenders.push(Contender { candidate, support, level })
@@ -260,6 +265,7 @@ pub fn Count.next_round(edit self) -> Round {
   require not @is_over()
   proved require not @is_over()
   claim terminates
+  claim never panics except ["deep recursion"]  // big.Nat multiplies by halves.
   claim @election == old @election and @outcomes == old @outcomes + [result.outcome]
   claim result.position == @outcomes.size and result.loads_before == old @loads
 
@@ -311,6 +317,7 @@ pub fn Count.next_round(edit self) -> Round {
 // Decides all the positions that are left.
 pub fn Count.finish(edit self) {
   claim terminates
+  claim never panics except ["deep recursion"]
   claim @is_over() and @election == old @election
 
   while not @is_over() {

@@ -21,6 +21,12 @@ pub data Election {
   tiebreak: List<Candidate> = [],  // The earlier of two candidates wins a tie between them.
 } where positions >= 1
 
+// The ballots only name candidates, and there are few enough voters to add up.
+pub spec fn can_be_counted(ballots: [Ballot], candidate_count: Int) -> Bool {
+  ballots.sum(ballot => ballot.voters) <= Int.max_value()
+    and every ballot in ballots, candidate in ballot.approved { candidate < candidate_count }
+}
+
 // Returns the group that a position is reserved for, or none if it's open.
 pub fn Election.reserved_for(self, position: Int) -> Str? {
   claim (result is none)

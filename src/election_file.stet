@@ -1,6 +1,6 @@
 // Reads the clerk's file, whose format README.md describes.
 import unicode
-import ./election { Ballot, Candidate, Election, Reservation }
+import ./election { Ballot, Candidate, Election, Reservation, can_be_counted }
 
 pub data Mistake { line_number: Int?, message: Text }
 
@@ -95,7 +95,15 @@ fn Line.check_printable(self, name: Str) {
 // Each candidate, by a key that ignores case and how an accent was typed.
 type Roll = Map<Text, Candidate>
 
+spec fn is_on(roll: Roll, candidate: Candidate) -> Bool {
+  any _, one in roll { one == candidate }
+}
+
 fn Line.read_roll(self) -> Roll {
+  claim if succeeds {
+    every _, candidate in result { candidate < @read_names().size }
+  }
+
   var roll = Roll()
   for candidate, name in @read_names() {
     @check_printable(name)
@@ -110,6 +118,11 @@ fn Line.read_roll(self) -> Roll {
 
 // Returns the candidates that the line names, in its order.
 fn Line.read_candidates(self, roll: Roll) -> List<Candidate> {
+  claim if succeeds { result.all_distinct(candidate => candidate) }
+  claim if succeeds {
+    every candidate in result { is_on(roll, candidate) }
+  }
+
   var named = Set<Candidate>()
   for name in @read_names() {
     candidate = roll.get(unicode.name_key(name)) else fail @mistake("\"{name}\" isn't a candidate")
@@ -121,14 +134,28 @@ fn Line.read_candidates(self, roll: Roll) -> List<Candidate> {
 
 // Ballots that approve the same candidates are put together, where the first of them was.
 fn read_ballots(lines: [Line], roll: Roll) -> List<Ballot> {
+  claim if succeeds { result.sum(ballot => ballot.voters) <= Int.max_value() }
+  claim if succeeds {
+    every ballot in result, candidate in ballot.approved { is_on(roll, candidate) }
+  }
+
   var voters_by_choice = Map<List<Candidate>, Int>(), all_voters = 0
   for line in lines {
+    invariant voters_by_choice.values().sum() == all_voters
+    invariant every approved, voters in voters_by_choice {
+      voters >= 1
+        and (every i in 1..approved.size { approved[i - 1] < approved[i] })
+        and every candidate in approved { is_on(roll, candidate) }
+    }
+
     voters = line.read_number(line.heading, "a number of voters")
     all_voters = all_voters.checked_add(voters) else fail line.mistake("there are too many voters")
     voters_by_choice.get_or_insert(line.read_candidates(roll).sorted(), 0) += voters
   }
 
-  voters_by_choice.map((approved, voters) => Ballot { voters, approved })
+  var ballots = List<Ballot>()
+  for approved, voters in voters_by_choice { ballots.push(Ballot { voters, approved }) }
+  ballots
 }
 
 // Reads a line such as "reserved 2, 4 for youth: Ann, Bo".
@@ -161,6 +188,8 @@ fn read_reservations(lines: [Line], roll: Roll, last_position: Int) -> List<Rese
 }
 
 pub fn parse(file: [u8]) -> Election {
+  claim if succeeds { can_be_counted(result.ballots, result.names.size) }
+
   sections = read_sections(file)
   size_line = sections.positions else fail missing("positions")
   positions = size_line.read_number(size_line.body, "a number of positions")

@@ -2,7 +2,7 @@
 part proofs/loads
 
 import big { Nat }
-import ./election { Ballot, Candidate, Voters }
+import ./election { Ballot, Candidate, Voters, can_be_counted }
 import ./fraction { Fraction }
 
 // A voter's load is 0, or the level of the latest winner who raised it. So voters fall into a few
@@ -154,6 +154,8 @@ pub fn Loads.new(ballots: [Ballot]) -> Loads {
 // Returns the support of every candidate, from one pass over the ballots.
 pub fn Loads.tally(self, ballots: [Ballot], candidate_count: Size) -> List<Support> {
   require @tiers.size == ballots.size
+  proved require can_be_counted(ballots, candidate_count)
+  claim never panics
   claim result.size == candidate_count
   claim every candidate, support in result { @is_support(ballots, candidate, support) }
 
@@ -171,6 +173,9 @@ pub fn Loads.tally(self, ballots: [Ballot], candidate_count: Size) -> List<Suppo
             + if is_counted { ballot.voters } else { 0 }
       }
 
+      proof supporters_are_bounded(self, ballots, candidate, @tiers[at], at)
+      prove ballots[..at].sum(one => one.voters) + ballot.voters <= ballots.sum(one => one.voters)
+      prove not ballot.approved[..done].has(candidate)
       supports[candidate][@tiers[at]] += ballot.voters
     }
   }
@@ -187,13 +192,17 @@ pub fn Loads.is_above(self, tier: Size, level: Level) -> Bool {
 
 // Shares one unit among the supporters who aren't above the ceiling, if there are any.
 fn Loads.share(self, support: Support, ceiling: read Level?) -> Level? {
+  proved require support.size == @numerators.size and support.sum() <= Int.max_value()
+  claim never panics except ["deep recursion"]
   claim (result is none) == (@sharers_up_to(support, ceiling, support.size) == 0)
   claim if result is some(level) { @is_shared(support, ceiling, level) }
 
   var total = copy @denominator, sharers = 0
   for tier, voters in support {
     invariant total.value() == @denominator.value() + @carried_up_to(support, ceiling, tier)
+    invariant sharers <= support[..tier].sum()
 
+    prove support[..tier].sum() + voters <= support.sum()
     if voters == 0 or (ceiling is some(level) and @is_above(tier, level)) { continue }
     total = total.add(times(@numerators[tier], voters))
     sharers += voters
@@ -204,7 +213,9 @@ fn Loads.share(self, support: Support, ceiling: read Level?) -> Level? {
 
 // Returns the level that this support would reach, or none if there are no supporters.
 pub fn Loads.solve(self, support: Support) -> Level? {
+  proved require support.size == @numerators.size and support.sum() <= Int.max_value()
   claim terminates
+  claim never panics except ["deep recursion"]
   claim (result is none) == every voters in support { voters == 0 }
   claim if result is some(found) {
     @shares_by_tier(support, found, support.size) == @denominator.value() * found.sharers
@@ -218,6 +229,7 @@ pub fn Loads.solve(self, support: Support) -> Level? {
     decreases level.sharers
 
     proof level_settles(self, support, ceiling, level)
+    prove @sharers_up_to(support, level, support.size) > 0
     next = @share(support, level) else panic("the least loaded supporter is below any level")
     proof shares_are_differences(self, support, level, support.size)
     proof next.total.equals_by_value(level.total)

@@ -240,3 +240,68 @@ pub proof fn no_support_means_no_approvals(
     if ballot.approved.has(candidate) { support[loads.tiers[at]] > 0 }
   }
 }
+
+// A candidate has no more supporters than there are voters.
+pub proof fn support_is_bounded(
+  loads: Loads,
+  ballots: [Ballot],
+  candidate: Candidate,
+  support: Support,
+) {
+  require loads.tiers.size == ballots.size, loads.is_support(ballots, candidate, support)
+  claim support.sum() <= ballots.sum(ballot => ballot.voters)
+
+  rows = range_list(0, ballots.size)
+  columns = range_list(0, support.size)
+  prove every at in rows {
+    columns.sum(tier => loads.supporters_at(ballots, candidate, tier, at))
+      == approvals_at(ballots, candidate, at)
+  } by {
+    counted_once(loads, ballots, candidate, at, support.size)
+  }
+
+  sum_by_rows_or_columns(
+    rows,
+    columns,
+    (at, tier) => loads.supporters_at(ballots, candidate, tier, at),
+    at => approvals_at(ballots, candidate, at),
+    tier => support.get(tier) else 0,
+  )
+  prove support.sum() == columns.sum(tier => support.get(tier) else 0)
+  approvals_are_bounded(ballots, candidate, ballots.size)
+}
+
+proof fn counted_once(loads: Loads, ballots: [Ballot], candidate: Candidate, at: Int, count: Int) {
+  require count >= 0
+  decreases count
+  claim range_list(0, count).sum(tier => loads.supporters_at(ballots, candidate, tier, at))
+    == if loads.tier_at(at) < count { approvals_at(ballots, candidate, at) } else { 0 }
+
+  if count > 0 { counted_once(loads, ballots, candidate, at, count - 1) }
+}
+
+proof fn approvals_are_bounded(ballots: [Ballot], candidate: Candidate, count: Int) {
+  require 0 <= count <= ballots.size
+  decreases count
+  claim range_list(0, count).sum(at => approvals_at(ballots, candidate, at))
+    <= ballots[..count].sum(ballot => ballot.voters)
+
+  if count > 0 { approvals_are_bounded(ballots, candidate, count - 1) }
+}
+
+proof fn supporters_are_bounded(
+  loads: Loads,
+  ballots: [Ballot],
+  candidate: Candidate,
+  tier: Int,
+  count: Int,
+) {
+  require 0 <= count <= ballots.size
+  decreases count
+  claim loads.supporters_up_to(ballots, candidate, tier, count)
+    <= ballots[..count].sum(ballot => ballot.voters)
+
+  if count > 0 {
+    supporters_are_bounded(loads, ballots, candidate, tier, count - 1)
+  }
+}
