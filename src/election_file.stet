@@ -70,7 +70,7 @@ fn missing(heading: Str) -> Mistake {
 
 // `what` says what the number is, for a message.
 fn Line.read_number(self, text: Str, what: Str) -> Int {
-  claim if succeeds { result >= 1 }
+  claim if succeeds { result >= 1 and parsed_int(text) == result }
 
   is_digits = not text.is_empty() and text.bytes.all(byte => byte.is_digit())
   if not is_digits { fail @mistake("expected {what}, but found \"{text}\"") }
@@ -132,16 +132,20 @@ fn Line.read_candidates(self, roll: Roll) -> List<Candidate> {
   named.keys()
 }
 
+spec fn voters_on(lines: [Line]) -> Int { lines.sum(line => parsed_int(line.heading) else 0) }
+
 // Ballots that approve the same candidates are put together, where the first of them was.
 fn read_ballots(lines: [Line], roll: Roll) -> List<Ballot> {
-  claim if succeeds { result.sum(ballot => ballot.voters) <= Int.max_value() }
+  // No voter is dropped or made up.
+  claim if succeeds { result.sum(ballot => ballot.voters) == voters_on(lines) }
+  claim if succeeds { voters_on(lines) <= Int.max_value() }
   claim if succeeds {
     every ballot in result, candidate in ballot.approved { is_on(roll, candidate) }
   }
 
   var voters_by_choice = Map<List<Candidate>, Int>(), all_voters = 0
-  for line in lines {
-    invariant voters_by_choice.values().sum() == all_voters
+  for at, line in lines {
+    invariant voters_by_choice.values().sum() == all_voters and all_voters == voters_on(lines[..at])
     invariant every approved, voters in voters_by_choice {
       voters >= 1
         and (every i in 1..approved.size { approved[i - 1] < approved[i] })

@@ -79,3 +79,54 @@ test "a bad reservation is refused" {
   expect mistake_in(start + "reserved 1 for x: Bo\nreserved 2, 1 for y: Ann")
     == "4: position 1 is reserved twice"
 }
+
+const good_lines: List<Text> = [
+  "# The spring meeting",
+  "3: Zoë, Ann",
+  "",
+  "reserved 2 for youth: Bo",
+  "candidates: Ann, Bo, Zoë",
+  "2: Bo",
+  "positions: 2",
+  "1:",
+]
+
+const bad_lines: List<Text> = [
+  "Ann, Bo",
+  "Ann: 3",
+  ": Ann",
+  "0: Ann",
+  "1 2: Ann",
+  "1,000: Ann",
+  "٣: Ann",
+  "1: Di",
+  "1: Ann Bo",
+  "1: Ann,",
+  "1: Bo, Ann, BO",
+  "1: Ann # late",
+  "1: Ann 2: Bo",
+  "withdrew: Ann",
+  "withdrawn: Di",
+  "withdrawn: Bo, Bo",
+  "tiebreak: Ann, Di",
+  "reserved: Ann",
+  "reserved 0 for women: Ann",
+  "reserved 1, 1 for women: Ann",
+  "reserved 1, 3 for women: Ann",
+  "reserved 1 for women: Ann, Di",
+]
+
+test "a mistake is refused by its line's number, wherever it is" {
+  ending = each("\n", "\r\n")
+  expect mistake_in(good_lines.join(ending)) == "none"
+
+  at = each(0..=good_lines.size)
+  var lines = copy good_lines
+  lines.insert(at, bad_lines[each(0..bad_lines.size)])
+  expect mistake_in(lines.join(ending)).starts_with("{at + 1}: ")
+}
+
+test "no declaration can be replaced by a second one" {
+  line = each("positions: 2", "candidates: Ann", "withdrawn: Ann", "tiebreak: Ann")
+  expect mistake_in("{line}\n\n{line.upper_ascii()}").starts_with("3: ")
+}
