@@ -32,6 +32,8 @@
 - A reservation may have no members. Its positions are then vacant.
 - The file is refused for a name that isn't a candidate's, a name that's twice on one line, a
   repeated heading, or a position that's reserved twice or is past the end of the list.
+- The file is also refused for any other line break than LF or CR LF inside a line, such as a form
+  feed, since a ballot after it could hide in a comment.
 - Names match however their accents were typed, and are printed as the `candidates:` line has them.
   They can't hold a comma or a control character, and a group's name can't hold a colon.
 - The worksheet puts equal ballots together, and numbers them in the order that they first appear.

@@ -25,7 +25,9 @@ fn read_line(number: Int, bytes: [u8]) -> Line? {
   trimmed = unicode.trim(text)
 
   // Checked before comments, since an editor may show what follows such a character as a new line.
-  if trimmed.chars.any(char => char is '\r' | '\u{85}' | '\u{2028}' | '\u{2029}') {
+  if trimmed.chars.any(
+    char => char is '\u{b}' | '\u{c}' | '\r' | '\u{85}' | '\u{2028}' | '\u{2029}'
+  ) {
     fail Mistake { line_number: number, message: "lines have to end with LF or CR LF" }
   }
 

@@ -47,7 +47,8 @@ test "a bad ballot is refused" {
 }
 
 test "a ballot can't hide in a comment" {
-  expect mistake_in(start + "# late\r9: Bo") == "3: lines have to end with LF or CR LF"
+  line_break = each("\r", "\u{b}", "\u{c}", "\u{85}", "\u{2028}", "\u{2029}")
+  expect mistake_in(start + "# late{line_break}9: Bo") == "3: lines have to end with LF or CR LF"
 }
 
 test "a bad declaration is refused" {
