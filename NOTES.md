@@ -36,5 +36,7 @@
   feed, since a ballot after it could hide in a comment.
 - Names match however their accents were typed, and are printed as the `candidates:` line has them.
   They can't hold a comma or a control character, and a group's name can't hold a colon.
+- No candidate can be called (nobody), (none declared), (vacant) or (undecided), which are printed
+  where there's no name.
 - The worksheet puts equal ballots together, and numbers them in the order that they first appear.
 - The number of positions, and of voters in all, can be at most 2^63 - 1. Fractions have no limit.

@@ -3,6 +3,14 @@
 // A place in the election's list of names.
 pub type Candidate = Size
 
+// What's printed where there's no name. No candidate can be called any of these.
+pub table Placeholder | words: Str {
+  nobody              | "(nobody)"
+  no_tiebreak         | "(none declared)"
+  vacant              | "(vacant)"
+  undecided           | "(undecided)"
+}
+
 pub type Voters = Int where it >= 1
 
 // All the voters who approved the same candidates.

@@ -1,6 +1,6 @@
 // Reads the clerk's file, whose format README.md describes.
 import unicode
-import ./election { Ballot, Candidate, Election, Reservation, can_be_counted }
+import ./election { Ballot, Candidate, Election, Placeholder, Reservation, can_be_counted }
 
 pub data Mistake { line_number: Int?, message: Text }
 
@@ -110,6 +110,10 @@ fn Line.read_roll(self) -> Roll {
   for candidate, name in @read_names() {
     @check_printable(name)
     key = unicode.name_key(name)
+    if Placeholder.all.any(placeholder => placeholder.words == key) {
+      fail @mistake("\"{name}\" can't be a name, since it's printed where there is none")
+    }
+
     if roll.has(key) { fail @mistake("\"{name}\" is named twice") }
     roll[key] = candidate
   }

@@ -65,6 +65,13 @@ test "a bad declaration is refused" {
     == "2: a name has a tab or another control character in it"
 }
 
+test "no candidate can be mistaken for a blank ballot or an empty position" {
+  name = each("(nobody)", "(Nobody)", "(none declared)", "(vacant)", "(undecided)")
+  expect mistake_in("positions: 1\ncandidates: Ann, {name}")
+    == "2: \"{name}\" can't be a name, since it's printed where there is none"
+  expect mistake_in("positions: 1\ncandidates: Nobody, Vacant, (none of the above)") == "none"
+}
+
 test "a reservation has its positions, its group and the members" {
   expect parse(start + "Reserved 2,1 for Work for All: Bo, Ann").reservations
     == [Reservation { positions: [2, 1], group: "Work for All", members: [1, 0] }]

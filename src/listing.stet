@@ -1,13 +1,13 @@
 // The ordered list, as it's printed.
 import unicode
 import ./count { Count, Outcome }
-import ./election { Election }
+import ./election { Election, Placeholder }
 
 fn holder(election: Election, outcome: Outcome) -> Text {
   match outcome {
     :filled(winner, _) => election.names[winner]
-    :deadlocked(_) => "(undecided)"
-    :vacant | :exhausted => "(vacant)"
+    :deadlocked(_) => Placeholder.undecided.words
+    :vacant | :exhausted => Placeholder.vacant.words
   }
 }
 

@@ -1,7 +1,7 @@
 // The worksheet, which has all that an observer needs to repeat the count by hand.
 import unicode
 import ./count { Contender, Count, Round }
-import ./election { Election }
+import ./election { Candidate, Election, Placeholder }
 import ./loads { Headcount }
 
 const method = """
@@ -32,6 +32,10 @@ fn indented(block: Str) -> Text {
   block.lines().map(line => if line.is_empty() { "\n" } else { "  {line}\n" }).join("")
 }
 
+fn names_or(election: Election, candidates: [Candidate], placeholder: Placeholder) -> Text {
+  if candidates.is_empty() { placeholder.words } else { election.names_of(candidates) }
+}
+
 fn declarations(election: Election) -> Text {
   var text = "Positions: {election.positions}\nCandidates: {election.names.join(", ")}\n"
   if not election.withdrawn.is_empty() {
@@ -40,33 +44,18 @@ fn declarations(election: Election) -> Text {
 
   for reservation in election.reservations {
     positions = reservation.positions.map(position => "{position}").join(", ")
-    members = if reservation.members.is_empty() {
-      "(nobody)"
-    } else {
-      election.names_of(reservation.members)
-    }
-
+    members = names_or(election, reservation.members, :nobody)
     text.add("Reserved {positions} for {reservation.group}: {members}\n")
   }
 
-  tiebreak = if election.tiebreak.is_empty() {
-    "(none declared)"
-  } else {
-    election.names_of(election.tiebreak)
-  }
-
+  tiebreak = names_or(election, election.tiebreak, :no_tiebreak)
   text + "Tiebreak: {tiebreak}\n"
 }
 
 fn ballot_table(election: Election) -> Text {
   var rows: List<List<Text>> = [["Ballot", "Voters", "Approves"]]
   for at, ballot in election.ballots {
-    approved = if ballot.approved.is_empty() {
-      "(nobody)"
-    } else {
-      election.names_of(ballot.approved)
-    }
-
+    approved = names_or(election, ballot.approved, :nobody)
     rows.push(["{at + 1}", "{ballot.voters}", approved])
   }
 
