@@ -255,20 +255,40 @@ pub fn Loads.raise(edit self, ballots: [Ballot], winner: Candidate, level: Level
 }
 
 // Returns the load of each voter in the tier.
-pub fn Loads.of_tier(self, tier: Size) -> Fraction { Fraction(@numerators[tier], @denominator) }
+pub fn Loads.of_tier(self, tier: Size) -> Fraction {
+  claim result.equals(@numerator(tier), @denominator.value())
+
+  Fraction(@numerators[tier], @denominator)
+}
 
 // Returns what this many voters in the tier carry together.
 pub fn Loads.of_voters(self, tier: Size, voters: Headcount) -> Fraction {
+  claim result.equals(voters * @numerator(tier), @denominator.value())
+
   Fraction(times(@numerators[tier], voters), @denominator)
+}
+
+// What the voters in the first `count` tiers carry together.
+pub spec fn Loads.carried_by(self, voters_by_tier: [Headcount], count: Int) -> Int {
+  range_list(0, count).sum(tier => (voters_by_tier.get(tier) else 0) * @numerator(tier))
 }
 
 // Returns what these voters carry together, given how many are in each tier.
 pub fn Loads.of_all(self, voters_by_tier: [Headcount]) -> Fraction {
+  claim result.equals(@carried_by(voters_by_tier, voters_by_tier.size), @denominator.value())
+
   var total = Nat.zero()
-  for tier, voters in voters_by_tier { total = total.add(times(@numerators[tier], voters)) }
+  for tier, voters in voters_by_tier {
+    invariant total.value() == @carried_by(voters_by_tier, tier)
+
+    total = total.add(times(@numerators[tier], voters))
+  }
+
   Fraction(total, @denominator)
 }
 
 pub fn Loads.of_level(self, level: Level) -> Fraction {
+  claim result.equals(level.total.value(), @denominator.value() * level.sharers)
+
   Fraction(level.total, times(@denominator, level.sharers))
 }
