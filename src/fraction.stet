@@ -64,8 +64,6 @@ pub fn Fraction.rounded(self, places: Size) -> Text {
 
   unpadded = @nearest(places).decimal()
   digits = unpadded.pad_start(places + 1, '0')
-  proof decimal_back(@nearest(places).value())
-  prove digits.bytes == repeated_byte('0', digits.size - unpadded.size) + unpadded.bytes
   proof leading_zeros_add_nothing(digits.size - unpadded.size, unpadded.bytes)
   point = digits.size - places
   "{digits[..point]}.{digits[point..]}"
@@ -92,7 +90,6 @@ pub Fraction is Shown {
     claim reads_as(result, @numerator.value(), @denominator.value())
 
     proof decimal_back(@numerator.value())
-    proof decimal_back(@denominator.value())
     if @denominator.to_u64() == 1 { return @numerator.decimal() }
     "{@numerator.decimal()}/{@denominator.decimal()}"
   }

@@ -202,7 +202,6 @@ fn Loads.share(self, support: Support, ceiling: read Level?) -> Level? {
     invariant total.value() == @denominator.value() + @carried_up_to(support, ceiling, tier)
     invariant sharers <= support[..tier].sum()
 
-    prove support[..tier].sum() + voters <= support.sum()
     if voters == 0 or (ceiling is some(level) and @is_above(tier, level)) { continue }
     total = total.add(times(@numerators[tier], voters))
     sharers += voters
@@ -225,11 +224,12 @@ pub fn Loads.solve(self, support: Support) -> Level? {
   var level = try @share(support, none)
   spec var ceiling: Level? = none
   loop {
+    // Each level is shared under the one before it, and is no higher. So nobody who was left out
+    // comes back in, and each pass but the last leaves someone more out.
     invariant @is_shared(support, ceiling, level) and is_under(level, ceiling)
     decreases level.sharers
 
     proof level_settles(self, support, ceiling, level)
-    prove @sharers_up_to(support, level, support.size) > 0
     next = @share(support, level) else panic("the least loaded supporter is below any level")
     proof shares_are_differences(self, support, level, support.size)
     proof next.total.equals_by_value(level.total)

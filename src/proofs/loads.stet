@@ -127,8 +127,6 @@ proof fn shares_are_differences(loads: Loads, support: Support, level: Level, co
     sharers = loads.sharers_in(support, level, last)
     share = (support.get(last) else 0) * loads.rise(last, level)
     prove share == level.total.value() * sharers - level.sharers * (sharers * loads.numerator(last))
-    prove loads.sharers_up_to(support, level, count)
-      == loads.sharers_up_to(support, level, last) + sharers
   }
 }
 
@@ -268,7 +266,6 @@ pub proof fn support_is_bounded(
     tier => support.get(tier) else 0,
   )
   prove support.sum() == columns.sum(tier => support.get(tier) else 0)
-  approvals_are_bounded(ballots, candidate, ballots.size)
 }
 
 proof fn counted_once(loads: Loads, ballots: [Ballot], candidate: Candidate, at: Int, count: Int) {
@@ -278,15 +275,6 @@ proof fn counted_once(loads: Loads, ballots: [Ballot], candidate: Candidate, at:
     == if loads.tier_at(at) < count { approvals_at(ballots, candidate, at) } else { 0 }
 
   if count > 0 { counted_once(loads, ballots, candidate, at, count - 1) }
-}
-
-proof fn approvals_are_bounded(ballots: [Ballot], candidate: Candidate, count: Int) {
-  require 0 <= count <= ballots.size
-  decreases count
-  claim range_list(0, count).sum(at => approvals_at(ballots, candidate, at))
-    <= ballots[..count].sum(ballot => ballot.voters)
-
-  if count > 0 { approvals_are_bounded(ballots, candidate, count - 1) }
 }
 
 proof fn supporters_are_bounded(
