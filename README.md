@@ -60,7 +60,7 @@ The fractions grow with each round, so it's about 25 MB long.
 
 ## What's proved
 
-These hold for every round that finishes, of any election, once its file has been read:
+These hold for every round of any election, once its file has been read:
 
 - The voters' loads add up exactly to the number of positions filled.
 - Every eligible candidate contends, and nobody else. Bringing a contender's supporters up to that
@@ -72,11 +72,36 @@ These hold for every round that finishes, of any election, once its file has bee
 - Nobody is listed twice, or after withdrawing, or in a position that's reserved for others.
 - No voter's load goes down, and it only goes up for a winner whom that voter approved.
 
+These hold for the count as a whole:
+
+- It never goes on past the last position, or past a tie that the tiebreak doesn't settle. Short of
+  such a tie, it never stops while a position could still be filled.
+- Every round finishes without a panic, for any file that's accepted, and the count takes at most
+  one round for each position. That supposes enough memory and stack, and says nothing of how long
+  a round takes.
+- The list is only printed once the count is over. If the output could be written, the exit code is
+  then 0 just if every position is filled, 3 just if the count stopped at a tie, and otherwise 1.
+
+These hold for parts of the reading and the printing:
+
+- When equal ballots are put together, the voters add up to the numbers on the ballot lines. Picking
+  out those lines, and keeping each voter with the right names, is only tested.
+- The text of a fraction has exactly the value of the load, level or sum that it was made from, and
+  its decimal is the nearest one. The common factor that reduces it is checked on every call, and a
+  wrong one would only leave it unreduced. Which figure goes where on the worksheet is only tested.
+
+The proofs rely on the claims of Stet's own libraries, such as those for big numbers.
+
 ## What's only tested
 
-- Reading the file, ending the count at the right round, and all that's printed, including how
-  fractions are reduced and ties are announced. test/observer.py rechecks 400 worksheets from their
-  text alone, and src/model.tests compares each round with a slow model.
-- That every round finishes.
+- The rest of reading the file, including that a mistake is refused by its line and never causes a
+  panic.
+- The rest of what's printed, including that ties are announced, that fractions are in their lowest
+  terms, and that printing never panics. test/observer.py writes 400 random elections to files. It
+  checks that each worksheet repeats the file's declarations and ballots, and then rechecks the
+  rounds and every word of the list from the worksheet alone.
+- That a withdrawal counts as if the name had been on no ballot. src/model.tests counts both ways,
+  and also compares each round with a slow model. It uses five candidates, up to three groups and
+  any number of withdrawals.
 - That on a list with no reservations, voters who agree get their share of each top part of it.
 - That the order of the ballots and of the `candidates:` line doesn't change who is listed where.
