@@ -72,6 +72,16 @@ test "no candidate can be mistaken for a blank ballot or an empty position" {
   expect mistake_in("positions: 1\ncandidates: Nobody, Vacant, (none of the above)") == "none"
 }
 
+test "nobody can be a candidate twice, under names that print alike" {
+  again = each("Ann\u{a0}Lee", "Ann  Lee", "Ann Lee\u{200b}")
+  expect mistake_in("positions: 2\ncandidates: Ann Lee, Bo, {again}")
+    == "2: \"{again}\" is named twice"
+}
+
+test "a name has to have something to print" {
+  expect mistake_in("positions: 1\ncandidates: Ann, \u{200b}") == "2: a name is invisible"
+}
+
 test "a reservation has its positions, its group and the members" {
   expect parse(start + "Reserved 2,1 for Work for All: Bo, Ann").reservations
     == [Reservation { positions: [2, 1], group: "Work for All", members: [1, 0] }]
