@@ -78,6 +78,78 @@ test "nobody can be a candidate twice, under names that print alike" {
     == "2: \"{again}\" is named twice"
 }
 
+// Returns the characters with a Unicode property, apart from those that no name may hold.
+fn allowed_with(property: Str) -> List<Char> {
+  var chars = List<Char>()
+  ranges = unicode.property_ranges(property) else panic("Unicode has this property")
+  for range in ranges.chunks(2) {
+    for code in range[0]..=range[1] {
+      if Char.of(u32(code)) is some(char) and not char.is_unsafe_to_print() { chars.push(char) }
+    }
+  }
+
+  chars
+}
+
+// Returns ways to type a name that a reader would take for the same name.
+fn lookalikes(name: Str) -> List<Text> {
+  var typed = List<Text>()
+  for space in allowed_with("White_Space") {
+    typed.push(name.replace(" ", "{space}"))
+    typed.push(name.replace(" ", " {space}"))
+  }
+
+  for hidden in allowed_with("Default_Ignorable_Code_Point") {
+    typed.push("{hidden} {name}{hidden}")
+    typed.push(name.replace(" ", " {hidden} "))
+    typed.push(name.chars.map(char => "{char}").join("{hidden}"))
+  }
+
+  typed
+}
+
+// Two spellings are one candidate on every line that can name one.
+fn expect_one_candidate(declared: Str, typed: Str) {
+  file = """
+    positions: 1
+    candidates: Bo, {declared}
+    withdrawn: {typed}
+    reserved 1 for youth: {typed}
+    tiebreak: {typed}
+    2: {typed}
+    3: {declared}
+    """
+  expect parse(file) == Election {
+    names: ["Bo", declared],
+    positions: 1,
+    ballots: [Ballot { voters: 5, approved: [1] }],
+    withdrawn: [1],
+    reservations: [Reservation { positions: [1], group: "youth", members: [1] }],
+    tiebreak: [1],
+  }
+
+  expect mistake_in("positions: 1\ncandidates: {declared}, {typed}").ends_with("is named twice")
+}
+
+test "spacing and invisible characters never make a different name" {
+  for typed in lookalikes("Zoe\u{308} Lee") {
+    expect_one_candidate("Zoë Lee", typed)
+    expect_one_candidate(typed, "Zoë Lee")
+  }
+
+  for name in lookalikes("(none declared)") + lookalikes("") {
+    expect mistake_in("positions: 1\ncandidates: Ann, {name}").starts_with("2: ")
+  }
+}
+
+test "names that a reader can tell apart are different candidates" {
+  expect mistake_in("positions: 1\ncandidates: Ann Lee, AnnLee, An nLee, Ann-Lee, Ann Lée")
+    == "none"
+
+  // This ballot is shown as one for 21.
+  expect mistake_in("positions: 1\ncandidates: 12, 21\n1: \u{202e}12").starts_with("3: ")
+}
+
 test "a name has to have something to print" {
   expect mistake_in("positions: 1\ncandidates: Ann, \u{200b}") == "2: a name is invisible"
 }
