@@ -34,8 +34,9 @@
   repeated heading, or a position that's reserved twice or is past the end of the list.
 - The file is also refused for any other line break than LF or CR LF inside a line, such as a form
   feed, since a ballot after it could hide in a comment.
-- Names match however their accents were typed, and are printed as the `candidates:` line has them.
-  They can't hold a comma or a control character, and a group's name can't hold a colon.
+- Names match however their accents were typed, whatever spaces are between their words, and with
+  or without invisible characters. They're printed as the `candidates:` line has them.
+- A name can't be invisible, or hold a comma or a control character. A group's can't hold a colon.
 - No candidate can be called (nobody), (none declared), (vacant) or (undecided), which are printed
   where there's no name.
 - The worksheet puts equal ballots together, and numbers them in the order that they first appear.

@@ -94,7 +94,20 @@ fn Line.check_printable(self, name: Str) {
   }
 }
 
-// Each candidate, by a key that ignores case and how an accent was typed.
+// Spellings have the same key if they differ only in case, spacing, invisible characters or how an
+// accent was typed. A direction mark stays in the key, since it changes how the rest is shown.
+fn key_of(name: Str) -> Text {
+  var visible = ""
+  for char in name.chars {
+    if char.is_unsafe_to_print() or not unicode.is_default_ignorable(char) {
+      visible.push_char(char)
+    }
+  }
+
+  unicode.name_key(unicode.words(visible).join(" "))
+}
+
+// Each candidate, by the key of the name.
 type Roll = Map<Text, Candidate>
 
 spec fn is_on(roll: Roll, candidate: Candidate) -> Bool {
@@ -109,7 +122,8 @@ fn Line.read_roll(self) -> Roll {
   var roll = Roll()
   for candidate, name in @read_names() {
     @check_printable(name)
-    key = unicode.name_key(name)
+    key = key_of(name)
+    if key.is_empty() { fail @mistake("a name is invisible") }
     if Placeholder.all.any(placeholder => placeholder.words == key) {
       fail @mistake("\"{name}\" can't be a name, since it's printed where there is none")
     }
@@ -131,7 +145,7 @@ fn Line.read_candidates(self, roll: Roll) -> List<Candidate> {
 
   var named = Set<Candidate>()
   for name in @read_names() {
-    candidate = roll.get(unicode.name_key(name)) else fail @mistake("\"{name}\" isn't a candidate")
+    candidate = roll.get(key_of(name)) else fail @mistake("\"{name}\" isn't a candidate")
     if not named.add(candidate) { fail @mistake("\"{name}\" is named twice") }
   }
 
