@@ -142,6 +142,15 @@ test "spacing and invisible characters never make a different name" {
   }
 }
 
+test "a Turkish name matches in capitals" {
+  expect_one_candidate("Işık", "IŞIK")
+  expect_one_candidate("Ali", "ALİ")
+}
+
+test "a ballot in capitals is never guessed to be for one of two candidates" {
+  expect mistake_in("positions: 1\ncandidates: Sıla, Sila\n5: SILA") == "2: \"Sila\" is named twice"
+}
+
 test "names that a reader can tell apart are different candidates" {
   expect mistake_in("positions: 1\ncandidates: Ann Lee, AnnLee, An nLee, Ann-Lee, Ann Lée")
     == "none"
