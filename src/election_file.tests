@@ -147,6 +147,17 @@ test "a Turkish name matches in capitals" {
   expect_one_candidate("Ali", "ALİ")
 }
 
+test "every letter matches in every case, by Unicode's rules and by the Turkish ones" {
+  for letter in allowed_with("Cased") {
+    name = "A{letter}a {letter}"
+    expect_one_candidate(name, unicode.upper(name))
+    expect_one_candidate(name, unicode.lower(name))
+    expect_one_candidate(name, unicode.upper(name.replace("i", "İ")))
+    expect_one_candidate(name, unicode.lower(name.replace("I", "ı").replace("İ", "i")))
+    expect_one_candidate(name, unicode.nfd(unicode.upper(name)))
+  }
+}
+
 test "a ballot in capitals is never guessed to be for one of two candidates" {
   expect mistake_in("positions: 1\ncandidates: Sıla, Sila\n5: SILA") == "2: \"Sila\" is named twice"
 }
