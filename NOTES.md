@@ -36,6 +36,8 @@
   feed, since a ballot after it could hide in a comment.
 - Names match however their accents were typed, whatever spaces are between their words, and with
   or without invisible characters. They're printed as the `candidates:` line has them.
+- Letters that can share a capital are the same letter, such as ß and ss, or the Turkish ı and i.
+  So Sıla and Sila can only both stand with something more in their names, such as an initial.
 - A name can't be invisible, or hold a comma or a control character. A group's can't hold a colon.
 - No candidate can be called (nobody), (none declared), (vacant) or (undecided), which are printed
   where there's no name.

@@ -104,7 +104,9 @@ fn key_of(name: Str) -> Text {
     }
   }
 
-  unicode.name_key(unicode.words(visible).join(" "))
+  // I is the capital of both i and the Turkish ı, and in Turkish the capital of i is İ. So all four
+  // have to be one letter. name_key leaves İ as an i with a second dot.
+  unicode.name_key(unicode.words(visible).join(" ").replace("ı", "i")).replace("i\u{307}", "i")
 }
 
 // Each candidate, by the key of the name.
