@@ -51,6 +51,12 @@ test "a ballot can't hide in a comment" {
   expect mistake_in(start + "# late{line_break}9: Bo") == "3: lines have to end with LF or CR LF"
 }
 
+test "a ballot can't hide behind a terminal's control codes" {
+  // A terminal shows "9: Bo" on a line of its own, after a backspace or the code for a new line.
+  comment = each("#\u{8}9: Bo", "# late\u{1b}E9: Bo")
+  expect mistake_in(start + comment) == "3: this line has a control character in it"
+}
+
 test "a bad declaration is refused" {
   expect mistake_in("") == "0: there's no \"positions:\" line"
   expect mistake_in("positions: 1") == "0: there's no \"candidates:\" line"
