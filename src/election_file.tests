@@ -57,6 +57,16 @@ test "a ballot can't hide behind a terminal's control codes" {
   expect mistake_in(start + comment) == "3: this line has a control character in it"
 }
 
+test "a comment may hold any text, and no control character but a tab" {
+  for code in 0..=0x30ff {
+    char = Char.of(u32(code)) else panic("the surrogates come later")
+    if char == '\n' { continue }
+    is_control = unicode.category(char) is :control | :line_separator | :paragraph_separator
+    mistake = mistake_in(start + "# late{char}9: Bo")
+    expect if is_control and char != '\t' { mistake.starts_with("3: ") } else { mistake == "none" }
+  }
+}
+
 test "a bad declaration is refused" {
   expect mistake_in("") == "0: there's no \"positions:\" line"
   expect mistake_in("positions: 1") == "0: there's no \"candidates:\" line"
