@@ -33,7 +33,8 @@
 - The file is refused for a name that isn't a candidate's, a name that's twice on one line, a
   repeated heading, or a position that's reserved twice or is past the end of the list.
 - The file is also refused for any other line break than LF or CR LF inside a line, such as a form
-  feed, since a ballot after it could hide in a comment.
+  feed, and for any control character but a tab in a comment. Either could make part of a comment
+  look like a ballot.
 - Names match however their accents were typed, whatever spaces are between their words, and with
   or without invisible characters. They're printed as the `candidates:` line has them.
 - Letters that can share a capital are the same letter, such as ß and ss, or the Turkish ı and i.

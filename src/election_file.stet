@@ -31,7 +31,16 @@ fn read_line(number: Int, bytes: [u8]) -> Line? {
     fail Mistake { line_number: number, message: "lines have to end with LF or CR LF" }
   }
 
-  if trimmed.is_empty() or trimmed.starts_with("#") { return none }
+  if trimmed.is_empty() { return none }
+  if trimmed.starts_with("#") {
+    // A backspace or an escape code could make a terminal show the comment as a ballot.
+    if trimmed.chars.any(char => char != '\t' and unicode.category(char) is :control) {
+      fail Mistake { line_number: number, message: "this line has a control character in it" }
+    }
+
+    return none
+  }
+
   (heading, some(body)) = trimmed.cut(':')
     else fail Mistake { line_number: number, message: "expected a colon, as in \"3: Ann, Bo\"" }
   Line { number, heading: unicode.trim(heading), body: unicode.trim(body) }
