@@ -12,6 +12,20 @@
    A clerk whose rules open it can delete the reservation and count again.
 3. **What can be declared as the tiebreak?** An order of candidates, such as one drawn by lot. If
    it doesn't name all who are tied, the count stops at the tie.
+4. **Should the file declare how many voted?** It doesn't, so a file that's cut short or has a line
+   pasted twice can be counted without a warning. A second `9: Dev` in examples/board.txt puts Dev
+   first. The clerk has to compare the worksheet's total with the ballots, and `--list-only` shows
+   no total. A `voters: N` line would let the command refuse such a file.
+5. **Should a name be able to hold a comma?** Every comma separates two names, even inside quotes.
+   So `Al King, Jr.` is two candidates, who tie, and take two positions if the tiebreak has the
+   same words. Quoted names would allow a comma, but one without quotes would still go unnoticed.
+6. **May two lines reserve positions for the same group, with different members?** They may, and
+   each position follows its own line. After `reserved 2 for youth: Eli, Fay`, a line
+   `reserved 4 for youth:` has no members, so position 4 stays vacant even if Fay is left. Refusing
+   that would catch the slip, but each set of members would then need its own group name.
+7. **Should names that only resemble each other be refused?** O'Neil and O’Neil are two candidates
+   if both are declared, and so is Ann with a Latin and with a Cyrillic A. One person could be
+   listed twice that way. Refusing them would take a table of similar characters.
 
 ## What must always hold
 1. After every round, the voters' loads add up exactly to the number of positions filled.
