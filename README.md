@@ -34,8 +34,11 @@ Give `-` as the file to read standard input.
 | `tiebreak: NAMES` | Of those in a tie, the one who's first here wins. Unless it names all of them, the count stops. |
 | `N: NAMES` | N voters approved these candidates. With no names, their ballots were blank. |
 
-The file is UTF-8, and its lines may be in any order. Names are separated by commas, and their case
-doesn't matter. A line that starts with `#` is a comment.
+The file is UTF-8, and its lines may be in any order. Names are separated by commas, so a name can't
+hold one, even in quotes. Their case doesn't matter. A line that starts with `#` is a comment.
+
+Nothing in the file shows whether it's complete, so compare the worksheet's total of voters with
+the number of ballots that were cast.
 
 ## The result
 
@@ -54,18 +57,20 @@ and the loads afterward. [examples/board.out](examples/board.out) has all of it.
 | 2 | The file or the command line has a mistake, or the file can't be read. Nothing is counted. |
 | 3 | The count stopped at a tie that no declared tiebreak settles. |
 | 4 | The output couldn't be written. |
+| 141 | The output went to a pipe that was closed early, as by `head`. |
 
 A worksheet for 100 candidates, 100 positions and 100,000 different ballots takes about two seconds.
 The fractions grow with each round, so it's about 25 MB long.
 
 ## What's proved
 
-These hold for every round of any election, once its file has been read:
+These hold for every round of any election, once its file has been read. They take each name on
+the `candidates:` line to be a different person.
 
 - The voters' loads add up exactly to the number of positions filled.
-- Every eligible candidate contends, and nobody else. Bringing a contender's supporters up to that
-  contender's level takes exactly one unit. Those who are above it already stay where they are
-  (see [NOTES.md](NOTES.md)).
+- Every eligible candidate contends, and nobody else. One whom nobody approved isn't eligible.
+- Bringing a contender's supporters up to that contender's level takes exactly one unit. Those who
+  are above it already stay where they are (see [NOTES.md](NOTES.md)).
 - The winner has the lowest level. A round leaves its position vacant only if nobody is eligible.
 - A round's outcome names exactly those who share the lowest level. If there are several, the
   first of them in the tiebreak wins, or nobody does if it doesn't name them all.
@@ -79,13 +84,15 @@ These hold for the count as a whole:
 - Every round finishes without a panic, for any file that's accepted, and the count takes at most
   one round for each position. That supposes enough memory and stack, and says nothing of how long
   a round takes.
-- The list is only printed once the count is over. If the output could be written, the exit code is
-  then 0 just if every position is filled, 3 just if the count stopped at a tie, and otherwise 1.
+- The list is only printed once the count is over. The exit code that's then chosen is 0 just if
+  every position is filled, 3 just if the count stopped at a tie, and otherwise 1. That the printed
+  list is the count's, and that the command exits with that code, is only tested.
 
 These hold for parts of the reading and the printing:
 
 - When equal ballots are put together, the voters add up to the numbers on the ballot lines. Picking
-  out those lines, and keeping each voter with the right names, is only tested.
+  out those lines, keeping each voter with the right names, and handing them all to the count are
+  only tested.
 - The text of a fraction has exactly the value of the load, level or sum that it was made from, and
   its decimal is the nearest one. The common factor that reduces it is checked on every call, and a
   wrong one would only leave it unreduced. Which figure goes where on the worksheet is only tested.
@@ -96,6 +103,8 @@ The proofs rely on the claims of Stet's own libraries, such as those for big num
 
 - The rest of reading the file, including that a mistake is refused by its line and never causes a
   panic.
+- Which spellings are the same name. The tests try every cased letter, space and invisible character
+  in Unicode.
 - The rest of what's printed, including that ties are announced, that fractions are in their lowest
   terms, and that printing never panics. test/observer.py writes 400 random elections to files. It
   checks that each worksheet repeats the file's declarations and ballots, and then rechecks the
