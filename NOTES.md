@@ -1,17 +1,6 @@
 # Notes
 
 ## Open questions about the spec
-1. **What if a supporter already carries more than the new level?** That can only happen after a
-   reserved position, which may be won at a high level. Making all the supporters' totals level
-   would then *lower* that voter's load and push it onto others, and the voter's approval would
-   count against the candidate. So that voter keeps the load and takes no share, and the others
-   come out level. The worksheet says where this happens. Without reserved positions, both
-   readings give the same count.
-2. **What if nobody is eligible for a reserved position?** It stays vacant, and the count goes on.
-   It isn't opened to others, and nobody is held back from an earlier position to save them for it.
-   A clerk whose rules open it can delete the reservation and count again.
-3. **What can be declared as the tiebreak?** An order of candidates, such as one drawn by lot. If
-   it doesn't name all who are tied, the count stops at the tie.
 4. **Should the file declare how many voted?** It doesn't, so a file that's cut short or has a line
    pasted twice can be counted without a warning. A second `9: Dev` in examples/board.txt puts Dev
    first. The clerk has to compare the worksheet's total with the ballots, and `--list-only` shows
@@ -37,6 +26,12 @@
 7. No ballot is dropped or guessed at: a file with a mistake is refused, with its line number.
 
 ## Other rules
+- A supporter who already carries more than the new level keeps that load and takes no share, and
+  the others come out level. That can only happen after a reserved position, and the worksheet says
+  where it does.
+- A reserved position that nobody is eligible for stays vacant, and the count goes on. It isn't
+  opened to others, and nobody is held back from an earlier position to save them for it.
+- The tiebreak is a declared order of candidates, such as one drawn by lot.
 - A candidate whom nobody approved has no level, and is never listed.
 - A withdrawal holds for the whole count, as if the name had been on no ballot.
 - A vacant position adds no load, and later positions keep their numbers.
