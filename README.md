@@ -90,9 +90,8 @@ These hold for the count as a whole:
 
 These hold for parts of the reading and the printing:
 
-- When equal ballots are put together, the voters add up to the numbers on the ballot lines. Picking
-  out those lines, keeping each voter with the right names, and handing them all to the count are
-  only tested.
+- The count that's printed has exactly as many voters as the file's ballot lines add up to. Keeping
+  each voter with the right names is only tested.
 - The text of a fraction has exactly the value of the load, level or sum that it was made from, and
   its decimal is the nearest one. The common factor that reduces it is checked on every call, and a
   wrong one would only leave it unreduced. Which figure goes where on the worksheet is only tested.

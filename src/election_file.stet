@@ -19,8 +19,38 @@ type Sections {
   ballots: List<Line> = [],
 }
 
+// The claims' own reading of the file, which only has to be right for a file that's accepted.
+spec fn lines_of(file: [u8]) -> List<List<u8>> {
+  (file.strip_prefix("\u{feff}") else file).parts('\n')
+}
+
+// What a line has before and after its colon. A blank line or a comment has neither.
+spec fn halves_of(bytes: [u8]) -> ([u8], [u8])? {
+  if bytes.size > Size.max_items() { return none }  // No real line is that long.
+  text = unicode.trim(try bytes.utf8())
+  if text.starts_with("#") { return none }
+  (heading, body) = text.cut(':')
+  (unicode.trim(heading).bytes, unicode.trim(try body).bytes)
+}
+
+spec fn voters_cast(bytes: [u8]) -> Int {
+  (heading, _) = halves_of(bytes) else return 0
+  if heading.get(0) is some('0'..='9') { parsed_int(heading) else 0 } else { 0 }
+}
+
+// The voters on all of the file's ballot lines.
+pub spec fn voters_in(file: [u8]) -> Int { lines_of(file).sum(bytes => voters_cast(bytes)) }
+
 // Returns none for a blank line or a comment.
 fn read_line(number: Int, bytes: [u8]) -> Line? {
+  claim if succeeds {
+    if result is some(line) {
+      halves_of(bytes) == (line.heading.bytes, line.body.bytes)
+    } else {
+      halves_of(bytes) is none
+    }
+  }
+
   text = bytes.utf8() else fail Mistake { line_number: number, message: "this isn't UTF-8 text" }
   trimmed = unicode.trim(text)
 
@@ -57,8 +87,13 @@ fn only_one(earlier: Line?, line: Line) -> Line {
 }
 
 fn read_sections(file: [u8]) -> Sections {
+  claim if succeeds { voters_on(result.ballots) == voters_in(file) }
+
   var sections = Sections {}, number = 0
   for bytes in (file.strip_prefix("\u{feff}") else file).split('\n') {
+    invariant voters_on(sections.ballots) + _rest.remaining().sum(later => voters_cast(later))
+      == voters_in(file)
+
     number += 1
     line = read_line(number, bytes) else continue
     match line.heading.lower_ascii() {
@@ -224,6 +259,9 @@ fn read_reservations(lines: [Line], roll: Roll, last_position: Int) -> List<Rese
 
 pub fn parse(file: [u8]) -> Election {
   claim if succeeds { can_be_counted(result.ballots, result.names.size) }
+  claim if succeeds {
+    result.ballots.sum(ballot => ballot.voters) == voters_in(file)
+  }
 
   sections = read_sections(file)
   size_line = sections.positions else fail missing("positions")

@@ -59,6 +59,13 @@ fn conclude(count: Count) -> u8 {
 }
 
 fn main() -> u8 {
+  // The list comes from a count that has exactly the voters on the file's ballot lines.
+  claim before listing.text(count) {
+    any io.Reader.read_all(_, _) returned file {
+      count.election.ballots.sum(ballot => ballot.voters) == election_file.voters_in(file)
+    }
+  }
+
   options = cli.read<Options>("phragmen") catch e { return cli.report(e) }
   file = io.reader_or_stdin(options.file.path()).read_all() catch e {
     return report(:bad_input, "{e}")
