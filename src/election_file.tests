@@ -253,6 +253,51 @@ test "a mistake is refused by its line's number, wherever it is" {
 }
 
 test "no declaration can be replaced by a second one" {
-  line = each("positions: 2", "candidates: Ann", "withdrawn: Ann", "tiebreak: Ann")
+  line = each("positions: 2", "candidates: Ann", "withdrawn: Ann", "tiebreak: Ann", "voters: 1")
   expect mistake_in("{line}\n\n{line.upper_ascii()}").starts_with("3: ")
+}
+
+// A ballot line, and how often it ended up in the file.
+type Entry { voters: Few, names: Few, copies: Few }
+type Few = Int where 0 <= it <= 3
+type Entries = List<Entry> where 1 <= it.size <= 6
+
+test "a file is counted just if its ballot lines add up to the declared number" (entries: Entries) {
+  var lines: List<Text> = ["positions: 2", "candidates: Ann, Bo", "withdrawn: Bo", "# 9: Ann"]
+  var cast = 0, entered = 0
+  for entry in entries {
+    voters = entry.voters + 1
+    lines.grow_by(entry.copies, "{voters}: {["", "Ann", "Bo", "Bo, Ann"][entry.names]}")
+    cast += voters
+    entered += voters * entry.copies
+  }
+
+  undeclared = parse(lines.join("\n"))
+  for declared in [cast, max(entered - 1, 1), max(entered, 1), entered + 1] {
+    for at in 0..=lines.size {
+      var file = copy lines
+      file.insert(at, "{["voters", "Voters", "VOTERS "][at % 3]}: {declared}")
+      if declared == entered {
+        expect parse(file.join("\n")) == undeclared
+      } else {
+        expect mistake_in(file.join("\n"))
+          == "{at + 1}: the number of voters is given as {declared}, but the ballot lines add up to {entered}"
+      }
+    }
+  }
+}
+
+test "the number of voters is written as on a ballot line" {
+  for number in ["007", "9223372036854775807"] {
+    expect mistake_in(start + "voters: {number}\n{number}: Ann") == "none"
+  }
+
+  for number in ["0", "1.5", "1,000", "1 2", "9223372036854775808"] {
+    expect mistake_in(start + "voters: {number}") == mistake_in(start + "{number}: Ann")
+  }
+
+  for number in ["", "+1", "-1", "one"] {
+    expect mistake_in(start + "voters: {number}\n1: Ann")
+      == "3: expected a number of voters, but found \"{number}\""
+  }
 }
