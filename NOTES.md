@@ -1,10 +1,6 @@
 # Notes
 
 ## Open questions about the spec
-4. **Should the file declare how many voted?** It doesn't, so a file that's cut short or has a line
-   pasted twice can be counted without a warning. A second `9: Dev` in examples/board.txt puts Dev
-   first. The clerk has to compare the worksheet's total with the ballots, and `--list-only` shows
-   no total. A `voters: N` line would let the command refuse such a file.
 5. **Should a name be able to hold a comma?** Every comma separates two names, even inside quotes.
    So `Al King, Jr.` is two candidates, who tie, and take two positions if the tiebreak has the
    same words. Quoted names would allow a comma, but one without quotes would still go unnoticed.
@@ -24,6 +20,8 @@
 5. My load never goes down, and only goes up for a candidate whom I approved.
 6. An observer can recheck every figure from the worksheet alone.
 7. No ballot is dropped or guessed at: a file with a mistake is refused, with its line number.
+8. The count has exactly the voters on the ballot lines, and where the file declares their number,
+   exactly that many.
 
 ## Other rules
 - A supporter who already carries more than the new level keeps that load and takes no share, and
@@ -41,6 +39,9 @@
 - A reservation may have no members. Its positions are then vacant.
 - The file is refused for a name that isn't a candidate's, a name that's twice on one line, a
   repeated heading, or a position that's reserved twice or is past the end of the list.
+- `voters:` is at least 1, like a ballot line's number, so a file with no ballots leaves it out.
+- If the ballot lines don't add up to `voters:`, the file is refused at that line, with both numbers.
+  A mistake on a ballot line, such as a total that's too large, is reported first.
 - The file is also refused for any other line break than LF or CR LF inside a line, such as a form
   feed, and for any control character but a tab in a comment. Either could make part of a comment
   look like a ballot.

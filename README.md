@@ -18,6 +18,7 @@ Give `-` as the file to read standard input.
     withdrawn: Fay
     reserved 2 for youth: Eli, Fay
     tiebreak: Cleo, Ann, Eli, Dev, Bo, Fay
+    voters: 30
 
     14: Ann, Bo, Cleo
     4: Ann, Fay
@@ -32,13 +33,15 @@ Give `-` as the file to read standard input.
 | `withdrawn: NAMES` | They're passed over. The rest of each ballot still counts. |
 | `reserved 2, 4 for GROUP: NAMES` | Only these may take those positions. They contend for the open ones too. Write a line for each group. |
 | `tiebreak: NAMES` | Of those in a tie, the one who's first here wins. Unless it names all of them, the count stops. |
+| `voters: N` | How many voted, including blank ballots and those that name only withdrawn candidates. The file is refused unless its ballot lines add up to N. |
 | `N: NAMES` | N voters approved these candidates. With no names, their ballots were blank. |
 
 The file is UTF-8, and its lines may be in any order. Names are separated by commas, so a name can't
 hold one, even in quotes. Their case doesn't matter. A line that starts with `#` is a comment.
 
-Nothing in the file shows whether it's complete, so compare the worksheet's total of voters with
-the number of ballots that were cast.
+The `voters:` line catches ballots that were lost or entered twice. It can't catch errors that
+cancel out, or a ballot that has lost a name. Put it above the ballots, so that a file that's cut
+short still has it. Without that line, nothing shows whether the file is complete.
 
 ## The result
 
@@ -90,8 +93,9 @@ These hold for the count as a whole:
 
 These hold for parts of the reading and the printing:
 
-- The count that's printed has exactly as many voters as the file's ballot lines add up to. Keeping
-  each voter with the right names is only tested.
+- The count that's printed has exactly as many voters as the file's ballot lines add up to, and as
+  its `voters:` line says, if it has one. Keeping each voter with the right names is only tested, and
+  so is that a correct `voters:` line is accepted and changes nothing.
 - The text of a fraction has exactly the value of the load, level or sum that it was made from, and
   its decimal is the nearest one. The common factor that reduces it is checked on every call, and a
   wrong one would only leave it unreduced. Which figure goes where on the worksheet is only tested.

@@ -4,6 +4,7 @@ candidates: Ann, Bo, Cleo, Dev, Eli, Fay
 withdrawn: Fay
 reserved 2 for youth: Eli, Fay
 tiebreak: Cleo, Ann, Eli, Dev, Bo, Fay
+voters: 30
 
 14: Ann, Bo, Cleo
 4: Ann, Fay

@@ -16,6 +16,7 @@ type Sections {
   withdrawn: Line? = none,
   reservations: List<Line> = [],
   tiebreak: Line? = none,
+  voters: Line? = none,
   ballots: List<Line> = [],
 }
 
@@ -40,6 +41,19 @@ spec fn voters_cast(bytes: [u8]) -> Int {
 
 // The voters on all of the file's ballot lines.
 pub spec fn voters_in(file: [u8]) -> Int { lines_of(file).sum(bytes => voters_cast(bytes)) }
+
+// What a "voters:" line says, or none for any other line.
+spec fn voters_declared(bytes: [u8]) -> [u8]? {
+  (heading, body) = try halves_of(bytes)
+  if heading.lower_ascii() == "voters".bytes { body } else { none }
+}
+
+// No "voters:" line of the file gives any other number.
+pub spec fn agrees_with(file: [u8], voters: Int) -> Bool {
+  every bytes in lines_of(file) {
+    if voters_declared(bytes) is some(number) { parsed_int(number) == voters }
+  }
+}
 
 // Returns none for a blank line or a comment.
 fn read_line(number: Int, bytes: [u8]) -> Line? {
@@ -88,11 +102,24 @@ fn only_one(earlier: Line?, line: Line) -> Line {
 
 fn read_sections(file: [u8]) -> Sections {
   claim if succeeds { voters_on(result.ballots) == voters_in(file) }
+  claim if succeeds {
+    every bytes in lines_of(file) {
+      if voters_declared(bytes) is some(number) {
+        result.voters is some(line) and line.body.bytes == number
+      }
+    }
+  }
 
   var sections = Sections {}, number = 0
   for bytes in (file.strip_prefix("\u{feff}") else file).split('\n') {
     invariant voters_on(sections.ballots) + _rest.remaining().sum(later => voters_cast(later))
       == voters_in(file)
+    invariant number <= lines_of(file).size and _rest.remaining() == lines_of(file)[number..]
+    invariant every earlier in lines_of(file)[..number] {
+      if voters_declared(earlier) is some(said) {
+        sections.voters is some(kept) and kept.body.bytes == said
+      }
+    }
 
     number += 1
     line = read_line(number, bytes) else continue
@@ -101,6 +128,7 @@ fn read_sections(file: [u8]) -> Sections {
       "candidates" => sections.candidates = only_one(sections.candidates, line)
       "withdrawn" => sections.withdrawn = only_one(sections.withdrawn, line)
       "tiebreak" => sections.tiebreak = only_one(sections.tiebreak, line)
+      "voters" => sections.voters = only_one(sections.voters, line)
       heading if heading.words().first() == "reserved" => sections.reservations.push(line)
       _ if line.heading.get(0) is some('0'..='9') => sections.ballots.push(line)
       else => fail line.mistake("\"{line.heading}\" is neither a heading nor a number of voters")
@@ -228,6 +256,17 @@ fn read_ballots(lines: [Line], roll: Roll) -> List<Ballot> {
   ballots
 }
 
+// Checks the ballots against a line such as "voters: 30".
+fn Line.check_voters(self, ballots: [Ballot]) {
+  declared = @read_number(@body, "a number of voters")
+  entered = ballots.sum(ballot => ballot.voters)
+  if entered != declared {
+    fail @mistake(
+      "the number of voters is given as {declared}, but the ballot lines add up to {entered}"
+    )
+  }
+}
+
 // Reads a line such as "reserved 2, 4 for youth: Ann, Bo".
 fn Line.read_reservation(self, roll: Roll) -> Reservation {
   (numbers, some(group)) = @heading["reserved".size..].cut_text(" for ")
@@ -261,6 +300,7 @@ pub fn parse(file: [u8]) -> Election {
   claim if succeeds { can_be_counted(result.ballots, result.names.size) }
   claim if succeeds {
     result.ballots.sum(ballot => ballot.voters) == voters_in(file)
+      and agrees_with(file, voters_in(file))
   }
 
   sections = read_sections(file)
@@ -268,11 +308,13 @@ pub fn parse(file: [u8]) -> Election {
   positions = size_line.read_number(size_line.body, "a number of positions")
   candidates = sections.candidates else fail missing("candidates")
   roll = candidates.read_roll()
+  ballots = read_ballots(sections.ballots, roll)
+  if sections.voters is some(line) { line.check_voters(ballots) }
 
   Election {
     names: candidates.read_names().map(name => "{name}"),
     positions,
-    ballots: read_ballots(sections.ballots, roll),
+    ballots,
     withdrawn: if sections.withdrawn is some(line) { line.read_candidates(roll) } else { [] },
     reservations: read_reservations(sections.reservations, roll, positions),
     tiebreak: if sections.tiebreak is some(line) { line.read_candidates(roll) } else { [] },

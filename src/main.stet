@@ -59,10 +59,12 @@ fn conclude(count: Count) -> u8 {
 }
 
 fn main() -> u8 {
-  // The list comes from a count that has exactly the voters on the file's ballot lines.
+  // The list comes from a count that has exactly the voters on the file's ballot lines, and as
+  // many as it declares.
   claim before listing.text(count) {
     any io.Reader.read_all(_, _) returned file {
-      count.election.ballots.sum(ballot => ballot.voters) == election_file.voters_in(file)
+      voters = count.election.ballots.sum(ballot => ballot.voters)
+      voters == election_file.voters_in(file) and election_file.agrees_with(file, voters)
     }
   }
 

@@ -208,6 +208,8 @@ def write_file(rng, election):
     for word, chosen in ("withdrawn", election.withdrawn), ("tiebreak", election.tiebreak):
         if chosen or rng.random() < 0.5:
             runs.append([f"{heading(word)}:{typed(chosen)}"])
+    if election.ballots and rng.random() < 0.5:
+        runs.append([f"{heading('voters')}:{gap()}{sum(voters for voters, _ in election.ballots)}"])
     turns = [run for run in runs for _ in run]
     rng.shuffle(turns)
     ending = rng.choice(["\n", "\r\n"])

@@ -6,7 +6,7 @@ set -eu
 awk 'BEGIN {
   srand(1894)
   for (n = 1; n <= 100; n++) everyone = everyone (n > 1 ? ", " : "") "C" n
-  print "positions: 100\ncandidates: " everyone "\ntiebreak: " everyone
+  print "positions: 100\nvoters: 100000\ncandidates: " everyone "\ntiebreak: " everyone
   for (ballot = 0; ballot < 100000; ballot++) {
     line = ""
     for (n = 1 + int(rand() * 20); n <= 100; n += 1 + int(rand() * 20))
