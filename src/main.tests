@@ -119,6 +119,19 @@ test "a file with a ballot line pasted twice, or with its end cut off, prints no
   expect_list(top, "", exit_code: 2, complaint: "{complaint} 18")
 }
 
+test "a quoted name with a comma can't take two positions" with scenarios {
+  file = """
+    positions: 2
+    candidates: "Lee, Ann", Bo
+    tiebreak: "Lee, Ann", Bo
+    7: "Lee, Ann"
+    3: Bo
+    """
+  complaint =
+    `line 2: "Lee has an unpaired quotation mark. A name can't hold a comma, even in quotes`
+  expect_list(file, "", exit_code: 2, complaint)
+}
+
 test "a missing file or argument is reported" with scenarios {
   scenarios.run(main, autostart: false, () => {
     expect run_command("x")
