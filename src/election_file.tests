@@ -190,6 +190,32 @@ test "a name has to have something to print" {
   expect mistake_in("positions: 1\ncandidates: Ann, \u{200b}") == "2: a name is invisible"
 }
 
+const quotation_marks: List<Text> = ["\"", "“", "”", "„", "«", "»"]
+
+test "a name in quotes stays one candidate, or the file is refused" {
+  (open, close) = (quotation_marks[each(0..6)], quotation_marks[each(0..6)])
+  declaring = "positions: 1\ncandidates: Bo, "
+  for form in ["<Lee>", "Robert <Bob> Lee", "<Al> <Bob> Lee", "Lee<>"] {
+    name = form.replace("<", open).replace(">", close)
+    expect parse(declaring + name).names == ["Bo", name]
+  }
+
+  for form in ["<Lee, Ann>", "<Lee, Ann, Jr.>", "<Lee, <Bob>>", "<<Bob> Lee, Jr.>", "Al <,> Lee"] {
+    mistake = mistake_in(declaring + form.replace("<", open).replace(">", close))
+    expect mistake.starts_with("2: ") and mistake.ends_with("can't hold a comma, even in quotes")
+  }
+}
+
+test "only a double quotation mark in a candidate's name has to be paired" {
+  for mark in allowed_with("Quotation_Mark") {
+    is_refused = mistake_in("positions: 1\ncandidates: Ann{mark}") != "none"
+    expect is_refused == quotation_marks.has("{mark}")
+    expect mistake_in(start + "# {mark}\nreserved 1 for 6{mark} and over: Bo") == "none"
+  }
+
+  expect parse("positions: 1\ncandidates: Al King, Jr.").names == ["Al King", "Jr."]
+}
+
 test "a reservation has its positions, its group and the members" {
   expect parse(start + "Reserved 2,1 for Work for All: Bo, Ann").reservations
     == [Reservation { positions: [2, 1], group: "Work for All", members: [1, 0] }]
