@@ -1,9 +1,6 @@
 # Notes
 
 ## Open questions about the spec
-5. **Should a name be able to hold a comma?** Every comma separates two names, even inside quotes.
-   So `Al King, Jr.` is two candidates, who tie, and take two positions if the tiebreak has the
-   same words. Quoted names would allow a comma, but one without quotes would still go unnoticed.
 6. **May two lines reserve positions for the same group, with different members?** They may, and
    each position follows its own line. After `reserved 2 for youth: Eli, Fay`, a line
    `reserved 4 for youth:` has no members, so position 4 stays vacant even if Fay is left. Refusing
@@ -50,6 +47,8 @@
 - Letters that can share a capital are the same letter, such as ß and ss, or the Turkish ı and i.
   So Sıla and Sila can only both stand with something more in their names, such as an initial.
 - A name can't be invisible, or hold a comma or a control character. A group's can't hold a colon.
+- A candidate's name can't hold an odd number of double quotation marks, counting " “ ” „ « and »
+  together.
 - No candidate can be called (nobody), (none declared), (vacant) or (undecided), which are printed
   where there's no name.
 - The worksheet puts equal ballots together, and numbers them in the order that they first appear.

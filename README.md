@@ -36,8 +36,13 @@ Give `-` as the file to read standard input.
 | `voters: N` | How many voted, including blank ballots and those that name only withdrawn candidates. The file is refused unless its ballot lines add up to N. |
 | `N: NAMES` | N voters approved these candidates. With no names, their ballots were blank. |
 
-The file is UTF-8, and its lines may be in any order. Names are separated by commas, so a name can't
-hold one, even in quotes. Their case doesn't matter. A line that starts with `#` is a comment.
+The file is UTF-8, and its lines may be in any order. A line that starts with `#` is a comment.
+
+Every comma separates two names, so a name can't hold one, even in quotes. `"Lee, Ann"` is refused
+for the unpaired quotation mark in `"Lee`, while `Robert "Bob" Lee` is a good name. But
+`Al King, Jr.` is two candidates, with no warning, so write `Al King Jr.` instead.
+
+A name's case doesn't matter.
 
 The `voters:` line catches ballots that were lost or entered twice. It can't catch errors that
 cancel out, or a ballot that has lost a name. Put it above the ballots, so that a file that's cut

@@ -166,6 +166,16 @@ fn Line.check_printable(self, name: Str) {
   }
 }
 
+// A quoted name that a comma has split leaves an odd number of marks in its first part.
+fn Line.check_quotes(self, name: Str) {
+  marks = name.char_list().count(char => char is '"' | '“' | '”' | '„' | '«' | '»')
+  if marks % 2 == 1 {
+    fail @mistake(
+      "{name} has an unpaired quotation mark. A name can't hold a comma, even in quotes"
+    )
+  }
+}
+
 // Spellings have the same key if they differ only in case, spacing, invisible characters or how an
 // accent was typed. A direction mark stays in the key, since it changes how the rest is shown.
 fn key_of(name: Str) -> Text {
@@ -196,6 +206,7 @@ fn Line.read_roll(self) -> Roll {
   var roll = Roll()
   for candidate, name in @read_names() {
     @check_printable(name)
+    @check_quotes(name)
     key = key_of(name)
     if key.is_empty() { fail @mistake("a name is invisible") }
     if Placeholder.all.any(placeholder => placeholder.words == key) {
