@@ -68,6 +68,22 @@ test "a reserved position with nobody eligible stays vacant, and the count goes 
   )
 }
 
+test "a group that's named twice has to have the same members" with scenarios {
+  top = "positions: 4\ncandidates: Ann, Bo, Eli, Fay\nreserved 2 for youth: Eli, Fay\n"
+  ballots = "9: Ann\n5: Bo\n3: Eli\n2: Fay\n"
+  expect_list(
+    top + "reserved 4 for Youth: fay, Eli\n" + ballots,
+    "1  Ann\n2  Eli  reserved for youth\n3  Bo\n4  Fay  reserved for Youth\n",
+  )
+
+  expect_list(
+    top + "reserved 4 for Youth: Eli\n" + ballots,
+    "",
+    exit_code: 2,
+    complaint: "line 4: the group \"Youth\" has different members on line 3",
+  )
+}
+
 test "the approval of a heavily loaded voter doesn't count against a candidate" with scenarios {
   // If Di's one voter had to come out level with Ann's ten, Ann's 2/11 would lose to Bo's 1/9.
   file =
