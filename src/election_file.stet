@@ -292,6 +292,15 @@ fn Line.read_reservation(self, roll: Roll) -> Reservation {
   Reservation { positions, group: unicode.trim(group), members: @read_candidates(roll) }
 }
 
+// A group has the same members wherever it's named.
+spec fn groups_agree(reservations: [Reservation]) -> Bool {
+  every one in reservations, other in reservations {
+    if key_of(one.group) == key_of(other.group) {
+      every member in one.members { other.members.has(member) }
+    }
+  }
+}
+
 fn read_reservations(lines: [Line], roll: Roll, last_position: Int) -> List<Reservation> {
   var reservations = List<Reservation>(), reserved = Set<Int>()
   for line in lines {
@@ -313,6 +322,8 @@ pub fn parse(file: [u8]) -> Election {
     result.ballots.sum(ballot => ballot.voters) == voters_in(file)
       and agrees_with(file, voters_in(file))
   }
+
+  claim if succeeds { groups_agree(result.reservations) }
 
   sections = read_sections(file)
   size_line = sections.positions else fail missing("positions")

@@ -232,6 +232,36 @@ test "a bad reservation is refused" {
     == "4: position 1 is reserved twice"
 }
 
+// Each row is one group, or one set of members, typed in two ways.
+const group_spellings: List<List<Text>> = [
+  ["Île Sud", "I\u{302}LE\u{a0} sud\u{200b}"],
+  ["Ile Sud", "ile sud"],
+]
+
+const member_spellings: List<List<Text>> = [
+  ["", " "],
+  ["Bo", "BO"],
+  ["Ann, Bo", "bo,Ann"],
+  ["Ann, Zoë", "Zoë, Ann"],
+]
+
+test "lines for one group are accepted just if they all have the same members" {
+  groups = [0, each(0, 1), each(0, 1)]
+  members = [each(0..4), each(0..4), each(0..4)]
+  var file = "positions: 3\ncandidates: Ann, Bo, Zoë\nwithdrawn: Zoë, Bo\n", expected = "none"
+  for at in 0..3 {
+    group = group_spellings[groups[at]][at % 2]
+    file.add("reserved {3 - at} for {group}: {member_spellings[members[at]][at % 2]}\n")
+    for earlier in 0..at {
+      if expected == "none" and groups[earlier] == groups[at] and members[earlier] != members[at] {
+        expected = "{at + 4}: the group \"{group}\" has different members on line {earlier + 4}"
+      }
+    }
+  }
+
+  expect mistake_in(file) == expected
+}
+
 const good_lines: List<Text> = [
   "# The spring meeting",
   "3: Zoë, Ann",
