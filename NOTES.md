@@ -1,10 +1,6 @@
 # Notes
 
 ## Open questions about the spec
-6. **May two lines reserve positions for the same group, with different members?** They may, and
-   each position follows its own line. After `reserved 2 for youth: Eli, Fay`, a line
-   `reserved 4 for youth:` has no members, so position 4 stays vacant even if Fay is left. Refusing
-   that would catch the slip, but each set of members would then need its own group name.
 7. **Should names that only resemble each other be refused?** O'Neil and O’Neil are two candidates
    if both are declared, and so is Ann with a Latin and with a Cyrillic A. One person could be
    listed twice that way. Refusing them would take a table of similar characters.
@@ -19,6 +15,7 @@
 7. No ballot is dropped or guessed at: a file with a mistake is refused, with its line number.
 8. The count has exactly the voters on the ballot lines, and where the file declares their number,
    exactly that many.
+9. In any file that's counted, a group has the same members wherever it's named.
 
 ## Other rules
 - A supporter who already carries more than the new level keeps that load and takes no share, and
@@ -34,6 +31,9 @@
   nobody can take, and the rest are vacant.
 - Every tie for the lowest level needs the tiebreak, even if all who are in it would be listed anyway.
 - A reservation may have no members. Its positions are then vacant.
+- Groups' names match as candidates' names do. A line that gives a group other members than its first
+  line did, even withdrawn ones, is refused, and the message names the group and that first line.
+  Lines that agree each print the name and the members as they have them.
 - The file is refused for a name that isn't a candidate's, a name that's twice on one line, a
   repeated heading, or a position that's reserved twice or is past the end of the list.
 - `voters:` is at least 1, like a ballot line's number, so a file with no ballots leaves it out.

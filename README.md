@@ -31,7 +31,7 @@ Give `-` as the file to read standard input.
 | `positions: N` | The length of the list. Required. |
 | `candidates: NAMES` | All who were nominated, including any who withdrew. Required. |
 | `withdrawn: NAMES` | They're passed over. The rest of each ballot still counts. |
-| `reserved 2, 4 for GROUP: NAMES` | Only these may take those positions. They contend for the open ones too. Write a line for each group. |
+| `reserved 2, 4 for GROUP: NAMES` | Only these may take those positions. They contend for the open ones too. Several lines may name one group, if they have the same members in any order. Different groups may share members. |
 | `tiebreak: NAMES` | Of those in a tie, the one who's first here wins. Unless it names all of them, the count stops. |
 | `voters: N` | How many voted, including blank ballots and those that name only withdrawn candidates. The file is refused unless its ballot lines add up to N. |
 | `N: NAMES` | N voters approved these candidates. With no names, their ballots were blank. |
@@ -101,6 +101,8 @@ These hold for parts of the reading and the printing:
 - The count that's printed has exactly as many voters as the file's ballot lines add up to, and as
   its `voters:` line says, if it has one. Keeping each voter with the right names is only tested, and
   so is that a correct `voters:` line is accepted and changes nothing.
+- In any file that's accepted, a group has the same members wherever it's named. Which spellings are
+  one group, and that lines which agree are accepted, is only tested.
 - The text of a fraction has exactly the value of the load, level or sum that it was made from, and
   its decimal is the nearest one. The common factor that reduces it is checked on every call, and a
   wrong one would only leave it unreduced. Which figure goes where on the worksheet is only tested.

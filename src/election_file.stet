@@ -301,13 +301,33 @@ spec fn groups_agree(reservations: [Reservation]) -> Bool {
   }
 }
 
+// A group's members, and the first line that names it.
+type Group { line_number: Int, members: Set<Candidate> }
+
 fn read_reservations(lines: [Line], roll: Roll, last_position: Int) -> List<Reservation> {
-  var reservations = List<Reservation>(), reserved = Set<Int>()
+  claim if succeeds { groups_agree(result) }
+
+  var reservations = List<Reservation>(), reserved = Set<Int>(), groups = Map<Text, Group>()
   for line in lines {
+    invariant every earlier in reservations {
+      groups.get(key_of(earlier.group)) is some(group) and every candidate: Candidate {
+        group.members.has(candidate) == earlier.members.has(candidate)
+      }
+    }
+
     reservation = line.read_reservation(roll)
     for position in reservation.positions {
       if position > last_position { fail line.mistake("the list has no position {position}") }
       if not reserved.add(position) { fail line.mistake("position {position} is reserved twice") }
+    }
+
+    members = Set.of(reservation.members)
+    first =
+      groups.get_or_insert(key_of(reservation.group), Group { line_number: line.number, members })
+    if members != first.members {
+      fail line.mistake(
+        "the group \"{reservation.group}\" has different members on line {first.line_number}"
+      )
     }
 
     reservations.push(reservation)

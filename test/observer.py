@@ -258,11 +258,13 @@ def random_election(rng, candidates, lines, most_voters):
     some = lambda most: rng.sample(everyone, rng.randint(0, min(most, candidates)))
     positions = rng.randint(candidates // 2 + 1, candidates + 1)
     reservations = []
+    groups = [(group, some(4)) for group in GROUPS]
     for position in rng.sample(range(1, positions + 1), rng.randint(0, positions // 2)):
         if reservations and rng.random() < 0.4:
             rng.choice(reservations)[0].append(position)
         else:
-            reservations.append(([position], rng.choice(GROUPS), some(4)))
+            group, members = rng.choice(groups)
+            reservations.append(([position], rng.choice([group, group.upper()]), rng.sample(members, len(members))))
     withdrawn = some(rng.choice([1, 1, 3]))
     tiebreak = rng.sample(everyone, candidates - rng.choice([0, 0, 1]))
     ballots = [(rng.randint(1, most_voters), some(6)) for _ in range(lines)]
