@@ -148,6 +148,24 @@ test "a quoted name with a comma can't take two positions" with scenarios {
   expect_list(file, "", exit_code: 2, complaint)
 }
 
+test "two apostrophes can't put one person on the list twice" with scenarios {
+  file = "positions: 2\ncandidates: O'Neil, Bo, O’Neil\n5: O'Neil\n4: O’Neil\n3: Bo\n"
+  expect_list(file, "", exit_code: 2, complaint: "line 2: \"O’Neil\" is named twice")
+}
+
+test "a ballot counts whichever apostrophe it has" with scenarios {
+  file = """
+    positions: 2
+    candidates: O'Neil, Robert "Bob" Lee
+    2: O'Neil
+    2: o’neil
+    1: O‘Neil
+    1: OʼNeil
+    5: Robert "Bob" Lee
+    """
+  expect_list(file, "1  O'Neil\n2  Robert \"Bob\" Lee\n")
+}
+
 test "a missing file or argument is reported" with scenarios {
   scenarios.run(main, autostart: false, () => {
     expect run_command("x")
