@@ -178,6 +178,66 @@ test "a ballot in capitals is never guessed to be for one of two candidates" {
   expect mistake_in("positions: 1\ncandidates: Sıla, Sila\n5: SILA") == "2: \"Sila\" is named twice"
 }
 
+table Apostrophe | mark: Str {
+  straight       | "'"
+  right          | "\u{2019}"
+  left           | "\u{2018}"
+  letter         | "\u{2bc}"
+}
+
+test "the four apostrophes are one character, wherever they are in a name" {
+  (declared, typed) = (each(Apostrophe.all).mark, each(Apostrophe.all).mark)
+  for name in ["O'Neil", "'t Hooft", "Nicolo'", "Ka'ahu'ula", "ΟΔΟΣ'Α", "Ali'\u{301}i", "'"] {
+    expect_one_candidate(name.replace("'", declared), unicode.lower(name.replace("'", typed)))
+  }
+
+  // This letter has an apostrophe in it, which its capital spells out.
+  expect_one_candidate("ŉ Ann", "{typed}N Ann")
+}
+
+test "no other character is an apostrophe, and letters of different alphabets stay different" {
+  for code in 0..=0x30ff {
+    char = Char.of(u32(code)) else panic("the surrogates come later")
+    is_counted = mistake_in("positions: 1\ncandidates: O'Neil\n1: O{char}Neil") == "none"
+    expect is_counted == Apostrophe.all.any(apostrophe => apostrophe.mark == "{char}")
+  }
+
+  expect mistake_in("positions: 1\ncandidates: O'Neil, ONeil, Ann, \u{410}nn") == "none"
+}
+
+// Returns all that the count goes by, or else the line that's refused.
+fn reading_of(file: Str) -> (Election?, Int?) {
+  var election = parse(file) catch mistake { return (none, mistake.line_number) }
+  for edit name in election.names { name = "" }
+  for edit reservation in election.reservations { reservation.group = "" }
+  (election, none)
+}
+
+test "which apostrophes were typed never changes what's counted" (apostrophes: [Apostrophe; 16]) {
+  file = """
+    positions: 3
+    candidates: O'Neil, D'Arcy, N'Dour, Bo
+    withdrawn: N'Dour
+    reserved 2 for women's league: D'Arcy, O'Neil
+    tiebreak: D'Arcy, O'Neil
+    3: O'Neil, N'Dour
+    2: N'Dour, O'Neil
+
+    """
+  for last_line in [
+    "reserved 3 for women's league: O'Neil, D'Arcy",
+    "reserved 3 for women's league: O'Neil",
+    "1: D'Arcy, D'Arcy",
+  ] {
+    var retyped = ""
+    for at, piece in (file + last_line).split('\'').list() {
+      retyped.add(if at == 0 { piece } else { apostrophes[at - 1].mark + piece })
+    }
+
+    expect reading_of(retyped) == reading_of(file + last_line)
+  }
+}
+
 test "names that a reader can tell apart are different candidates" {
   expect mistake_in("positions: 1\ncandidates: Ann Lee, AnnLee, An nLee, Ann-Lee, Ann Lée")
     == "none"
