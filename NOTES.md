@@ -1,9 +1,7 @@
 # Notes
 
 ## Open questions about the spec
-7. **Should names that only resemble each other be refused?** O'Neil and O’Neil are two candidates
-   if both are declared, and so is Ann with a Latin and with a Cyrillic A. One person could be
-   listed twice that way. Refusing them would take a table of similar characters.
+None.
 
 ## What must always hold
 1. After every round, the voters' loads add up exactly to the number of positions filled.
@@ -16,6 +14,7 @@
 8. The count has exactly the voters on the ballot lines, and where the file declares their number,
    exactly that many.
 9. In any file that's counted, a group has the same members wherever it's named.
+10. Which apostrophe was typed never changes who is listed where.
 
 ## Other rules
 - A supporter who already carries more than the new level keeps that load and takes no share, and
@@ -31,9 +30,9 @@
   nobody can take, and the rest are vacant.
 - Every tie for the lowest level needs the tiebreak, even if all who are in it would be listed anyway.
 - A reservation may have no members. Its positions are then vacant.
-- Groups' names match as candidates' names do. A line that gives a group other members than its first
-  line did, even withdrawn ones, is refused, and the message names the group and that first line.
-  Lines that agree each print the name and the members as they have them.
+- Groups' names match as candidates' names do. A line is refused if its members differ from those
+  on the group's first line, even just in one who withdrew, and the message names the group and that
+  first line. Lines that agree each print with their own spelling of the group, and order of members.
 - The file is refused for a name that isn't a candidate's, a name that's twice on one line, a
   repeated heading, or a position that's reserved twice or is past the end of the list.
 - `voters:` is at least 1, like a ballot line's number, so a file with no ballots leaves it out.

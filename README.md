@@ -42,7 +42,9 @@ Every comma separates two names, so a name can't hold one, even in quotes. `"Lee
 for the unpaired quotation mark in `"Lee`, while `Robert "Bob" Lee` is a good name. But
 `Al King, Jr.` is two candidates, with no warning, so write `Al King Jr.` instead.
 
-A name's case doesn't matter.
+A name's case doesn't matter, and ' ’ ‘ and ʼ are one apostrophe. A name is printed as the
+`candidates:` line has it. Letters of different alphabets stay different even if they look alike, so
+Ann with a Latin A and Ann with a Cyrillic one can both be candidates, and both be listed.
 
 The `voters:` line catches ballots that were lost or entered twice. It can't catch errors that
 cancel out, or a ballot that has lost a name. Put it above the ballots, so that a file that's cut
@@ -112,9 +114,9 @@ The proofs rely on the claims of Stet's own libraries, such as those for big num
 ## What's only tested
 
 - The rest of reading the file, including that a mistake is refused by its line and never causes a
-  panic.
+  panic, and that a name with an unpaired quotation mark is refused.
 - Which spellings are the same name. The tests try every cased letter, space and invisible character
-  in Unicode.
+  in Unicode, and that which apostrophe was typed never changes what's counted.
 - The rest of what's printed, including that ties are announced, that fractions are in their lowest
   terms, and that printing never panics. test/observer.py writes 400 random elections to files. It
   checks that each worksheet repeats the file's declarations and ballots, and then rechecks the

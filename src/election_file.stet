@@ -177,11 +177,14 @@ fn Line.check_quotes(self, name: Str) {
 }
 
 // Spellings have the same key if they differ only in case, spacing, invisible characters or how an
-// accent was typed. A direction mark stays in the key, since it changes how the rest is shown.
+// accent or an apostrophe was typed. A direction mark stays in the key, since it changes how the
+// rest is shown.
 fn key_of(name: Str) -> Text {
   var visible = ""
   for char in name.chars {
-    if char.is_unsafe_to_print() or not unicode.is_default_ignorable(char) {
+    if char is '\'' | '\u{2018}' | '\u{2019}' {
+      visible.push_char('\u{2bc}')  // the fourth apostrophe, which name_key also spells ŉ with
+    } else if char.is_unsafe_to_print() or not unicode.is_default_ignorable(char) {
       visible.push_char(char)
     }
   }

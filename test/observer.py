@@ -191,7 +191,7 @@ def write_file(rng, election):
     gap = lambda: rng.choice(["", " ", " ", "  ", "\t"])
     commas = lambda items: ",".join(f"{gap()}{item}{gap()}" for item in items)
     spellings = [str, str, str.upper, str.lower, lambda name: unicodedata.normalize("NFD", name)]
-    typed = lambda chosen: commas(rng.choice(spellings)(name) for name in chosen)
+    typed = lambda chosen: commas(rng.choice(spellings)(name).replace("’", rng.choice("'’‘ʼ")) for name in chosen)
     heading = lambda word: rng.choice([word, word.title(), word.upper()])
 
     # Ballots and reservations keep their order, since the worksheet has them in that order.
@@ -249,7 +249,7 @@ def recheck(rng, election):
 
 
 # Some of these look like each other, or like the file's own words.
-ODD_NAMES = ["Ann", "Ann Lee", "Zoë", "Zoe", "李明", "7", "#1", "Bo (Jr.)", "Cy: the elder", "tiebreak"]
+ODD_NAMES = ["Ann", "Ann Lee", "Zoë", "Zoe", "李明", "7", "#1", "Bo (Jr.)", "Cy: the elder", "tiebreak", "O’Neil", "«Bo»"]
 GROUPS = ["youth", "women", "Work for All", "districts 1, 2"]
 
 
@@ -274,6 +274,13 @@ def random_election(rng, candidates, lines, most_voters):
 rng = random.Random(1894)
 small = [recheck(rng, random_election(rng, rng.randint(1, 8), rng.randint(0, 12), 4)) for _ in range(400)]
 assert set(small) == {0, 1, 3}
+
+# Some kinds of tie are drawn less than once in a thousand elections, so each has one of its own.
+for tied in ODD_NAMES[:2], ODD_NAMES[:3]:
+    for tiebreak in tied[::-1], tied[1:]:
+        for reservations in [], [([1], "youth", tied)]:
+            recheck(rng, Election(2, ODD_NAMES, [], reservations, tiebreak, [(2, tied)]))
+
 assert seen == {"supporters left out"} | {
     f"{fate} tie of {size}, {position}"
     for fate in ("settled", "unsettled")
