@@ -103,8 +103,9 @@ These hold for parts of the reading and the printing:
 - The count that's printed has exactly as many voters as the file's ballot lines add up to, and as
   its `voters:` line says, if it has one. Keeping each voter with the right names is only tested, and
   so is that a correct `voters:` line is accepted and changes nothing.
-- In any file that's accepted, a group has the same members wherever it's named. Which spellings are
-  one group, and that lines which agree are accepted, is only tested.
+- Once a file is accepted, all the reservations that were read for one group have the same members.
+  Reading each from its line, telling which spellings are one group, and accepting lines that agree
+  are only tested.
 - The text of a fraction has exactly the value of the load, level or sum that it was made from, and
   its decimal is the nearest one. The common factor that reduces it is checked on every call, and a
   wrong one would only leave it unreduced. Which figure goes where on the worksheet is only tested.
