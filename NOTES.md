@@ -5,21 +5,26 @@ None.
 
 ## What must always hold
 1. After every round, the voters' loads add up exactly to the number of positions filled.
-2. Each position goes to the eligible candidate with the lowest resulting load.
+2. Each position goes to the eligible candidate with the lowest resulting load. In a position that's
+   held for some groups, only their members are eligible.
 3. True ties are announced, and are settled only by the declared tiebreak.
 4. Nobody is listed twice, or after withdrawing, or in a position that's reserved for others.
 5. My load never goes down, and only goes up for a candidate whom I approved.
-6. An observer can recheck every figure from the worksheet alone.
+6. An observer can recheck every figure and every position from the worksheet alone.
 7. No ballot is dropped or guessed at: a file with a mistake is refused, with its line number.
 8. The count has exactly the voters on the ballot lines, and where the file declares their number,
    exactly that many.
-9. In any file that's counted, a group has the same members wherever it's named.
+9. In any file that's counted, a group has the same members wherever it's named, across quotas and
+   reservations alike.
 10. Which apostrophe was typed never changes who is listed where.
+11. Unless the count stops at a tie, each quota's top N has at least K members, or else every member
+    who has an approval and hasn't withdrawn.
+12. With no reservations and nobody in two groups, quotas that the list would meet anyway move nobody.
 
 ## Other rules
 - A supporter who already carries more than the new level keeps that load and takes no share, and
-  the others come out level. That can only happen after a reserved position, and the worksheet says
-  where it does.
+  the others come out level. That can only happen after a reserved or held position, and the
+  worksheet says where it does.
 - A reserved position that nobody is eligible for stays vacant, and the count goes on. It isn't
   opened to others, and nobody is held back from an earlier position to save them for it.
 - The tiebreak is a declared order of candidates, such as one drawn by lot.
@@ -32,7 +37,16 @@ None.
 - A reservation may have no members. Its positions are then vacant.
 - Groups' names match as candidates' names do. A line is refused if its members differ from those
   on the group's first line, even just in one who withdrew, and the message names the group and that
-  first line. Lines that agree each print with their own spelling of the group, and order of members.
+  first line. Reservations that agree each print with their own spelling of the group, and order of
+  members.
+- A held position names its groups in the order and spelling of their first quota lines. The
+  worksheet repeats all of a group's quotas on one line, with that spelling and that line's members.
+  A `Quota not met` line spells the group as the quota's own line does.
+- A quota may have no members. It's then not met.
+- A group's quotas may be in any order, and one may ask for no more than another with a smaller N.
+- A quota line is refused for an N that's past the end of the list, or that its group already has.
+- Whether the quotas ask too much is judged with all of the file's reservations, even those below
+  them. So any other mistake on a quota's or a reservation's line is reported first.
 - The file is refused for a name that isn't a candidate's, a name that's twice on one line, a
   repeated heading, or a position that's reserved twice or is past the end of the list.
 - `voters:` is at least 1, like a ballot line's number, so a file with no ballots leaves it out.
