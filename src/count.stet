@@ -5,6 +5,7 @@ import ./election { Candidate, Election, can_be_counted }
 import ./loads {
   Level, Loads, Support, adds_one_unit, no_support_means_no_approvals, regroup, support_is_bounded,
 }
+import ./quotas { Demand, Schedule, Standing }
 
 // An eligible candidate in one round.
 pub data Contender { candidate: Candidate, support: Support, level: Level }
@@ -23,6 +24,7 @@ pub fn Outcome.winner(self) -> Candidate? {
 pub data Round {
   position: Int,
   loads_before: Loads,  // what the contenders' levels were solved for
+  hold: Demand?,        // why the position is held, if it is
   contenders: List<Contender>,
   outcome: Outcome,
 }
@@ -30,7 +32,10 @@ pub data Round {
 pub type Count {
   pub readonly election: Election,
   pub readonly loads: Loads,
-  pub readonly outcomes: List<Outcome> = [],  // for each position so far
+  pub readonly outcomes: List<Outcome> = [],     // for each position so far
+  pub readonly held_for: List<List<Size>> = [],  // the groups, if any, for each of those
+  standings: List<Standing>,                     // for each candidate
+  schedule: Schedule,
 }
   claim @loads.tiers.size == @election.ballots.size
   claim can_be_counted(@election.ballots, @election.names.size)
@@ -171,7 +176,9 @@ pub fn Count.new(take election: Election) -> Count {
   claim result.election == old election and result.outcomes.is_empty()
 
   loads = Loads(election.ballots)
-  Count { election, loads }
+  standings = quotas.first_standings(election)
+  schedule = Schedule(election)
+  Count { election, loads, standings, schedule }
 }
 
 pub fn Count.is_over(self) -> Bool {
@@ -196,7 +203,7 @@ fn Count.is_listed(self, candidate: Candidate) -> Bool {
   @outcomes.any(outcome => outcome.winner() == candidate)
 }
 
-fn Count.contenders(self) -> List<Contender> {
+fn Count.contenders(self, held_for: [Size]) -> List<Contender> {
   claim @has_contenders(result)
 
   var contenders = List<Contender>()
@@ -209,6 +216,7 @@ fn Count.contenders(self) -> List<Contender> {
 
     proof no_support_means_no_approvals(@loads, @election.ballots, candidate, support)
     if @is_listed(candidate) or not @election.admits(candidate, @outcomes.size + 1) { continue }
+    if not held_for.is_empty() and not quotas.is_in_any(@election, held_for, candidate) { continue }
     proof support_is_bounded(@loads, @election.ballots, candidate, support)
     level = @loads.solve(support) else continue
     proof regroup(@loads, @election.ballots, candidate, support, level)
@@ -294,11 +302,14 @@ pub fn Count.next_round(edit self) -> Round {
 
   position = @outcomes.size + 1
   loads_before = copy @loads
-  contenders = @contenders()
+  hold = @schedule.hold(@election, @standings, position)
+  held_for = if hold is some(demand) { demand.groups() } else { [] }
+  contenders = @contenders(held_for)
   outcome = decide(@election, position, contenders)
   if outcome.winner() is some(winner) {
     chosen = contenders.first_where(contender => contender.candidate == winner)
       else panic("the winner is a contender")
+    @standings[winner] = :listed
     @loads.raise(@election.ballots, winner, chosen.level)
     proof adds_one_unit(
       loads_before,
@@ -311,7 +322,8 @@ pub fn Count.next_round(edit self) -> Round {
   }
 
   @outcomes.push(outcome)
-  Round { position, loads_before, contenders, outcome }
+  @held_for.push(held_for)
+  Round { position, loads_before, hold, contenders, outcome }
 }
 
 // Decides all the positions that are left.

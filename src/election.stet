@@ -20,12 +20,25 @@ pub data Ballot { voters: Voters, approved: List<Candidate> }
 // Positions that only a group's members may take. They also contend for the open positions.
 pub data Reservation { positions: List<Int>, group: Text, members: List<Candidate> }
 
+// A group that has quotas, as the first of their lines gives it.
+pub data Group { name: Text, members: List<Candidate> }
+
+// At least this many of a group's members are to be in positions 1 to `top`.
+pub data Quota {
+  least: Int,
+  top: Int,
+  group: Size,     // a place in the election's list of groups
+  spelling: Text,  // of the group, on the quota's own line
+} where least >= 1 and top >= 1
+
 pub data Election {
   names: List<Text>,
   positions: Int,
   ballots: List<Ballot>,
   withdrawn: List<Candidate> = [],
   reservations: List<Reservation> = [],
+  groups: List<Group> = [],
+  quotas: List<Quota> = [],
   tiebreak: List<Candidate> = [],  // The earlier of two candidates wins a tie between them.
 } where positions >= 1
 

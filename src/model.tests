@@ -1,8 +1,9 @@
 // Checks the count against a slow model that's written from the spec's words, and against what
 // voters are promised. The model keeps a fraction for each voter, and shares no code with the
 // count.
+import arrays
 import ./count { Count, Outcome }
-import ./election { Ballot, Election, Reservation }
+import ./election { Ballot, Election, Group, Quota, Reservation }
 
 // Small numbers make ties and overlaps common, and keep the model's fractions within an Int.
 const candidate_count = 5
@@ -10,12 +11,17 @@ type Who = Int where 0 <= it < candidate_count
 type Copies = Int where 1 <= it <= 3
 type Paper { copies: Copies, approves: [Bool; 5] }
 type Papers = List<Paper> where it.size <= 8
-type Group = Int where 0 <= it < 3
+type GroupNumber = Int where 0 <= it < 3
+
+type Position = Int where 1 <= it <= 6
+type Least = Int where 1 <= it <= 3
+type Target { group: GroupNumber, least: Least, top: Position }
 
 type Rules {
   withdrawn: List<Who>,
-  members: [[Bool; 5]; 3],    // of each group
-  reserved_for: [Group?; 6],  // each position
+  members: [[Bool; 5]; 3],          // of each group
+  reserved_for: [GroupNumber?; 6],  // each position
+  quotas: List<Target>,
   tiebreak: List<Who>,
 }
 
@@ -50,19 +56,60 @@ fn election_under(rules: Rules, papers: [Paper]) -> Election {
       group: "group {group}",
       members: chosen(members),
     })
+
+    election.groups.push(Group { name: "group {group}", members: chosen(members) })
   }
+
+  election.quotas = rules.quotas.map(one => Quota {
+    least: one.least,
+    top: one.top,
+    group: one.group,
+    spelling: "group {one.group}",
+  })
 
   election
 }
 
+fn Rules.room(self, position: Int, top: Int) -> Int {
+  @reserved_for[position - 1..top].count(owner => owner is none)
+}
+
+fn Rules.asks_too_much(self) -> Bool {
+  @quotas.any(due => {
+    earlier = @quotas.filter(one => one.top <= due.top)
+    needs = [0, 1, 2].map(
+      group => earlier.filter(one => one.group == group).map(one => one.least).max() else 0
+    )
+    needs.sum() > @room(1, due.top)
+  })
+}
+
+// Leaves out each quota that a file would be refused for.
+fn Rules.acceptable(self) -> Rules {
+  var rules = Rules { ..self, quotas: [] }
+  for quota in @quotas {
+    if rules.quotas.any(one => one.group == quota.group and one.top == quota.top) { continue }
+    rules.quotas.push(quota)
+    if rules.asks_too_much() { _ = rules.quotas.pop() }
+  }
+
+  rules
+}
+
 // Few drawn rules would let a count get far, so each is also tried with fewer withdrawals, and with
-// a full tiebreak.
-fn variations(rules: Rules) -> List<Rules> {
+// a full tiebreak. It's tried with no quotas too, and with no reservations to crowd them out.
+fn variations(drawn: Rules) -> List<Rules> {
   var all = List<Rules>()
-  for most in [0, 1, 2, rules.withdrawn.size] {
-    withdrawn = copy rules.withdrawn.first_items(most)
-    all.push_unique(Rules { ..rules, withdrawn })
-    all.push_unique(Rules { ..rules, withdrawn, tiebreak: rules.tiebreak + [3, 0, 4, 1, 2] })
+  for rules in [
+    drawn.acceptable(),
+    Rules { ..drawn, quotas: [] },
+    Rules { ..drawn, reserved_for: [none; 6] }.acceptable(),
+  ] {
+    for most in [0, 1, 2, rules.withdrawn.size] {
+      withdrawn = copy rules.withdrawn.first_items(most)
+      all.push_unique(Rules { ..rules, withdrawn })
+      all.push_unique(Rules { ..rules, withdrawn, tiebreak: rules.tiebreak + [3, 0, 4, 1, 2] })
+    }
   }
 
   all
@@ -100,23 +147,58 @@ fn poured_level(voters: [Voter], candidate: Int) -> Ratio? {
   level
 }
 
+// Returns the N, each group's need and the room, if the needs add up to the room at some N.
+fn Rules.pinch(self, list: [Size?], left: [Size]) -> (Int, List<Int>, Int)? {
+  position = list.size + 1
+  for top in @quotas.map(quota => Int(quota.top)).filter(top => top >= position).sorted() {
+    var needs: List<Int> = [0, 0, 0]
+    for quota in @quotas.filter(quota => quota.top <= top) {
+      members = @members[quota.group]
+      found = list.first_items(quota.top).count(holder => holder is some(who) and members[who])
+      lacking = max(needs[quota.group], quota.least - found)
+      needs[quota.group] = min(lacking, left.count(who => members[who]))
+    }
+
+    if needs.sum() == @room(position, top) { return (top, needs, needs.sum()) }
+  }
+
+  none
+}
+
 fn check_against_model(papers: [Paper], rules: Rules) {
   tiebreak = once_each(rules.tiebreak)
   var count = Count(election_under(rules, papers)), voters = List<Voter>(), listed = List<Size>()
+  var list = List<Size?>()
   for paper in papers {
     voters.grow_by(paper.copies, Voter { approves: paper.approves, load: ratio(0, 1) })
   }
 
   for owner in rules.reserved_for {
     is_reserved = owner is not none
+    left = [0, 1, 2, 3, 4]
+      .map(who => Size(who))
+      .filter(
+        who => not listed.has(who)
+          and not rules.withdrawn.has(who)
+          and papers.any(paper => paper.approves[who])
+      )
+    pinch = if is_reserved { none } else { rules.pinch(list, left) }
+    needy = if pinch is some((_, needs, _)) { chosen(needs.map(need => need > 0)) } else { [] }
+    shut_out =
+      left.filter(who => pinch is not none and not needy.any(group => rules.members[group][who]))
+
     var levels = List<(Size, Ratio)>()
     for candidate in 0..candidate_count {
       if listed.has(candidate) or rules.withdrawn.has(candidate) { continue }
       if owner is some(group) and not rules.members[group][candidate] { continue }
+      if shut_out.has(candidate) { continue }
       if poured_level(voters, candidate) is some(level) { levels.push((candidate, level)) }
     }
 
     round = count.next_round()
+    expect round.hold.map(hold => (hold.top, hold.needs, hold.room))
+      == if shut_out.is_empty() { none } else { pinch }
+    expect count.held_for[list.size] == if shut_out.is_empty() { [] } else { needy }
     expect round.contenders.map(
       one => (one.candidate, round.loads_before.of_level(one.level).text())
     ) == levels.map(one => (one.0, one.1.shown()))
@@ -125,6 +207,7 @@ fn check_against_model(papers: [Paper], rules: Rules) {
     lowest = best.map(one => one.0)
     if lowest.is_empty() {
       expect round.outcome == if is_reserved { Outcome.vacant } else { Outcome.exhausted }
+      list.push(none)
       if is_reserved { continue } else { break }
     }
 
@@ -137,6 +220,7 @@ fn check_against_model(papers: [Paper], rules: Rules) {
     winner = in_order[0]
     expect round.outcome == :filled(winner, lowest)
     listed.push(winner)
+    list.push(winner)
     var total = ratio(0, 1), loads = List<Text>()
     for edit voter in voters {
       if voter.approves[winner] and voter.load.is_below(best[0].1) { voter.load = best[0].1 }
@@ -191,6 +275,40 @@ fn list_of(take election: Election) -> List<Size> {
   var count = Count(election)
   count.finish()
   count.outcomes.filter_map(outcome => outcome.winner())
+}
+
+// The top N has K members, or else every member who has an approval and hasn't withdrawn.
+fn Rules.is_met(self, quota: Target, papers: [Paper], outcomes: [Outcome]) -> Bool {
+  eligible = chosen(@members[quota.group])
+    .filter(who => not @withdrawn.has(who) and papers.any(paper => paper.approves[who]))
+  top = outcomes.first_items(quota.top).filter_map(outcome => outcome.winner())
+  eligible.count(who => top.has(who)) >= min(quota.least, eligible.size)
+}
+
+fn outcomes_under(rules: Rules, papers: [Paper]) -> List<Outcome> {
+  history_of(election_under(rules, papers)).map(round => round.0)
+}
+
+test "a count that doesn't stop at a tie meets every quota" (papers: Papers, drawn: Rules) {
+  for rules in variations(drawn) {
+    outcomes = outcomes_under(rules, papers)
+    if outcomes.last() is some(:deadlocked(_)) { continue }
+    for quota in rules.quotas { expect rules.is_met(quota, papers, outcomes) }
+  }
+}
+
+test "quotas that the list would meet anyway move nobody" (
+  papers: Papers,
+  drawn: Rules,
+  group_of: [GroupNumber?; 5],
+) {
+  members = arrays.map([0, 1, 2], group => arrays.map(group_of, one => one == group))
+  for rules in variations(Rules { ..drawn, members, reserved_for: [none; 6] }) {
+    free = outcomes_under(Rules { ..rules, quotas: [] }, papers)
+    quotas = rules.quotas.filter(quota => rules.is_met(quota, papers, free))
+    expect outcomes_under(Rules { ..rules, quotas }, papers).map(outcome => outcome.winner())
+      == free.map(outcome => outcome.winner())
+  }
 }
 
 test "the order of the ballots and of the names doesn't matter" (papers: Papers) {

@@ -1,0 +1,97 @@
+// What the quotas still need, and when that makes them step in.
+import ./election { Candidate, Election, Group, Quota }
+
+// A candidate is left who has an approval, hasn't withdrawn and isn't listed yet.
+pub type Standing = left | listed | out
+
+// How many of a group's members are listed, and how many are left.
+pub data Progress { listed: Size, left: Int } where left >= 0
+
+// The groups' needs through position `top`, and the open positions that there are for them.
+pub data Demand {
+  top: Int,
+  needs: List<Int>,  // for each group
+  room: Int,
+}
+
+// The quotas in the order that they fall due, and the reserved positions in theirs.
+pub type Schedule { quotas: List<Quota>, reserved: List<Int> }
+
+// Returns each candidate's standing before position 1.
+pub fn first_standings(election: Election) -> List<Standing> {
+  var standings = List.filled(election.names.size, Standing.out)
+  for ballot in election.ballots {
+    for candidate in ballot.approved { standings[candidate] = :left }
+  }
+
+  for candidate in election.withdrawn { standings[candidate] = :out }
+  standings
+}
+
+pub fn progress_of(group: Group, standings: [Standing]) -> Progress {
+  Progress {
+    listed: group.members.count(member => standings[member] is :listed),
+    left: group.members.count(member => standings[member] is :left),
+  }
+}
+
+pub fn Schedule.new(election: Election) -> Schedule {
+  var reserved = election.reservations.flat_map(reservation => reservation.positions)
+  reserved.sort()
+  reserved.dedup()
+  Schedule { quotas: election.quotas.sorted_by(quota => quota.top), reserved }
+}
+
+// Returns the number of open positions from `position` through `top`.
+fn Schedule.room(self, position: Int, top: Int) -> Int {
+  before = @reserved.partition_point(taken => taken < position)
+  through = @reserved.partition_point(taken => taken <= top)
+  top - position + 1 - (through - before)
+}
+
+// Returns the first quota's N, from the position onward, at which the groups' needs add up to the
+// room, or to more.
+pub fn Schedule.first_full(self, position: Int, progress: [Progress]) -> Demand? {
+  var needs = List.filled(progress.size, 0), total: i128 = 0
+  for at, quota in @quotas {
+    need = min(quota.least - progress[quota.group].listed, progress[quota.group].left)
+    if need > needs[quota.group] {
+      total += need - needs[quota.group]
+      needs[quota.group] = need
+    }
+
+    is_last_for_top = at + 1 == @quotas.size or @quotas[at + 1].top > quota.top
+    if not is_last_for_top or quota.top < position { continue }
+    room = @room(position, quota.top)
+    if total >= room { return Demand { top: quota.top, needs, room } }
+  }
+
+  none
+}
+
+// Returns the groups that have a need, by their places in the election's list of them.
+pub fn Demand.groups(self) -> List<Size> {
+  var groups = List<Size>()
+  for group, need in @needs {
+    if need > 0 { groups.push(group) }
+  }
+
+  groups
+}
+
+pub fn is_in_any(election: Election, groups: [Size], candidate: Candidate) -> Bool {
+  groups.any(group => election.groups[group].members.has(candidate))
+}
+
+// Returns the demand that a position is held for, or none if it isn't held.
+pub fn Schedule.hold(self, election: Election, standings: [Standing], position: Int) -> Demand? {
+  if @quotas.is_empty() or election.reserved_for(position) is not none { return none }
+  progress = election.groups.map(group => progress_of(group, standings))
+  demand = try @first_full(position, progress)
+  groups = demand.groups()
+  for candidate, standing in standings {
+    if standing is :left and not is_in_any(election, groups, candidate) { return demand }
+  }
+
+  none
+}
