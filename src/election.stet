@@ -70,6 +70,11 @@ pub fn Election.admits(self, candidate: Candidate, position: Int) -> Bool {
     and @reservations.all(rule => not rule.positions.has(position) or rule.members.has(candidate))
 }
 
+// Returns what's said of a position that's held for these groups.
+pub fn Election.held_note(self, groups: [Size]) -> Text {
+  "held for {groups.map(group => @groups[group].name).join(" or ")}"
+}
+
 pub fn Election.names_of(self, candidates: [Candidate]) -> Text {
   candidates.map(candidate => @names[candidate]).join(", ")
 }

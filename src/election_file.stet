@@ -1,6 +1,8 @@
 // Reads the clerk's file, whose format README.md describes.
 import unicode
-import ./election { Ballot, Candidate, Election, Placeholder, Reservation, can_be_counted }
+import ./election {
+  Ballot, Candidate, Election, Group, Placeholder, Quota, Reservation, can_be_counted,
+}
 
 pub data Mistake { line_number: Int?, message: Text }
 
@@ -14,7 +16,7 @@ type Sections {
   positions: Line? = none,
   candidates: Line? = none,
   withdrawn: Line? = none,
-  reservations: List<Line> = [],
+  groups: List<Line> = [],  // reservations and quotas
   tiebreak: Line? = none,
   voters: Line? = none,
   ballots: List<Line> = [],
@@ -129,7 +131,7 @@ fn read_sections(file: [u8]) -> Sections {
       "withdrawn" => sections.withdrawn = only_one(sections.withdrawn, line)
       "tiebreak" => sections.tiebreak = only_one(sections.tiebreak, line)
       "voters" => sections.voters = only_one(sections.voters, line)
-      heading if heading.words().first() == "reserved" => sections.reservations.push(line)
+      heading if heading.words().first() is some("reserved" | "quota") => sections.groups.push(line)
       _ if line.heading.get(0) is some('0'..='9') => sections.ballots.push(line)
       else => fail line.mistake("\"{line.heading}\" is neither a heading nor a number of voters")
     }
@@ -295,6 +297,27 @@ fn Line.read_reservation(self, roll: Roll) -> Reservation {
   Reservation { positions, group: unicode.trim(group), members: @read_candidates(roll) }
 }
 
+// A line's group, and each K and N that it gives.
+type QuotaLine { group: Group, targets: List<(Int, Int)> }
+
+// Reads a line such as "quota 2 in top 5, 4 in top 10 for women: Ann, Bo".
+fn Line.read_quota_line(self, roll: Roll) -> QuotaLine {
+  form = "expected a line like \"quota 2 in top 5, 4 in top 10 for women: Ann, Bo\""
+  rest = @heading["quota".size..]
+  end = rest.lower_ascii().find_bytes(" for ") else fail @mistake(form)
+  name = rest[end + " for ".size..]
+  @check_printable(name)
+
+  var targets = List<(Int, Int)>()
+  for target in rest[..end].split(',') {
+    [least, in_word, top_word, top] = unicode.words(target) else fail @mistake(form)
+    if "{in_word} {top_word}".lower_ascii() != "in top" { fail @mistake(form) }
+    targets.push((@read_number(least, "a number of members"), @read_number(top, "a position")))
+  }
+
+  QuotaLine { group: Group { name: unicode.trim(name), members: @read_candidates(roll) }, targets }
+}
+
 // A group has the same members wherever it's named.
 spec fn groups_agree(reservations: [Reservation]) -> Bool {
   every one in reservations, other in reservations {
@@ -305,38 +328,66 @@ spec fn groups_agree(reservations: [Reservation]) -> Bool {
 }
 
 // A group's members, and the first line that names it.
-type Group { line_number: Int, members: Set<Candidate> }
+type Membership { line_number: Int, members: Set<Candidate> }
 
-fn read_reservations(lines: [Line], roll: Roll, last_position: Int) -> List<Reservation> {
-  claim if succeeds { groups_agree(result) }
+fn Line.check_members(self, edit known: Map<Text, Membership>, group: Str, named: [Candidate]) {
+  members = Set.of(named)
+  first = known.get_or_insert(key_of(group), Membership { line_number: @number, members })
+  if members != first.members {
+    fail @mistake("the group \"{group}\" has different members on line {first.line_number}")
+  }
+}
 
-  var reservations = List<Reservation>(), reserved = Set<Int>(), groups = Map<Text, Group>()
+fn Line.check_position(self, position: Int, last_position: Int) {
+  if position > last_position { fail @mistake("the list has no position {position}") }
+}
+
+// What the lines that name a group declare.
+type GroupRules {
+  reservations: List<Reservation> = [],
+  groups: List<Group> = [],
+  quotas: List<Quota> = [],
+}
+
+fn read_group_rules(lines: [Line], roll: Roll, last_position: Int) -> GroupRules {
+  claim if succeeds { groups_agree(result.reservations) }
+
+  var rules = GroupRules {}, known = Map<Text, Membership>(), reserved = Set<Int>()
+  var places = Map<Text, Size>(), tops = Set<(Size, Int)>()
   for line in lines {
-    invariant every earlier in reservations {
-      groups.get(key_of(earlier.group)) is some(group) and every candidate: Candidate {
+    invariant every earlier in rules.reservations {
+      known.get(key_of(earlier.group)) is some(group) and every candidate: Candidate {
         group.members.has(candidate) == earlier.members.has(candidate)
       }
     }
 
-    reservation = line.read_reservation(roll)
-    for position in reservation.positions {
-      if position > last_position { fail line.mistake("the list has no position {position}") }
-      if not reserved.add(position) { fail line.mistake("position {position} is reserved twice") }
+    if line.heading.lower_ascii().starts_with("reserved") {
+      reservation = line.read_reservation(roll)
+      for position in reservation.positions {
+        line.check_position(position, last_position)
+        if not reserved.add(position) { fail line.mistake("position {position} is reserved twice") }
+      }
+
+      line.check_members(edit known, reservation.group, reservation.members)
+      rules.reservations.push(reservation)
+      continue
     }
 
-    members = Set.of(reservation.members)
-    first =
-      groups.get_or_insert(key_of(reservation.group), Group { line_number: line.number, members })
-    if members != first.members {
-      fail line.mistake(
-        "the group \"{reservation.group}\" has different members on line {first.line_number}"
-      )
-    }
+    QuotaLine { group, targets } = line.read_quota_line(roll)
+    line.check_members(edit known, group.name, group.members)
+    place = places.get_or_insert(key_of(group.name), rules.groups.size)
+    if place == rules.groups.size { rules.groups.push(group) }
+    for (least, top) in targets {
+      line.check_position(top, last_position)
+      if not tops.add((place, top)) {
+        fail line.mistake("the group \"{group.name}\" already has a quota for the top {top}")
+      }
 
-    reservations.push(reservation)
+      rules.quotas.push(Quota { least, top, group: place, spelling: group.name })
+    }
   }
 
-  reservations
+  rules
 }
 
 pub fn parse(file: [u8]) -> Election {
@@ -355,13 +406,17 @@ pub fn parse(file: [u8]) -> Election {
   roll = candidates.read_roll()
   ballots = read_ballots(sections.ballots, roll)
   if sections.voters is some(line) { line.check_voters(ballots) }
+  withdrawn = if sections.withdrawn is some(line) { line.read_candidates(roll) } else { [] }
+  rules = read_group_rules(sections.groups, roll, positions)
 
   Election {
     names: candidates.read_names().map(name => "{name}"),
     positions,
     ballots,
-    withdrawn: if sections.withdrawn is some(line) { line.read_candidates(roll) } else { [] },
-    reservations: read_reservations(sections.reservations, roll, positions),
+    withdrawn,
+    reservations: rules.reservations,
+    groups: rules.groups,
+    quotas: rules.quotas,
     tiebreak: if sections.tiebreak is some(line) { line.read_candidates(roll) } else { [] },
   }
 }

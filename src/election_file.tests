@@ -127,20 +127,23 @@ fn lookalikes(name: Str) -> List<Text> {
 // Two spellings are one candidate on every line that can name one.
 fn expect_one_candidate(declared: Str, typed: Str) {
   file = """
-    positions: 1
+    positions: 2
     candidates: Bo, {declared}
     withdrawn: {typed}
     reserved 1 for youth: {typed}
+    quota 1 in top 2 for youth: {typed}
     tiebreak: {typed}
     2: {typed}
     3: {declared}
     """
   expect parse(file) == Election {
     names: ["Bo", declared],
-    positions: 1,
+    positions: 2,
     ballots: [Ballot { voters: 5, approved: [1] }],
     withdrawn: [1],
     reservations: [Reservation { positions: [1], group: "youth", members: [1] }],
+    groups: [Group { name: "youth", members: [1] }],
+    quotas: [Quota { least: 1, top: 2, group: 0, spelling: "youth" }],
     tiebreak: [1],
   }
 
@@ -210,10 +213,12 @@ fn reading_of(file: Str) -> (Election?, Int?) {
   var election = parse(file) catch mistake { return (none, mistake.line_number) }
   for edit name in election.names { name = "" }
   for edit reservation in election.reservations { reservation.group = "" }
+  for edit group in election.groups { group.name = "" }
+  for edit quota in election.quotas { quota.spelling = "" }
   (election, none)
 }
 
-test "which apostrophes were typed never changes what's counted" (apostrophes: [Apostrophe; 16]) {
+test "which apostrophes were typed never changes what's counted" (apostrophes: [Apostrophe; 19]) {
   file = """
     positions: 3
     candidates: O'Neil, D'Arcy, N'Dour, Bo
@@ -227,6 +232,8 @@ test "which apostrophes were typed never changes what's counted" (apostrophes: [
   for last_line in [
     "reserved 3 for women's league: O'Neil, D'Arcy",
     "reserved 3 for women's league: O'Neil",
+    "quota 1 in top 1 for women's league: O'Neil, D'Arcy\nquota 2 in top 3 for women's league: O'Neil, D'Arcy",
+    "quota 1 in top 1 for women's league: O'Neil",
     "1: D'Arcy, D'Arcy",
   ] {
     var retyped = ""
@@ -292,6 +299,60 @@ test "a bad reservation is refused" {
     == "4: position 1 is reserved twice"
 }
 
+test "a group's quotas are gathered from all its lines, whose words may be in any case" {
+  election = parse("""
+    positions: 9
+    candidates: Ann, Bo, Zoë
+    reserved 1 for YOUTH: Bo
+    QUOTA 3 IN TOP 9,1  in\ttop 04 FOR Work For All : Zoë, Ann
+    quota 1 in top 4 for youth: Bo
+    Quota 1 In Top 6 For work for all: Ann, Zoë
+    """)
+  expect election.groups
+    == [Group { name: "Work For All", members: [2, 0] }, Group { name: "youth", members: [1] }]
+  expect election.quotas == [
+    Quota { least: 3, top: 9, group: 0, spelling: "Work For All" },
+    Quota { least: 1, top: 4, group: 0, spelling: "Work For All" },
+    Quota { least: 1, top: 4, group: 1, spelling: "youth" },
+    Quota { least: 1, top: 6, group: 0, spelling: "work for all" },
+  ]
+}
+
+test "a quota line that has another form is refused" {
+  heading = each(
+    "quota",
+    "quota 1 in top 2",
+    "quota 1 in top 2 for ",
+    "quota for x",
+    "quota 1 for x",
+    "quota 1 in 2 for x",
+    "quota 1 of top 2 for x",
+    "quota 1 in last 2 for x",
+    "quota 1 in top 2, for x",
+    "quota 1 in top 1, 2 for x",
+    "quota 1 in top 1 2 in top 2 for x",
+  )
+  expect mistake_in(start + "{heading}: Bo")
+    == "3: expected a line like \"quota 2 in top 5, 4 in top 10 for women: Ann, Bo\""
+}
+
+test "a bad quota is refused" {
+  expect mistake_in(start + "quota 0 in top 2 for x: Bo")
+    == "3: a number of members has to be at least 1"
+  expect mistake_in(start + "quota 1 in top 0 for x: Bo") == "3: a position has to be at least 1"
+  expect mistake_in(start + "quota One in top 2 for x: Bo")
+    == "3: expected a number of members, but found \"One\""
+  expect mistake_in(start + "quota 1 in top 3 for x: Bo") == "3: the list has no position 3"
+  expect mistake_in(start + "quota 1 in top 2 for x: Di") == "3: \"Di\" isn't a candidate"
+  expect mistake_in(start + "quota 1 in top 2 for x: Bo, bo") == "3: \"bo\" is named twice"
+  expect mistake_in(start + "quota 1 in top 2 for x\u{1b}: Bo")
+    == "3: a name has a tab or another control character in it"
+  expect mistake_in(start + "quota 1 in top 2, 2 in top 2 for x: Bo")
+    == "3: the group \"x\" already has a quota for the top 2"
+  expect mistake_in(start + "quota 1 in top 2 for x: Bo\nquota 1 in top 02 for X: Bo")
+    == "4: the group \"X\" already has a quota for the top 2"
+}
+
 // Each row is one group, or one set of members, typed in two ways.
 const group_spellings: List<List<Text>> = [
   ["Île Sud", "I\u{302}LE\u{a0} sud\u{200b}"],
@@ -311,7 +372,8 @@ test "lines for one group are accepted just if they all have the same members" {
   var file = "positions: 3\ncandidates: Ann, Bo, Zoë\nwithdrawn: Zoë, Bo\n", expected = "none"
   for at in 0..3 {
     group = group_spellings[groups[at]][at % 2]
-    file.add("reserved {3 - at} for {group}: {member_spellings[members[at]][at % 2]}\n")
+    rule = if each(false, true) { "quota 1 in top" } else { "reserved" }
+    file.add("{rule} {3 - at} for {group}: {member_spellings[members[at]][at % 2]}\n")
     for earlier in 0..at {
       if expected == "none" and groups[earlier] == groups[at] and members[earlier] != members[at] {
         expected = "{at + 4}: the group \"{group}\" has different members on line {earlier + 4}"
@@ -356,6 +418,11 @@ const bad_lines: List<Text> = [
   "reserved 1, 1 for women: Ann",
   "reserved 1, 3 for women: Ann",
   "reserved 1 for women: Ann, Di",
+  "quotas 1 in top 1 for women: Ann",
+  "quota: Ann",
+  "quota 1 in top 3 for women: Ann",
+  "quota 1 in top 1, 1 in top 1 for women: Ann",
+  "quota 1 in top 1 for women: Ann, Di",
 ]
 
 test "a mistake is refused by its line's number, wherever it is" {

@@ -27,7 +27,7 @@ fn remark(election: Election, outcome: Outcome) -> Text? {
   }
 }
 
-fn row(election: Election, position: Int, outcome: Outcome) -> List<Text> {
+fn row(election: Election, position: Int, outcome: Outcome, held_for: [Size]) -> List<Text> {
   is_span = outcome is :exhausted and position < election.positions
   var cells: List<Text> = [
     if is_span { "{position}-{election.positions}" } else { "{position}" },
@@ -36,6 +36,7 @@ fn row(election: Election, position: Int, outcome: Outcome) -> List<Text> {
 
   var notes = List<Text>()
   if election.reserved_for(position) is some(group) { notes.push("reserved for {group}") }
+  if not held_for.is_empty() { notes.push(election.held_note(held_for)) }
   if remark(election, outcome) is some(note) { notes.push(note) }
   if not notes.is_empty() { cells.push(notes.join("; ")) }
   cells
@@ -44,6 +45,9 @@ fn row(election: Election, position: Int, outcome: Outcome) -> List<Text> {
 pub fn text(count: Count) -> Text {
   proved require count.is_over()
 
-  rows = List.filled_by(count.outcomes.size, at => row(count.election, at + 1, count.outcomes[at]))
+  rows = List.filled_by(
+    count.outcomes.size,
+    at => row(count.election, at + 1, count.outcomes[at], count.held_for[at]),
+  )
   unicode.format_table(rows, [:right])
 }

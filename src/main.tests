@@ -84,6 +84,124 @@ test "a group that's named twice has to have the same members" with scenarios {
   )
 }
 
+test "a member who wins an open position counts, and a quota steps in as late as it can"
+    with scenarios {
+  file = """
+    positions: 5
+    candidates: Ann, Bo, Cleo, Dev, Eli, Fay
+    quota 1 in top 3, 2 in top 4 for youth: Eli, Fay
+    18: Ann, Bo
+    2: Ann
+    12: Eli
+    7: Cleo
+    8: Dev
+    2: Cleo, Fay
+    """
+  expect_list(file, "1  Ann\n2  Eli\n3  Bo\n4  Fay  held for youth\n5  Dev\n")
+}
+
+test "quotas for two groups can fill the list between them" with scenarios {
+  file = """
+    positions: 4
+    candidates: Al, Bo, Cy, Di, Eve, Flo
+    quota 1 in top 2, 2 in top 4 for men: Al, Bo, Cy
+    Quota 1 In Top 2, 2 IN TOP 4 For women: Di, Eve, Flo
+    10: Al
+    9: Bo
+    8: Cy
+    3: Di
+    2: Eve
+    1: Flo
+    """
+  expect_list(file, "1  Al\n2  Di   held for women\n3  Bo\n4  Eve  held for women\n")
+}
+
+test "a listed member counts for all their groups" with scenarios {
+  file = """
+    positions: 4
+    candidates: Al, Bo, Cy, Di, Eve, Flo
+    quota 1 in top 3 for women: Di, Eve
+    quota 1 in top 3 for youth: Di, Flo
+    10: Al
+    9: Bo
+    8: Cy
+    5: Di
+    4: Eve
+    3: Flo
+    """
+  expect_list(file, "1  Al\n2  Di  held for women or youth\n3  Bo\n4  Cy\n")
+}
+
+test "a reserved position is no room for a quota, and a tie is among the members" with scenarios {
+  file = """
+    positions: 4
+    candidates: Ann, Bo, Cleo, Dev, Eli, Gus
+    reserved 3 for north: Gus
+    quota 1 in top 3 for youth: Cleo, Eli
+    tiebreak: Eli, Cleo
+    13: Ann, Bo
+    1: Ann
+    6: Dev
+    2: Cleo
+    2: Eli
+    1: Gus
+    """
+  expect_list(
+    file,
+    "1  Ann\n2  Eli  held for youth; tied with Cleo; won by the tiebreak\n3  Gus  reserved for north\n4  Bo\n",
+  )
+}
+
+test "a group has the same members in a quota and in a reservation" with scenarios {
+  file = """
+    positions: 4
+    candidates: Ann, Bo, Eli, Fay
+    quota 2 in top 4 for youth: Eli, Fay
+    reserved 2 for Youth: Eli
+    9: Ann
+    5: Bo
+    3: Eli
+    2: Fay
+    """
+  expect_list(
+    file,
+    "",
+    exit_code: 2,
+    complaint: "line 4: the group \"Youth\" has different members on line 3",
+  )
+}
+
+test "a position isn't called held if that shuts out nobody who's left" with scenarios {
+  file = ranked + "quota 2 in top 3 for youth: Cy, Bo\n"
+  expect_list(file, "1  Ann\n2  Bo   held for youth\n3  Cy   held for youth\n")
+  expect_list(file + "withdrawn: Di", "1  Ann\n2  Bo\n3  Cy\n")
+}
+
+test "a member in a reserved position counts, but only once listed" with scenarios {
+  file = ranked + "quota 1 in top 3 for youth: Cy, Di\n"
+  expect_list(file + "reserved 1 for north: Di", "1  Di   reserved for north\n2  Ann\n3  Bo\n")
+  expect_list(
+    file + "reserved 3 for Youth: Di, Cy",
+    "1  Ann\n2  Cy   held for youth\n3  Di   reserved for Youth\n",
+  )
+}
+
+test "groups are ordered and spelled as on their first quota lines" with scenarios {
+  quotas = """
+    reserved 3 for WOMEN: Cy
+    quota 1 in top 3 for Youth: Di
+    quota 1 in top 2 for women: Cy
+    quota 1 in top 2 for YOUTH: Di
+    """
+  expect_list(
+    ranked + quotas,
+    "1  Cy        held for Youth or women\n2  Di        held for Youth\n"
+      + "3  (vacant)  reserved for WOMEN; none of them is eligible\n",
+    exit_code: 1,
+    complaint: "filled only 2 of 3 positions",
+  )
+}
+
 test "the approval of a heavily loaded voter doesn't count against a candidate" with scenarios {
   // If Di's one voter had to come out level with Ann's ten, Ann's 2/11 would lose to Bo's 1/9.
   file =
