@@ -177,7 +177,7 @@ pub fn Count.new(take election: Election) -> Count {
 
   loads = Loads(election.ballots)
   standings = quotas.first_standings(election)
-  schedule = Schedule(election)
+  schedule = Schedule(election.quotas, election.reservations)
   Count { election, loads, standings, schedule }
 }
 

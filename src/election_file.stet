@@ -3,6 +3,7 @@ import unicode
 import ./election {
   Ballot, Candidate, Election, Group, Placeholder, Quota, Reservation, can_be_counted,
 }
+import ./quotas { Demand, Schedule }
 
 pub data Mistake { line_number: Int?, message: Text }
 
@@ -347,7 +348,11 @@ type GroupRules {
   reservations: List<Reservation> = [],
   groups: List<Group> = [],
   quotas: List<Quota> = [],
+  quota_lines: List<LineEnd> = [],
 }
+
+// A quota line, and how many quotas there are on it and above it.
+type LineEnd { line_number: Int, quota_count: Size }
 
 fn read_group_rules(lines: [Line], roll: Roll, last_position: Int) -> GroupRules {
   claim if succeeds { groups_agree(result.reservations) }
@@ -385,9 +390,29 @@ fn read_group_rules(lines: [Line], roll: Roll, last_position: Int) -> GroupRules
 
       rules.quotas.push(Quota { least, top, group: place, spelling: group.name })
     }
+
+    rules.quota_lines.push(LineEnd { line_number: line.number, quota_count: rules.quotas.size })
   }
 
   rules
+}
+
+fn GroupRules.overdemand(self, quota_count: Size) -> Demand? {
+  Schedule(@quotas[..quota_count], @reservations).overdemand(@groups.size)
+}
+
+// Refuses the first quota line that, with those above it, asks too much.
+fn GroupRules.check_room(self) {
+  if @quotas.is_empty() or @overdemand(@quotas.size) is none { return }
+
+  // Another line never lowers a need, so all the lines that fit come first.
+  line = @quota_lines[@quota_lines.partition_point(end => @overdemand(end.quota_count) is none)]
+  demand = @overdemand(line.quota_count) else panic("this line asks too much")
+  open = if demand.room == 1 { "1 open position" } else { "{demand.room} open positions" }
+  fail Mistake {
+    line_number: line.line_number,
+    message: "the quotas so far ask too much of the top {demand.top}, which has {open}",
+  }
 }
 
 pub fn parse(file: [u8]) -> Election {
@@ -408,6 +433,7 @@ pub fn parse(file: [u8]) -> Election {
   if sections.voters is some(line) { line.check_voters(ballots) }
   withdrawn = if sections.withdrawn is some(line) { line.read_candidates(roll) } else { [] }
   rules = read_group_rules(sections.groups, roll, positions)
+  rules.check_room()
 
   Election {
     names: candidates.read_names().map(name => "{name}"),

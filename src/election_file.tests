@@ -353,6 +353,28 @@ test "a bad quota is refused" {
     == "4: the group \"X\" already has a quota for the top 2"
 }
 
+test "too much asked is refused at the first such line, with the smallest such N" {
+  top = "positions: 9\ncandidates: Ann\nquota 2 in top 6, 1 in top 3 for x:\n"
+  too_much = "the quotas so far ask too much of the top"
+  expect mistake_in(top + "quota 4 in top 6, 2 in top 3 for y: Ann") == "none"
+  expect mistake_in(top + "quota 5 in top 6, 3 in top 3 for y: Ann\nquota 2 in top 1 for z:")
+    == "4: {too_much} 3, which has 3 open positions"
+
+  // The N may be an earlier line's, and the reservation may come later.
+  expect mistake_in(top + "quota 1 in top 2 for y:\nreserved 3, 1 for z:")
+    == "4: {too_much} 3, which has 1 open position"
+  expect mistake_in(top + "reserved 3, 1, 2 for z:")
+    == "3: {too_much} 3, which has 0 open positions"
+}
+
+test "the largest quotas are added up exactly" {
+  most = Int.max_value()
+  top = "positions: {most}\ncandidates: Ann\nquota {most - 1} in top {most} for x: Ann\n"
+  expect mistake_in(top + "quota 1 in top {most} for y:") == "none"
+  expect mistake_in(top + "quota {each(2, most)} in top {most} for y:")
+    == "4: the quotas so far ask too much of the top {most}, which has {most} open positions"
+}
+
 // Each row is one group, or one set of members, typed in two ways.
 const group_spellings: List<List<Text>> = [
   ["Île Sud", "I\u{302}LE\u{a0} sud\u{200b}"],
@@ -420,6 +442,7 @@ const bad_lines: List<Text> = [
   "reserved 1 for women: Ann, Di",
   "quotas 1 in top 1 for women: Ann",
   "quota: Ann",
+  "quota 2 in top 2 for women: Ann, Bo",
   "quota 1 in top 3 for women: Ann",
   "quota 1 in top 1, 1 in top 1 for women: Ann",
   "quota 1 in top 1 for women: Ann, Di",

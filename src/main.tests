@@ -202,6 +202,27 @@ test "groups are ordered and spelled as on their first quota lines" with scenari
   )
 }
 
+test "quotas that ask for more than the open positions print no list" with scenarios {
+  file = """
+    positions: 4
+    candidates: Ann, Bo, Cleo, Dev, Eli
+    reserved 2 for youth: Eli
+    quota 2 in top 4 for women: Ann, Cleo
+    quota 2 in top 4 for men: Bo, Dev
+    5: Ann
+    4: Bo
+    3: Cleo
+    2: Dev
+    1: Eli
+    """
+  expect_list(
+    file,
+    "",
+    exit_code: 2,
+    complaint: "line 5: the quotas so far ask too much of the top 4, which has 3 open positions",
+  )
+}
+
 test "the approval of a heavily loaded voter doesn't count against a candidate" with scenarios {
   // If Di's one voter had to come out level with Ann's ten, Ann's 2/11 would lose to Bo's 1/9.
   file =

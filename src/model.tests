@@ -3,6 +3,7 @@
 // count.
 import arrays
 import ./count { Count, Outcome }
+import ./election_file
 import ./election { Ballot, Election, Group, Quota, Reservation }
 
 // Small numbers make ties and overlaps common, and keep the model's fractions within an Int.
@@ -74,14 +75,17 @@ fn Rules.room(self, position: Int, top: Int) -> Int {
   @reserved_for[position - 1..top].count(owner => owner is none)
 }
 
-fn Rules.asks_too_much(self) -> Bool {
-  @quotas.any(due => {
-    earlier = @quotas.filter(one => one.top <= due.top)
-    needs = [0, 1, 2].map(
-      group => earlier.filter(one => one.group == group).map(one => one.least).max() else 0
-    )
-    needs.sum() > @room(1, due.top)
-  })
+// Returns the smallest N for which the quotas ask too much.
+fn Rules.overdemand(self) -> Int? {
+  [1, 2, 3, 4, 5, 6]
+    .find_where(top => {
+      earlier = @quotas.filter(one => one.top <= top)
+      needs = [0, 1, 2].map(
+        group => earlier.filter(one => one.group == group).map(one => one.least).max() else 0
+      )
+      needs.sum() > @room(1, top)
+    })
+    .map(at => at + 1)
 }
 
 // Leaves out each quota that a file would be refused for.
@@ -90,7 +94,7 @@ fn Rules.acceptable(self) -> Rules {
   for quota in @quotas {
     if rules.quotas.any(one => one.group == quota.group and one.top == quota.top) { continue }
     rules.quotas.push(quota)
-    if rules.asks_too_much() { _ = rules.quotas.pop() }
+    if rules.overdemand() is not none { _ = rules.quotas.pop() }
   }
 
   rules
@@ -275,6 +279,30 @@ fn list_of(take election: Election) -> List<Size> {
   var count = Count(election)
   count.finish()
   count.outcomes.filter_map(outcome => outcome.winner())
+}
+
+test "a file is refused just if its quotas ask too much" (drawn: Rules) {
+  var rules = Rules { ..drawn, quotas: [] }, quota_lines = "", expected = ""
+  for quota in drawn.quotas {
+    if rules.quotas.any(one => one.group == quota.group and one.top == quota.top) { continue }
+    rules.quotas.push(quota)
+    quota_lines.add("quota {quota.least} in top {quota.top} for group {quota.group}:\n")
+    if expected.is_empty() and rules.overdemand() is some(top) {
+      expected = "{rules.quotas.size}: the quotas so far ask too much of the top {top}, "
+        + "which has {rules.room(1, top).with_noun("open position")}"
+    }
+
+    var file = quota_lines + "positions: 6\ncandidates: A\n", refusal = ""
+    for at in chosen(drawn.reserved_for.map(owner => owner is not none)) {
+      file.add("reserved {at + 1} for others: A\n")
+    }
+
+    _ = election_file.parse(file) catch mistake {
+      refusal = "{mistake.line_number else 0}: {mistake.message}"
+    }
+
+    expect refusal == expected
+  }
 }
 
 // The top N has K members, or else every member who has an approval and hasn't withdrawn.

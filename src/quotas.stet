@@ -1,5 +1,5 @@
 // What the quotas still need, and when that makes them step in.
-import ./election { Candidate, Election, Group, Quota }
+import ./election { Candidate, Election, Group, Quota, Reservation }
 
 // A candidate is left who has an approval, hasn't withdrawn and isn't listed yet.
 pub type Standing = left | listed | out
@@ -35,11 +35,11 @@ pub fn progress_of(group: Group, standings: [Standing]) -> Progress {
   }
 }
 
-pub fn Schedule.new(election: Election) -> Schedule {
-  var reserved = election.reservations.flat_map(reservation => reservation.positions)
+pub fn Schedule.new(quotas: [Quota], reservations: [Reservation]) -> Schedule {
+  var reserved = reservations.flat_map(reservation => reservation.positions)
   reserved.sort()
   reserved.dedup()
-  Schedule { quotas: election.quotas.sorted_by(quota => quota.top), reserved }
+  Schedule { quotas: quotas.sorted_by(quota => quota.top), reserved }
 }
 
 // Returns the number of open positions from `position` through `top`.
@@ -50,8 +50,8 @@ fn Schedule.room(self, position: Int, top: Int) -> Int {
 }
 
 // Returns the first quota's N, from the position onward, at which the groups' needs add up to the
-// room, or to more.
-pub fn Schedule.first_full(self, position: Int, progress: [Progress]) -> Demand? {
+// room and `excess` more, or to more than that.
+fn Schedule.first_reaching(self, position: Int, progress: [Progress], excess: u8) -> Demand? {
   var needs = List.filled(progress.size, 0), total: i128 = 0
   for at, quota in @quotas {
     need = min(quota.least - progress[quota.group].listed, progress[quota.group].left)
@@ -63,10 +63,19 @@ pub fn Schedule.first_full(self, position: Int, progress: [Progress]) -> Demand?
     is_last_for_top = at + 1 == @quotas.size or @quotas[at + 1].top > quota.top
     if not is_last_for_top or quota.top < position { continue }
     room = @room(position, quota.top)
-    if total >= room { return Demand { top: quota.top, needs, room } }
+    if total - excess >= room { return Demand { top: quota.top, needs, room } }
   }
 
   none
+}
+
+// Returns the smallest N for which the quotas ask too much, with every K taken in full.
+pub fn Schedule.overdemand(self, group_count: Size) -> Demand? {
+  @first_reaching(
+    1,
+    List.filled(group_count, Progress { listed: 0, left: Int.max_value() }),
+    excess: 1,
+  )
 }
 
 // Returns the groups that have a need, by their places in the election's list of them.
@@ -87,7 +96,7 @@ pub fn is_in_any(election: Election, groups: [Size], candidate: Candidate) -> Bo
 pub fn Schedule.hold(self, election: Election, standings: [Standing], position: Int) -> Demand? {
   if @quotas.is_empty() or election.reserved_for(position) is not none { return none }
   progress = election.groups.map(group => progress_of(group, standings))
-  demand = try @first_full(position, progress)
+  demand = try @first_reaching(position, progress, excess: 0)
   groups = demand.groups()
   for candidate, standing in standings {
     if standing is :left and not is_in_any(election, groups, candidate) { return demand }
