@@ -5,7 +5,7 @@ import ./election { Candidate, Election, can_be_counted }
 import ./loads {
   Level, Loads, Support, adds_one_unit, no_support_means_no_approvals, regroup, support_is_bounded,
 }
-import ./quotas { Demand, Schedule, Standing }
+import ./quotas { Demand, Schedule, Standing, Unmet }
 
 // An eligible candidate in one round.
 pub data Contender { candidate: Candidate, support: Support, level: Level }
@@ -196,6 +196,8 @@ pub fn Count.is_over(self) -> Bool {
 
   @outcomes.size >= @election.positions or @outcomes.last() is some(:deadlocked(_) | :exhausted)
 }
+
+pub fn Count.unmet_quotas(self) -> List<Unmet> { quotas.unmet(@election, @standings) }
 
 fn Count.is_listed(self, candidate: Candidate) -> Bool {
   claim result == lists(@outcomes, candidate)

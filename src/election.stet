@@ -31,6 +31,9 @@ pub data Quota {
   spelling: Text,  // of the group, on the quota's own line
 } where least >= 1 and top >= 1
 
+// Returns what the quota asks, as in "2 in top 5".
+pub fn Quota.target(self) -> Text { "{@least} in top {@top}" }
+
 pub data Election {
   names: List<Text>,
   positions: Int,

@@ -2,6 +2,7 @@
 import unicode
 import ./count { Count, Outcome }
 import ./election { Election, Placeholder }
+import ./quotas { Unmet }
 
 fn holder(election: Election, outcome: Outcome) -> Text {
   match outcome {
@@ -49,5 +50,12 @@ pub fn text(count: Count) -> Text {
     count.outcomes.size,
     at => row(count.election, at + 1, count.outcomes[at], count.held_for[at]),
   )
-  unicode.format_table(rows, [:right])
+  var lines = unicode.format_table(rows, [:right])
+  for Unmet { quota, eligible } in count.unmet_quotas() {
+    lines.add(
+      "Quota not met: {quota.target()} for {quota.spelling} (eligible members: {eligible})\n"
+    )
+  }
+
+  lines
 }

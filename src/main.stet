@@ -17,12 +17,13 @@ data Options {
 
 Options is cli.Cli { file as "FILE" }
 
-// The ways that a run can end without a full list.
+// The ways that a run can end without a full list that meets its quotas.
 table Shortfall | exit_code: u8 {
   vacancy       | 1
   bad_input     | 2
   open_tie      | 3
   lost_output   | 4
+  unmet_quota   | 5
 }
 
 fn report(shortfall: Shortfall, message: Str) -> u8 {
@@ -32,11 +33,12 @@ fn report(shortfall: Shortfall, message: Str) -> u8 {
 // Returns the exit code of a count that's over.
 fn conclude(count: Count) -> u8 {
   proved require count.is_over()
-  claim (result == 0)
+  claim (result is 0 | 5)
     == (count.outcomes.size == count.election.positions
       and every outcome in count.outcomes { outcome is :filled(_, _) })
   claim (result == 3) == any outcome in count.outcomes { outcome is :deadlocked(_) }
-  claim result is 0 | 1 | 3
+  claim if result is 0 | 5 { (result == 0) == count.unmet_quotas().is_empty() }
+  claim result is 0 | 1 | 3 | 5
 
   if count.outcomes.last() is some(:deadlocked(tied)) {
     return report(
@@ -53,6 +55,11 @@ fn conclude(count: Count) -> u8 {
       :vacancy,
       "filled only {filled} of {positions.with_noun("position", "positions")}",
     )
+  }
+
+  unmet = count.unmet_quotas().size
+  if unmet > 0 {
+    return report(:unmet_quota, "there are too few eligible members for {unmet.with_noun("quota")}")
   }
 
   0

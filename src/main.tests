@@ -223,6 +223,76 @@ test "quotas that ask for more than the open positions print no list" with scena
   )
 }
 
+test "no position is kept empty for a quota that can't be met" with scenarios {
+  file = """
+    positions: 4
+    candidates: Ann, Bo, Cleo, Dev, Eli, Fay, Gus
+    withdrawn: Fay
+    quota 1 in top 3, 3 in top 4 for youth: Eli, Fay, Gus
+    10: Ann
+    9: Bo
+    8: Cleo
+    7: Dev
+    5: Fay
+    1: Eli
+    """
+  expect_list(
+    file,
+    "1  Ann\n2  Bo\n3  Eli   held for youth\n4  Cleo\nQuota not met: 3 in top 4 for youth (eligible members: 1)\n",
+    exit_code: 5,
+    complaint: "there are too few eligible members for 1 quota",
+  )
+}
+
+test "a quota that can't be met is reported after a tie too" with scenarios {
+  file = """
+    positions: 4
+    candidates: Ann, Bo, Cleo, Dev, Eli
+    quota 1 in top 2 for women: Cleo, Dev
+    quota 1 in top 4 for youth: Eli
+    10: Ann
+    9: Bo
+    2: Cleo
+    2: Dev
+    """
+  expect_list(
+    file,
+    "1  Ann\n2  (undecided)  held for women; tied: Cleo, Dev\nQuota not met: 1 in top 4 for youth (eligible members: 0)\n",
+    exit_code: 3,
+    complaint: "the count stopped at a tie for position 2. "
+      + "To go on, declare a \"tiebreak:\" that names Cleo, Dev",
+  )
+}
+
+test "quotas that can't be met keep the file's order and spelling, and a vacancy its exit code"
+    with scenarios {
+  file = """
+    positions: 9223372036854775807
+    candidates: Ann, Bo, Cy
+    quota 4 in top 9223372036854775807, 1 in top 1, 3 in top 8 for women: Ann, Cy
+    quota 1 in top 2 for youth:
+    quota 2 in top 5 for WOMEN: Cy, Ann
+    2: Bo
+    1: Ann
+    """
+  list = """
+                        1  Ann       held for women
+                        2  Bo
+    3-9223372036854775807  (vacant)  no candidate with any approvals is left
+    Quota not met: 4 in top 9223372036854775807 for women (eligible members: 1)
+    Quota not met: 3 in top 8 for women (eligible members: 1)
+    Quota not met: 1 in top 2 for youth (eligible members: 0)
+    Quota not met: 2 in top 5 for WOMEN (eligible members: 1)
+
+    """
+  expect_list(
+    file,
+    list,
+    exit_code: 1,
+    complaint: "filled only 2 of 9,223,372,036,854,775,807 positions",
+  )
+}
+
 test "the approval of a heavily loaded voter doesn't count against a candidate" with scenarios {
   // If Di's one voter had to come out level with Ann's ten, Ann's 2/11 would lose to Bo's 1/9.
   file =

@@ -14,6 +14,9 @@ pub data Demand {
   room: Int,
 }
 
+// A quota, and how many of its group's members were left before position 1.
+pub data Unmet { quota: Quota, eligible: Size }
+
 // The quotas in the order that they fall due, and the reserved positions in theirs.
 pub type Schedule { quotas: List<Quota>, reserved: List<Int> }
 
@@ -28,11 +31,19 @@ pub fn first_standings(election: Election) -> List<Standing> {
   standings
 }
 
-pub fn progress_of(group: Group, standings: [Standing]) -> Progress {
+fn progress_of(group: Group, standings: [Standing]) -> Progress {
   Progress {
     listed: group.members.count(member => standings[member] is :listed),
     left: group.members.count(member => standings[member] is :left),
   }
+}
+
+// Returns the quotas whose groups have fewer than K eligible members, in the file's order.
+pub fn unmet(election: Election, standings: [Standing]) -> List<Unmet> {
+  sizes = election.groups.map(group => group.members.count(member => standings[member] is not :out))
+  election.quotas
+    .filter(quota => sizes[quota.group] < quota.least)
+    .map(quota => Unmet { quota, eligible: sizes[quota.group] })
 }
 
 pub fn Schedule.new(quotas: [Quota], reservations: [Reservation]) -> Schedule {
