@@ -392,6 +392,15 @@ test "the example's whole worksheet" with scenarios {
   })
 }
 
+const quota: [u8] = embed "../examples/quota.txt"
+const quota_worksheet: [u8] = embed "../examples/quota.out"
+
+test "the whole worksheet of the example with a quota" with scenarios {
+  scenarios.run(main, autostart: false, () => {
+    expect run_command("-", input: quota) == CommandResult { stdout: quota_worksheet.utf8_lossy() }
+  })
+}
+
 test "the worksheet says why a position wasn't filled" with scenarios {
   scenarios.run(main, autostart: false, () => {
     expect run_command("-", input: tied).stdout.contains(

@@ -3,6 +3,7 @@ import unicode
 import ./count { Contender, Count, Round }
 import ./election { Candidate, Election, Placeholder }
 import ./loads { Headcount }
+import ./quotas { Demand }
 
 const method = """
   The contenders for a position are the candidates who have an approval, haven't
@@ -20,6 +21,26 @@ const method = """
 const method_with_reservations = """
   After a reserved position, a supporter may already carry more than a level.
   That voter keeps the load, and is left out of both the sum and the number.
+  """
+
+const method_with_quotas = """
+  After a reserved or held position, a supporter may already carry more than a
+  level. That voter keeps the load, and is left out of the sum and the number.
+
+  A quota of K in top N asks for at least K of a group in positions 1 to N. Once
+  listed, in any position, a member counts for all their groups. Before each open
+  (unreserved) position, take each quota's N from there onward, smallest first.
+
+      A group's need is the most members still lacking from any of its quotas up
+      to that N, but no more than its members who are left: those who have an
+      approval, haven't withdrawn and aren't listed.
+
+      The room is the number of open positions from this one through N.
+
+  At the first N where the needs add up to the room, the position is held for the
+  groups that have a need there, and only their members contend. It isn't called
+  held if that shuts out nobody who's left. A quota is not met if its group had
+  fewer than K members left before position 1. No position is kept empty for it.
   """
 
 fn voter_count(election: Election) -> Int { election.ballots.sum(ballot => ballot.voters) }
@@ -48,6 +69,13 @@ fn declarations(election: Election) -> Text {
     text.add("Reserved {positions} for {reservation.group}: {members}\n")
   }
 
+  var targets = List.filled(election.groups.size, List<Text>())
+  for quota in election.quotas { targets[quota.group].push(quota.target()) }
+  for at, group in election.groups {
+    members = names_or(election, group.members, :nobody)
+    text.add("Quota {targets[at].join(", ")} for {group.name}: {members}\n")
+  }
+
   tiebreak = names_or(election, election.tiebreak, :no_tiebreak)
   text + "Tiebreak: {tiebreak}\n"
 }
@@ -67,7 +95,12 @@ fn ballot_table(election: Election) -> Text {
 pub fn opening(election: Election) -> Text {
   var text = "ELECTION\n{indented(declarations(election))}\n{indented(ballot_table(election))}\n"
   text.add("METHOD\n{indented(method)}")
-  if not election.reservations.is_empty() { text.add(indented(method_with_reservations)) }
+  if not election.quotas.is_empty() {
+    text.add(indented(method_with_quotas))
+  } else if not election.reservations.is_empty() {
+    text.add(indented(method_with_reservations))
+  }
+
   text + "\n"
 }
 
@@ -96,6 +129,16 @@ fn working(round: Round, contender: Contender, names: [Text]) -> Text {
   sum = if terms.is_empty() { "1" } else { "(1{terms})" }
   aside = if left_out.is_empty() { "" } else { ", leaving out {left_out.join(" and ")}" }
   "{sum} / {contender.level.sharers}{aside}"
+}
+
+// Returns why a position is held. The total is added up from the rows, as an observer would.
+fn need_table(election: Election, position: Int, demand: Demand) -> Text {
+  var rows: List<List<Text>> = [["Group", "Need"]]
+  for at, group in election.groups { rows.push([group.name, "{demand.needs[at]}"]) }
+  rows.push(["Total", "{demand.needs.sum()}"])
+  "At N = {demand.top}, the needs add up to the room.\n"
+    + "Room (open positions from {position} through {demand.top}): {demand.room}\n\n"
+    + unicode.format_table(rows, [:left, :right])
 }
 
 fn contender_table(election: Election, round: Round, names: [Text]) -> Text {
@@ -154,6 +197,11 @@ pub fn page(count: Count, round: Round) -> Text {
   names = tier_names(count)
   var text = "POSITION {round.position}"
   if election.reserved_for(round.position) is some(group) { text.add(", reserved for {group}") }
+  if round.hold is some(demand) {
+    text.add(", {election.held_note(demand.groups())}\n")
+    text.add(indented(need_table(election, round.position, demand)))
+  }
+
   text.add("\n")
   if not round.contenders.is_empty() {
     text.add("{indented(contender_table(election, round, names))}\n")

@@ -10,7 +10,7 @@ import re
 import subprocess
 import unicodedata
 from collections import Counter
-from dataclasses import dataclass, replace
+from dataclasses import dataclass, field, replace
 from fractions import Fraction
 
 
@@ -22,6 +22,7 @@ class Election:
     reservations: list  # of (positions, group, members)
     tiebreak: list
     ballots: list  # of (voters, approved)
+    quotas: list = field(default_factory=list)  # of ([(K, N)], group, members)
 
 
 def rows(block):
@@ -38,21 +39,28 @@ def read_election(opening):
     declarations, ballot_table = opening.split("\n\n")
     declared = re.fullmatch(
         r"ELECTION\n  Positions: (\d+)\n  Candidates: (.+)\n(?:  Withdrawn: (.+)\n)?"
-        r"((?:  Reserved .+\n)*)  Tiebreak: (.+)",
+        r"((?:  Reserved .+\n)*)((?:  Quota .+\n)*)  Tiebreak: (.+)",
         declarations,
     )
-    positions, candidates, withdrawn, reserved, tiebreak = declared.groups("()")
+    positions, candidates, withdrawn, reserved, quota_lines, tiebreak = declared.groups("()")
     reservations = [
         ([int(number) for number in numbers.split(", ")], group, names(members))
         for numbers, group, members in re.findall(r"  Reserved ([\d, ]+) for ([^:]+): (.+)", reserved)
     ]
     assert len(reservations) == reserved.count("\n")
+    quotas = [
+        ([tuple(map(int, target.split(" in top "))) for target in targets.split(", ")], group, names(members))
+        for targets, group, members in re.findall(r"  Quota (.+?) for ([^:]+): (.+)", quota_lines)
+    ]
+    assert len(quotas) == quota_lines.count("\n")
 
     *lines, total = rows(ballot_table)
     assert [int(line[0]) for line in lines] == list(range(1, len(lines) + 1))
     ballots = [(int(voters), names(approved)) for _, voters, approved in lines]
     assert total == ["Total", str(sum(voters for voters, _ in ballots))]
-    return Election(int(positions), names(candidates), names(withdrawn), reservations, names(tiebreak), ballots)
+    return Election(
+        int(positions), names(candidates), names(withdrawn), reservations, names(tiebreak), ballots, quotas
+    )
 
 
 # The kinds of round that the elections reached
@@ -73,6 +81,9 @@ class Observer:
         self.standing = [
             name for name in election.candidates if name in approved and name not in election.withdrawn
         ]
+        self.quotas = election.quotas
+        self.eligible = {group: set(members) & set(self.standing) for _, group, members in self.quotas}
+        self.held_for = None  # the note for the position that's being checked
         self.carries = ["0"] * len(self.ballots)
         self.values = {"0": Fraction(0)}
         self.listing = []  # the rows that the final list has to have
@@ -101,6 +112,8 @@ class Observer:
         assert all(self.values[load] > level for load in left_out)
         if left_out:
             seen.add("supporters left out")
+            if not self.reserved:
+                seen.add("supporters left out after a held position")
         return level
 
     def check_loads(self, table):
@@ -113,11 +126,54 @@ class Observer:
         assert sum(Fraction(line[3]) for line in lines) == filled
         assert total == ["Total", str(sum(voters for voters, _ in self.ballots)), str(filled)]
 
+    def listed_in_top(self, top, members):
+        return sum(row[1] in members for row in self.listing[:top])
+
+    def find_hold(self, position):
+        """Returns the first N at which the needs add up to the room, the needs and the room."""
+        for top in sorted({n for targets, _, _ in self.quotas for _, n in targets if n >= position}):
+            needs = {}
+            for targets, group, members in self.quotas:
+                lacking = [k - self.listed_in_top(n, members) for k, n in targets if n <= top]
+                needs[group] = min(max([0] + lacking), len(set(members) & set(self.standing)))
+            room = sum(at not in self.reserved for at in range(position, top + 1))
+            if sum(needs.values()) == room:
+                return top, needs, room
+        return None
+
+    def check_hold(self, position, body):
+        """Returns who may contend for an open position, and the rest of its page."""
+        hold = self.find_hold(position)
+        if not hold:
+            return self.standing, body
+        top, needs, room = hold
+        needy = [group for group, need in needs.items() if need]
+        members = set().union(*(self.eligible[group] for group in needy))
+        if members >= set(self.standing):
+            seen.add("nobody shut out")
+            return self.standing, body
+
+        seen.add(f"held for {'several groups' if len(needy) > 1 else 'one group'}")
+        self.held_for = f"held for {' or '.join(needy)}"
+        reason, table, rest = body.split("\n\n", 2)
+        assert reason == (
+            f"  At N = {top}, the needs add up to the room.\n"
+            f"  Room (open positions from {position} through {top}): {room}"
+        )
+        assert rows(table) == [[group, str(need)] for group, need in needs.items()] + [["Total", str(room)]]
+        return members, rest
+
+    def check_quotas(self):
+        """Each top N has K members, or else all who are eligible."""
+        for targets, group, members in self.quotas:
+            for k, n in targets:
+                assert self.open_tie or self.listed_in_top(n, members) >= min(k, len(self.eligible[group]))
+
     def expect_row(self, holder, remark=None, last_position=None):
         position = len(self.listing) + 1
         label = f"{position}" if last_position in (None, position) else f"{position}-{last_position}"
         notes = [f"reserved for {self.reserved[position][0]}"] if position in self.reserved else []
-        notes += [remark] if remark else []
+        notes += [note for note in (self.held_for, remark) if note]
         self.listing.append([label, holder] + (["; ".join(notes)] if notes else []))
 
     def check_round(self, page):
@@ -125,7 +181,11 @@ class Observer:
         position = len(self.listing) + 1
         group, members = self.reserved.get(position, (None, self.standing))
         heading, body = page.split("\n", 1)
-        assert heading == f"POSITION {position}" + (f", reserved for {group}" if group else "")
+        self.held_for = None
+        if not group:
+            members, body = self.check_hold(position, body)
+        note = f"reserved for {group}" if group else self.held_for
+        assert heading == f"POSITION {position}" + (f", {note}" if note else "")
         eligible = [name for name in self.standing if name in members]
         if not eligible and group:
             assert body.endswith("The position stays vacant.")
@@ -143,7 +203,7 @@ class Observer:
         lowest = [name for name in eligible if levels[name] == level]
         said = [line.strip() for line in verdict.splitlines()]
         tie = f"TIE at the lowest level: {', '.join(lowest)}."
-        kind = f"tie of {'many' if len(lowest) > 2 else 'two'}, {'reserved' if group else 'open'}"
+        kind = f"tie of {'many' if len(lowest) > 2 else 'two'}, {'reserved' if group else 'held' if self.held_for else 'open'}"
         if len(lowest) == 1:
             winner = lowest[0]
             assert said[:-1] == [f"{winner} has the lowest level, and takes position {position}."]
@@ -183,6 +243,9 @@ class Observer:
             )
         if filled < self.positions:
             return 1, f"phragmen: filled only {filled} of {self.positions} position{'s' * (self.positions > 1)}\n"
+        unmet = sum(k > len(self.eligible[group]) for targets, group, _ in self.quotas for k, _ in targets)
+        if unmet:
+            return 5, f"phragmen: there are too few eligible members for {unmet} quota{'s' * (unmet > 1)}\n"
         return 0, ""
 
 
@@ -193,14 +256,20 @@ def write_file(rng, election):
     spellings = [str, str, str.upper, str.lower, lambda name: unicodedata.normalize("NFD", name)]
     typed = lambda chosen: commas(rng.choice(spellings)(name).replace("’", rng.choice("'’‘ʼ")) for name in chosen)
     heading = lambda word: rng.choice([word, word.title(), word.upper()])
+    in_top = lambda: f"{heading('in')} {gap()}{heading('top')}"
 
-    # Ballots and reservations keep their order, since the worksheet has them in that order.
+    # Ballots, reservations and quotas keep their order, since the worksheet has them in that order.
     runs = [
         [f"{heading('positions')}:{gap()}{election.positions}"],
         [f"{heading('candidates')}:{commas(election.candidates)}"],
         [
             f"{heading('reserved')} {commas(positions)} for {group}{gap()}:{typed(members)}"
             for positions, group, members in election.reservations
+        ],
+        [
+            f"{heading('quota')} {commas(f'{k} {in_top()} {n}' for k, n in targets)} "
+            f"{heading('for')} {group}{gap()}:{typed(members)}"
+            for targets, group, members in election.quotas
         ],
         [f"{voters}{gap()}:{typed(choice)}" for voters, choice in election.ballots],
         ["", f"# 9: {election.candidates[0]}", "#positions: 99"],
@@ -223,6 +292,24 @@ def with_equal_ballots_together(election):
     return replace(election, ballots=[(voters, list(choice)) for choice, voters in cast.items()])
 
 
+def with_a_line_for_each_group(election):
+    lines = {}
+    for targets, group, members in election.quotas:
+        lines.setdefault(group.lower(), ([], group, members))[0].extend(targets)
+    return replace(election, quotas=list(lines.values()))
+
+
+def unmet_lines(election, observer):
+    """Returns the lines that follow the list, which have the file's order and spelling."""
+    eligible = {group.lower(): len(members) for group, members in observer.eligible.items()}
+    return "".join(
+        f"Quota not met: {k} in top {n} for {group} (eligible members: {eligible[group.lower()]})\n"
+        for targets, group, _ in election.quotas
+        for k, n in targets
+        if k > eligible[group.lower()]
+    )
+
+
 def run_program(file, *options):
     command = [os.environ["PROGRAM"], *options, "-"]
     return subprocess.run(command, input=file, capture_output=True, encoding="utf-8")
@@ -232,15 +319,19 @@ def recheck(rng, election):
     """Counts the election, rechecks its worksheet and returns the exit code."""
     file = write_file(rng, election)
     run = run_program(file)
-    opening, _method, *pages, listing = re.split(r"\n\n(?=METHOD|POSITION|THE LIST)", run.stdout)
+    opening, method, *pages, listing = re.split(r"\n\n(?=METHOD|POSITION|THE LIST)", run.stdout)
     printed = read_election(opening)
-    assert printed == with_equal_ballots_together(election), file
+    assert printed == with_a_line_for_each_group(with_equal_ballots_together(election)), file
+    assert ("the needs add up to the room" in method) == bool(election.quotas)
+    assert ("may already carry more" in method) == bool(election.quotas or election.reservations)
 
     observer = Observer(printed)
     goes_on = [observer.check_round(page) for page in pages]
     assert all(goes_on[:-1]) and len(pages) <= election.positions
     assert len(pages) == election.positions or not goes_on[-1]
-    assert rows(listing) == observer.listing, file
+    unmet = unmet_lines(election, observer)
+    assert listing.endswith(unmet) and rows(listing.removesuffix(unmet)) == observer.listing, file
+    observer.check_quotas()
     assert (run.returncode, run.stderr) == observer.ending(), file
 
     brief = run_program(file, "--list-only")
@@ -251,6 +342,33 @@ def recheck(rng, election):
 # Some of these look like each other, or like the file's own words.
 ODD_NAMES = ["Ann", "Ann Lee", "Zoë", "Zoe", "李明", "7", "#1", "Bo (Jr.)", "Cy: the elder", "tiebreak", "O’Neil", "«Bo»"]
 GROUPS = ["youth", "women", "Work for All", "districts 1, 2"]
+
+
+def asks_too_much(election):
+    reserved = {position for positions, _, _ in election.reservations for position in positions}
+    lines = with_a_line_for_each_group(election).quotas
+    return any(
+        sum(max([0] + [k for k, n in targets if n <= top]) for targets, _, _ in lines)
+        > len(set(range(1, top + 1)) - reserved)
+        for top in range(1, election.positions + 1)
+    )
+
+
+def with_quotas(rng, election):
+    """Adds those of some random quota lines that the file has room for."""
+    some = lambda: rng.sample(election.candidates, rng.randint(0, len(election.candidates) // 2 + 1))
+    members_of = {group.lower(): some() for group in GROUPS}
+    members_of |= {group.lower(): members for _, group, members in election.reservations}
+    tops = {group: rng.sample(range(1, election.positions + 1), election.positions) for group in GROUPS}
+    for group in rng.choices(GROUPS, k=rng.randint(1, election.positions + 2)):
+        taken = [tops[group].pop() for _ in range(rng.randint(1, 2)) if tops[group]]
+        targets = [(rng.randint(1, top // 3 + 1), top) for top in taken]
+        members = members_of[group.lower()]
+        line = (targets, rng.choice([group, group.upper()]), rng.sample(members, len(members)))
+        longer = replace(election, quotas=election.quotas + [line])
+        if targets and not asks_too_much(longer):
+            election = longer
+    return election
 
 
 def random_election(rng, candidates, lines, most_voters):
@@ -275,19 +393,35 @@ rng = random.Random(1894)
 small = [recheck(rng, random_election(rng, rng.randint(1, 8), rng.randint(0, 12), 4)) for _ in range(400)]
 assert set(small) == {0, 1, 3}
 
+# Half of these have no reservations, which leaves the quotas more room.
+codes = set()
+for number in range(400):
+    election = random_election(rng, rng.randint(1, 10), rng.randint(0, 14), rng.choice([4, 40]))
+    codes.add(recheck(rng, with_quotas(rng, replace(election, reservations=[]) if number % 2 else election)))
+assert codes == {0, 1, 3, 5}
+
 # Some kinds of tie are drawn less than once in a thousand elections, so each has one of its own.
 for tied in ODD_NAMES[:2], ODD_NAMES[:3]:
     for tiebreak in tied[::-1], tied[1:]:
         for reservations in [], [([1], "youth", tied)]:
             recheck(rng, Election(2, ODD_NAMES, [], reservations, tiebreak, [(2, tied)]))
+        ballots = [(2, tied), (3, ODD_NAMES[3:4])]
+        recheck(rng, Election(2, ODD_NAMES, [], [], tiebreak, ballots, [([(1, 1)], "youth", tied)]))
 
-assert seen == {"supporters left out"} | {
+assert seen == {
+    "supporters left out",
+    "supporters left out after a held position",
+    "held for one group",
+    "held for several groups",
+    "nobody shut out",
+} | {
     f"{fate} tie of {size}, {position}"
     for fate in ("settled", "unsettled")
     for size in ("two", "many")
-    for position in ("open", "reserved")
+    for position in ("open", "reserved", "held")
 }, seen
 
 # These have fractions of hundreds of digits, and the second has nearly the most voters there can be.
 recheck(rng, random_election(rng, 60, 1500, 1000))
 recheck(rng, random_election(rng, 25, 64, 2**57 - 1))
+recheck(rng, with_quotas(rng, random_election(rng, 40, 300, 1000)))
