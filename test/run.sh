@@ -24,6 +24,32 @@ tail -n 100 worksheet | diff - list
 awk '$1 == "Total" && NF == 3 { print $2, $3 }' worksheet > totals
 seq 100 | sed 's/^/100000 /' | diff - totals
 
+# Quotas that make the odd and even candidates share each pair of positions
+cp large paired
+for first in 1 2; do
+  members=$(seq "$first" 2 100 | sed 's/^/C/' | paste -s -d , -)
+  for pairs in $(seq 50); do echo "quota $pairs in top $((2 * pairs)) for half $first: $members"; done
+done >> paired
+"$PROGRAM" --list-only paired > list
+awk '{ odd += substr($2, 2) % 2 } NR % 2 == 0 && odd != NR / 2 { exit 1 } END { if (NR != 100) exit 1 }' list
+
+# 100,000 groups and as many reservations, with no room left for one more line
+awk 'BEGIN {
+  print "positions: 200000\ncandidates: Ann, Bo\n2: Ann\n1: Bo"
+  for (n = 1; n <= 100000; n++) {
+    print "quota 1 in top " (2 * n) " for group " n ": Bo"
+    print "reserved " (2 * n) " for nobody:"
+  }
+}' > crowded
+code=0
+"$PROGRAM" --list-only crowded > list 2> complaint || code=$?
+[ "$code" -eq 1 ]
+grep -q '^ *1  Bo  *held for group 1$' list
+code=0
+echo 'quota 1 in top 77777 for one more: Ann' | cat crowded - | "$PROGRAM" - 2> complaint || code=$?
+[ "$code" -eq 2 ]
+grep -q 'line 200005: .* the top 77778, which has 38889 open positions' complaint
+
 if [ -c /dev/full ]; then
   code=0
   printf 'positions: 1\ncandidates: Ann\n1: Ann\n' | "$PROGRAM" - > /dev/full 2> complaint || code=$?
