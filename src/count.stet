@@ -5,7 +5,7 @@ import ./election { Candidate, Election, can_be_counted }
 import ./loads {
   Level, Loads, Support, adds_one_unit, no_support_means_no_approvals, regroup, support_is_bounded,
 }
-import ./quotas { Demand, Schedule, Standing, Unmet }
+import ./quotas { Demand, Progress, Schedule, Unmet }
 
 // An eligible candidate in one round.
 pub data Contender { candidate: Candidate, support: Support, level: Level }
@@ -34,7 +34,7 @@ pub type Count {
   pub readonly loads: Loads,
   pub readonly outcomes: List<Outcome> = [],     // for each position so far
   pub readonly held_for: List<List<Size>> = [],  // the groups, if any, for each of those
-  standings: List<Standing>,                     // for each candidate
+  progress: List<Progress>,                      // for each group
   schedule: Schedule,
 }
   claim @loads.tiers.size == @election.ballots.size
@@ -176,9 +176,9 @@ pub fn Count.new(take election: Election) -> Count {
   claim result.election == old election and result.outcomes.is_empty()
 
   loads = Loads(election.ballots)
-  standings = quotas.first_standings(election)
+  progress = quotas.first_progress(election)
   schedule = Schedule(election.quotas, election.reservations)
-  Count { election, loads, standings, schedule }
+  Count { election, loads, progress, schedule }
 }
 
 pub fn Count.is_over(self) -> Bool {
@@ -197,7 +197,7 @@ pub fn Count.is_over(self) -> Bool {
   @outcomes.size >= @election.positions or @outcomes.last() is some(:deadlocked(_) | :exhausted)
 }
 
-pub fn Count.unmet_quotas(self) -> List<Unmet> { quotas.unmet(@election, @standings) }
+pub fn Count.unmet_quotas(self) -> List<Unmet> { quotas.unmet(@election.quotas, @progress) }
 
 fn Count.is_listed(self, candidate: Candidate) -> Bool {
   claim result == lists(@outcomes, candidate)
@@ -205,7 +205,7 @@ fn Count.is_listed(self, candidate: Candidate) -> Bool {
   @outcomes.any(outcome => outcome.winner() == candidate)
 }
 
-fn Count.contenders(self, held_for: [Size]) -> List<Contender> {
+fn Count.contenders(self) -> List<Contender> {
   claim @has_contenders(result)
 
   var contenders = List<Contender>()
@@ -218,7 +218,6 @@ fn Count.contenders(self, held_for: [Size]) -> List<Contender> {
 
     proof no_support_means_no_approvals(@loads, @election.ballots, candidate, support)
     if @is_listed(candidate) or not @election.admits(candidate, @outcomes.size + 1) { continue }
-    if not held_for.is_empty() and not quotas.is_in_any(@election, held_for, candidate) { continue }
     proof support_is_bounded(@loads, @election.ballots, candidate, support)
     level = @loads.solve(support) else continue
     proof regroup(@loads, @election.ballots, candidate, support, level)
@@ -226,6 +225,19 @@ fn Count.contenders(self, held_for: [Size]) -> List<Contender> {
   }
 
   contenders
+}
+
+// Returns why the next position is held, if it is, and those of the contenders who aren't shut out.
+fn Count.apply_quotas(self, take contenders: List<Contender>) -> (Demand?, List<Contender>) {
+  position = @outcomes.size + 1
+  if @election.quotas.is_empty() or @election.reserved_for(position) is not none {
+    return (none, contenders)
+  }
+
+  demand = @schedule.first_reaching(position, @progress, excess: 0) else return (none, contenders)
+  groups = demand.groups()
+  members = contenders.filter(one => quotas.is_in_any(@election, groups, one.candidate))
+  if members.size == contenders.size { (none, contenders) } else { (demand, members) }
 }
 
 fn lowest_level(contenders: [Contender]) -> Level? {
@@ -304,14 +316,12 @@ pub fn Count.next_round(edit self) -> Round {
 
   position = @outcomes.size + 1
   loads_before = copy @loads
-  hold = @schedule.hold(@election, @standings, position)
-  held_for = if hold is some(demand) { demand.groups() } else { [] }
-  contenders = @contenders(held_for)
+  (hold, contenders) = @apply_quotas(@contenders())
   outcome = decide(@election, position, contenders)
   if outcome.winner() is some(winner) {
     chosen = contenders.first_where(contender => contender.candidate == winner)
       else panic("the winner is a contender")
-    @standings[winner] = :listed
+    quotas.credit(edit @progress, @election.groups, winner)
     @loads.raise(@election.ballots, winner, chosen.level)
     proof adds_one_unit(
       loads_before,
@@ -324,7 +334,7 @@ pub fn Count.next_round(edit self) -> Round {
   }
 
   @outcomes.push(outcome)
-  @held_for.push(held_for)
+  @held_for.push(if hold is some(demand) { demand.groups() } else { [] })
   Round { position, loads_before, hold, contenders, outcome }
 }
 

@@ -1,11 +1,10 @@
 // What the quotas still need, and when that makes them step in.
 import ./election { Candidate, Election, Group, Quota, Reservation }
 
-// A candidate is left who has an approval, hasn't withdrawn and isn't listed yet.
-pub type Standing = left | listed | out
-
-// How many of a group's members are listed, and how many are left.
-pub data Progress { listed: Size, left: Int } where left >= 0
+// How many of a group's members are listed, and how many are left. One is left who has an approval,
+// hasn't withdrawn and isn't listed yet.
+pub data Progress { listed: Members, left: Members }
+pub type Members = Int where it >= 0
 
 // The groups' needs through position `top`, and the open positions that there are for them.
 pub data Demand {
@@ -15,35 +14,41 @@ pub data Demand {
 }
 
 // A quota, and how many of its group's members were left before position 1.
-pub data Unmet { quota: Quota, eligible: Size }
+pub data Unmet { quota: Quota, eligible: Members }
 
 // The quotas in the order that they fall due, and the reserved positions in theirs.
 pub type Schedule { quotas: List<Quota>, reserved: List<Int> }
 
-// Returns each candidate's standing before position 1.
-pub fn first_standings(election: Election) -> List<Standing> {
-  var standings = List.filled(election.names.size, Standing.out)
+// Returns each group's progress before position 1.
+pub fn first_progress(election: Election) -> List<Progress> {
+  if election.groups.is_empty() { return [] }
+  var is_left = List.filled(election.names.size, false)
   for ballot in election.ballots {
-    for candidate in ballot.approved { standings[candidate] = :left }
+    for candidate in ballot.approved { is_left[candidate] = true }
   }
 
-  for candidate in election.withdrawn { standings[candidate] = :out }
-  standings
+  for candidate in election.withdrawn { is_left[candidate] = false }
+  election.groups.map(group => Progress {
+    listed: 0,
+    left: group.members.count(member => is_left[member]),
+  })
 }
 
-fn progress_of(group: Group, standings: [Standing]) -> Progress {
-  Progress {
-    listed: group.members.count(member => standings[member] is :listed),
-    left: group.members.count(member => standings[member] is :left),
+// Counts a winner for all of the winner's groups.
+pub fn credit(edit progress: List<Progress>, groups: [Group], winner: Candidate) {
+  for at, group in groups {
+    if group.members.has(winner) {
+      progress[at] = Progress { listed: progress[at].listed + 1, left: progress[at].left - 1 }
+    }
   }
 }
 
 // Returns the quotas whose groups have fewer than K eligible members, in the file's order.
-pub fn unmet(election: Election, standings: [Standing]) -> List<Unmet> {
-  sizes = election.groups.map(group => group.members.count(member => standings[member] is not :out))
-  election.quotas
-    .filter(quota => sizes[quota.group] < quota.least)
-    .map(quota => Unmet { quota, eligible: sizes[quota.group] })
+pub fn unmet(quotas: [Quota], progress: [Progress]) -> List<Unmet> {
+  quotas.filter_map(quota => {
+    eligible = progress[quota.group].listed + progress[quota.group].left
+    if eligible < quota.least { Unmet { quota, eligible } } else { none }
+  })
 }
 
 pub fn Schedule.new(quotas: [Quota], reservations: [Reservation]) -> Schedule {
@@ -62,7 +67,7 @@ fn Schedule.room(self, position: Int, top: Int) -> Int {
 
 // Returns the first quota's N, from the position onward, at which the groups' needs add up to the
 // room and `excess` more, or to more than that.
-fn Schedule.first_reaching(self, position: Int, progress: [Progress], excess: u8) -> Demand? {
+pub fn Schedule.first_reaching(self, position: Int, progress: [Progress], excess: u8) -> Demand? {
   var needs = List.filled(progress.size, 0), total: i128 = 0
   for at, quota in @quotas {
     need = min(quota.least - progress[quota.group].listed, progress[quota.group].left)
@@ -101,17 +106,4 @@ pub fn Demand.groups(self) -> List<Size> {
 
 pub fn is_in_any(election: Election, groups: [Size], candidate: Candidate) -> Bool {
   groups.any(group => election.groups[group].members.has(candidate))
-}
-
-// Returns the demand that a position is held for, or none if it isn't held.
-pub fn Schedule.hold(self, election: Election, standings: [Standing], position: Int) -> Demand? {
-  if @quotas.is_empty() or election.reserved_for(position) is not none { return none }
-  progress = election.groups.map(group => progress_of(group, standings))
-  demand = try @first_reaching(position, progress, excess: 0)
-  groups = demand.groups()
-  for candidate, standing in standings {
-    if standing is :left and not is_in_any(election, groups, candidate) { return demand }
-  }
-
-  none
 }
