@@ -1,11 +1,14 @@
 // The count: one round for each position, which goes to the contender with the lowest level.
 part proofs/count
 
-import ./election { Candidate, Election, can_be_counted }
+import ./election { Candidate, Election, Quota, can_be_counted }
 import ./loads {
   Level, Loads, Support, adds_one_unit, no_support_means_no_approvals, regroup, support_is_bounded,
 }
-import ./quotas { Demand, Progress, Schedule, Unmet }
+import ./quotas {
+  Demand, Progress, Schedule, Unmet, can_be_met, is_credited, is_needed, is_open, may_take,
+  needs_fit,
+}
 
 // An eligible candidate in one round.
 pub data Contender { candidate: Candidate, support: Support, level: Level }
@@ -78,6 +81,11 @@ pub type Count {
     every candidate in 0..@election.names.size { not is_standing(@election, @outcomes, candidate) }
   }
 
+  claim @held_for.size == @outcomes.size
+  claim @schedule.quotas == @election.quotas and @schedule.reservations == @election.reservations
+  claim can_be_met(@election) and is_progress(@progress, @election, @outcomes)
+  claim is_on_course(@election, @outcomes, @progress)
+
 spec fn lists(outcomes: [Outcome], candidate: Candidate) -> Bool {
   any outcome in outcomes { outcome is :filled(winner, _) and winner == candidate }
 }
@@ -99,20 +107,69 @@ spec fn could_take(
   is_standing(election, earlier, candidate) and election.allows(candidate, position)
 }
 
+// Each group's listed and left members are counted correctly.
+spec fn is_progress(progress: [Progress], election: Election, outcomes: [Outcome]) -> Bool {
+  progress.size == election.groups.size and every at, group in election.groups {
+    progress[at].listed == group.members.count(member => lists(outcomes, member))
+      and progress[at].left == group.members.count(
+        member => election.is_eligible(member) and not lists(outcomes, member)
+      )
+  }
+}
+
+// These positions have K of the quota's group, or else every member who has an approval and hasn't
+// withdrawn.
+pub spec fn meets(outcomes: [Outcome], election: Election, quota: Quota) -> Bool {
+  group = election.groups.get(quota.group) else return false
+  group.members.count(member => lists(outcomes, member)) >= quota.least
+    or every member in group.members {
+      if election.is_eligible(member) { lists(outcomes, member) }
+    }
+}
+
+// Unless the count has stopped at a tie, the quotas that it has passed are met, and there's room
+// for the rest.
+spec fn is_on_course(election: Election, outcomes: [Outcome], progress: [Progress]) -> Bool {
+  outcomes.last() is some(:deadlocked(_))
+    or ((outcomes.last() is some(:exhausted) or needs_fit(election, progress, outcomes.size + 1))
+      and every quota in election.quotas {
+        if quota.top <= outcomes.size { meets(outcomes[..quota.top], election, quota) }
+      })
+}
+
+// The next position is held just as the quotas' rule says.
+spec fn Count.has_hold(self, hold: Demand?) -> Bool {
+  position = @outcomes.size + 1
+  demand = hold else return every candidate in 0..@election.names.size {
+    if is_standing(@election, @outcomes, candidate) {
+      may_take(@election, @progress, candidate, position)
+    }
+  }
+
+  is_open(@election.reservations, position)
+    and @schedule.is_first(demand, position, @progress, 0)
+    and @schedule.slack(position, @progress, demand.top) == 0
+    and any candidate in 0..@election.names.size {
+      is_standing(@election, @outcomes, candidate)
+        and not is_needed(@election, @progress, candidate, demand.top)
+    }
+}
+
 // The candidate may take the next position.
-spec fn Count.is_eligible(self, candidate: Candidate) -> Bool {
+spec fn Count.is_eligible(self, candidate: Candidate, hold: Demand?) -> Bool {
   could_take(@election, @outcomes, candidate, @outcomes.size + 1)
+    and if hold is some(demand) { is_needed(@election, @progress, candidate, demand.top) }
 }
 
 // These are all the eligible candidates, once each, with the levels that they would reach.
-spec fn Count.has_contenders(self, contenders: [Contender]) -> Bool {
+spec fn Count.has_contenders(self, contenders: [Contender], hold: Demand?) -> Bool {
   (every candidate in 0..@election.names.size {
-    if @is_eligible(candidate) {
+    if @is_eligible(candidate, hold) {
       any contender in contenders { contender.candidate == candidate }
     }
   })
     and (every contender in contenders {
-      @is_eligible(contender.candidate)
+      @is_eligible(contender.candidate, hold)
         and @loads.is_level(@election.ballots, contender.candidate, contender.level)
     })
     and is_in_order(contenders)
@@ -173,10 +230,12 @@ spec fn Outcome.follows_from(
 
 pub fn Count.new(take election: Election) -> Count {
   proved require can_be_counted(election.ballots, election.names.size)
+  proved require can_be_met(election)
   claim result.election == old election and result.outcomes.is_empty()
 
   loads = Loads(election.ballots)
   progress = quotas.first_progress(election)
+  proof quotas.needs_fit_at_first(election, progress)
   schedule = Schedule(election.quotas, election.reservations)
   Count { election, loads, progress, schedule }
 }
@@ -197,6 +256,15 @@ pub fn Count.is_over(self) -> Bool {
   @outcomes.size >= @election.positions or @outcomes.last() is some(:deadlocked(_) | :exhausted)
 }
 
+// Unless the count stops at a tie, each quota's top N has at least K members, or else every member
+// who has an approval and hasn't withdrawn.
+pub proof fn every_quota_is_met(count: Count) {
+  require count.is_over(), count.outcomes.last() is not some(:deadlocked(_))
+  claim every quota in count.election.quotas {
+    meets(count.outcomes[..min(quota.top, count.outcomes.size)], count.election, quota)
+  }
+}
+
 pub fn Count.unmet_quotas(self) -> List<Unmet> { quotas.unmet(@election.quotas, @progress) }
 
 fn Count.is_listed(self, candidate: Candidate) -> Bool {
@@ -206,13 +274,13 @@ fn Count.is_listed(self, candidate: Candidate) -> Bool {
 }
 
 fn Count.contenders(self) -> List<Contender> {
-  claim @has_contenders(result)
+  claim @has_contenders(result, none)
 
   var contenders = List<Contender>()
   for candidate, support in @loads.tally(@election.ballots, @election.names.size) {
     invariant every contender in contenders {
       contender.candidate < candidate
-        and @is_eligible(contender.candidate)
+        and @is_eligible(contender.candidate, none)
         and @loads.is_level(@election.ballots, contender.candidate, contender.level)
     }
 
@@ -229,6 +297,14 @@ fn Count.contenders(self) -> List<Contender> {
 
 // Returns why the next position is held, if it is, and those of the contenders who aren't shut out.
 fn Count.apply_quotas(self, take contenders: List<Contender>) -> (Demand?, List<Contender>) {
+  proved require not @is_over() and @has_contenders(contenders, none)
+  claim never panics
+  claim @has_hold(result.0) and @has_contenders(result.1, result.0)
+  claim result.0 is none or not result.1.is_empty()
+  claim every contender in result.1 {
+    may_take(@election, @progress, contender.candidate, @outcomes.size + 1)
+  }
+
   position = @outcomes.size + 1
   if @election.quotas.is_empty() or @election.reserved_for(position) is not none {
     return (none, contenders)
@@ -237,6 +313,13 @@ fn Count.apply_quotas(self, take contenders: List<Contender>) -> (Demand?, List<
   demand = @schedule.first_reaching(position, @progress, excess: 0) else return (none, contenders)
   groups = demand.groups()
   members = contenders.filter(one => quotas.is_in_any(@election, groups, one.candidate))
+  prove every one in contenders {
+    quotas.is_in_any(@election, groups, one.candidate)
+      == is_needed(@election, @progress, one.candidate, demand.top)
+  }
+
+  proof needed_may_take(self, demand)
+  proof someone_is_needed(self, demand)
   if members.size == contenders.size { (none, contenders) } else { (demand, members) }
 }
 
@@ -293,7 +376,8 @@ pub fn Count.next_round(edit self) -> Round {
 
   // The position goes to the eligible candidate with the lowest resulting load. The outcome names
   // all who tie for it, and only the tiebreak chooses among them.
-  claim (old self).has_contenders(result.contenders)
+  claim (old self).has_hold(result.hold)
+    and (old self).has_contenders(result.contenders, result.hold)
   claim result.outcome.follows_from(@election, result.position, result.contenders)
 
   // The winner's supporters are brought up to the winner's level.
@@ -318,9 +402,11 @@ pub fn Count.next_round(edit self) -> Round {
   loads_before = copy @loads
   (hold, contenders) = @apply_quotas(@contenders())
   outcome = decide(@election, position, contenders)
+  spec before = self
   if outcome.winner() is some(winner) {
     chosen = contenders.first_where(contender => contender.candidate == winner)
       else panic("the winner is a contender")
+    proof winner_can_be_credited(self, winner)
     quotas.credit(edit @progress, @election.groups, winner)
     @loads.raise(@election.ballots, winner, chosen.level)
     proof adds_one_unit(
@@ -333,6 +419,7 @@ pub fn Count.next_round(edit self) -> Round {
     )
   }
 
+  proof stays_on_course(@election, @outcomes, before.progress, outcome, @progress)
   @outcomes.push(outcome)
   @held_for.push(if hold is some(demand) { demand.groups() } else { [] })
   Round { position, loads_before, hold, contenders, outcome }

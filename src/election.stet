@@ -51,12 +51,23 @@ pub spec fn can_be_counted(ballots: [Ballot], candidate_count: Int) -> Bool {
     and every ballot in ballots, candidate in ballot.approved { candidate < candidate_count }
 }
 
+// Each quota is for one of the groups, and within the list, and no group has a member twice.
+pub spec fn are_well_formed(quotas: [Quota], groups: [Group], positions: Int) -> Bool {
+  (every quota in quotas { quota.group < groups.size and quota.top <= positions })
+    and every group in groups { group.members.all_distinct(member => member) }
+}
+
 // Returns the group that a position is reserved for, or none if it's open.
 pub fn Election.reserved_for(self, position: Int) -> Str? {
   claim (result is none)
     == every reservation in @reservations { not reservation.positions.has(position) }
 
   (try @reservations.first_where(reservation => reservation.positions.has(position))).group
+}
+
+// The candidate has an approval, and hasn't withdrawn.
+pub spec fn Election.is_eligible(self, candidate: Candidate) -> Bool {
+  not @withdrawn.has(candidate) and any ballot in @ballots { ballot.approved.has(candidate) }
 }
 
 pub spec fn Election.allows(self, candidate: Candidate, position: Int) -> Bool {

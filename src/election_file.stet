@@ -1,9 +1,10 @@
 // Reads the clerk's file, whose format README.md describes.
 import unicode
 import ./election {
-  Ballot, Candidate, Election, Group, Placeholder, Quota, Reservation, can_be_counted,
+  Ballot, Candidate, Election, Group, Placeholder, Quota, Reservation, are_well_formed,
+  can_be_counted,
 }
-import ./quotas { Demand, Schedule }
+import ./quotas { Demand, Schedule, can_be_met, leave_room }
 
 pub data Mistake { line_number: Int?, message: Text }
 
@@ -303,6 +304,8 @@ type QuotaLine { group: Group, targets: List<(Int, Int)> }
 
 // Reads a line such as "quota 2 in top 5, 4 in top 10 for women: Ann, Bo".
 fn Line.read_quota_line(self, roll: Roll) -> QuotaLine {
+  claim if succeeds { result.group.members.all_distinct(member => member) }
+
   form = "expected a line like \"quota 2 in top 5, 4 in top 10 for women: Ann, Bo\""
   rest = @heading["quota".size..]
   end = rest.lower_ascii().find_bytes(" for ") else fail @mistake(form)
@@ -320,16 +323,27 @@ fn Line.read_quota_line(self, roll: Roll) -> QuotaLine {
 }
 
 // A group has the same members wherever it's named.
-spec fn groups_agree(reservations: [Reservation]) -> Bool {
-  every one in reservations, other in reservations {
+spec fn groups_agree(reservations: [Reservation], groups: [Group]) -> Bool {
+  (every one in reservations, other in reservations {
     if key_of(one.group) == key_of(other.group) {
       every member in one.members { other.members.has(member) }
     }
-  }
+  })
+    and every one in reservations, other in groups {
+      if key_of(one.group) == key_of(other.name) {
+        (every member in one.members { other.members.has(member) })
+          and every member in other.members { one.members.has(member) }
+      }
+    }
 }
 
 // A group's members, and the first line that names it.
 type Membership { line_number: Int, members: Set<Candidate> }
+
+spec fn is_known(known: Map<Text, Membership>, key: Text, members: [Candidate]) -> Bool {
+  known.get(key) is some(first)
+    and every candidate: Candidate { first.members.has(candidate) == members.has(candidate) }
+}
 
 fn Line.check_members(self, edit known: Map<Text, Membership>, group: Str, named: [Candidate]) {
   members = Set.of(named)
@@ -355,16 +369,22 @@ type GroupRules {
 type LineEnd { line_number: Int, quota_count: Size }
 
 fn read_group_rules(lines: [Line], roll: Roll, last_position: Int) -> GroupRules {
-  claim if succeeds { groups_agree(result.reservations) }
+  claim if succeeds { groups_agree(result.reservations, result.groups) }
+  claim if succeeds { are_well_formed(result.quotas, result.groups, last_position) }
 
   var rules = GroupRules {}, known = Map<Text, Membership>(), reserved = Set<Int>()
   var places = Map<Text, Size>(), tops = Set<(Size, Int)>()
   for line in lines {
     invariant every earlier in rules.reservations {
-      known.get(key_of(earlier.group)) is some(group) and every candidate: Candidate {
-        group.members.has(candidate) == earlier.members.has(candidate)
-      }
+      is_known(known, key_of(earlier.group), earlier.members)
     }
+
+    invariant every earlier in rules.groups {
+      is_known(known, key_of(earlier.name), earlier.members)
+    }
+
+    invariant are_well_formed(rules.quotas, rules.groups, last_position)
+    invariant every _, place in places { place < rules.groups.size }
 
     if line.heading.lower_ascii().starts_with("reserved") {
       reservation = line.read_reservation(roll)
@@ -398,11 +418,17 @@ fn read_group_rules(lines: [Line], roll: Roll, last_position: Int) -> GroupRules
 }
 
 fn GroupRules.overdemand(self, quota_count: Size) -> Demand? {
+  proved require every quota in @quotas { quota.group < @groups.size }
+  claim (result is none) == leave_room(@quotas[..quota_count], @reservations, @groups.size)
+
   Schedule(@quotas[..quota_count], @reservations).overdemand(@groups.size)
 }
 
 // Refuses the first quota line that, with those above it, asks too much.
 fn GroupRules.check_room(self) {
+  proved require every quota in @quotas { quota.group < @groups.size }
+  claim succeeds == leave_room(@quotas, @reservations, @groups.size)
+
   if @quotas.is_empty() or @overdemand(@quotas.size) is none { return }
 
   // Another line never lowers a need, so all the lines that fit come first.
@@ -422,7 +448,8 @@ pub fn parse(file: [u8]) -> Election {
       and agrees_with(file, voters_in(file))
   }
 
-  claim if succeeds { groups_agree(result.reservations) }
+  claim if succeeds { groups_agree(result.reservations, result.groups) }
+  claim if succeeds { can_be_met(result) }
 
   sections = read_sections(file)
   size_line = sections.positions else fail missing("positions")

@@ -1,0 +1,226 @@
+part of quotas
+
+// Lemmas that connect the schedule's sorted lists to the needs and the room.
+
+spec fn is_rising(positions: [Int]) -> Bool {
+  every later in 0..positions.size, at in 0..later { positions[at] < positions[later] }
+}
+
+// The room is all the positions but the reserved ones that lie between two binary searches.
+proof fn room_by_search(schedule: Schedule, position: Int, top: Int, before: Int, through: Int) {
+  require position <= top + 1, top <= Int.max_value(), position >= 1
+  require 0 <= before <= schedule.reserved.size, 0 <= through <= schedule.reserved.size
+  require every at, taken in schedule.reserved {
+    (at < before) == (taken < position) and (at < through) == (taken <= top)
+  }
+
+  decreases top - position + 1
+  claim room_in(schedule.reservations, position, top) == top - position + 1 - (through - before)
+  claim before <= through
+
+  if position <= top {
+    if through > 0 and schedule.reserved[through - 1] == top {
+      prove not is_open(schedule.reservations, top)
+      room_by_search(schedule, position, top - 1, before, through - 1)
+    } else {
+      prove not schedule.reserved.has(top)
+      room_by_search(schedule, position, top - 1, before, through)
+    }
+  }
+}
+
+proof fn one_more_quota(due: [Quota], progress: [Progress], at: Int) {
+  require 0 <= at < due.size
+  claim every group, members in progress {
+    before = need_of(due[..at], progress, group, Int.max_value())
+    need_of(due[..at + 1], progress, group, Int.max_value())
+      == if group == due[at].group {
+        max(before, min(due[at].least - members.listed, members.left))
+      } else {
+        before
+      }
+  }
+}
+
+// Once the last quota with some N is taken in, the needs are those for that N.
+proof fn needs_so_far(schedule: Schedule, progress: [Progress], at: Int, needs: [Int]) {
+  require 0 <= at < schedule.due.size, needs.size == progress.size
+  require at + 1 == schedule.due.size or schedule.due[at + 1].top > schedule.due[at].top
+  require every group, need in needs {
+    need == need_of(schedule.due[..at + 1], progress, group, Int.max_value())
+  }
+
+  spec top = schedule.due[at].top
+  claim every group, need in needs { need == need_of(schedule.quotas, progress, group, top) }
+  claim needs.sum() == needs_of(schedule.quotas, progress, top)
+
+  prove every quota in schedule.quotas {
+    if quota.top <= top { schedule.due[..at + 1].has(quota) }
+  }
+
+  prove every quota in schedule.due[..at + 1] { quota.top <= top and schedule.quotas.has(quota) }
+  prove every group in 0..needs.size {
+    most_asked(schedule.due[..at + 1], group, Int.max_value())
+      == most_asked(schedule.quotas, group, top)
+  }
+}
+
+proof fn needs_in_full(quotas: [Quota], progress: [Progress]) {
+  require every members in progress { members.listed == 0 and members.left == Int.max_value() }
+  claim every quota in quotas {
+    needs_of(quotas, progress, quota.top)
+      == range_list(0, progress.size).sum(group => most_asked(quotas, group, quota.top))
+  }
+}
+
+// Before position 1, no need is more than the K that it comes from.
+pub proof fn needs_fit_at_first(election: Election, progress: [Progress]) {
+  require can_be_met(election), progress.size == election.groups.size
+  claim needs_fit(election, progress, 1)
+
+  prove every quota in election.quotas {
+    needs_of(election.quotas, progress, quota.top)
+      <= range_list(0, progress.size).sum(group => most_asked(election.quotas, group, quota.top))
+  } by {
+    sum_le(
+      range_list(0, progress.size),
+      group => need_of(election.quotas, progress, group, quota.top),
+      group => most_asked(election.quotas, group, quota.top),
+    )
+  }
+}
+
+proof fn room_shrinks(reservations: [Reservation], position: Int, top: Int) {
+  claim room_in(reservations, position + 1, top)
+    == room_in(reservations, position, top)
+      - if position <= top and is_open(reservations, position) { 1 } else { 0 }
+
+  if position <= top { range_list_join(position, position + 1, top + 1) }
+}
+
+// A winner never raises a need, and lowers that of each of the winner's groups that has one.
+proof fn needs_fall(
+  election: Election,
+  before: [Progress],
+  after: [Progress],
+  winner: Candidate,
+  top: Int,
+  count: Int,
+) {
+  require is_credited(after, before, election.groups, winner), 0 <= count <= election.groups.size
+  decreases count
+
+  spec helps = any at in 0..count {
+    election.groups[at].members.has(winner) and need_of(election.quotas, before, at, top) > 0
+  }
+
+  claim range_list(0, count).sum(group => need_of(election.quotas, after, group, top))
+      + (if helps { 1 } else { 0 })
+    <= range_list(0, count).sum(group => need_of(election.quotas, before, group, top))
+
+  if count > 0 { needs_fall(election, before, after, winner, top, count - 1) }
+}
+
+// A position takes one from the room, so where there's none to spare, its winner has to meet a
+// need.
+pub proof fn needs_fit_after_win(
+  election: Election,
+  before: [Progress],
+  after: [Progress],
+  winner: Candidate,
+  position: Int,
+) {
+  require needs_fit(election, before, position), may_take(election, before, winner, position)
+  require is_credited(after, before, election.groups, winner)
+  claim needs_fit(election, after, position + 1)
+
+  prove every quota in election.quotas {
+    needs_of(election.quotas, after, quota.top)
+      <= room_in(election.reservations, position + 1, quota.top)
+  } by {
+    room_shrinks(election.reservations, position, quota.top)
+    needs_fall(election, before, after, winner, quota.top, election.groups.size)
+  }
+}
+
+pub proof fn needs_fit_after_vacancy(election: Election, progress: [Progress], position: Int) {
+  require needs_fit(election, progress, position), not is_open(election.reservations, position)
+  claim needs_fit(election, progress, position + 1)
+
+  prove every quota in election.quotas {
+    needs_of(election.quotas, progress, quota.top)
+      <= room_in(election.reservations, position + 1, quota.top)
+  } by {
+    room_shrinks(election.reservations, position, quota.top)
+  }
+}
+
+proof fn need_is_part_of_needs(
+  quotas: [Quota],
+  progress: [Progress],
+  group: Int,
+  top: Int,
+  count: Int,
+) {
+  require 0 <= count
+  decreases count
+  claim range_list(0, count).sum(one => need_of(quotas, progress, one, top))
+    >= if 0 <= group < count { need_of(quotas, progress, group, top) } else { 0 }
+
+  if count > 0 {
+    need_is_part_of_needs(quotas, progress, group, top, count - 1)
+  }
+}
+
+// Past a quota's N there's no room, and so no need.
+pub proof fn nothing_lacks_past_top(
+  election: Election,
+  progress: [Progress],
+  position: Int,
+  quota: Quota,
+) {
+  require needs_fit(election, progress, position), election.quotas.has(quota)
+  require quota.top < position, quota.group < progress.size
+  claim progress[quota.group].listed >= quota.least or progress[quota.group].left == 0
+
+  need_is_part_of_needs(election.quotas, progress, quota.group, quota.top, progress.size)
+}
+
+// At an open position, needs that fill the room can't all be 0.
+pub proof fn some_group_has_a_need(
+  election: Election,
+  progress: [Progress],
+  position: Int,
+  top: Int,
+) {
+  require is_open(election.reservations, position), position <= top
+  require needs_of(election.quotas, progress, top) >= room_in(election.reservations, position, top)
+  claim any group in 0..progress.size { need_of(election.quotas, progress, group, top) > 0 }
+
+  room_shrinks(election.reservations, position, top)
+  if every group in 0..progress.size { need_of(election.quotas, progress, group, top) <= 0 } {
+    sum_le(
+      range_list(0, progress.size),
+      group => need_of(election.quotas, progress, group, top),
+      _ => 0,
+    )
+  }
+}
+
+// A later N only has more needs.
+pub proof fn stays_needed(
+  election: Election,
+  progress: [Progress],
+  candidate: Candidate,
+  top: Int,
+  later: Int,
+) {
+  require top <= later
+  claim if is_needed(election, progress, candidate, top) {
+    is_needed(election, progress, candidate, later)
+  }
+
+  prove every group in 0..election.groups.size {
+    most_asked(election.quotas, group, top) <= most_asked(election.quotas, group, later)
+  }
+}
