@@ -51,6 +51,11 @@ pub type Count {
     if outcome is :filled(winner, _) { not lists(@outcomes[..at], winner) }
   }
 
+  // Nobody is listed without an approval.
+  claim every outcome in @outcomes {
+    if outcome is :filled(winner, _) { @election.is_eligible(winner) }
+  }
+
   // Nobody is listed after withdrawing, or in a position that's reserved for others.
   claim every at, outcome in @outcomes {
     if outcome is :filled(winner, _) { @election.allows(winner, at + 1) }
@@ -265,7 +270,34 @@ pub proof fn every_quota_is_met(count: Count) {
   }
 }
 
-pub fn Count.unmet_quotas(self) -> List<Unmet> { quotas.unmet(@election.quotas, @progress) }
+spec fn eligible_members(election: Election, quota: Quota) -> Int {
+  group = election.groups.get(quota.group) else return 0
+  group.members.count(member => election.is_eligible(member))
+}
+
+// Returns just the quotas whose groups had fewer than K members left before position 1.
+pub fn Count.unmet_quotas(self) -> List<Unmet> {
+  claim every one in result {
+    @election.quotas.has(one.quota)
+      and one.eligible == eligible_members(@election, one.quota)
+      and one.eligible < one.quota.least
+  }
+
+  claim every quota in @election.quotas {
+    if eligible_members(@election, quota) < quota.least {
+      any one in result { one.quota == quota }
+    }
+  }
+
+  prove every at, group in @election.groups {
+    @progress[at].listed + @progress[at].left
+      == group.members.count(member => @election.is_eligible(member))
+  } by {
+    listed_were_eligible(group.members, @election, @outcomes)
+  }
+
+  quotas.unmet(@election.quotas, @progress)
+}
 
 fn Count.is_listed(self, candidate: Candidate) -> Bool {
   claim result == lists(@outcomes, candidate)

@@ -208,6 +208,19 @@ pub fn credit(edit progress: List<Progress>, groups: [Group], winner: Candidate)
 
 // Returns the quotas whose groups have fewer than K eligible members, in the file's order.
 pub fn unmet(quotas: [Quota], progress: [Progress]) -> List<Unmet> {
+  proved require every quota in quotas { quota.group < progress.size }
+  claim every one in result {
+    quotas.has(one.quota)
+      and one.eligible == progress[one.quota.group].listed + progress[one.quota.group].left
+      and one.eligible < one.quota.least
+  }
+
+  claim every quota in quotas {
+    if progress[quota.group].listed + progress[quota.group].left < quota.least {
+      any one in result { one.quota == quota }
+    }
+  }
+
   quotas.filter_map(quota => {
     eligible = progress[quota.group].listed + progress[quota.group].left
     if eligible < quota.least { Unmet { quota, eligible } } else { none }

@@ -140,3 +140,17 @@ proof fn stays_on_course(
     }
   }
 }
+
+proof fn listed_were_eligible(members: [Candidate], election: Election, outcomes: [Outcome]) {
+  require every outcome in outcomes {
+    if outcome is :filled(winner, _) { election.is_eligible(winner) }
+  }
+
+  claim members.count(member => lists(outcomes, member))
+      + members.count(member => election.is_eligible(member) and not lists(outcomes, member))
+    == members.count(member => election.is_eligible(member))
+
+  if members.size > 0 {
+    listed_were_eligible(members[..members.size - 1], election, outcomes)
+  }
+}
