@@ -288,7 +288,6 @@ pub fn Schedule.first_reaching(self, position: Int, progress: [Progress], excess
       needs[quota.group] = need
     }
 
-    proof one_more_quota(@due, progress, at)
     is_last_for_top = at + 1 == @due.size or @due[at + 1].top > quota.top
     if not is_last_for_top or quota.top < position { continue }
     proof needs_so_far(self, progress, at, needs)
@@ -305,7 +304,6 @@ pub fn Schedule.overdemand(self, group_count: Size) -> Demand? {
   claim (result is none) == leave_room(@quotas, @reservations, group_count)
 
   in_full = List.filled(group_count, Progress { listed: 0, left: Int.max_value() })
-  proof needs_in_full(@quotas, in_full)
   @first_reaching(1, in_full, excess: 1)
 }
 

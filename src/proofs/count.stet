@@ -21,6 +21,7 @@ proof fn needed_may_take(count: Count, demand: Demand) {
     }
   }
 
+  // The other such N all come later, and a group that has a need here still has one there.
   prove every candidate in 0..count.election.names.size, quota in count.election.quotas {
     if demand.top <= quota.top
         and is_needed(count.election, count.progress, candidate, demand.top) {
@@ -42,16 +43,10 @@ proof fn someone_is_needed(count: Count, demand: Demand) {
   if range_list(0, count.progress.size)
         .first_where(at => quotas.need_of(election.quotas, count.progress, at, demand.top) > 0)
       is some(at) {
-    prove count.progress[at].left > 0
     count_range(
       election.groups[at].members,
       member => election.is_eligible(member) and not lists(count.outcomes, member),
     )
-    if election.groups[at].members.first_where(
-      member => election.is_eligible(member) and not lists(count.outcomes, member)
-    ) is some(member) {
-      prove member < election.names.size and count.is_eligible(member, demand)
-    }
   }
 }
 
@@ -81,8 +76,6 @@ proof fn one_member_moves(
 
   if members.last() is some(last) {
     one_member_moves(members[..members.size - 1], election, outcomes, outcome)
-    prove lists(after, last)
-      == (lists(outcomes, last) or (outcome is :filled(winner, _) and winner == last))
   }
 }
 
@@ -133,10 +126,6 @@ proof fn stays_on_course(
       if outcome is not :exhausted {
         quotas.nothing_lacks_past_top(election, after, longer.size + 1, quota)
       }
-    }
-
-    prove every quota in election.quotas {
-      if quota.top <= outcomes.size { identical(longer[..quota.top], outcomes[..quota.top]) }
     }
   }
 }

@@ -20,25 +20,10 @@ proof fn room_by_search(schedule: Schedule, position: Int, top: Int, before: Int
 
   if position <= top {
     if through > 0 and schedule.reserved[through - 1] == top {
-      prove not is_open(schedule.reservations, top)
       room_by_search(schedule, position, top - 1, before, through - 1)
     } else {
-      prove not schedule.reserved.has(top)
       room_by_search(schedule, position, top - 1, before, through)
     }
-  }
-}
-
-proof fn one_more_quota(due: [Quota], progress: [Progress], at: Int) {
-  require 0 <= at < due.size
-  claim every group, members in progress {
-    before = need_of(due[..at], progress, group, Int.max_value())
-    need_of(due[..at + 1], progress, group, Int.max_value())
-      == if group == due[at].group {
-        max(before, min(due[at].least - members.listed, members.left))
-      } else {
-        before
-      }
   }
 }
 
@@ -53,49 +38,18 @@ proof fn needs_so_far(schedule: Schedule, progress: [Progress], at: Int, needs: 
   spec top = schedule.due[at].top
   claim every group, need in needs { need == need_of(schedule.quotas, progress, group, top) }
   claim needs.sum() == needs_of(schedule.quotas, progress, top)
-
-  prove every quota in schedule.quotas {
-    if quota.top <= top { schedule.due[..at + 1].has(quota) }
-  }
-
-  prove every quota in schedule.due[..at + 1] { quota.top <= top and schedule.quotas.has(quota) }
-  prove every group in 0..needs.size {
-    most_asked(schedule.due[..at + 1], group, Int.max_value())
-      == most_asked(schedule.quotas, group, top)
-  }
-}
-
-proof fn needs_in_full(quotas: [Quota], progress: [Progress]) {
-  require every members in progress { members.listed == 0 and members.left == Int.max_value() }
-  claim every quota in quotas {
-    needs_of(quotas, progress, quota.top)
-      == range_list(0, progress.size).sum(group => most_asked(quotas, group, quota.top))
-  }
 }
 
 // Before position 1, no need is more than the K that it comes from.
 pub proof fn needs_fit_at_first(election: Election, progress: [Progress]) {
   require can_be_met(election), progress.size == election.groups.size
   claim needs_fit(election, progress, 1)
-
-  prove every quota in election.quotas {
-    needs_of(election.quotas, progress, quota.top)
-      <= range_list(0, progress.size).sum(group => most_asked(election.quotas, group, quota.top))
-  } by {
-    sum_le(
-      range_list(0, progress.size),
-      group => need_of(election.quotas, progress, group, quota.top),
-      group => most_asked(election.quotas, group, quota.top),
-    )
-  }
 }
 
 proof fn room_shrinks(reservations: [Reservation], position: Int, top: Int) {
   claim room_in(reservations, position + 1, top)
     == room_in(reservations, position, top)
       - if position <= top and is_open(reservations, position) { 1 } else { 0 }
-
-  if position <= top { range_list_join(position, position + 1, top + 1) }
 }
 
 // A winner never raises a need, and lowers that of each of the winner's groups that has one.
@@ -138,7 +92,6 @@ pub proof fn needs_fit_after_win(
     needs_of(election.quotas, after, quota.top)
       <= room_in(election.reservations, position + 1, quota.top)
   } by {
-    room_shrinks(election.reservations, position, quota.top)
     needs_fall(election, before, after, winner, quota.top, election.groups.size)
   }
 }
@@ -146,13 +99,6 @@ pub proof fn needs_fit_after_win(
 pub proof fn needs_fit_after_vacancy(election: Election, progress: [Progress], position: Int) {
   require needs_fit(election, progress, position), not is_open(election.reservations, position)
   claim needs_fit(election, progress, position + 1)
-
-  prove every quota in election.quotas {
-    needs_of(election.quotas, progress, quota.top)
-      <= room_in(election.reservations, position + 1, quota.top)
-  } by {
-    room_shrinks(election.reservations, position, quota.top)
-  }
 }
 
 proof fn need_is_part_of_needs(
@@ -198,13 +144,6 @@ pub proof fn some_group_has_a_need(
   claim any group in 0..progress.size { need_of(election.quotas, progress, group, top) > 0 }
 
   room_shrinks(election.reservations, position, top)
-  if every group in 0..progress.size { need_of(election.quotas, progress, group, top) <= 0 } {
-    sum_le(
-      range_list(0, progress.size),
-      group => need_of(election.quotas, progress, group, top),
-      _ => 0,
-    )
-  }
 }
 
 // A later N only has more needs.
@@ -218,9 +157,5 @@ pub proof fn stays_needed(
   require top <= later
   claim if is_needed(election, progress, candidate, top) {
     is_needed(election, progress, candidate, later)
-  }
-
-  prove every group in 0..election.groups.size {
-    most_asked(election.quotas, group, top) <= most_asked(election.quotas, group, later)
   }
 }
