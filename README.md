@@ -32,6 +32,7 @@ Give `-` as the file to read standard input.
 | `candidates: NAMES` | All who were nominated, including any who withdrew. Required. |
 | `withdrawn: NAMES` | They're passed over. The rest of each ballot still counts. |
 | `reserved 2, 4 for GROUP: NAMES` | Only these may take those positions. They contend for the open ones too. Several lines may name one group, if they have the same members in any order. Different groups may share members. |
+| `quota 2 in top 5, 4 in top 10 for GROUP: NAMES` | At least 2 of these are to be in positions 1 to 5, and 4 in positions 1 to 10 (see [Quotas](#quotas)). A group has the same members on all its quota and reservation lines. |
 | `tiebreak: NAMES` | Of those in a tie, the one who's first here wins. Unless it names all of them, the count stops. |
 | `voters: N` | How many voted, including blank ballots and those that name only withdrawn candidates. The file is refused unless its ballot lines add up to N. |
 | `N: NAMES` | N voters approved these candidates. With no names, their ballots were blank. |
@@ -62,15 +63,48 @@ and the loads afterward. [examples/board.out](examples/board.out) has all of it.
 
 | Exit code | Meaning |
 |-|-|
-| 0 | Every position is filled. |
+| 0 | Every position is filled, and every quota is met. |
 | 1 | Some positions are vacant, because nobody was eligible. |
 | 2 | The file or the command line has a mistake, or the file can't be read. Nothing is counted. |
 | 3 | The count stopped at a tie that no declared tiebreak settles. |
 | 4 | The output couldn't be written. |
+| 5 | Every position is filled, but a quota's group has too few eligible members. |
 | 141 | The output went to a pipe that was closed early, as by `head`. |
 
 A worksheet for 100 candidates, 100 positions and 100,000 different ballots takes about two seconds.
 The fractions grow with each round, so it's about 25 MB long.
+
+## Quotas
+
+`K in top N` asks for at least K of a group in positions 1 to N, however they won them. A quota
+steps in as late as it can. Before each open (unreserved) position, the count takes each quota's N
+from that position onward, smallest first.
+
+- A group's *need* is the most members still lacking from any of its quotas up to that N, but no
+  more than its members who are *left*: approved by someone, not withdrawn and not listed.
+- The *room* is the number of open positions from this one through N.
+
+At the first N where the needs add up to the room, the position is *held* for the groups that have
+a need there, and only their members contend. It isn't called held if that shuts out nobody who's
+left. The worksheet gives N, the needs and the room, as in [examples/quota.out](examples/quota.out).
+
+    3  Bo
+    4  Fay  held for youth
+
+Once listed, in any position, a member counts for all their groups. **Until then, the count doesn't
+rely on one person filling two needs, or on a reserved position filling any.** So where groups share
+members, or a member could take a reserved position, a position may be held although the list would
+have met the quota anyway. That may use up the last member for a later reserved position, which then
+stays vacant.
+
+For the same reason, a file may be refused although some list could meet its quotas. With every K
+taken in full, the needs for each N have to fit in the open positions from 1 to N. The first quota
+line at which they don't is refused.
+
+If a group has fewer than K members left before position 1, its need is just those members, and no
+position is kept empty for it. A line follows the list, however the count ended:
+
+    Quota not met: 2 in top 5 for women (eligible members: 1)
 
 ## What's proved
 
@@ -78,7 +112,10 @@ These hold for every round of any election, once its file has been read. They ta
 the `candidates:` line to be a different person.
 
 - The voters' loads add up exactly to the number of positions filled.
-- Every eligible candidate contends, and nobody else. One whom nobody approved isn't eligible.
+- Every eligible candidate contends, and nobody else. One whom nobody approved isn't eligible, and
+  in a held position, nor is one who's in no group that has a need.
+- A position is held just when the rule above says so, with that rule's N, needs and room. A held
+  position always has a contender.
 - Bringing a contender's supporters up to that contender's level takes exactly one unit. Those who
   are above it already stay where they are (see [NOTES.md](NOTES.md)).
 - The winner has the lowest level. A round leaves its position vacant only if nobody is eligible.
@@ -91,12 +128,17 @@ These hold for the count as a whole:
 
 - It never goes on past the last position, or past a tie that the tiebreak doesn't settle. Short of
   such a tie, it never stops while a position could still be filled.
+- Unless it stops at a tie, each quota's top N has at least K members, or else every member who has
+  an approval and hasn't withdrawn.
+- The quotas that it finds not met are just those whose groups had fewer than K members left before
+  position 1, each with that number. Their order, and the lines that print them, are only tested.
 - Every round finishes without a panic, for any file that's accepted, and the count takes at most
   one round for each position. That supposes enough memory and stack, and says nothing of how long
   a round takes.
-- The list is only printed once the count is over. The exit code that's then chosen is 0 just if
-  every position is filled, 3 just if the count stopped at a tie, and otherwise 1. That the printed
-  list is the count's, and that the command exits with that code, is only tested.
+- The list is only printed once the count is over. The exit code that's then chosen is 0 or 5 just
+  if every position is filled, and 5 if a quota was then found not met. It's 3 just if the count
+  stopped at a tie, and otherwise 1. That the printed list is the count's, and that the command exits
+  with that code, is only tested.
 
 These hold for parts of the reading and the printing:
 
@@ -104,8 +146,11 @@ These hold for parts of the reading and the printing:
   its `voters:` line says, if it has one. Keeping each voter with the right names is only tested, and
   so is that a correct `voters:` line is accepted and changes nothing.
 - Once a file is accepted, all the reservations that were read for one group have the same members.
-  Reading each from its line, telling which spellings are one group, and accepting lines that agree
-  are only tested.
+  So has the group's first quota line. Checking its later quota lines, reading each line, telling
+  which spellings are one group, and accepting lines that agree are only tested.
+- The check for too much asked passes just if, with every K in full, the needs for each quota's N fit
+  in the open positions. No file is accepted without it. The line and the figures in its message are
+  only tested.
 - The text of a fraction has exactly the value of the load, level or sum that it was made from, and
   its decimal is the nearest one. The common factor that reduces it is checked on every call, and a
   wrong one would only leave it unreduced. Which figure goes where on the worksheet is only tested.
@@ -119,11 +164,14 @@ The proofs rely on the claims of Stet's own libraries, such as those for big num
 - Which spellings are the same name. The tests try every cased letter, space and invisible character
   in Unicode, and that which apostrophe was typed never changes what's counted.
 - The rest of what's printed, including that ties are announced, that fractions are in their lowest
-  terms, and that printing never panics. test/observer.py writes 400 random elections to files. It
-  checks that each worksheet repeats the file's declarations and ballots, and then rechecks the
-  rounds and every word of the list from the worksheet alone.
+  terms, and that printing never panics. test/observer.py writes 800 random elections to files, and
+  draws quotas for half of them. It checks that each worksheet repeats the file's declarations and
+  ballots, and then rechecks the rounds, the holds and every word of the list from the worksheet
+  alone. For the order and spelling of the `Quota not met` lines, it goes by the file.
 - That a withdrawal counts as if the name had been on no ballot. src/model.tests counts both ways,
   and also compares each round with a slow model. It uses five candidates, up to three groups and
   any number of withdrawals.
-- That on a list with no reservations, voters who agree get their share of each top part of it.
+- That with no reservations and nobody in two groups, quotas that the list would meet anyway move
+  nobody.
+- That on a list with no reservations or quotas, voters who agree get their share of each top part.
 - That the order of the ballots and of the `candidates:` line doesn't change who is listed where.
