@@ -325,6 +325,22 @@ test "a count that doesn't stop at a tie meets every quota" (papers: Papers, dra
   }
 }
 
+// Returns sets of quotas that ask for just what the list has: one for each N, and one with them
+// all.
+fn Rules.only_just_met(self, outcomes: [Outcome]) -> List<List<Target>> {
+  var all = List<Target>()
+  for top in 1..=6 {
+    listed = outcomes.first_items(top).filter_map(outcome => outcome.winner())
+    for group, members in @members {
+      if Least.of(listed.count(who => members[who])) is some(least) {
+        all.push(Target { group, least, top })
+      }
+    }
+  }
+
+  List.filled_by(6, at => all.filter(quota => quota.top == at + 1)) + [all]
+}
+
 test "quotas that the list would meet anyway move nobody" (
   papers: Papers,
   drawn: Rules,
@@ -333,9 +349,11 @@ test "quotas that the list would meet anyway move nobody" (
   members = arrays.map([0, 1, 2], group => arrays.map(group_of, one => one == group))
   for rules in variations(Rules { ..drawn, members, reserved_for: [none; 6] }) {
     free = outcomes_under(Rules { ..rules, quotas: [] }, papers)
-    quotas = rules.quotas.filter(quota => rules.is_met(quota, papers, free))
-    expect outcomes_under(Rules { ..rules, quotas }, papers).map(outcome => outcome.winner())
-      == free.map(outcome => outcome.winner())
+    drawn_quotas = rules.quotas.filter(quota => rules.is_met(quota, papers, free))
+    for quotas in [drawn_quotas] + rules.only_just_met(free) {
+      expect outcomes_under(Rules { ..rules, quotas }, papers).map(outcome => outcome.winner())
+        == free.map(outcome => outcome.winner())
+    }
   }
 }
 
