@@ -1,7 +1,6 @@
 // Checks the count against a slow model that's written from the spec's words, and against what
 // voters are promised. The model keeps a fraction for each voter, and shares no code with the
 // count.
-import arrays
 import ./count { Count, Outcome }
 import ./election_file
 import ./election { Ballot, Election, Group, Quota, Reservation }
@@ -346,7 +345,11 @@ test "quotas that the list would meet anyway move nobody" (
   drawn: Rules,
   group_of: [GroupNumber?; 5],
 ) {
-  members = arrays.map([0, 1, 2], group => arrays.map(group_of, one => one == group))
+  var members = [[false; 5]; 3]
+  for who, owner in group_of {
+    if owner is some(group) { members[group][who] = true }
+  }
+
   for rules in variations(Rules { ..drawn, members, reserved_for: [none; 6] }) {
     free = outcomes_under(Rules { ..rules, quotas: [] }, papers)
     drawn_quotas = rules.quotas.filter(quota => rules.is_met(quota, papers, free))
