@@ -1,12 +1,17 @@
 # Notes
 
 ## Open questions about the spec
-None.
+The ticket on fixed names doesn't speak of these. Each is decided so that the rules below still hold.
+- May a name that nobody approved be fixed? For now the line is refused, since no voter could carry
+  that position's load (rule 1).
+- Should a fixed name override a quota? For now the `fixed` line is refused if it leaves a quota too
+  little room, or puts a member past N whom the quota can't do without (rule 11).
 
 ## What must always hold
 1. After every round, the voters' loads add up exactly to the number of positions filled.
 2. Each position goes to the eligible candidate with the lowest resulting load. In a position that's
-   held for some groups, only their members are eligible.
+   held for some groups, only their members are eligible. A fixed name is the only one eligible for
+   its position, and is eligible for no other.
 3. True ties are announced, and are settled only by the declared tiebreak.
 4. Nobody is listed twice, or after withdrawing, or in a position that's reserved for others.
 5. My load never goes down, and only goes up for a candidate whom I approved.
@@ -20,19 +25,28 @@ None.
 11. Unless the count stops at a tie, each quota's top N has at least K members, or else every member
     who has an approval and hasn't withdrawn.
 12. With no reservations and nobody in two groups, quotas that the list would meet anyway move nobody.
+13. Unless the count stops at a tie before it, each fixed name is listed at its position, and nowhere
+    else.
+14. A file with no `fixed` line gives exactly the output that it gave before there were such lines.
 
 ## Other rules
 - A supporter who already carries more than the new level keeps that load and takes no share, and
-  the others come out level. That can only happen after a reserved or held position, and the
-  worksheet says where it does.
+  the others come out level. That can only happen after a reserved or held position, or at or after
+  a fixed one, and the worksheet says where it does.
 - A reserved position that nobody is eligible for stays vacant, and the count goes on. It isn't
-  opened to others, and nobody is held back from an earlier position to save them for it.
+  opened to others, and nobody is held back from an earlier position to save them for it. That
+  goes too for one whose remaining members are all fixed elsewhere.
 - The tiebreak is a declared order of candidates, such as one drawn by lot.
 - A candidate whom nobody approved has no level, and is never listed.
 - A withdrawal holds for the whole count, as if the name had been on no ballot.
 - A vacant position adds no load, and later positions keep their numbers.
 - There may be more positions than candidates. The count ends at the first open position that
-  nobody can take, and the rest are vacant.
+  nobody can take and that has no fixed position after it, and the rest are vacant.
+- A fixed position isn't open, so it's no room for a quota. A member who's fixed in a quota's top N
+  counts toward it from the start (rule 12). One who's fixed further down doesn't, and no fixed name
+  is among those who are left for an open position.
+- The number of candidates, which a fixed position can't exceed, includes those who withdrew.
+- The worksheet repeats the fixed names in the file's order.
 - Every tie for the lowest level needs the tiebreak, even if all who are in it would be listed anyway.
 - A reservation may have no members. Its positions are then vacant.
 - Groups' names match as candidates' names do. A line is refused if its members differ from those
@@ -46,7 +60,10 @@ None.
 - A group's quotas may be in any order, and one may ask for no more than another with a smaller N.
 - A quota line is refused for an N that's past the end of the list, or that its group already has.
 - Whether the quotas ask too much is judged with all of the file's reservations, even those below
-  them. So any other mistake on a quota's or a reservation's line is reported first.
+  them. So any other mistake on a quota's or a reservation's line is reported first. So is any
+  other mistake on a `fixed` line.
+- If the quotas up to the line that asks too much would fit with no names fixed, a `fixed` line is
+  refused in its place: one that they fit without, but not with, given the `fixed` lines above it.
 - The file is refused for a name that isn't a candidate's, a name that's twice on one line, a
   repeated heading, or a position that's reserved twice or is past the end of the list.
 - `voters:` is at least 1, like a ballot line's number, so a file with no ballots leaves it out.

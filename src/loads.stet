@@ -183,7 +183,7 @@ pub fn Loads.tally(self, ballots: [Ballot], candidate_count: Size) -> List<Suppo
   supports
 }
 
-// A supporter who already carries more than the level takes no share (NOTES.md, question 1).
+// A supporter who already carries more than the level takes no share (see NOTES.md).
 pub fn Loads.is_above(self, tier: Size, level: Level) -> Bool {
   claim result == (@numerator(tier) * level.sharers > level.total.value())
 
