@@ -17,7 +17,7 @@ pub data Contender { candidate: Candidate, support: Support, level: Level }
 pub type Outcome =
   | filled(winner: Candidate, lowest: List<Candidate>)
   | deadlocked(lowest: List<Candidate>)  // The tiebreak doesn't settle the tie, so the count stops.
-  | vacant                               // Nobody is eligible for this reserved position.
+  | vacant                               // Nobody is eligible, but the count goes on.
   | exhausted                            // Nobody is left for this position, or for any later one.
 
 pub fn Outcome.winner(self) -> Candidate? {
@@ -56,7 +56,8 @@ pub type Count {
     if outcome is :filled(winner, _) { @election.is_eligible(winner) }
   }
 
-  // Nobody is listed after withdrawing, or in a position that's reserved for others.
+  // Nobody is listed after withdrawing, or in a position that's reserved or fixed for others. A
+  // fixed name is listed in no other position.
   claim every at, outcome in @outcomes {
     if outcome is :filled(winner, _) { @election.allows(winner, at + 1) }
   }
@@ -222,14 +223,15 @@ spec fn Outcome.follows_from(
   contenders: [Contender],
 ) -> Bool {
   is_reserved = any reservation in election.reservations { reservation.positions.has(position) }
+  is_fixed_later = any one in election.fixed { one.position > position }
   match self {
     :filled(winner, lowest) => are_lowest(lowest, contenders)
       and can_settle(lowest, election.tiebreak)
       and prevails(winner, lowest, election.tiebreak)
     :deadlocked(lowest) =>
       are_lowest(lowest, contenders) and not can_settle(lowest, election.tiebreak)
-    :vacant => contenders.size == 0 and is_reserved
-    :exhausted => contenders.size == 0 and not is_reserved
+    :vacant => contenders.size == 0 and (is_reserved or is_fixed_later)
+    :exhausted => contenders.size == 0 and not is_reserved and not is_fixed_later
   }
 }
 
@@ -386,7 +388,9 @@ fn decide(election: Election, position: Int, contenders: [Contender]) -> Outcome
   claim result.follows_from(election, position, contenders)
 
   level = lowest_level(contenders) else {
-    return if election.reserved_for(position) is none { :exhausted } else { :vacant }
+    goes_on = election.reserved_for(position) is not none
+      or election.fixed.any(one => one.position > position)
+    return if goes_on { :vacant } else { :exhausted }
   }
 
   proof lowest_are_equal(level, contenders)

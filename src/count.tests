@@ -1,4 +1,4 @@
-import ./election { Ballot }
+import ./election { Ballot, Fixed }
 
 fn outcomes_of(take election: Election) -> List<Outcome> {
   var count = Count(election)
@@ -40,4 +40,10 @@ test "levels that a float couldn't tell apart aren't a tie" {
   many = 1 << 60
   ballots = [Ballot { voters: many, approved: [0] }, Ballot { voters: many + 1, approved: [1] }]
   expect outcomes_of(among_four(1, ballots, tiebreak: [0, 1])) == [:filled(1, [1])]
+}
+
+test "a fixed name waits for its position, however many before it are vacant" {
+  ballots = [Ballot { voters: 9, approved: [3] }, Ballot { voters: 1, approved: [0] }]
+  election = Election { ..among_four(9, ballots), fixed: [Fixed { position: 4, candidate: 3 }] }
+  expect outcomes_of(election) == [:filled(0, [0]), :vacant, :vacant, :filled(3, [3]), :exhausted]
 }

@@ -20,6 +20,9 @@ pub data Ballot { voters: Voters, approved: List<Candidate> }
 // Positions that only a group's members may take. They also contend for the open positions.
 pub data Reservation { positions: List<Int>, group: Text, members: List<Candidate> }
 
+// A position that's settled apart from the ballot. Its candidate contends for no other.
+pub data Fixed { position: Int, candidate: Candidate }
+
 // A group that has quotas, as the first of their lines gives it.
 pub data Group { name: Text, members: List<Candidate> }
 
@@ -40,6 +43,7 @@ pub data Election {
   ballots: List<Ballot>,
   withdrawn: List<Candidate> = [],
   reservations: List<Reservation> = [],
+  fixed: List<Fixed> = [],
   groups: List<Group> = [],
   quotas: List<Quota> = [],
   tiebreak: List<Candidate> = [],  // The earlier of two candidates wins a tie between them.
@@ -65,23 +69,38 @@ pub fn Election.reserved_for(self, position: Int) -> Str? {
   (try @reservations.first_where(reservation => reservation.positions.has(position))).group
 }
 
+// Returns true if a name is fixed at the position.
+pub fn Election.fixes(self, position: Int) -> Bool {
+  claim result == any one in @fixed { one.position == position }
+
+  @fixed.any(one => one.position == position)
+}
+
 // The candidate has an approval, and hasn't withdrawn.
 pub spec fn Election.is_eligible(self, candidate: Candidate) -> Bool {
   not @withdrawn.has(candidate) and any ballot in @ballots { ballot.approved.has(candidate) }
 }
 
 pub spec fn Election.allows(self, candidate: Candidate, position: Int) -> Bool {
-  not @withdrawn.has(candidate) and every reservation in @reservations {
-    if reservation.positions.has(position) { reservation.members.has(candidate) }
-  }
+  not @withdrawn.has(candidate)
+    and (every reservation in @reservations {
+      if reservation.positions.has(position) { reservation.members.has(candidate) }
+    })
+    and (every one in @fixed {
+      if one.position == position { one.candidate == candidate }
+    })
+    and every one in @fixed {
+      if one.candidate == candidate { one.position == position }
+    }
 }
 
-// Returns true if neither a withdrawal nor a reservation keeps the candidate from the position.
+// Returns true if no withdrawal, reservation or fixed name keeps the candidate from the position.
 pub fn Election.admits(self, candidate: Candidate, position: Int) -> Bool {
   claim result == @allows(candidate, position)
 
   not @withdrawn.has(candidate)
     and @reservations.all(rule => not rule.positions.has(position) or rule.members.has(candidate))
+    and @fixed.all(one => (one.position == position) == (one.candidate == candidate))
 }
 
 // Returns what's said of a position that's held for these groups.

@@ -3,7 +3,7 @@
 // count.
 import ./count { Count, Outcome }
 import ./election_file
-import ./election { Ballot, Election, Group, Quota, Reservation }
+import ./election { Ballot, Election, Fixed, Group, Quota, Reservation }
 
 // Small numbers make ties and overlaps common, and keep the model's fractions within an Int.
 const candidate_count = 5
@@ -21,6 +21,7 @@ type Rules {
   withdrawn: List<Who>,
   members: [[Bool; 5]; 3],          // of each group
   reserved_for: [GroupNumber?; 6],  // each position
+  fixed: [Who?; 5],                 // at each position, up to the number of candidates
   quotas: List<Target>,
   tiebreak: List<Who>,
 }
@@ -58,6 +59,12 @@ fn election_under(rules: Rules, papers: [Paper]) -> Election {
     })
 
     election.groups.push(Group { name: "group {group}", members: chosen(members) })
+  }
+
+  for at, holder in rules.fixed {
+    if holder is some(who) {
+      election.fixed.push(Fixed { position: at + 1, candidate: who })
+    }
   }
 
   election.quotas = rules.quotas.map(one => Quota {
@@ -99,14 +106,29 @@ fn Rules.acceptable(self) -> Rules {
   rules
 }
 
+// Fixes those of the drawn names that a file wouldn't be refused for.
+fn Rules.fixing(self, drawn: [Who?], papers: [Paper]) -> Rules {
+  var rules = copy self
+  for at, holder in drawn {
+    who = holder else continue
+    if @reserved_for[at] is not none or rules.fixed.has(who) or not @quotas.is_empty() { continue }
+    if @withdrawn.has(who) or not papers.any(paper => paper.approves[who]) { continue }
+    rules.fixed[at] = who
+  }
+
+  rules
+}
+
 // Few drawn rules would let a count get far, so each is also tried with fewer withdrawals, and with
-// a full tiebreak. It's tried with no quotas too, and with no reservations to crowd them out.
-fn variations(drawn: Rules) -> List<Rules> {
+// a full tiebreak. It's tried with no quotas too, and with no reservations to crowd them out. All
+// of those are tried with and without fixed names.
+fn variations(drawn: Rules, papers: [Paper]) -> List<Rules> {
+  unfixed = Rules { ..drawn, fixed: [none; 5] }
   var all = List<Rules>()
   for rules in [
-    drawn.acceptable(),
-    Rules { ..drawn, quotas: [] },
-    Rules { ..drawn, reserved_for: [none; 6] }.acceptable(),
+    unfixed.acceptable(),
+    Rules { ..unfixed, quotas: [] },
+    Rules { ..unfixed, reserved_for: [none; 6] }.acceptable(),
   ] {
     for most in [0, 1, 2, rules.withdrawn.size] {
       withdrawn = copy rules.withdrawn.first_items(most)
@@ -115,6 +137,7 @@ fn variations(drawn: Rules) -> List<Rules> {
     }
   }
 
+  for rules in copy all { all.push_unique(rules.fixing(drawn.fixed, papers)) }
   all
 }
 
@@ -178,11 +201,13 @@ fn check_against_model(papers: [Paper], rules: Rules) {
 
   for owner in rules.reserved_for {
     is_reserved = owner is not none
+    fixed_here = rules.fixed.get(list.size) else none
     left = [0, 1, 2, 3, 4]
       .map(who => Size(who))
       .filter(
         who => not listed.has(who)
           and not rules.withdrawn.has(who)
+          and not rules.fixed.has(who)
           and papers.any(paper => paper.approves[who])
       )
     pinch = if is_reserved { none } else { rules.pinch(list, left) }
@@ -195,6 +220,8 @@ fn check_against_model(papers: [Paper], rules: Rules) {
       if listed.has(candidate) or rules.withdrawn.has(candidate) { continue }
       if owner is some(group) and not rules.members[group][candidate] { continue }
       if shut_out.has(candidate) { continue }
+      if fixed_here is some(who) and who != candidate { continue }
+      if fixed_here is none and rules.fixed.has(candidate) { continue }
       if poured_level(voters, candidate) is some(level) { levels.push((candidate, level)) }
     }
 
@@ -209,9 +236,11 @@ fn check_against_model(papers: [Paper], rules: Rules) {
     best = levels.filter(one => not levels.any(other => other.1.is_below(one.1)))
     lowest = best.map(one => one.0)
     if lowest.is_empty() {
-      expect round.outcome == if is_reserved { Outcome.vacant } else { Outcome.exhausted }
+      goes_on =
+        is_reserved or rules.fixed.any(holder => holder is some(who) and not listed.has(who))
+      expect round.outcome == if goes_on { Outcome.vacant } else { Outcome.exhausted }
       list.push(none)
-      if is_reserved { continue } else { break }
+      if goes_on { continue } else { break }
     }
 
     in_order = if lowest.size == 1 { lowest } else { tiebreak.filter(who => lowest.has(who)) }
@@ -242,7 +271,7 @@ fn check_against_model(papers: [Paper], rules: Rules) {
 }
 
 test "every round matches the model" (papers: Papers, rules: Rules) {
-  for variation in variations(rules) { check_against_model(papers, variation) }
+  for variation in variations(rules, papers) { check_against_model(papers, variation) }
 }
 
 // Returns each round's outcome, the contenders' levels and the loads afterward.
@@ -263,7 +292,7 @@ fn history_of(take election: Election) -> List<(Outcome, List<Text>, List<Text>)
 }
 
 test "a withdrawal counts as if the name had been on no ballot" (papers: Papers, rules: Rules) {
-  for variation in variations(rules) {
+  for variation in variations(rules, papers) {
     var struck = copy papers
     for edit paper in struck {
       for who in variation.withdrawn { paper.approves[who] = false }
@@ -281,7 +310,7 @@ fn list_of(take election: Election) -> List<Size> {
 }
 
 test "a file is refused just if its quotas ask too much" (drawn: Rules) {
-  var rules = Rules { ..drawn, quotas: [] }, quota_lines = "", expected = ""
+  var rules = Rules { ..drawn, quotas: [], fixed: [none; 5] }, quota_lines = "", expected = ""
   for quota in drawn.quotas {
     if rules.quotas.any(one => one.group == quota.group and one.top == quota.top) { continue }
     rules.quotas.push(quota)
@@ -317,10 +346,25 @@ fn outcomes_under(rules: Rules, papers: [Paper]) -> List<Outcome> {
 }
 
 test "a count that doesn't stop at a tie meets every quota" (papers: Papers, drawn: Rules) {
-  for rules in variations(drawn) {
+  for rules in variations(drawn, papers) {
     outcomes = outcomes_under(rules, papers)
     if outcomes.last() is some(:deadlocked(_)) { continue }
     for quota in rules.quotas { expect rules.is_met(quota, papers, outcomes) }
+  }
+}
+
+test "a fixed name is at its position and nowhere else, short of an earlier tie" (
+  papers: Papers,
+  drawn: Rules,
+) {
+  for rules in variations(drawn, papers) {
+    outcomes = outcomes_under(rules, papers)
+    for at, holder in rules.fixed {
+      who = holder else continue
+      is_cut_off = outcomes.first_items(at).any(outcome => outcome is :deadlocked(_))
+      places = chosen(outcomes.map(outcome => outcome.winner() == who))
+      expect places == if is_cut_off { [] } else { [at] }
+    }
   }
 }
 
@@ -350,7 +394,10 @@ test "quotas that the list would meet anyway move nobody" (
     if owner is some(group) { members[group][who] = true }
   }
 
-  for rules in variations(Rules { ..drawn, members, reserved_for: [none; 6] }) {
+  for rules in variations(
+    Rules { ..drawn, members, reserved_for: [none; 6], fixed: [none; 5] },
+    papers,
+  ) {
     free = outcomes_under(Rules { ..rules, quotas: [] }, papers)
     drawn_quotas = rules.quotas.filter(quota => rules.is_met(quota, papers, free))
     for quotas in [drawn_quotas] + rules.only_just_met(free) {
