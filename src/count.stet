@@ -6,7 +6,7 @@ import ./loads {
   Level, Loads, Support, adds_one_unit, no_support_means_no_approvals, regroup, support_is_bounded,
 }
 import ./quotas {
-  Demand, Progress, Schedule, Unmet, can_be_met, is_credited, is_needed, is_open, may_take,
+  Demand, Progress, Schedule, Unmet, asks_in, can_be_met, is_credited, is_needed, is_open, may_take,
   needs_fit,
 }
 
@@ -88,7 +88,8 @@ pub type Count {
   }
 
   claim @held_for.size == @outcomes.size
-  claim @schedule.quotas == @election.quotas and @schedule.reservations == @election.reservations
+  claim @schedule.asks == asks_in(@election)
+  claim @schedule.reservations == @election.reservations and @schedule.fixed == @election.fixed
   claim can_be_met(@election) and is_progress(@progress, @election, @outcomes)
   claim is_on_course(@election, @outcomes, @progress)
 
@@ -104,6 +105,11 @@ spec fn is_standing(election: Election, earlier: [Outcome], candidate: Candidate
     and any ballot in election.ballots { ballot.approved.has(candidate) }
 }
 
+// The candidate is standing, and isn't fixed.
+spec fn is_left(election: Election, earlier: [Outcome], candidate: Candidate) -> Bool {
+  is_standing(election, earlier, candidate) and not election.is_fixed(candidate)
+}
+
 spec fn could_take(
   election: Election,
   earlier: [Outcome],
@@ -113,12 +119,16 @@ spec fn could_take(
   is_standing(election, earlier, candidate) and election.allows(candidate, position)
 }
 
-// Each group's listed and left members are counted correctly.
+// Each group's fixed, listed and left members are counted correctly.
 spec fn is_progress(progress: [Progress], election: Election, outcomes: [Outcome]) -> Bool {
   progress.size == election.groups.size and every at, group in election.groups {
-    progress[at].listed == group.members.count(member => lists(outcomes, member))
+    progress[at].fixed == group.members.count(member => election.is_fixed(member))
+      and progress[at].listed
+        == group.members.count(member => lists(outcomes, member) and not election.is_fixed(member))
       and progress[at].left == group.members.count(
-        member => election.is_eligible(member) and not lists(outcomes, member)
+        member => election.is_eligible(member)
+          and not lists(outcomes, member)
+          and not election.is_fixed(member)
       )
   }
 }
@@ -147,16 +157,16 @@ spec fn is_on_course(election: Election, outcomes: [Outcome], progress: [Progres
 spec fn Count.has_hold(self, hold: Demand?) -> Bool {
   position = @outcomes.size + 1
   demand = hold else return every candidate in 0..@election.names.size {
-    if is_standing(@election, @outcomes, candidate) {
+    if is_left(@election, @outcomes, candidate) {
       may_take(@election, @progress, candidate, position)
     }
   }
 
-  is_open(@election.reservations, position)
+  is_open(@election.reservations, @election.fixed, position)
     and @schedule.is_first(demand, position, @progress, 0)
     and @schedule.slack(position, @progress, demand.top) == 0
     and any candidate in 0..@election.names.size {
-      is_standing(@election, @outcomes, candidate)
+      is_left(@election, @outcomes, candidate)
         and not is_needed(@election, @progress, candidate, demand.top)
     }
 }
@@ -243,7 +253,7 @@ pub fn Count.new(take election: Election) -> Count {
   loads = Loads(election.ballots)
   progress = quotas.first_progress(election)
   proof quotas.needs_fit_at_first(election, progress)
-  schedule = Schedule(election.quotas, election.reservations)
+  schedule = Schedule(election.quotas, election.groups, election.reservations, election.fixed)
   Count { election, loads, progress, schedule }
 }
 
@@ -292,8 +302,7 @@ pub fn Count.unmet_quotas(self) -> List<Unmet> {
   }
 
   prove every at, group in @election.groups {
-    @progress[at].listed + @progress[at].left
-      == group.members.count(member => @election.is_eligible(member))
+    @progress[at].eligible() == group.members.count(member => @election.is_eligible(member))
   } by {
     listed_were_eligible(group.members, @election, @outcomes)
   }
@@ -340,7 +349,9 @@ fn Count.apply_quotas(self, take contenders: List<Contender>) -> (Demand?, List<
   }
 
   position = @outcomes.size + 1
-  if @election.quotas.is_empty() or @election.reserved_for(position) is not none {
+  if @election.quotas.is_empty()
+      or @election.reserved_for(position) is not none
+      or @election.fixes(position) {
     return (none, contenders)
   }
 
@@ -442,8 +453,11 @@ pub fn Count.next_round(edit self) -> Round {
   if outcome.winner() is some(winner) {
     chosen = contenders.first_where(contender => contender.candidate == winner)
       else panic("the winner is a contender")
-    proof winner_can_be_credited(self, winner)
-    quotas.credit(edit @progress, @election.groups, winner)
+    if not @election.fixes(position) {
+      proof winner_can_be_credited(self, winner)
+      quotas.credit(edit @progress, @election.groups, winner)
+    }
+
     @loads.raise(@election.ballots, winner, chosen.level)
     proof adds_one_unit(
       loads_before,

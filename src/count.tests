@@ -1,4 +1,4 @@
-import ./election { Ballot, Fixed }
+import ./election { Ballot, Fixed, Group }
 
 fn outcomes_of(take election: Election) -> List<Outcome> {
   var count = Count(election)
@@ -46,4 +46,27 @@ test "a fixed name waits for its position, however many before it are vacant" {
   ballots = [Ballot { voters: 9, approved: [3] }, Ballot { voters: 1, approved: [0] }]
   election = Election { ..among_four(9, ballots), fixed: [Fixed { position: 4, candidate: 3 }] }
   expect outcomes_of(election) == [:filled(0, [0]), :vacant, :vacant, :filled(3, [3]), :exhausted]
+}
+
+// A, B, C and D have 4, 3, 2 and 1 voters, and the quota is for C and D.
+fn with_quota(least: Int, top: Int, take fixed: List<Fixed>) -> List<Candidate> {
+  ballots = List.filled_by(4, who => Ballot { voters: 4 - who, approved: [who] })
+  election = Election {
+    ..among_four(4, ballots),
+    fixed,
+    groups: [Group { name: "youth", members: [2, 3] }],
+    quotas: [Quota { least, top, group: 0, spelling: "youth" }],
+  }
+
+  outcomes_of(election).filter_map(outcome => outcome.winner())
+}
+
+test "a fixed position is no room for a quota" {
+  expect with_quota(1, 2, [Fixed { position: 2, candidate: 1 }]) == [2, 1, 0, 3]
+}
+
+test "a fixed member counts from the start, but only for a top that has the position" {
+  expect with_quota(1, 3, [Fixed { position: 3, candidate: 3 }]) == [0, 1, 3, 2]
+  expect with_quota(1, 2, [Fixed { position: 3, candidate: 3 }]) == [0, 2, 3, 1]
+  expect with_quota(2, 3, [Fixed { position: 1, candidate: 3 }]) == [3, 0, 2, 1]
 }

@@ -76,6 +76,10 @@ pub fn Election.fixes(self, position: Int) -> Bool {
   @fixed.any(one => one.position == position)
 }
 
+pub spec fn Election.is_fixed(self, candidate: Candidate) -> Bool {
+  any one in @fixed { one.candidate == candidate }
+}
+
 // The candidate has an approval, and hasn't withdrawn.
 pub spec fn Election.is_eligible(self, candidate: Candidate) -> Bool {
   not @withdrawn.has(candidate) and any ballot in @ballots { ballot.approved.has(candidate) }

@@ -4,7 +4,7 @@ import ./election {
   Ballot, Candidate, Election, Group, Placeholder, Quota, Reservation, are_well_formed,
   can_be_counted,
 }
-import ./quotas { Demand, Schedule, can_be_met, leave_room }
+import ./quotas { Demand, Schedule, asks_of, can_be_met, leave_room }
 
 pub data Mistake { line_number: Int?, message: Text }
 
@@ -419,15 +419,16 @@ fn read_group_rules(lines: [Line], roll: Roll, last_position: Int) -> GroupRules
 
 fn GroupRules.overdemand(self, quota_count: Size) -> Demand? {
   proved require every quota in @quotas { quota.group < @groups.size }
-  claim (result is none) == leave_room(@quotas[..quota_count], @reservations, @groups.size)
+  claim (result is none)
+    == leave_room(asks_of(@quotas[..quota_count], @groups, []), @reservations, [], @groups.size)
 
-  Schedule(@quotas[..quota_count], @reservations).overdemand(@groups.size)
+  Schedule(@quotas[..quota_count], @groups, @reservations, []).overdemand(@groups.size)
 }
 
 // Refuses the first quota line that, with those above it, asks too much.
 fn GroupRules.check_room(self) {
   proved require every quota in @quotas { quota.group < @groups.size }
-  claim succeeds == leave_room(@quotas, @reservations, @groups.size)
+  claim succeeds == leave_room(asks_of(@quotas, @groups, []), @reservations, [], @groups.size)
 
   if @quotas.is_empty() or @overdemand(@quotas.size) is none { return }
 

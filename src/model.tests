@@ -77,8 +77,31 @@ fn election_under(rules: Rules, papers: [Paper]) -> Election {
   election
 }
 
+fn Rules.fixed_at(self, position: Int) -> Who? { @fixed.get(position - 1) else none }
+
 fn Rules.room(self, position: Int, top: Int) -> Int {
-  @reserved_for[position - 1..top].count(owner => owner is none)
+  chosen(@reserved_for.map(owner => owner is none))
+    .count(at => position <= at + 1 <= top and @fixed_at(at + 1) is none)
+}
+
+// Returns how many of the quota's members are fixed from the position through its N.
+fn Rules.fixed_for(self, quota: Target, position: Int) -> Int {
+  [1, 2, 3, 4, 5].count(
+    at => position <= at <= quota.top and @fixed_at(at) is some(who) and @members[quota.group][who]
+  )
+}
+
+// Returns the group's members who have an approval and haven't withdrawn.
+fn Rules.eligible(self, group: GroupNumber, papers: [Paper]) -> List<Size> {
+  chosen(@members[group])
+    .filter(who => not @withdrawn.has(who) and papers.any(paper => paper.approves[who]))
+}
+
+// Returns true if so many members are fixed past its N that no list could meet the quota.
+fn Rules.starves(self, quota: Target, papers: [Paper]) -> Bool {
+  eligible = @eligible(quota.group, papers)
+  within_reach = eligible.count(who => not @fixed[min(quota.top, 5)..].has(who))
+  within_reach < min(quota.least, eligible.size)
 }
 
 // Returns the smallest N for which the quotas ask too much.
@@ -87,7 +110,11 @@ fn Rules.overdemand(self) -> Int? {
     .find_where(top => {
       earlier = @quotas.filter(one => one.top <= top)
       needs = [0, 1, 2].map(
-        group => earlier.filter(one => one.group == group).map(one => one.least).max() else 0
+        group => earlier
+            .filter(one => one.group == group)
+            .map(one => max(one.least - @fixed_for(one, 1), 0))
+            .max()
+          else 0
       )
       needs.sum() > @room(1, top)
     })
@@ -111,9 +138,12 @@ fn Rules.fixing(self, drawn: [Who?], papers: [Paper]) -> Rules {
   var rules = copy self
   for at, holder in drawn {
     who = holder else continue
-    if @reserved_for[at] is not none or rules.fixed.has(who) or not @quotas.is_empty() { continue }
+    if @reserved_for[at] is not none or rules.fixed.has(who) { continue }
     if @withdrawn.has(who) or not papers.any(paper => paper.approves[who]) { continue }
     rules.fixed[at] = who
+    if rules.overdemand() is not none or @quotas.any(quota => rules.starves(quota, papers)) {
+      rules.fixed[at] = none
+    }
   }
 
   rules
@@ -181,7 +211,7 @@ fn Rules.pinch(self, list: [Size?], left: [Size]) -> (Int, List<Int>, Int)? {
     for quota in @quotas.filter(quota => quota.top <= top) {
       members = @members[quota.group]
       found = list.first_items(quota.top).count(holder => holder is some(who) and members[who])
-      lacking = max(needs[quota.group], quota.least - found)
+      lacking = max(needs[quota.group], quota.least - found - @fixed_for(quota, position))
       needs[quota.group] = min(lacking, left.count(who => members[who]))
     }
 
@@ -201,7 +231,7 @@ fn check_against_model(papers: [Paper], rules: Rules) {
 
   for owner in rules.reserved_for {
     is_reserved = owner is not none
-    fixed_here = rules.fixed.get(list.size) else none
+    fixed_here = rules.fixed_at(list.size + 1)
     left = [0, 1, 2, 3, 4]
       .map(who => Size(who))
       .filter(
@@ -210,7 +240,7 @@ fn check_against_model(papers: [Paper], rules: Rules) {
           and not rules.fixed.has(who)
           and papers.any(paper => paper.approves[who])
       )
-    pinch = if is_reserved { none } else { rules.pinch(list, left) }
+    pinch = if is_reserved or fixed_here is not none { none } else { rules.pinch(list, left) }
     needy = if pinch is some((_, needs, _)) { chosen(needs.map(need => need > 0)) } else { [] }
     shut_out =
       left.filter(who => pinch is not none and not needy.any(group => rules.members[group][who]))
@@ -335,8 +365,7 @@ test "a file is refused just if its quotas ask too much" (drawn: Rules) {
 
 // The top N has K members, or else every member who has an approval and hasn't withdrawn.
 fn Rules.is_met(self, quota: Target, papers: [Paper], outcomes: [Outcome]) -> Bool {
-  eligible = chosen(@members[quota.group])
-    .filter(who => not @withdrawn.has(who) and papers.any(paper => paper.approves[who]))
+  eligible = @eligible(quota.group, papers)
   top = outcomes.first_items(quota.top).filter_map(outcome => outcome.winner())
   eligible.count(who => top.has(who)) >= min(quota.least, eligible.size)
 }
@@ -394,10 +423,7 @@ test "quotas that the list would meet anyway move nobody" (
     if owner is some(group) { members[group][who] = true }
   }
 
-  for rules in variations(
-    Rules { ..drawn, members, reserved_for: [none; 6], fixed: [none; 5] },
-    papers,
-  ) {
+  for rules in variations(Rules { ..drawn, members, reserved_for: [none; 6] }, papers) {
     free = outcomes_under(Rules { ..rules, quotas: [] }, papers)
     drawn_quotas = rules.quotas.filter(quota => rules.is_met(quota, papers, free))
     for quotas in [drawn_quotas] + rules.only_just_met(free) {

@@ -1,12 +1,15 @@
 // What the quotas still need, and when that makes them step in.
 part proofs/quotas
 
-import ./election { Candidate, Election, Group, Quota, Reservation, are_well_formed }
+import ./election { Candidate, Election, Fixed, Group, Quota, Reservation, are_well_formed }
 
-// How many of a group's members are listed, and how many are left. One is left who has an approval,
-// hasn't withdrawn and isn't listed yet.
-pub data Progress { listed: Members, left: Members }
+// How many of a group's members are fixed, and how many of the others are listed and are left. One
+// is left who has an approval, hasn't withdrawn and isn't listed yet.
+pub data Progress { fixed: Members = 0, listed: Members, left: Members }
 pub type Members = Int where it >= 0
+
+// What a quota asks of the members who aren't fixed: its K, less those who are fixed in its top N.
+pub data Ask { least: Members, top: Int, group: Size } where top >= 1
 
 // The groups' needs through position `top`, and the open positions that there are for them.
 pub data Demand {
@@ -18,59 +21,84 @@ pub data Demand {
 // A quota, and how many of its group's members were left before position 1.
 pub data Unmet { quota: Quota, eligible: Members }
 
-// The quotas in the order that they fall due, and the reserved positions in theirs.
+// The quotas in the order that they fall due, and the reserved and fixed positions in theirs.
 pub type Schedule {
-  due: List<Quota>,
-  reserved: List<Int>,
-  pub readonly quotas: ProofOnly<List<Quota>>,
+  due: List<Ask>,
+  closed: List<Int>,
+  pub readonly asks: ProofOnly<List<Ask>>,
   pub readonly reservations: ProofOnly<List<Reservation>>,
+  pub readonly fixed: ProofOnly<List<Fixed>>,
 }
-  claim every quota in @due { @quotas.has(quota) }
-  claim every quota in @quotas { @due.has(quota) }
+  claim every ask in @due { @asks.has(ask) }
+  claim every ask in @asks { @due.has(ask) }
   claim every later in 0..@due.size, at in 0..later { @due[at].top <= @due[later].top }
   claim every position: Int {
-    @reserved.has(position) == not is_open(@reservations, position)
+    @closed.has(position) == not is_open(@reservations, @fixed, position)
   }
-  claim is_rising(@reserved)
+  claim is_rising(@closed)
 
-pub spec fn is_open(reservations: [Reservation], position: Int) -> Bool {
-  every reservation in reservations { not reservation.positions.has(position) }
+pub spec fn is_open(reservations: [Reservation], fixed: [Fixed], position: Int) -> Bool {
+  (every reservation in reservations { not reservation.positions.has(position) })
+    and every one in fixed { one.position != position }
+}
+
+pub spec fn is_fixed_by(fixed: [Fixed], candidate: Candidate, top: Int) -> Bool {
+  any one in fixed { one.candidate == candidate and one.position <= top }
+}
+
+// The quota's members who are fixed in its top N.
+pub spec fn fixed_for(quota: Quota, groups: [Group], fixed: [Fixed]) -> Int {
+  group = groups.get(quota.group) else return 0
+  group.members.count(member => is_fixed_by(fixed, member, quota.top))
+}
+
+pub spec fn ask_of(quota: Quota, groups: [Group], fixed: [Fixed]) -> Ask {
+  least = max(quota.least - fixed_for(quota, groups, fixed), 0)
+  Ask { least, top: quota.top, group: quota.group }
+}
+
+pub spec fn asks_of(quotas: [Quota], groups: [Group], fixed: [Fixed]) -> List<Ask> {
+  quotas.map(quota => ask_of(quota, groups, fixed))
+}
+
+pub spec fn asks_in(election: Election) -> List<Ask> {
+  asks_of(election.quotas, election.groups, election.fixed)
 }
 
 // The open positions from `position` through `top`.
-pub spec fn room_in(reservations: [Reservation], position: Int, top: Int) -> Int {
-  range_list(position, top + 1).count(at => is_open(reservations, at))
+pub spec fn room_in(reservations: [Reservation], fixed: [Fixed], position: Int, top: Int) -> Int {
+  range_list(position, top + 1).count(at => is_open(reservations, fixed, at))
 }
 
-// The largest K among the group's quotas up to `top`.
-pub spec fn most_asked(quotas: [Quota], group: Int, top: Int) -> Int {
+// The most that any of the group's quotas asks, up to `top`.
+pub spec fn most_asked(asks: [Ask], group: Int, top: Int) -> Int {
   claim result >= 0
-  claim every quota in quotas {
-    if quota.group == group and quota.top <= top { quota.least <= result }
+  claim every ask in asks {
+    if ask.group == group and ask.top <= top { ask.least <= result }
   }
 
-  claim result == 0 or any quota in quotas {
-    quota.group == group and quota.top <= top and quota.least == result
+  claim result == 0 or any ask in asks {
+    ask.group == group and ask.top <= top and ask.least == result
   }
 
-  last = quotas.last() else return 0
-  before = most_asked(quotas[..quotas.size - 1], group, top)
+  last = asks.last() else return 0
+  before = most_asked(asks[..asks.size - 1], group, top)
   if last.group == group and last.top <= top { max(before, last.least) } else { before }
 }
 
 // The most members that the group lacks up to `top`, but no more than are left.
-pub spec fn need_of(quotas: [Quota], progress: [Progress], group: Int, top: Int) -> Int {
+pub spec fn need_of(asks: [Ask], progress: [Progress], group: Int, top: Int) -> Int {
   members = progress.get(group) else return 0
-  min(max(most_asked(quotas, group, top) - members.listed, 0), members.left)
+  min(max(most_asked(asks, group, top) - members.listed, 0), members.left)
 }
 
-pub spec fn needs_of(quotas: [Quota], progress: [Progress], top: Int) -> Int {
-  range_list(0, progress.size).sum(group => need_of(quotas, progress, group, top))
+pub spec fn needs_of(asks: [Ask], progress: [Progress], top: Int) -> Int {
+  range_list(0, progress.size).sum(group => need_of(asks, progress, group, top))
 }
 
 // The room that's left through `top` once the needs are met.
 pub spec fn Schedule.slack(self, position: Int, progress: [Progress], top: Int) -> Int {
-  room_in(@reservations, position, top) - needs_of(@quotas, progress, top)
+  room_in(@reservations, @fixed, position, top) - needs_of(@asks, progress, top)
 }
 
 // The demand has the figures for the first quota's N, from the position onward, whose slack is at
@@ -83,34 +111,39 @@ pub spec fn Schedule.is_first(
   slack: Int,
 ) -> Bool {
   demand.top >= position
-    and (any quota in @quotas { quota.top == demand.top })
+    and (any ask in @asks { ask.top == demand.top })
     and @slack(position, progress, demand.top) <= slack
-    and (every quota in @quotas {
-      if position <= quota.top < demand.top { @slack(position, progress, quota.top) > slack }
+    and (every ask in @asks {
+      if position <= ask.top < demand.top { @slack(position, progress, ask.top) > slack }
     })
-    and demand.room == room_in(@reservations, position, demand.top)
+    and demand.room == room_in(@reservations, @fixed, position, demand.top)
     and demand.needs.size == progress.size
-    and every group, need in demand.needs { need == need_of(@quotas, progress, group, demand.top) }
+    and every group, need in demand.needs { need == need_of(@asks, progress, group, demand.top) }
 }
 
 // With every K taken in full, no N has more needs than open positions.
-pub spec fn leave_room(quotas: [Quota], reservations: [Reservation], group_count: Int) -> Bool {
-  every quota in quotas {
-    range_list(0, group_count).sum(group => most_asked(quotas, group, quota.top))
-      <= room_in(reservations, 1, quota.top)
+pub spec fn leave_room(
+  asks: [Ask],
+  reservations: [Reservation],
+  fixed: [Fixed],
+  group_count: Int,
+) -> Bool {
+  every ask in asks {
+    range_list(0, group_count).sum(group => most_asked(asks, group, ask.top))
+      <= room_in(reservations, fixed, 1, ask.top)
   }
 }
 
 pub spec fn can_be_met(election: Election) -> Bool {
   are_well_formed(election.quotas, election.groups, election.positions)
-    and leave_room(election.quotas, election.reservations, election.groups.size)
+    and leave_room(asks_in(election), election.reservations, election.fixed, election.groups.size)
 }
 
 // No N has more needs than room, from the position onward.
 pub spec fn needs_fit(election: Election, progress: [Progress], position: Int) -> Bool {
-  every quota in election.quotas {
-    needs_of(election.quotas, progress, quota.top)
-      <= room_in(election.reservations, position, quota.top)
+  every ask in asks_in(election) {
+    needs_of(asks_in(election), progress, ask.top)
+      <= room_in(election.reservations, election.fixed, position, ask.top)
   }
 }
 
@@ -122,21 +155,21 @@ pub spec fn is_needed(
   top: Int,
 ) -> Bool {
   any at, group in election.groups {
-    group.members.has(candidate) and need_of(election.quotas, progress, at, top) > 0
+    group.members.has(candidate) and need_of(asks_in(election), progress, at, top) > 0
   }
 }
 
-// The position is reserved, or the candidate is needed at each N whose needs fill the room.
+// The position isn't open, or the candidate is needed at each N whose needs fill the room.
 pub spec fn may_take(
   election: Election,
   progress: [Progress],
   candidate: Candidate,
   position: Int,
 ) -> Bool {
-  not is_open(election.reservations, position) or every quota in election.quotas {
-    room = room_in(election.reservations, position, quota.top)
-    if quota.top >= position and needs_of(election.quotas, progress, quota.top) >= room {
-      is_needed(election, progress, candidate, quota.top)
+  not is_open(election.reservations, election.fixed, position) or every ask in asks_in(election) {
+    room = room_in(election.reservations, election.fixed, position, ask.top)
+    if ask.top >= position and needs_of(asks_in(election), progress, ask.top) >= room {
+      is_needed(election, progress, candidate, ask.top)
     }
   }
 }
@@ -146,7 +179,10 @@ pub fn first_progress(election: Election) -> List<Progress> {
   claim result.size == election.groups.size
   claim every at, group in election.groups {
     result[at].listed == 0
-      and result[at].left == group.members.count(member => election.is_eligible(member))
+      and result[at].fixed == group.members.count(member => election.is_fixed(member))
+      and result[at].left == group.members.count(
+        member => election.is_eligible(member) and not election.is_fixed(member)
+      )
   }
 
   if election.groups.is_empty() { return [] }
@@ -169,9 +205,12 @@ pub fn first_progress(election: Election) -> List<Progress> {
 
   for candidate in election.withdrawn { is_left[candidate] = false }
   prove every candidate, mark in is_left { mark == election.is_eligible(candidate) }
+  var is_fixed = List.filled(election.names.size, false)
+  for one in election.fixed { is_fixed[one.candidate] = true }
   election.groups.map(group => Progress {
+    fixed: group.members.count(member => is_fixed[member]),
     listed: 0,
-    left: group.members.count(member => is_left[member]),
+    left: group.members.count(member => is_left[member] and not is_fixed[member]),
   })
 }
 
@@ -184,11 +223,13 @@ pub spec fn is_credited(
 ) -> Bool {
   after.size == groups.size and before.size == groups.size and every at, group in groups {
     moved = if group.members.has(winner) { 1 } else { 0 }
-    after[at].listed == before[at].listed + moved and after[at].left == before[at].left - moved
+    after[at].listed == before[at].listed + moved
+      and after[at].left == before[at].left - moved
+      and after[at].fixed == before[at].fixed
   }
 }
 
-// Counts a winner for all of the winner's groups.
+// Counts a winner who isn't fixed for all of the winner's groups.
 pub fn credit(edit progress: List<Progress>, groups: [Group], winner: Candidate) {
   proved require progress.size == groups.size
   proved require every at, group in groups {
@@ -201,43 +242,73 @@ pub fn credit(edit progress: List<Progress>, groups: [Group], winner: Candidate)
 
   for at, group in groups {
     if group.members.has(winner) {
-      progress[at] = Progress { listed: progress[at].listed + 1, left: progress[at].left - 1 }
+      progress[at] = Progress {
+        ..progress[at],
+        listed: progress[at].listed + 1,
+        left: progress[at].left - 1,
+      }
     }
   }
 }
+
+pub spec fn Progress.eligible(self) -> Int { @fixed + @listed + @left }
 
 // Returns the quotas whose groups have fewer than K eligible members, in the file's order.
 pub fn unmet(quotas: [Quota], progress: [Progress]) -> List<Unmet> {
   proved require every quota in quotas { quota.group < progress.size }
   claim every one in result {
     quotas.has(one.quota)
-      and one.eligible == progress[one.quota.group].listed + progress[one.quota.group].left
+      and one.eligible == progress[one.quota.group].eligible()
       and one.eligible < one.quota.least
   }
 
   claim every quota in quotas {
-    if progress[quota.group].listed + progress[quota.group].left < quota.least {
+    if progress[quota.group].eligible() < quota.least {
       any one in result { one.quota == quota }
     }
   }
 
   quotas.filter_map(quota => {
-    eligible = progress[quota.group].listed + progress[quota.group].left
+    Progress { fixed, listed, left } = progress[quota.group]
+    eligible = fixed + listed + left
     if eligible < quota.least { Unmet { quota, eligible } } else { none }
   })
 }
 
-pub fn Schedule.new(quotas: [Quota], reservations: [Reservation]) -> Schedule {
-  claim result.quotas == quotas and result.reservations == reservations
+fn count_fixed(quota: Quota, groups: [Group], fixed: [Fixed]) -> Members {
+  claim result == fixed_for(quota, groups, fixed)
 
-  var reserved = reservations.flat_map(reservation => reservation.positions)
-  reserved.sort()
-  reserved.dedup()
+  if fixed.is_empty() { return 0 }
+  groups[quota.group].members.count(
+    member => fixed.any(one => one.candidate == member and one.position <= quota.top)
+  )
+}
+
+pub fn Schedule.new(
+  quotas: [Quota],
+  groups: [Group],
+  reservations: [Reservation],
+  fixed: [Fixed],
+) -> Schedule {
+  claim result.asks == asks_of(quotas, groups, fixed)
+  claim result.reservations == reservations and result.fixed == fixed
+
+  asks = quotas.map(quota => Ask {
+    least: max(quota.least - count_fixed(quota, groups, fixed), 0),
+    top: quota.top,
+    group: quota.group,
+  })
+
+  var closed =
+    reservations.flat_map(reservation => reservation.positions) + fixed.map(one => one.position)
+  closed.sort()
+  closed.dedup()
   Schedule {
-    due: quotas.sorted_by(quota => quota.top),
-    reserved,
-    quotas: proof_only(quotas),
+    due: asks.sorted_by(ask => ask.top),
+    closed,
+    asks: proof_only(asks_of(quotas, groups, fixed)),
     reservations: proof_only(reservations),
+    fixed: proof_only(fixed),
   }
 }
 
@@ -245,10 +316,10 @@ pub fn Schedule.new(quotas: [Quota], reservations: [Reservation]) -> Schedule {
 fn Schedule.room(self, position: Int, top: Int) -> Int {
   require 1 <= position <= top
   claim never panics
-  claim result == room_in(@reservations, position, top)
+  claim result == room_in(@reservations, @fixed, position, top)
 
-  before = @reserved.partition_point(taken => taken < position)
-  through = @reserved.partition_point(taken => taken <= top)
+  before = @closed.partition_point(taken => taken < position)
+  through = @closed.partition_point(taken => taken <= top)
   proof room_by_search(self, position, top, before, through)
   top - position + 1 - (through - before)
 }
@@ -257,18 +328,18 @@ fn Schedule.room(self, position: Int, top: Int) -> Int {
 // room and `excess` more, or to more than that.
 pub fn Schedule.first_reaching(self, position: Int, progress: [Progress], excess: u8) -> Demand? {
   require position >= 1
-  proved require every quota in @quotas { quota.group < progress.size }
+  proved require every ask in @asks { ask.group < progress.size }
   claim never panics
   claim if result is some(demand) {
     @is_first(demand, position, progress, 0 - excess)
   } else {
-    every quota in @quotas {
-      if quota.top >= position { @slack(position, progress, quota.top) > 0 - excess }
+    every ask in @asks {
+      if ask.top >= position { @slack(position, progress, ask.top) > 0 - excess }
     }
   }
 
   var needs = List.filled(progress.size, 0), total: i128 = 0
-  for at, quota in @due {
+  for at, ask in @due {
     invariant needs.size == progress.size
       and total == needs.sum()
       and 0 <= total <= at * Int.max_value()
@@ -282,17 +353,17 @@ pub fn Schedule.first_reaching(self, position: Int, progress: [Progress], excess
       }
     }
 
-    need = min(quota.least - progress[quota.group].listed, progress[quota.group].left)
-    if need > needs[quota.group] {
-      total += need - needs[quota.group]
-      needs[quota.group] = need
+    need = min(ask.least - progress[ask.group].listed, progress[ask.group].left)
+    if need > needs[ask.group] {
+      total += need - needs[ask.group]
+      needs[ask.group] = need
     }
 
-    is_last_for_top = at + 1 == @due.size or @due[at + 1].top > quota.top
-    if not is_last_for_top or quota.top < position { continue }
+    is_last_for_top = at + 1 == @due.size or @due[at + 1].top > ask.top
+    if not is_last_for_top or ask.top < position { continue }
     proof needs_so_far(self, progress, at, needs)
-    room = @room(position, quota.top)
-    if total - excess >= room { return Demand { top: quota.top, needs, room } }
+    room = @room(position, ask.top)
+    if total - excess >= room { return Demand { top: ask.top, needs, room } }
   }
 
   none
@@ -300,8 +371,8 @@ pub fn Schedule.first_reaching(self, position: Int, progress: [Progress], excess
 
 // Returns the smallest N for which the quotas ask too much, with every K taken in full.
 pub fn Schedule.overdemand(self, group_count: Size) -> Demand? {
-  proved require every quota in @quotas { quota.group < group_count }
-  claim (result is none) == leave_room(@quotas, @reservations, group_count)
+  proved require every ask in @asks { ask.group < group_count }
+  claim (result is none) == leave_room(@asks, @reservations, @fixed, group_count)
 
   in_full = List.filled(group_count, Progress { listed: 0, left: Int.max_value() })
   @first_reaching(1, in_full, excess: 1)

@@ -22,26 +22,25 @@ proof fn needed_may_take(count: Count, demand: Demand) {
   }
 
   // The other such N all come later, and a group that has a need here still has one there.
-  prove every candidate in 0..count.election.names.size, quota in count.election.quotas {
-    if demand.top <= quota.top
-        and is_needed(count.election, count.progress, candidate, demand.top) {
-      is_needed(count.election, count.progress, candidate, quota.top)
+  prove every candidate in 0..count.election.names.size, ask in count.schedule.asks {
+    if demand.top <= ask.top and is_needed(count.election, count.progress, candidate, demand.top) {
+      is_needed(count.election, count.progress, candidate, ask.top)
     }
   } by {
-    quotas.stays_needed(count.election, count.progress, candidate, demand.top, quota.top)
+    quotas.stays_needed(count.election, count.progress, candidate, demand.top, ask.top)
   }
 }
 
 // A need is never more than the members who are left, so a held position always has a contender.
 proof fn someone_is_needed(count: Count, demand: Demand) {
   require count.schedule.is_first(demand, count.outcomes.size + 1, count.progress, 0)
-  require is_open(count.election.reservations, count.outcomes.size + 1)
+  require is_open(count.election.reservations, count.election.fixed, count.outcomes.size + 1)
   claim any candidate in 0..count.election.names.size { count.is_eligible(candidate, demand) }
 
   election = count.election
   quotas.some_group_has_a_need(election, count.progress, count.outcomes.size + 1, demand.top)
   if range_list(0, count.progress.size)
-        .first_where(at => quotas.need_of(election.quotas, count.progress, at, demand.top) > 0)
+        .first_where(at => quotas.need_of(count.schedule.asks, count.progress, at, demand.top) > 0)
       is some(at) {
     count_range(
       election.groups[at].members,
@@ -95,7 +94,8 @@ proof fn stays_on_course(
       and may_take(election, before, winner, outcomes.size + 1)
       and is_credited(after, before, election.groups, winner)
     :deadlocked(_) => after == before
-    :vacant => after == before and not is_open(election.reservations, outcomes.size + 1)
+    :vacant =>
+      after == before and not is_open(election.reservations, election.fixed, outcomes.size + 1)
     :exhausted => after == before and every candidate in 0..election.names.size {
       not is_standing(election, outcomes, candidate)
     }
@@ -124,7 +124,12 @@ proof fn stays_on_course(
       if quota.top == longer.size { meets(longer, election, quota) }
     } by {
       if outcome is not :exhausted {
-        quotas.nothing_lacks_past_top(election, after, longer.size + 1, quota)
+        quotas.nothing_lacks_past_top(
+          election,
+          after,
+          longer.size + 1,
+          quotas.ask_of(quota, election.groups, election.fixed),
+        )
       }
     }
   }

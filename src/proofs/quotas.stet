@@ -6,20 +6,21 @@ spec fn is_rising(positions: [Int]) -> Bool {
   every later in 0..positions.size, at in 0..later { positions[at] < positions[later] }
 }
 
-// The room is all the positions but the reserved ones that lie between two binary searches.
+// The room is all the positions but the closed ones that lie between two binary searches.
 proof fn room_by_search(schedule: Schedule, position: Int, top: Int, before: Int, through: Int) {
   require position <= top + 1, top <= Int.max_value(), position >= 1
-  require 0 <= before <= schedule.reserved.size, 0 <= through <= schedule.reserved.size
-  require every at, taken in schedule.reserved {
+  require 0 <= before <= schedule.closed.size, 0 <= through <= schedule.closed.size
+  require every at, taken in schedule.closed {
     (at < before) == (taken < position) and (at < through) == (taken <= top)
   }
 
   decreases top - position + 1
-  claim room_in(schedule.reservations, position, top) == top - position + 1 - (through - before)
+  claim room_in(schedule.reservations, schedule.fixed, position, top)
+    == top - position + 1 - (through - before)
   claim before <= through
 
   if position <= top {
-    if through > 0 and schedule.reserved[through - 1] == top {
+    if through > 0 and schedule.closed[through - 1] == top {
       room_by_search(schedule, position, top - 1, before, through - 1)
     } else {
       room_by_search(schedule, position, top - 1, before, through)
@@ -36,8 +37,8 @@ proof fn needs_so_far(schedule: Schedule, progress: [Progress], at: Int, needs: 
   }
 
   spec top = schedule.due[at].top
-  claim every group, need in needs { need == need_of(schedule.quotas, progress, group, top) }
-  claim needs.sum() == needs_of(schedule.quotas, progress, top)
+  claim every group, need in needs { need == need_of(schedule.asks, progress, group, top) }
+  claim needs.sum() == needs_of(schedule.asks, progress, top)
 }
 
 // Before position 1, no need is more than the K that it comes from.
@@ -46,10 +47,10 @@ pub proof fn needs_fit_at_first(election: Election, progress: [Progress]) {
   claim needs_fit(election, progress, 1)
 }
 
-proof fn room_shrinks(reservations: [Reservation], position: Int, top: Int) {
-  claim room_in(reservations, position + 1, top)
-    == room_in(reservations, position, top)
-      - if position <= top and is_open(reservations, position) { 1 } else { 0 }
+proof fn room_shrinks(reservations: [Reservation], fixed: [Fixed], position: Int, top: Int) {
+  claim room_in(reservations, fixed, position + 1, top)
+    == room_in(reservations, fixed, position, top)
+      - if position <= top and is_open(reservations, fixed, position) { 1 } else { 0 }
 }
 
 // A winner never raises a need, and lowers that of each of the winner's groups that has one.
@@ -65,12 +66,12 @@ proof fn needs_fall(
   decreases count
 
   spec helps = any at in 0..count {
-    election.groups[at].members.has(winner) and need_of(election.quotas, before, at, top) > 0
+    election.groups[at].members.has(winner) and need_of(asks_in(election), before, at, top) > 0
   }
 
-  claim range_list(0, count).sum(group => need_of(election.quotas, after, group, top))
+  claim range_list(0, count).sum(group => need_of(asks_in(election), after, group, top))
       + (if helps { 1 } else { 0 })
-    <= range_list(0, count).sum(group => need_of(election.quotas, before, group, top))
+    <= range_list(0, count).sum(group => need_of(asks_in(election), before, group, top))
 
   if count > 0 { needs_fall(election, before, after, winner, top, count - 1) }
 }
@@ -88,21 +89,22 @@ pub proof fn needs_fit_after_win(
   require is_credited(after, before, election.groups, winner)
   claim needs_fit(election, after, position + 1)
 
-  prove every quota in election.quotas {
-    needs_of(election.quotas, after, quota.top)
-      <= room_in(election.reservations, position + 1, quota.top)
+  prove every ask in asks_in(election) {
+    needs_of(asks_in(election), after, ask.top)
+      <= room_in(election.reservations, election.fixed, position + 1, ask.top)
   } by {
-    needs_fall(election, before, after, winner, quota.top, election.groups.size)
+    needs_fall(election, before, after, winner, ask.top, election.groups.size)
   }
 }
 
 pub proof fn needs_fit_after_vacancy(election: Election, progress: [Progress], position: Int) {
-  require needs_fit(election, progress, position), not is_open(election.reservations, position)
+  require needs_fit(election, progress, position),
+    not is_open(election.reservations, election.fixed, position)
   claim needs_fit(election, progress, position + 1)
 }
 
 proof fn need_is_part_of_needs(
-  quotas: [Quota],
+  asks: [Ask],
   progress: [Progress],
   group: Int,
   top: Int,
@@ -110,12 +112,10 @@ proof fn need_is_part_of_needs(
 ) {
   require 0 <= count
   decreases count
-  claim range_list(0, count).sum(one => need_of(quotas, progress, one, top))
-    >= if 0 <= group < count { need_of(quotas, progress, group, top) } else { 0 }
+  claim range_list(0, count).sum(one => need_of(asks, progress, one, top))
+    >= if 0 <= group < count { need_of(asks, progress, group, top) } else { 0 }
 
-  if count > 0 {
-    need_is_part_of_needs(quotas, progress, group, top, count - 1)
-  }
+  if count > 0 { need_is_part_of_needs(asks, progress, group, top, count - 1) }
 }
 
 // Past a quota's N there's no room, and so no need.
@@ -123,13 +123,13 @@ pub proof fn nothing_lacks_past_top(
   election: Election,
   progress: [Progress],
   position: Int,
-  quota: Quota,
+  ask: Ask,
 ) {
-  require needs_fit(election, progress, position), election.quotas.has(quota)
-  require quota.top < position, quota.group < progress.size
-  claim progress[quota.group].listed >= quota.least or progress[quota.group].left == 0
+  require needs_fit(election, progress, position), asks_in(election).has(ask)
+  require ask.top < position, ask.group < progress.size
+  claim progress[ask.group].listed >= ask.least or progress[ask.group].left == 0
 
-  need_is_part_of_needs(election.quotas, progress, quota.group, quota.top, progress.size)
+  need_is_part_of_needs(asks_in(election), progress, ask.group, ask.top, progress.size)
 }
 
 // At an open position, needs that fill the room can't all be 0.
@@ -139,11 +139,12 @@ pub proof fn some_group_has_a_need(
   position: Int,
   top: Int,
 ) {
-  require is_open(election.reservations, position), position <= top
-  require needs_of(election.quotas, progress, top) >= room_in(election.reservations, position, top)
-  claim any group in 0..progress.size { need_of(election.quotas, progress, group, top) > 0 }
+  require is_open(election.reservations, election.fixed, position), position <= top
+  require needs_of(asks_in(election), progress, top)
+    >= room_in(election.reservations, election.fixed, position, top)
+  claim any group in 0..progress.size { need_of(asks_in(election), progress, group, top) > 0 }
 
-  room_shrinks(election.reservations, position, top)
+  room_shrinks(election.reservations, election.fixed, position, top)
 }
 
 // A later N only has more needs.
