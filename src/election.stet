@@ -61,6 +61,28 @@ pub spec fn are_well_formed(quotas: [Quota], groups: [Group], positions: Int) ->
     and every group in groups { group.members.all_distinct(member => member) }
 }
 
+// The candidate has an approval and hasn't withdrawn, and the position is on the list and isn't
+// reserved.
+pub spec fn Fixed.can_be_honored(
+  self,
+  positions: Int,
+  ballots: [Ballot],
+  withdrawn: [Candidate],
+  reservations: [Reservation],
+) -> Bool {
+  1 <= @position <= positions
+    and not withdrawn.has(@candidate)
+    and (any ballot in ballots { ballot.approved.has(@candidate) })
+    and every reservation in reservations { not reservation.positions.has(@position) }
+}
+
+// No position or candidate is fixed twice.
+pub spec fn are_one_to_one(fixed: [Fixed]) -> Bool {
+  every one in fixed, other in fixed {
+    (one.position == other.position) == (one.candidate == other.candidate)
+  }
+}
+
 // Returns the group that a position is reserved for, or none if it's open.
 pub fn Election.reserved_for(self, position: Int) -> Str? {
   claim (result is none)

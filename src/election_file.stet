@@ -1,8 +1,8 @@
 // Reads the clerk's file, whose format README.md describes.
 import unicode
 import ./election {
-  Ballot, Candidate, Election, Group, Placeholder, Quota, Reservation, are_well_formed,
-  can_be_counted,
+  Ballot, Candidate, Election, Fixed, Group, Placeholder, Quota, Reservation, are_one_to_one,
+  are_well_formed, can_be_counted,
 }
 import ./quotas { Demand, Schedule, asks_of, can_be_met, leave_room }
 
@@ -19,6 +19,7 @@ type Sections {
   candidates: Line? = none,
   withdrawn: Line? = none,
   groups: List<Line> = [],  // reservations and quotas
+  fixed: List<Line> = [],
   tiebreak: Line? = none,
   voters: Line? = none,
   ballots: List<Line> = [],
@@ -134,6 +135,7 @@ fn read_sections(file: [u8]) -> Sections {
       "tiebreak" => sections.tiebreak = only_one(sections.tiebreak, line)
       "voters" => sections.voters = only_one(sections.voters, line)
       heading if heading.words().first() is some("reserved" | "quota") => sections.groups.push(line)
+      heading if heading.words().first() is some("fixed") => sections.fixed.push(line)
       _ if line.heading.get(0) is some('0'..='9') => sections.ballots.push(line)
       else => fail line.mistake("\"{line.heading}\" is neither a heading nor a number of voters")
     }
@@ -417,6 +419,66 @@ fn read_group_rules(lines: [Line], roll: Roll, last_position: Int) -> GroupRules
   rules
 }
 
+// Reads a line such as "fixed 5: Dev".
+fn Line.read_fixed(self, roll: Roll, last_position: Int) -> Fixed {
+  form = "expected one position and one candidate, as in \"fixed 5: Dev\""
+  [_, number] = unicode.words(@heading) else fail @mistake(form)
+  position = @read_number(number, "a position")
+  [candidate] = @read_candidates(roll) else fail @mistake(form)
+  @check_position(position, last_position)
+  if position > roll.size {
+    fail @mistake(
+      "position {position} is greater than the number of candidates, which is {roll.size}"
+    )
+  }
+
+  Fixed { position, candidate }
+}
+
+// Returns a fixed name for each line.
+fn read_fixed_names(
+  lines: [Line],
+  roll: Roll,
+  last_position: Int,
+  ballots: [Ballot],
+  withdrawn: [Candidate],
+  reservations: [Reservation],
+) -> List<Fixed> {
+  claim if succeeds { result.size == lines.size and are_one_to_one(result) }
+  claim if succeeds {
+    every one in result {
+      one.can_be_honored(last_position, ballots, withdrawn, reservations)
+    }
+  }
+
+  var fixed = List<Fixed>()
+  for line in lines {
+    Fixed { position, candidate } = line.read_fixed(roll, last_position)
+    if reservations.first_where(rule => rule.positions.has(position)) is some(rule) {
+      fail line.mistake("position {position} is reserved for {rule.group}")
+    }
+
+    if withdrawn.has(candidate) { fail line.mistake("\"{line.body}\" has withdrawn") }
+    if fixed.find_where(one => one.position == position) is some(at) {
+      fail line.mistake("position {position} was already fixed on line {lines[at].number}")
+    }
+
+    if fixed.find_where(one => one.candidate == candidate) is some(at) {
+      fail line.mistake("\"{line.body}\" was already fixed on line {lines[at].number}")
+    }
+
+    if not ballots.any(ballot => ballot.approved.has(candidate)) {
+      fail line.mistake(
+        "nobody approved \"{line.body}\", so no voter could carry the position's load"
+      )
+    }
+
+    fixed.push(Fixed { position, candidate })
+  }
+
+  fixed
+}
+
 fn GroupRules.overdemand(self, quota_count: Size) -> Demand? {
   proved require every quota in @quotas { quota.group < @groups.size }
   claim (result is none)
@@ -461,6 +523,7 @@ pub fn parse(file: [u8]) -> Election {
   if sections.voters is some(line) { line.check_voters(ballots) }
   withdrawn = if sections.withdrawn is some(line) { line.read_candidates(roll) } else { [] }
   rules = read_group_rules(sections.groups, roll, positions)
+  fixed = read_fixed_names(sections.fixed, roll, positions, ballots, withdrawn, rules.reservations)
   rules.check_room()
 
   Election {
@@ -469,6 +532,7 @@ pub fn parse(file: [u8]) -> Election {
     ballots,
     withdrawn,
     reservations: rules.reservations,
+    fixed,
     groups: rules.groups,
     quotas: rules.quotas,
     tiebreak: if sections.tiebreak is some(line) { line.read_candidates(roll) } else { [] },

@@ -235,6 +235,8 @@ test "which apostrophes were typed never changes what's counted" (apostrophes: [
     "quota 1 in top 1 for women's league: O'Neil, D'Arcy\nquota 2 in top 3 for women's league: O'Neil, D'Arcy",
     "quota 1 in top 1 for women's league: O'Neil",
     "1: D'Arcy, D'Arcy",
+    "fixed 1: O'Neil",
+    "fixed 1: O'Neil\nfixed 3: O'Neil",
   ] {
     var retyped = ""
     for at, piece in (file + last_line).split('\'').list() {
@@ -375,6 +377,48 @@ test "the largest quotas are added up exactly" {
     == "4: the quotas so far ask too much of the top {most}, which has {most} open positions"
 }
 
+const voted = start + "1: Ann, Bo\n"
+
+test "fixed names keep the file's order" {
+  expect parse(voted + "FIXED\t02 : ann\nFixed  1:Bo").fixed
+    == [Fixed { position: 2, candidate: 0 }, Fixed { position: 1, candidate: 1 }]
+}
+
+test "a fixed line has just one position and one candidate" {
+  line = each(
+    "fixed: Bo",
+    "fixed 1 2: Bo",
+    "fixed 1, 2: Bo",
+    "fixed 1 for x: Bo",
+    "fixed 1:",
+    "fixed 1: Ann, Bo",
+  )
+  expect mistake_in(voted + line)
+    == "4: expected one position and one candidate, as in \"fixed 5: Dev\""
+}
+
+test "a fixed line that can't be honored is refused" {
+  expect mistake_in(voted + "fixed 1,2: Bo") == "4: expected a position, but found \"1,2\""
+  expect mistake_in(voted + "fixed 0: Bo") == "4: a position has to be at least 1"
+  expect mistake_in(voted + "fixed 1: Di") == "4: \"Di\" isn't a candidate"
+  expect mistake_in(voted + "fixed 3: Bo") == "4: the list has no position 3"
+  expect mistake_in(voted + "reserved 1, 2 for x: Bo\nfixed 2: Bo")
+    == "5: position 2 is reserved for x"
+  expect mistake_in(voted + "fixed 1: Bo\nwithdrawn: Bo") == "4: \"Bo\" has withdrawn"
+  expect mistake_in(voted + "fixed 1: Bo\nfixed 1: {each("Ann", "Bo")}")
+    == "5: position 1 was already fixed on line 4"
+  expect mistake_in(voted + "fixed 1: Zoë")
+    == "4: nobody approved \"Zoë\", so no voter could carry the position's load"
+}
+
+test "a fixed position is at most the number of candidates, with those who withdrew" {
+  top = "positions: {Int.max_value()}\ncandidates: Ann, Bo\nwithdrawn: Bo\n1: Ann\n"
+  expect mistake_in(top + "fixed 2: Ann") == "none"
+  position = each(3, Int.max_value())
+  expect mistake_in(top + "fixed {position}: Ann")
+    == "5: position {position} is greater than the number of candidates, which is 2"
+}
+
 // Each row is one group, or one set of members, typed in two ways.
 const group_spellings: List<List<Text>> = [
   ["Île Sud", "I\u{302}LE\u{a0} sud\u{200b}"],
@@ -446,6 +490,11 @@ const bad_lines: List<Text> = [
   "quota 1 in top 3 for women: Ann",
   "quota 1 in top 1, 1 in top 1 for women: Ann",
   "quota 1 in top 1 for women: Ann, Di",
+  "fixed1: Ann",
+  "fixed: Ann",
+  "fixed 1: Ann, Bo",
+  "fixed 2: Bo",
+  "fixed 3: Ann",
 ]
 
 test "a mistake is refused by its line's number, wherever it is" {

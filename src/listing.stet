@@ -12,7 +12,7 @@ fn holder(election: Election, outcome: Outcome) -> Text {
   }
 }
 
-fn remark(election: Election, outcome: Outcome) -> Text? {
+fn remark(election: Election, position: Int, outcome: Outcome) -> Text? {
   match outcome {
     :filled(winner, lowest) => {
       others = lowest.filter(candidate => candidate != winner)
@@ -23,6 +23,7 @@ fn remark(election: Election, outcome: Outcome) -> Text? {
       }
     }
     :deadlocked(lowest) => "tied: {election.names_of(lowest)}"
+    :vacant if election.reserved_for(position) is none => "nobody else is left"
     :vacant => "none of them is eligible"
     :exhausted => "no candidate with any approvals is left"
   }
@@ -37,8 +38,9 @@ fn row(election: Election, position: Int, outcome: Outcome, held_for: [Size]) ->
 
   var notes = List<Text>()
   if election.reserved_for(position) is some(group) { notes.push("reserved for {group}") }
+  if election.fixes(position) { notes.push("fixed") }
   if not held_for.is_empty() { notes.push(election.held_note(held_for)) }
-  if remark(election, outcome) is some(note) { notes.push(note) }
+  if remark(election, position, outcome) is some(note) { notes.push(note) }
   if not notes.is_empty() { cells.push(notes.join("; ")) }
   cells
 }
