@@ -62,8 +62,10 @@ The ticket on fixed names doesn't speak of these. Each is decided so that the ru
 - Whether the quotas ask too much is judged with all of the file's reservations, even those below
   them. So any other mistake on a quota's or a reservation's line is reported first. So is any
   other mistake on a `fixed` line.
-- If the quotas up to the line that asks too much would fit with no names fixed, a `fixed` line is
-  refused in its place: one that they fit without, but not with, given the `fixed` lines above it.
+- Where the quotas up to the line that asks too much would fit without some `fixed` line and those
+  below it, the last such `fixed` line is refused in that line's place.
+- Where too many of a group are fixed past a quota's N, the line that's refused is the first one too
+  many, for the first such quota. That holds even if the group has fewer than K eligible members.
 - The file is refused for a name that isn't a candidate's, a name that's twice on one line, a
   repeated heading, or a position that's reserved twice or is past the end of the list.
 - `voters:` is at least 1, like a ballot line's number, so a file with no ballots leaves it out.

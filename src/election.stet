@@ -83,6 +83,14 @@ pub spec fn are_one_to_one(fixed: [Fixed]) -> Bool {
   }
 }
 
+pub spec fn fixed_are_sound(election: Election) -> Bool {
+  are_one_to_one(election.fixed) and every one in election.fixed {
+    one.can_be_honored(
+      election.positions, election.ballots, election.withdrawn, election.reservations,
+    )
+  }
+}
+
 // Returns the group that a position is reserved for, or none if it's open.
 pub fn Election.reserved_for(self, position: Int) -> Str? {
   claim (result is none)

@@ -4,7 +4,7 @@ import ./election {
   Ballot, Candidate, Election, Fixed, Group, Placeholder, Quota, Reservation, are_one_to_one,
   are_well_formed, can_be_counted,
 }
-import ./quotas { Demand, Schedule, asks_of, can_be_met, leave_room }
+import ./quotas { Demand, Schedule, asks_of, can_be_met, is_within_reach, leave_room }
 
 pub data Mistake { line_number: Int?, message: Text }
 
@@ -479,29 +479,68 @@ fn read_fixed_names(
   fixed
 }
 
-fn GroupRules.overdemand(self, quota_count: Size) -> Demand? {
+fn GroupRules.overdemand(self, quota_count: Size, fixed: [Fixed]) -> Demand? {
   proved require every quota in @quotas { quota.group < @groups.size }
-  claim (result is none)
-    == leave_room(asks_of(@quotas[..quota_count], @groups, []), @reservations, [], @groups.size)
+  claim (result is none) == leave_room(
+    asks_of(@quotas[..quota_count], @groups, fixed),
+    @reservations,
+    fixed,
+    @groups.size,
+  )
 
-  Schedule(@quotas[..quota_count], @groups, @reservations, []).overdemand(@groups.size)
+  Schedule(@quotas[..quota_count], @groups, @reservations, fixed).overdemand(@groups.size)
 }
 
-// Refuses the first quota line that, with those above it, asks too much.
-fn GroupRules.check_room(self) {
-  proved require every quota in @quotas { quota.group < @groups.size }
-  claim succeeds == leave_room(asks_of(@quotas, @groups, []), @reservations, [], @groups.size)
+fn cramped_top(demand: Demand) -> Text {
+  open = if demand.room == 1 { "1 open position" } else { "{demand.room} open positions" }
+  "the top {demand.top}, which has {open}"
+}
 
-  if @quotas.is_empty() or @overdemand(@quotas.size) is none { return }
+// Refuses the first quota line that, with those above it, asks too much, or else the fixed line
+// that took their room.
+fn GroupRules.check_room(self, fixed: [Fixed], fixed_lines: [Line]) {
+  proved require every quota in @quotas { quota.group < @groups.size }
+  claim succeeds == leave_room(asks_of(@quotas, @groups, fixed), @reservations, fixed, @groups.size)
+
+  if @quotas.is_empty() or @overdemand(@quotas.size, fixed) is none { return }
 
   // Another line never lowers a need, so all the lines that fit come first.
-  line = @quota_lines[@quota_lines.partition_point(end => @overdemand(end.quota_count) is none)]
-  demand = @overdemand(line.quota_count) else panic("this line asks too much")
-  open = if demand.room == 1 { "1 open position" } else { "{demand.room} open positions" }
+  line =
+    @quota_lines[@quota_lines.partition_point(end => @overdemand(end.quota_count, fixed) is none)]
+  demand = @overdemand(line.quota_count, fixed) else panic("this line asks too much")
+
+  // Fixing a member of two groups can make room, so these have no such order.
+  for at, fixed_line in reverse fixed_lines {
+    if @overdemand(line.quota_count, fixed[..at]) is none {
+      fail fixed_line.mistake(
+        "with the names that are fixed, the quotas up to line {line.line_number} ask too much of {cramped_top(demand)}"
+      )
+    }
+  }
+
   fail Mistake {
     line_number: line.line_number,
-    message: "the quotas so far ask too much of the top {demand.top}, which has {open}",
+    message: "the quotas so far ask too much of {cramped_top(demand)}",
   }
+}
+
+// Refuses the fixed line that puts one member too many past a quota's N.
+fn check_reach(election: Election, fixed_lines: [Line], quota_lines: [LineEnd]) {
+  proved require are_well_formed(election.quotas, election.groups, election.positions)
+  claim succeeds == every quota in election.quotas { is_within_reach(quota, election) }
+
+  (place, spare) = quotas.first_out_of_reach(election) else return
+  quota = election.quotas[place]
+  members = election.groups[quota.group].members
+  var late = List<Line>()
+  for at, one in election.fixed {
+    if one.position > quota.top and members.has(one.candidate) { late.push(fixed_lines[at]) }
+  }
+
+  quota_line = quota_lines[quota_lines.partition_point(end => end.quota_count <= place)]
+  fail late[spare].mistake(
+    "the quota on line {quota_line.line_number} needs \"{late[spare].body}\" in the top {quota.top}"
+  )
 }
 
 pub fn parse(file: [u8]) -> Election {
@@ -524,9 +563,9 @@ pub fn parse(file: [u8]) -> Election {
   withdrawn = if sections.withdrawn is some(line) { line.read_candidates(roll) } else { [] }
   rules = read_group_rules(sections.groups, roll, positions)
   fixed = read_fixed_names(sections.fixed, roll, positions, ballots, withdrawn, rules.reservations)
-  rules.check_room()
+  rules.check_room(fixed, sections.fixed)
 
-  Election {
+  election = Election {
     names: candidates.read_names().map(name => "{name}"),
     positions,
     ballots,
@@ -537,4 +576,7 @@ pub fn parse(file: [u8]) -> Election {
     quotas: rules.quotas,
     tiebreak: if sections.tiebreak is some(line) { line.read_candidates(roll) } else { [] },
   }
+
+  check_reach(election, sections.fixed, rules.quota_lines)
+  election
 }

@@ -419,6 +419,35 @@ test "a fixed position is at most the number of candidates, with those who withd
     == "5: position {position} is greater than the number of candidates, which is 2"
 }
 
+const five = "positions: 5\ncandidates: Ann, Bo, Cy, Di, Eli\n1: Ann, Bo, Cy, Di\n"
+
+test "a fixed line is refused if it takes the room that the quotas need" {
+  top = five + "quota 1 in top 2 for x: Ann, Bo\nquota 1 in top 2 for y: Bo, Cy\n"
+  too_much = "with the names that are fixed, the quotas up to line 5 ask too much of the top 2"
+  expect mistake_in(top + "fixed 1: Di\nfixed 5: Ann") == "6: {too_much}, which has 1 open position"
+  expect mistake_in(top + "fixed 1: Ann") == "none"
+
+  // Bo fills both needs, which makes room for Di.
+  expect mistake_in(top + "fixed 1: Di\nfixed 2: Bo") == "none"
+}
+
+test "quotas that ask too much by themselves are refused by their own line" {
+  expect mistake_in(five + "fixed 1: Ann\nquota 3 in top 2 for x: Ann, Bo, Cy")
+    == "5: the quotas so far ask too much of the top 2, which has 1 open position"
+}
+
+test "a member can't be fixed past a top that can't do without them" {
+  top = five + "quota 1 in top 5 for y: Bo\nquota 3 in top 5, 2 in top 2 for x: Ann, Bo, Cy, Eli\n"
+  expect mistake_in(top + "fixed 3: Ann\nfixed 2: Bo\nfixed 4: Di") == "none"
+  expect mistake_in(top + "fixed 5: Ann\nfixed 3: Cy\nfixed 4: Bo")
+    == "7: the quota on line 5 needs \"Cy\" in the top 2"
+
+  // With too few members, the top still has to have all that there are.
+  expect mistake_in(top + "fixed 2: Ann\nwithdrawn: Bo, Cy") == "none"
+  expect mistake_in(top + "fixed 3: Ann\nwithdrawn: Bo, Cy")
+    == "6: the quota on line 5 needs \"Ann\" in the top 2"
+}
+
 // Each row is one group, or one set of members, typed in two ways.
 const group_spellings: List<List<Text>> = [
   ["Île Sud", "I\u{302}LE\u{a0} sud\u{200b}"],

@@ -441,6 +441,15 @@ test "a reserved position whose members are all fixed stays vacant" with scenari
   )
 }
 
+test "a fixed member is one of a quota's eligible members" with scenarios {
+  expect_list(
+    ranked + "quota 3 in top 3 for youth: Cy, Di\nfixed 3: Di",
+    "1  Ann\n2  Cy   held for youth\n3  Di   fixed\nQuota not met: 3 in top 3 for youth (eligible members: 2)\n",
+    exit_code: 5,
+    complaint: "there are too few eligible members for 1 quota",
+  )
+}
+
 test "a fixed name is in no tie" with scenarios {
   expect_list(tied + "fixed 1: Cy", "1  Cy   fixed\n2  Ann\n")
 }

@@ -363,6 +363,53 @@ test "a file is refused just if its quotas ask too much" (drawn: Rules) {
   }
 }
 
+fn file_of(election: Election) -> Text {
+  var file = "positions: {election.positions}\ncandidates: {election.names.join(", ")}\n"
+  file.add("withdrawn: {election.names_of(election.withdrawn)}\n")
+  for one in election.ballots {
+    file.add("{one.voters}: {election.names_of(one.approved)}\n")
+  }
+
+  for one in election.fixed {
+    file.add("fixed {one.position}: {election.names[one.candidate]}\n")
+  }
+
+  for one in election.reservations {
+    for position in one.positions {
+      file.add("reserved {position} for {one.group}: {election.names_of(one.members)}\n")
+    }
+  }
+
+  for one in election.quotas {
+    members = election.names_of(election.groups[one.group].members)
+    file.add("quota {one.target()} for {one.spelling}: {members}\n")
+  }
+
+  file
+}
+
+test "one more fixed name is refused just if it can't be honored, and by a fixed line" (
+  papers: Papers,
+  drawn: Rules,
+  who: Who,
+) {
+  for rules in variations(drawn, papers) {
+    for at, holder in rules.fixed {
+      if holder is not none { continue }
+      var more = copy rules, wanted: [Who?; 5] = [none; 5], is_refused = false
+      more.fixed[at] = who
+      wanted[at] = who
+      file = file_of(election_under(more, papers))
+      _ = election_file.parse(file) catch mistake {
+        expect mistake.line_number is some(number) and file.lines()[number - 1].starts_with("fixed")
+        is_refused = true
+      }
+
+      expect is_refused == (rules.fixing(wanted, papers) != more)
+    }
+  }
+}
+
 // The top N has K members, or else every member who has an approval and hasn't withdrawn.
 fn Rules.is_met(self, quota: Target, papers: [Paper], outcomes: [Outcome]) -> Bool {
   eligible = @eligible(quota.group, papers)

@@ -1,7 +1,9 @@
 // What the quotas still need, and when that makes them step in.
 part proofs/quotas
 
-import ./election { Candidate, Election, Fixed, Group, Quota, Reservation, are_well_formed }
+import ./election {
+  Candidate, Election, Fixed, Group, Quota, Reservation, are_well_formed, fixed_are_sound,
+}
 
 // How many of a group's members are fixed, and how many of the others are listed and are left. One
 // is left who has an approval, hasn't withdrawn and isn't listed yet.
@@ -134,8 +136,19 @@ pub spec fn leave_room(
   }
 }
 
+// Either none of the quota's members is fixed past its N, or K eligible ones aren't.
+pub spec fn is_within_reach(quota: Quota, election: Election) -> Bool {
+  group = election.groups.get(quota.group) else return false
+  early = fixed_for(quota, election.groups, election.fixed)
+  left =
+    group.members.count(member => election.is_eligible(member) and not election.is_fixed(member))
+  early == group.members.count(member => election.is_fixed(member)) or early + left >= quota.least
+}
+
 pub spec fn can_be_met(election: Election) -> Bool {
   are_well_formed(election.quotas, election.groups, election.positions)
+    and fixed_are_sound(election)
+    and (every quota in election.quotas { is_within_reach(quota, election) })
     and leave_room(asks_in(election), election.reservations, election.fixed, election.groups.size)
 }
 
@@ -282,6 +295,23 @@ fn count_fixed(quota: Quota, groups: [Group], fixed: [Fixed]) -> Members {
   groups[quota.group].members.count(
     member => fixed.any(one => one.candidate == member and one.position <= quota.top)
   )
+}
+
+// Returns the place of the first quota that can't do without a member who's fixed past its N, and
+// how many members it can do without.
+pub fn first_out_of_reach(election: Election) -> (Size, Members)? {
+  proved require are_well_formed(election.quotas, election.groups, election.positions)
+  claim (result is none) == every quota in election.quotas { is_within_reach(quota, election) }
+
+  if election.fixed.is_empty() { return none }
+  progress = first_progress(election)
+  for at, quota in election.quotas {
+    Progress { fixed, left, .. } = progress[quota.group]
+    spare = max(fixed + left - quota.least, 0)
+    if fixed - count_fixed(quota, election.groups, election.fixed) > spare { return (at, spare) }
+  }
+
+  none
 }
 
 pub fn Schedule.new(
