@@ -546,6 +546,15 @@ test "the whole worksheet of the example with a quota" with scenarios {
   })
 }
 
+const fixed: [u8] = embed "../examples/fixed.txt"
+const fixed_worksheet: [u8] = embed "../examples/fixed.out"
+
+test "the whole worksheet of the example with a fixed name" with scenarios {
+  scenarios.run(main, autostart: false, () => {
+    expect run_command("-", input: fixed) == CommandResult { stdout: fixed_worksheet.utf8_lossy() }
+  })
+}
+
 test "the worksheet says why a position wasn't filled" with scenarios {
   scenarios.run(main, autostart: false, () => {
     expect run_command("-", input: tied).stdout.contains(

@@ -43,6 +43,23 @@ const method_with_quotas = """
   fewer than K members left before position 1. No position is kept empty for it.
   """
 
+const method_with_fixed = """
+
+  A fixed name takes its position, whatever the levels, and contends for no other
+  position, open or reserved. When the count reaches that position, and not
+  before, the name's supporters share 1, as for any winner. There or later, a
+  supporter may already carry more than a level. That voter keeps the load, and
+  is left out of the sum and the number. If only names fixed further down are
+  left for an open position, it stays vacant and the count goes on.
+  """
+
+const method_with_fixed_and_quotas = """
+
+  For the quotas, a fixed position isn't open, and a fixed name isn't among those
+  who are left. A member who's fixed in a quota's top N counts toward it from the
+  start, both for its need and for whether it's met.
+  """
+
 fn voter_count(election: Election) -> Int { election.ballots.sum(ballot => ballot.voters) }
 
 fn voters_text(voters: Int) -> Text {
@@ -67,6 +84,10 @@ fn declarations(election: Election) -> Text {
     positions = reservation.positions.map(position => "{position}").join(", ")
     members = names_or(election, reservation.members, :nobody)
     text.add("Reserved {positions} for {reservation.group}: {members}\n")
+  }
+
+  for one in election.fixed {
+    text.add("Fixed {one.position}: {election.names[one.candidate]}\n")
   }
 
   var targets = List.filled(election.groups.size, List<Text>())
@@ -99,6 +120,11 @@ pub fn opening(election: Election) -> Text {
     text.add(indented(method_with_quotas))
   } else if not election.reservations.is_empty() {
     text.add(indented(method_with_reservations))
+  }
+
+  if not election.fixed.is_empty() {
+    text.add(indented(method_with_fixed))
+    if not election.quotas.is_empty() { text.add(indented(method_with_fixed_and_quotas)) }
   }
 
   text + "\n"
@@ -159,12 +185,16 @@ fn contender_table(election: Election, round: Round, names: [Text]) -> Text {
 
 fn verdict(election: Election, round: Round) -> Text {
   match round.outcome {
+    :filled(winner, _) if election.fixes(round.position) => "{election.names[winner]} is fixed here, and takes position {round.position} whatever the level."
     :filled(winner, [_]) =>
       "{election.names[winner]} has the lowest level, and takes position {round.position}."
     :filled(winner, tied) => "TIE at the lowest level: {election.names_of(tied)}.\n"
       + "{election.names[winner]} is first of these in the tiebreak, and takes position {round.position}."
     :deadlocked(tied) => "TIE at the lowest level: {election.names_of(tied)}.\n"
       + "No declared tiebreak names them all, so the count stops here."
+    :vacant if election.reserved_for(round.position) is none =>
+      "Only names fixed further down are left.\nThe position stays vacant."
+    :vacant if election.fixed.any(one => one.position > round.position) => "Each of the group is listed, is fixed further down, has withdrawn or has no approvals.\nThe position stays vacant."
     :vacant =>
       "Each of the group is listed, has withdrawn or has no approvals.\nThe position stays vacant."
     :exhausted => "Each candidate is listed, has withdrawn or has no approvals.\nThe rest of the list stays vacant."
@@ -197,6 +227,7 @@ pub fn page(count: Count, round: Round) -> Text {
   names = tier_names(count)
   var text = "POSITION {round.position}"
   if election.reserved_for(round.position) is some(group) { text.add(", reserved for {group}") }
+  if election.fixes(round.position) { text.add(", fixed") }
   if round.hold is some(demand) {
     text.add(", {election.held_note(demand.groups())}\n")
     text.add(indented(need_table(election, round.position, demand)))

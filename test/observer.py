@@ -23,6 +23,7 @@ class Election:
     tiebreak: list
     ballots: list  # of (voters, approved)
     quotas: list = field(default_factory=list)  # of ([(K, N)], group, members)
+    fixed: list = field(default_factory=list)  # of (position, name)
 
 
 def rows(block):
@@ -39,10 +40,10 @@ def read_election(opening):
     declarations, ballot_table = opening.split("\n\n")
     declared = re.fullmatch(
         r"ELECTION\n  Positions: (\d+)\n  Candidates: (.+)\n(?:  Withdrawn: (.+)\n)?"
-        r"((?:  Reserved .+\n)*)((?:  Quota .+\n)*)  Tiebreak: (.+)",
+        r"((?:  Reserved .+\n)*)((?:  Fixed .+\n)*)((?:  Quota .+\n)*)  Tiebreak: (.+)",
         declarations,
     )
-    positions, candidates, withdrawn, reserved, quota_lines, tiebreak = declared.groups("()")
+    positions, candidates, withdrawn, reserved, fixed_lines, quota_lines, tiebreak = declared.groups("()")
     reservations = [
         ([int(number) for number in numbers.split(", ")], group, names(members))
         for numbers, group, members in re.findall(r"  Reserved ([\d, ]+) for ([^:]+): (.+)", reserved)
@@ -53,13 +54,15 @@ def read_election(opening):
         for targets, group, members in re.findall(r"  Quota (.+?) for ([^:]+): (.+)", quota_lines)
     ]
     assert len(quotas) == quota_lines.count("\n")
+    fixed = [(int(position), name) for position, name in re.findall(r"  Fixed (\d+): (.+)", fixed_lines)]
+    assert len(fixed) == fixed_lines.count("\n")
 
     *lines, total = rows(ballot_table)
     assert [int(line[0]) for line in lines] == list(range(1, len(lines) + 1))
     ballots = [(int(voters), names(approved)) for _, voters, approved in lines]
     assert total == ["Total", str(sum(voters for voters, _ in ballots))]
     return Election(
-        int(positions), names(candidates), names(withdrawn), reservations, names(tiebreak), ballots, quotas
+        int(positions), names(candidates), names(withdrawn), reservations, names(tiebreak), ballots, quotas, fixed
     )
 
 
@@ -78,11 +81,11 @@ class Observer:
             for position in positions
         }
         approved = set().union(*(choice for _, choice in self.ballots))
-        self.standing = [
-            name for name in election.candidates if name in approved and name not in election.withdrawn
-        ]
+        eligible = [name for name in election.candidates if name in approved and name not in election.withdrawn]
+        self.fixed = dict(election.fixed)
+        self.standing = [name for name in eligible if name not in self.fixed.values()]
         self.quotas = election.quotas
-        self.eligible = {group: set(members) & set(self.standing) for _, group, members in self.quotas}
+        self.eligible = {group: set(members) & set(eligible) for _, group, members in self.quotas}
         self.held_for = None  # the note for the position that's being checked
         self.carries = ["0"] * len(self.ballots)
         self.values = {"0": Fraction(0)}
@@ -112,8 +115,10 @@ class Observer:
         assert all(self.values[load] > level for load in left_out)
         if left_out:
             seen.add("supporters left out")
-            if not self.reserved:
+            if not self.reserved and not self.fixed:
                 seen.add("supporters left out after a held position")
+            if not self.reserved and not self.quotas:
+                seen.add(f"supporters left out {'at' if name in self.fixed.values() else 'after'} a fixed position")
         return level
 
     def check_loads(self, table):
@@ -134,9 +139,12 @@ class Observer:
         for top in sorted({n for targets, _, _ in self.quotas for _, n in targets if n >= position}):
             needs = {}
             for targets, group, members in self.quotas:
-                lacking = [k - self.listed_in_top(n, members) for k, n in targets if n <= top]
+                to_come = [at for at, name in self.fixed.items() if at > position and name in members]
+                lacking = [
+                    k - self.listed_in_top(n, members) - sum(at <= n for at in to_come) for k, n in targets if n <= top
+                ]
                 needs[group] = min(max([0] + lacking), len(set(members) & set(self.standing)))
-            room = sum(at not in self.reserved for at in range(position, top + 1))
+            room = sum(at not in self.reserved and at not in self.fixed for at in range(position, top + 1))
             if sum(needs.values()) == room:
                 return top, needs, room
         return None
@@ -154,6 +162,8 @@ class Observer:
             return self.standing, body
 
         seen.add(f"held for {'several groups' if len(needy) > 1 else 'one group'}")
+        if any(position < at <= top for at in self.fixed):
+            seen.add("held before a fixed position")
         self.held_for = f"held for {' or '.join(needy)}"
         reason, table, rest = body.split("\n\n", 2)
         assert reason == (
@@ -169,6 +179,12 @@ class Observer:
             for k, n in targets:
                 assert self.open_tie or self.listed_in_top(n, members) >= min(k, len(self.eligible[group]))
 
+    def check_fixed(self):
+        """Short of a tie before it, each fixed name is at its position, and nowhere else."""
+        for position, name in self.fixed.items():
+            is_cut_off = self.open_tie and len(self.listing) < position
+            assert [row[0] for row in self.listing if row[1] == name] == ([] if is_cut_off else [str(position)])
+
     def expect_row(self, holder, remark=None, last_position=None):
         position = len(self.listing) + 1
         label = f"{position}" if last_position in (None, position) else f"{position}-{last_position}"
@@ -182,14 +198,22 @@ class Observer:
         group, members = self.reserved.get(position, (None, self.standing))
         heading, body = page.split("\n", 1)
         self.held_for = None
-        if not group:
+        fixed = self.fixed.get(position)
+        is_fixed_later = any(at > position for at in self.fixed)
+        if not group and not fixed:
             members, body = self.check_hold(position, body)
-        note = f"reserved for {group}" if group else self.held_for
+        note = "fixed" if fixed else f"reserved for {group}" if group else self.held_for
         assert heading == f"POSITION {position}" + (f", {note}" if note else "")
-        eligible = [name for name in self.standing if name in members]
+        eligible = [fixed] if fixed else [name for name in self.standing if name in members]
         if not eligible and group:
             assert body.endswith("The position stays vacant.")
+            assert ("is fixed further down" in body) == is_fixed_later
             self.expect_row("(vacant)", "none of them is eligible")
+            return True
+        if not eligible and is_fixed_later:
+            seen.add("only fixed names left")
+            assert body == "  Only names fixed further down are left.\n  The position stays vacant."
+            self.expect_row("(vacant)", "nobody else is left")
             return True
         if not eligible:
             assert body.endswith("The rest of the list stays vacant.")
@@ -204,7 +228,11 @@ class Observer:
         said = [line.strip() for line in verdict.splitlines()]
         tie = f"TIE at the lowest level: {', '.join(lowest)}."
         kind = f"tie of {'many' if len(lowest) > 2 else 'two'}, {'reserved' if group else 'held' if self.held_for else 'open'}"
-        if len(lowest) == 1:
+        if fixed:
+            winner = fixed
+            assert said[:-1] == [f"{winner} is fixed here, and takes position {position} whatever the level."]
+            self.expect_row(winner, "fixed")
+        elif len(lowest) == 1:
             winner = lowest[0]
             assert said[:-1] == [f"{winner} has the lowest level, and takes position {position}."]
             self.expect_row(winner)
@@ -230,7 +258,8 @@ class Observer:
             self.carries[at] = f"L{position}"
         self.values[f"L{position}"] = level
         self.check_loads(loads[0])
-        self.standing.remove(winner)
+        if not fixed:
+            self.standing.remove(winner)
         return True
 
     def ending(self):
@@ -258,7 +287,7 @@ def write_file(rng, election):
     heading = lambda word: rng.choice([word, word.title(), word.upper()])
     in_top = lambda: f"{heading('in')} {gap()}{heading('top')}"
 
-    # Ballots, reservations and quotas keep their order, since the worksheet has them in that order.
+    # Ballots, reservations, fixed names and quotas keep their order, since the worksheet has them in that order.
     runs = [
         [f"{heading('positions')}:{gap()}{election.positions}"],
         [f"{heading('candidates')}:{commas(election.candidates)}"],
@@ -271,6 +300,7 @@ def write_file(rng, election):
             f"{heading('for')} {group}{gap()}:{typed(members)}"
             for targets, group, members in election.quotas
         ],
+        [f"{heading('fixed')} {gap()}{position}{gap()}:{typed([name])}" for position, name in election.fixed],
         [f"{voters}{gap()}:{typed(choice)}" for voters, choice in election.ballots],
         ["", f"# 9: {election.candidates[0]}", "#positions: 99"],
     ]
@@ -323,7 +353,9 @@ def recheck(rng, election):
     printed = read_election(opening)
     assert printed == with_a_line_for_each_group(with_equal_ballots_together(election)), file
     assert ("the needs add up to the room" in method) == bool(election.quotas)
-    assert ("may already carry more" in method) == bool(election.quotas or election.reservations)
+    assert ("may already carry more" in method) == bool(election.quotas or election.reservations or election.fixed)
+    assert ("A fixed name takes its position" in method) == bool(election.fixed)
+    assert ("a fixed position isn't open" in method) == bool(election.fixed and election.quotas)
 
     observer = Observer(printed)
     goes_on = [observer.check_round(page) for page in pages]
@@ -332,6 +364,7 @@ def recheck(rng, election):
     unmet = unmet_lines(election, observer)
     assert listing.endswith(unmet) and rows(listing.removesuffix(unmet)) == observer.listing, file
     observer.check_quotas()
+    observer.check_fixed()
     assert (run.returncode, run.stderr) == observer.ending(), file
 
     brief = run_program(file, "--list-only")
@@ -347,9 +380,10 @@ GROUPS = ["youth", "women", "Work for All", "districts 1, 2"]
 def asks_too_much(election):
     reserved = {position for positions, _, _ in election.reservations for position in positions}
     lines = with_a_line_for_each_group(election).quotas
+    fixed_in = lambda n, members: sum(at <= n and name in members for at, name in election.fixed)
     return any(
-        sum(max([0] + [k for k, n in targets if n <= top]) for targets, _, _ in lines)
-        > len(set(range(1, top + 1)) - reserved)
+        sum(max([0] + [k - fixed_in(n, members) for k, n in targets if n <= top]) for targets, _, members in lines)
+        > len(set(range(1, top + 1)) - reserved - dict(election.fixed).keys())
         for top in range(1, election.positions + 1)
     )
 
@@ -367,6 +401,25 @@ def with_quotas(rng, election):
         line = (targets, rng.choice([group, group.upper()]), rng.sample(members, len(members)))
         longer = replace(election, quotas=election.quotas + [line])
         if targets and not asks_too_much(longer):
+            election = longer
+    return election
+
+
+def with_fixed(rng, election):
+    """Adds those of some random fixed lines that can be honored."""
+    eligible = set().union(*(choice for _, choice in election.ballots)) - set(election.withdrawn)
+    reserved = {position for positions, _, _ in election.reservations for position in positions}
+    last = min(election.positions, len(election.candidates))
+    count = rng.randint(1, last // 2 + 1)
+    for position, name in zip(rng.sample(range(1, last + 1), count), rng.sample(election.candidates, count)):
+        longer = replace(election, fixed=election.fixed + [(position, name)])
+        is_in_reach = all(
+            len((eligible & set(members)) - {late for at, late in longer.fixed if at > n})
+            >= min(k, len(eligible & set(members)))
+            for targets, _, members in election.quotas
+            for k, n in targets
+        )
+        if name in eligible and position not in reserved and is_in_reach and not asks_too_much(longer):
             election = longer
     return election
 
@@ -400,6 +453,14 @@ for number in range(400):
     codes.add(recheck(rng, with_quotas(rng, replace(election, reservations=[]) if number % 2 else election)))
 assert codes == {0, 1, 3, 5}
 
+# These have fixed names, with or without reservations and quotas.
+codes = set()
+for number in range(400):
+    election = random_election(rng, rng.randint(1, 10), rng.randint(1, 14), rng.choice([4, 40]))
+    election = replace(election, reservations=[]) if number % 2 else election
+    codes.add(recheck(rng, with_fixed(rng, with_quotas(rng, election) if number % 3 else election)))
+assert codes == {0, 1, 3, 5}
+
 # Some kinds of tie are drawn less than once in a thousand elections, so each has one of its own.
 for tied in ODD_NAMES[:2], ODD_NAMES[:3]:
     for tiebreak in tied[::-1], tied[1:]:
@@ -411,6 +472,10 @@ for tied in ODD_NAMES[:2], ODD_NAMES[:3]:
 assert seen == {
     "supporters left out",
     "supporters left out after a held position",
+    "supporters left out at a fixed position",
+    "supporters left out after a fixed position",
+    "only fixed names left",
+    "held before a fixed position",
     "held for one group",
     "held for several groups",
     "nobody shut out",
@@ -425,3 +490,4 @@ assert seen == {
 recheck(rng, random_election(rng, 60, 1500, 1000))
 recheck(rng, random_election(rng, 25, 64, 2**57 - 1))
 recheck(rng, with_quotas(rng, random_election(rng, 40, 300, 1000)))
+recheck(rng, with_fixed(rng, random_election(rng, 40, 300, 1000)))
