@@ -33,6 +33,12 @@ done >> paired
 "$PROGRAM" --list-only paired > list
 awk '{ odd += substr($2, 2) % 2 } NR % 2 == 0 && odd != NR / 2 { exit 1 } END { if (NR != 100) exit 1 }' list
 
+# The same quotas, with each odd candidate fixed in the reverse order
+seq 1 2 100 | awk '{ print "fixed " 101 - $1 ": C" $1 }' | cat paired - > settled
+"$PROGRAM" settled > worksheet
+tail -n 100 worksheet | awk 'NR % 2 == 0 && ($2 != "C" 101 - NR || $3 != "fixed") { exit 1 }'
+awk '$1 == "Total" && NF == 3 { print $2, $3 }' worksheet | diff - totals
+
 # 100,000 groups and as many reservations, with no room left for one more line
 awk 'BEGIN {
   print "positions: 200000\ncandidates: Ann, Bo\n2: Ann\n1: Bo"
@@ -49,6 +55,10 @@ code=0
 echo 'quota 1 in top 77777 for one more: Ann' | cat crowded - | "$PROGRAM" - 2> complaint || code=$?
 [ "$code" -eq 2 ]
 grep -q 'line 200005: .* the top 77778, which has 38889 open positions' complaint
+code=0
+echo 'fixed 1: Ann' | cat crowded - | "$PROGRAM" - 2> complaint || code=$?
+[ "$code" -eq 2 ]
+grep -q 'line 200005: .* up to line 5 .* the top 2, which has 0 open positions' complaint
 
 if [ -c /dev/full ]; then
   code=0
