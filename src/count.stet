@@ -1,7 +1,7 @@
 // The count: one round for each position, which goes to the contender with the lowest level.
 part proofs/count
 
-import ./election { Candidate, Election, Quota, can_be_counted }
+import ./election { Candidate, Election, Quota, can_be_counted, fixed_are_sound }
 import ./loads {
   Level, Loads, Support, adds_one_unit, no_support_means_no_approvals, regroup, support_is_bounded,
 }
@@ -62,6 +62,13 @@ pub type Count {
     if outcome is :filled(winner, _) { @election.allows(winner, at + 1) }
   }
 
+  // Each fixed position that the count has reached has its name, and the count isn't given up with
+  // one still to come.
+  claim has_fixed_names(@election, @outcomes)
+  claim if @outcomes.last() is some(:exhausted) {
+    every one in @election.fixed { one.position <= @outcomes.size }
+  }
+
   // The count never goes on past the last position, or past a tie that isn't settled.
   claim @outcomes.size <= @election.positions
   claim every at, outcome in @outcomes {
@@ -97,6 +104,14 @@ spec fn lists(outcomes: [Outcome], candidate: Candidate) -> Bool {
   any outcome in outcomes { outcome is :filled(winner, _) and winner == candidate }
 }
 
+spec fn has_fixed_names(election: Election, outcomes: [Outcome]) -> Bool {
+  every one in election.fixed {
+    if 1 <= one.position <= outcomes.size {
+      outcomes[one.position - 1] is :filled(winner, _) and winner == one.candidate
+    }
+  }
+}
+
 // The candidate has an approval, hasn't withdrawn and isn't listed yet.
 spec fn is_standing(election: Election, earlier: [Outcome], candidate: Candidate) -> Bool {
   candidate < election.names.size
@@ -119,17 +134,24 @@ spec fn could_take(
   is_standing(election, earlier, candidate) and election.allows(candidate, position)
 }
 
+spec fn listed_among(members: [Candidate], election: Election, outcomes: [Outcome]) -> Int {
+  members.count(member => lists(outcomes, member) and not election.is_fixed(member))
+}
+
+spec fn left_among(members: [Candidate], election: Election, outcomes: [Outcome]) -> Int {
+  members.count(
+    member => election.is_eligible(member)
+      and not lists(outcomes, member)
+      and not election.is_fixed(member)
+  )
+}
+
 // Each group's fixed, listed and left members are counted correctly.
 spec fn is_progress(progress: [Progress], election: Election, outcomes: [Outcome]) -> Bool {
   progress.size == election.groups.size and every at, group in election.groups {
     progress[at].fixed == group.members.count(member => election.is_fixed(member))
-      and progress[at].listed
-        == group.members.count(member => lists(outcomes, member) and not election.is_fixed(member))
-      and progress[at].left == group.members.count(
-        member => election.is_eligible(member)
-          and not lists(outcomes, member)
-          and not election.is_fixed(member)
-      )
+      and progress[at].listed == listed_among(group.members, election, outcomes)
+      and progress[at].left == left_among(group.members, election, outcomes)
   }
 }
 
@@ -282,6 +304,23 @@ pub proof fn every_quota_is_met(count: Count) {
   }
 }
 
+// Unless the count stops at a tie before it, each fixed name is listed at its position, and nowhere
+// else.
+pub proof fn every_fixed_name_is_in_place(count: Count) {
+  require count.is_over()
+  claim every one in count.election.fixed {
+    if one.position > count.outcomes.size {
+      count.outcomes.last() is some(:deadlocked(_))
+    } else {
+      count.outcomes[one.position - 1].winner() == one.candidate
+    }
+  }
+
+  claim every one in count.election.fixed, at, outcome in count.outcomes {
+    if outcome.winner() == one.candidate { at + 1 == one.position }
+  }
+}
+
 spec fn eligible_members(election: Election, quota: Quota) -> Int {
   group = election.groups.get(quota.group) else return 0
   group.members.count(member => election.is_eligible(member))
@@ -304,7 +343,7 @@ pub fn Count.unmet_quotas(self) -> List<Unmet> {
   prove every at, group in @election.groups {
     @progress[at].eligible() == group.members.count(member => @election.is_eligible(member))
   } by {
-    listed_were_eligible(group.members, @election, @outcomes)
+    eligible_add_up(group.members, @election, @outcomes)
   }
 
   quotas.unmet(@election.quotas, @progress)
@@ -469,6 +508,7 @@ pub fn Count.next_round(edit self) -> Round {
     )
   }
 
+  proof fixed_name_wins(before, contenders, hold, outcome)
   proof stays_on_course(@election, @outcomes, before.progress, outcome, @progress)
   @outcomes.push(outcome)
   @held_for.push(if hold is some(demand) { demand.groups() } else { [] })

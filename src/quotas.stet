@@ -123,7 +123,7 @@ pub spec fn Schedule.is_first(
     and every group, need in demand.needs { need == need_of(@asks, progress, group, demand.top) }
 }
 
-// With every K taken in full, no N has more needs than open positions.
+// With all that's asked taken in full, no N has more needs than open positions.
 pub spec fn leave_room(
   asks: [Ask],
   reservations: [Reservation],
@@ -145,6 +145,7 @@ pub spec fn is_within_reach(quota: Quota, election: Election) -> Bool {
   early == group.members.count(member => election.is_fixed(member)) or early + left >= quota.least
 }
 
+// The fixed names and the quotas can all be honored together.
 pub spec fn can_be_met(election: Election) -> Bool {
   are_well_formed(election.quotas, election.groups, election.positions)
     and fixed_are_sound(election)
@@ -219,7 +220,15 @@ pub fn first_progress(election: Election) -> List<Progress> {
   for candidate in election.withdrawn { is_left[candidate] = false }
   prove every candidate, mark in is_left { mark == election.is_eligible(candidate) }
   var is_fixed = List.filled(election.names.size, false)
-  for one in election.fixed { is_fixed[one.candidate] = true }
+  for at, one in election.fixed {
+    invariant every other, mark in is_fixed {
+      mark == any earlier in election.fixed[..at] { earlier.candidate == other }
+    }
+
+    is_fixed[one.candidate] = true
+  }
+
+  prove every candidate, mark in is_fixed { mark == election.is_fixed(candidate) }
   election.groups.map(group => Progress {
     fixed: group.members.count(member => is_fixed[member]),
     listed: 0,

@@ -10,6 +10,24 @@ proof fn lowest_are_equal(level: Level, contenders: [Contender]) {
   }
 }
 
+// Lemmas about the fixed names.
+
+// A fixed name can't have been listed earlier, so it's its position's only contender.
+proof fn fixed_name_wins(count: Count, contenders: [Contender], hold: Demand?, outcome: Outcome) {
+  require count.has_hold(hold), count.has_contenders(contenders, hold)
+  require outcome.follows_from(count.election, count.outcomes.size + 1, contenders)
+  claim every one in count.election.fixed {
+    if one.position == count.outcomes.size + 1 {
+      outcome is :filled(winner, _) and winner == one.candidate
+    }
+  }
+
+  if count.election.fixed.first_where(one => one.position == count.outcomes.size + 1) is some(one) {
+    prove count.is_eligible(one.candidate, hold)
+    prove every contender in contenders { contender.candidate == one.candidate }
+  }
+}
+
 // Lemmas about the quotas.
 
 // Whoever is needed at the first N that has no room to spare is needed at all such N.
@@ -44,13 +62,15 @@ proof fn someone_is_needed(count: Count, demand: Demand) {
       is some(at) {
     count_range(
       election.groups[at].members,
-      member => election.is_eligible(member) and not lists(count.outcomes, member),
+      member => election.is_eligible(member)
+        and not lists(count.outcomes, member)
+        and not election.is_fixed(member),
     )
   }
 }
 
 proof fn winner_can_be_credited(count: Count, winner: Candidate) {
-  require is_standing(count.election, count.outcomes, winner)
+  require is_left(count.election, count.outcomes, winner)
   claim every at, group in count.election.groups {
     count.progress[at].listed <= group.members.size
       and if group.members.has(winner) { count.progress[at].left > 0 }
@@ -67,15 +87,103 @@ proof fn one_member_moves(
   require if outcome is :filled(winner, _) { is_standing(election, outcomes, winner) }
 
   spec after = outcomes + [outcome]
-  spec moved = if outcome is :filled(winner, _) and members.has(winner) { 1 } else { 0 }
-  claim members.count(member => lists(after, member))
-    == members.count(member => lists(outcomes, member)) + moved
-  claim members.count(member => election.is_eligible(member) and not lists(after, member))
-    == members.count(member => election.is_eligible(member) and not lists(outcomes, member)) - moved
+  spec moved = if outcome is :filled(winner, _)
+      and members.has(winner)
+      and not election.is_fixed(winner) {
+    1
+  } else {
+    0
+  }
+
+  claim listed_among(members, election, after) == listed_among(members, election, outcomes) + moved
+  claim left_among(members, election, after) == left_among(members, election, outcomes) - moved
 
   if members.last() is some(last) {
     one_member_moves(members[..members.size - 1], election, outcomes, outcome)
   }
+}
+
+// The members in the top N are those who are fixed there, and the others who are listed.
+proof fn top_has_its_fixed_members(
+  members: [Candidate],
+  election: Election,
+  outcomes: [Outcome],
+  top: Int,
+) {
+  require every member: Candidate {
+    if quotas.is_fixed_by(election.fixed, member, top) { lists(outcomes, member) }
+  }
+
+  claim members.count(member => lists(outcomes, member))
+    >= listed_among(members, election, outcomes)
+      + members.count(member => quotas.is_fixed_by(election.fixed, member, top))
+
+  if members.size > 0 {
+    top_has_its_fixed_members(members[..members.size - 1], election, outcomes, top)
+  }
+}
+
+// Counts the eligible members in three parts.
+proof fn eligible_add_up(members: [Candidate], election: Election, outcomes: [Outcome]) {
+  require fixed_are_sound(election)
+  require every outcome in outcomes {
+    if outcome is :filled(winner, _) { election.is_eligible(winner) }
+  }
+
+  claim listed_among(members, election, outcomes) + left_among(members, election, outcomes)
+    == members.count(member => election.is_eligible(member) and not election.is_fixed(member))
+  claim members.count(member => election.is_fixed(member))
+      + listed_among(members, election, outcomes)
+      + left_among(members, election, outcomes)
+    == members.count(member => election.is_eligible(member))
+
+  if members.size > 0 {
+    eligible_add_up(members[..members.size - 1], election, outcomes)
+  }
+}
+
+// If nobody is left, and no member is fixed past N, then the top N has every eligible member.
+proof fn all_are_listed(members: [Candidate], election: Election, outcomes: [Outcome], top: Int) {
+  require every member: Candidate {
+    if quotas.is_fixed_by(election.fixed, member, top) { lists(outcomes, member) }
+  }
+
+  spec early = members.count(member => quotas.is_fixed_by(election.fixed, member, top))
+  spec fixed = members.count(member => election.is_fixed(member))
+  claim early <= fixed and left_among(members, election, outcomes) >= 0
+  claim if early == fixed and left_among(members, election, outcomes) == 0 {
+    every member in members {
+      if election.is_eligible(member) { lists(outcomes, member) }
+    }
+  }
+
+  if members.size > 0 {
+    all_are_listed(members[..members.size - 1], election, outcomes, top)
+  }
+}
+
+// A quota that has no need at its N is met.
+proof fn no_need_means_met(
+  election: Election,
+  outcomes: [Outcome],
+  progress: [Progress],
+  quota: Quota,
+) {
+  require fixed_are_sound(election), quotas.is_within_reach(quota, election)
+  require is_progress(progress, election, outcomes), has_fixed_names(election, outcomes)
+  require every outcome in outcomes {
+    if outcome is :filled(winner, _) { election.is_eligible(winner) }
+  }
+
+  require quota.top == outcomes.size, quota.group < progress.size
+  require progress[quota.group].left == 0
+    or progress[quota.group].listed >= quotas.ask_of(quota, election.groups, election.fixed).least
+  claim meets(outcomes, election, quota)
+
+  members = election.groups[quota.group].members
+  top_has_its_fixed_members(members, election, outcomes, quota.top)
+  all_are_listed(members, election, outcomes, quota.top)
+  eligible_add_up(members, election, outcomes)
 }
 
 proof fn stays_on_course(
@@ -85,66 +193,58 @@ proof fn stays_on_course(
   outcome: Outcome,
   after: [Progress],
 ) {
+  spec longer = outcomes + [outcome]
+  spec is_at_open = is_open(election.reservations, election.fixed, outcomes.size + 1)
+
   require can_be_met(election), can_be_counted(election.ballots, election.names.size)
   require is_progress(before, election, outcomes)
-  require is_on_course(election, outcomes, before)
+  require is_on_course(election, outcomes, before), has_fixed_names(election, longer)
   require outcomes.last() is not some(:deadlocked(_) | :exhausted)
+  require every earlier in outcomes {
+    if earlier is :filled(winner, _) { election.is_eligible(winner) }
+  }
+
   require match outcome {
     :filled(winner, _) => is_standing(election, outcomes, winner)
       and may_take(election, before, winner, outcomes.size + 1)
-      and is_credited(after, before, election.groups, winner)
+      and if election.is_fixed(winner) {
+        after == before and not is_at_open
+      } else {
+        is_credited(after, before, election.groups, winner)
+      }
     :deadlocked(_) => after == before
-    :vacant =>
-      after == before and not is_open(election.reservations, election.fixed, outcomes.size + 1)
-    :exhausted => after == before and every candidate in 0..election.names.size {
-      not is_standing(election, outcomes, candidate)
-    }
+    :vacant => after == before and (not is_at_open or is_nobody_left(election, outcomes))
+    :exhausted => after == before and is_nobody_left(election, outcomes)
   }
 
-  spec longer = outcomes + [outcome]
   claim is_progress(after, election, longer) and is_on_course(election, longer, after)
 
   prove every at, group in election.groups {
-    after[at].listed == group.members.count(member => lists(longer, member))
-      and after[at].left
-        == group.members.count(member => election.is_eligible(member) and not lists(longer, member))
+    after[at].listed == listed_among(group.members, election, longer)
+      and after[at].left == left_among(group.members, election, longer)
   } by {
     one_member_moves(group.members, election, outcomes, outcome)
   }
 
-  match outcome {
-    :filled(winner, _) =>
-      quotas.needs_fit_after_win(election, before, after, winner, outcomes.size + 1)
-    :vacant => quotas.needs_fit_after_vacancy(election, before, outcomes.size + 1)
-    :deadlocked(_) | :exhausted => {}
+  if outcome is :deadlocked(_) { return }
+  if outcome is :filled(winner, _) and not election.is_fixed(winner) {
+    quotas.needs_fit_after_win(election, before, after, winner, outcomes.size + 1)
+  } else if not is_at_open {
+    quotas.needs_fit_after_closed(election, before, outcomes.size + 1)
+  } else {
+    prove every at, group in election.groups { before[at].left == 0 }
+    quotas.needs_fit_with_nobody_left(election, before, outcomes.size + 2)
   }
 
-  if outcome is not :deadlocked(_) {
-    prove every quota in election.quotas {
-      if quota.top == longer.size { meets(longer, election, quota) }
-    } by {
-      if outcome is not :exhausted {
-        quotas.nothing_lacks_past_top(
-          election,
-          after,
-          longer.size + 1,
-          quotas.ask_of(quota, election.groups, election.fixed),
-        )
-      }
-    }
+  prove every quota in election.quotas {
+    if quota.top == longer.size { meets(longer, election, quota) }
+  } by {
+    ask = quotas.ask_of(quota, election.groups, election.fixed)
+    quotas.nothing_lacks_past_top(election, after, longer.size + 1, ask)
+    no_need_means_met(election, longer, after, quota)
   }
 }
 
-proof fn listed_were_eligible(members: [Candidate], election: Election, outcomes: [Outcome]) {
-  require every outcome in outcomes {
-    if outcome is :filled(winner, _) { election.is_eligible(winner) }
-  }
-
-  claim members.count(member => lists(outcomes, member))
-      + members.count(member => election.is_eligible(member) and not lists(outcomes, member))
-    == members.count(member => election.is_eligible(member))
-
-  if members.size > 0 {
-    listed_were_eligible(members[..members.size - 1], election, outcomes)
-  }
+spec fn is_nobody_left(election: Election, outcomes: [Outcome]) -> Bool {
+  every candidate in 0..election.names.size { not is_left(election, outcomes, candidate) }
 }

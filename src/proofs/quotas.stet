@@ -97,10 +97,15 @@ pub proof fn needs_fit_after_win(
   }
 }
 
-pub proof fn needs_fit_after_vacancy(election: Election, progress: [Progress], position: Int) {
+pub proof fn needs_fit_after_closed(election: Election, progress: [Progress], position: Int) {
   require needs_fit(election, progress, position),
     not is_open(election.reservations, election.fixed, position)
   claim needs_fit(election, progress, position + 1)
+}
+
+pub proof fn needs_fit_with_nobody_left(election: Election, progress: [Progress], position: Int) {
+  require every members in progress { members.left == 0 }
+  claim needs_fit(election, progress, position)
 }
 
 proof fn need_is_part_of_needs(
