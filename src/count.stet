@@ -492,10 +492,7 @@ pub fn Count.next_round(edit self) -> Round {
   if outcome.winner() is some(winner) {
     chosen = contenders.first_where(contender => contender.candidate == winner)
       else panic("the winner is a contender")
-    if not @election.fixes(position) {
-      proof winner_can_be_credited(self, winner)
-      quotas.credit(edit @progress, @election.groups, winner)
-    }
+    if not @election.fixes(position) { quotas.credit(edit @progress, @election.groups, winner) }
 
     @loads.raise(@election.ballots, winner, chosen.level)
     proof adds_one_unit(

@@ -202,10 +202,6 @@ pub fn first_progress(election: Election) -> List<Progress> {
   if election.groups.is_empty() { return [] }
   var is_left = List.filled(election.names.size, false)
   for at, ballot in election.ballots {
-    invariant every other, mark in is_left {
-      mark == any earlier in election.ballots[..at] { earlier.approved.has(other) }
-    }
-
     for done, candidate in ballot.approved {
       invariant every other, mark in is_left {
         mark
@@ -220,13 +216,7 @@ pub fn first_progress(election: Election) -> List<Progress> {
   for candidate in election.withdrawn { is_left[candidate] = false }
   prove every candidate, mark in is_left { mark == election.is_eligible(candidate) }
   var is_fixed = List.filled(election.names.size, false)
-  for at, one in election.fixed {
-    invariant every other, mark in is_fixed {
-      mark == any earlier in election.fixed[..at] { earlier.candidate == other }
-    }
-
-    is_fixed[one.candidate] = true
-  }
+  for one in election.fixed { is_fixed[one.candidate] = true }
 
   prove every candidate, mark in is_fixed { mark == election.is_fixed(candidate) }
   election.groups.map(group => Progress {

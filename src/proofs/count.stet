@@ -44,8 +44,6 @@ proof fn needed_may_take(count: Count, demand: Demand) {
     if demand.top <= ask.top and is_needed(count.election, count.progress, candidate, demand.top) {
       is_needed(count.election, count.progress, candidate, ask.top)
     }
-  } by {
-    quotas.stays_needed(count.election, count.progress, candidate, demand.top, ask.top)
   }
 }
 
@@ -66,14 +64,6 @@ proof fn someone_is_needed(count: Count, demand: Demand) {
         and not lists(count.outcomes, member)
         and not election.is_fixed(member),
     )
-  }
-}
-
-proof fn winner_can_be_credited(count: Count, winner: Candidate) {
-  require is_left(count.election, count.outcomes, winner)
-  claim every at, group in count.election.groups {
-    count.progress[at].listed <= group.members.size
-      and if group.members.has(winner) { count.progress[at].left > 0 }
   }
 }
 
@@ -182,8 +172,9 @@ proof fn no_need_means_met(
 
   members = election.groups[quota.group].members
   top_has_its_fixed_members(members, election, outcomes, quota.top)
+
+  // A top that's short of K has nobody left, and so a member fixed past it was refused.
   all_are_listed(members, election, outcomes, quota.top)
-  eligible_add_up(members, election, outcomes)
 }
 
 proof fn stays_on_course(

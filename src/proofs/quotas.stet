@@ -151,17 +151,3 @@ pub proof fn some_group_has_a_need(
 
   room_shrinks(election.reservations, election.fixed, position, top)
 }
-
-// A later N only has more needs.
-pub proof fn stays_needed(
-  election: Election,
-  progress: [Progress],
-  candidate: Candidate,
-  top: Int,
-  later: Int,
-) {
-  require top <= later
-  claim if is_needed(election, progress, candidate, top) {
-    is_needed(election, progress, candidate, later)
-  }
-}
