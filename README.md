@@ -32,6 +32,7 @@ Give `-` as the file to read standard input.
 | `candidates: NAMES` | All who were nominated, including any who withdrew. Required. |
 | `withdrawn: NAMES` | They're passed over. The rest of each ballot still counts. |
 | `reserved 2, 4 for GROUP: NAMES` | Only these may take those positions. They contend for the open ones too. Several lines may name one group, if they have the same members in any order. Different groups may share members. |
+| `fixed 5: NAME` | This candidate takes position 5, whatever the levels, and contends for no other (see [Fixed names](#fixed-names)). |
 | `quota 2 in top 5, 4 in top 10 for GROUP: NAMES` | At least 2 of these are to be in positions 1 to 5, and 4 in positions 1 to 10 (see [Quotas](#quotas)). A group has the same members on all its quota and reservation lines. |
 | `tiebreak: NAMES` | Of those in a tie, the one who's first here wins. Unless it names all of them, the count stops. |
 | `voters: N` | How many voted, including blank ballots and those that name only withdrawn candidates. The file is refused unless its ballot lines add up to N. |
@@ -77,11 +78,12 @@ The fractions grow with each round, so it's about 25 MB long.
 ## Quotas
 
 `K in top N` asks for at least K of a group in positions 1 to N, however they won them. A quota
-steps in as late as it can. Before each open (unreserved) position, the count takes each quota's N
-from that position onward, smallest first.
+steps in as late as it can. Before each open position (one that's neither reserved nor fixed), the
+count takes each quota's N from that position onward, smallest first.
 
 - A group's *need* is the most members still lacking from any of its quotas up to that N, but no
-  more than its members who are *left*: approved by someone, not withdrawn and not listed.
+  more than its members who are *left*: approved by someone, not withdrawn, not fixed and
+  not listed.
 - The *room* is the number of open positions from this one through N.
 
 At the first N where the needs add up to the room, the position is *held* for the groups that have
@@ -101,10 +103,38 @@ For the same reason, a file may be refused although some list could meet its quo
 taken in full, the needs for each N have to fit in the open positions from 1 to N. The first quota
 line at which they don't is refused.
 
-If a group has fewer than K members left before position 1, its need is just those members, and no
-position is kept empty for it. A line follows the list, however the count ended:
+If a group has fewer than K members who have an approval and haven't withdrawn, its need is just
+those who are left, and no position is kept empty for it. A line follows the list, however the count
+ended:
 
     Quota not met: 2 in top 5 for women (eligible members: 1)
+
+## Fixed names
+
+`fixed 3: Dev` settles a position apart from the ballot. There may be any number of these lines, with
+the word in any case. Dev takes position 3, and contends for no other position, open or reserved.
+When the count reaches position 3, and not before, Dev's supporters share one unit of load, as for any
+winner. The worksheet shows that level and the loads, as in [examples/fixed.out](examples/fixed.out).
+
+    1  Ann
+    2  (vacant)  nobody else is left
+    3  Dev       fixed
+
+If only names fixed further down are left for an open position, it stays vacant and the count goes
+on. A tie that isn't settled still stops the count, and no fixed name after it is listed.
+
+A member who's fixed in a quota's top N counts toward it from the start, for all their groups. So
+the quota asks that many fewer of the open positions.
+
+A `fixed` line that can't be honored is refused, with its line number and the reason:
+
+- It doesn't have exactly one position and one candidate.
+- The position is past the end of the list, or greater than the number of candidates.
+- The position is reserved, or the candidate has withdrawn.
+- A line above has already fixed that position or that candidate.
+- Nobody approved the candidate, so no voter could carry the position's load.
+- It leaves too few open positions for the quotas, with every K taken in full.
+- It puts a member past a quota's N, and leaves fewer than K eligible members for the top N.
 
 ## What's proved
 
@@ -113,7 +143,8 @@ the `candidates:` line to be a different person.
 
 - The voters' loads add up exactly to the number of positions filled.
 - Every eligible candidate contends, and nobody else. One whom nobody approved isn't eligible, and
-  in a held position, nor is one who's in no group that has a need.
+  in a held position, nor is one who's in no group that has a need. A fixed name is the only one
+  eligible for its position, and is eligible for no other.
 - A position is held just when the rule above says so, with that rule's N, needs and room. A held
   position always has a contender.
 - Bringing a contender's supporters up to that contender's level takes exactly one unit. Those who
@@ -128,10 +159,12 @@ These hold for the count as a whole:
 
 - It never goes on past the last position, or past a tie that the tiebreak doesn't settle. Short of
   such a tie, it never stops while a position could still be filled.
+- Unless it stops at a tie before it, each fixed name is listed at its position, and nowhere else.
 - Unless it stops at a tie, each quota's top N has at least K members, or else every member who has
   an approval and hasn't withdrawn.
-- The quotas that it finds not met are just those whose groups had fewer than K members left before
-  position 1, each with that number. Their order, and the lines that print them, are only tested.
+- The quotas that it finds not met are just those whose groups have fewer than K members who have an
+  approval and haven't withdrawn, each with that number. Their order, and the lines that print them,
+  are only tested.
 - Every round finishes without a panic, for any file that's accepted, and the count takes at most
   one round for each position. That supposes enough memory and stack, and says nothing of how long
   a round takes.
@@ -148,9 +181,13 @@ These hold for parts of the reading and the printing:
 - Once a file is accepted, all the reservations that were read for one group have the same members.
   So has the group's first quota line. Checking its later quota lines, reading each line, telling
   which spellings are one group, and accepting lines that agree are only tested.
-- The check for too much asked passes just if, with every K in full, the needs for each quota's N fit
-  in the open positions. No file is accepted without it. The line and the figures in its message are
-  only tested.
+- The check for too much asked passes just if, with every K in full but for the members fixed in its
+  top N, the needs for each quota's N fit in the open positions. No file is accepted without it. The
+  line and the figures in its message are only tested.
+- Once a file is accepted, each fixed name that was read has an approval and hasn't withdrawn, and
+  its position is on the list and isn't reserved. No name has two positions, and no position two
+  names. Reading each line, the limit by the number of candidates, which line is refused, and
+  accepting the lines that can be honored are only tested.
 - The text of a fraction has exactly the value of the load, level or sum that it was made from, and
   its decimal is the nearest one. The common factor that reduces it is checked on every call, and a
   wrong one would only leave it unreduced. Which figure goes where on the worksheet is only tested.
@@ -164,14 +201,16 @@ The proofs rely on the claims of Stet's own libraries, such as those for big num
 - Which spellings are the same name. The tests try every cased letter, space and invisible character
   in Unicode, and that which apostrophe was typed never changes what's counted.
 - The rest of what's printed, including that ties are announced, that fractions are in their lowest
-  terms, and that printing never panics. test/observer.py writes 800 random elections to files, and
-  draws quotas for half of them. It checks that each worksheet repeats the file's declarations and
-  ballots, and then rechecks the rounds, the holds and every word of the list from the worksheet
-  alone. For the order and spelling of the `Quota not met` lines, it goes by the file.
+  terms, and that printing never panics. test/observer.py writes 1,200 random elections to files, and
+  draws quotas for over half of them and fixed names for a third. It checks that each worksheet
+  repeats the file's declarations and ballots, and then rechecks the rounds, the holds and every word
+  of the list from the worksheet alone. For the order and spelling of the `Quota not met` lines, it
+  goes by the file.
 - That a withdrawal counts as if the name had been on no ballot. src/model.tests counts both ways,
   and also compares each round with a slow model. It uses five candidates, up to three groups and
-  any number of withdrawals.
+  any number of withdrawals and fixed names.
 - That with no reservations and nobody in two groups, quotas that the list would meet anyway move
-  nobody.
-- That on a list with no reservations or quotas, voters who agree get their share of each top part.
+  nobody, with or without fixed names.
+- That on a list with no reservations, quotas or fixed names, voters who agree get their share of
+  each top part.
 - That the order of the ballots and of the `candidates:` line doesn't change who is listed where.
