@@ -138,74 +138,69 @@ A `fixed` line that can't be honored is refused, with its line number and the re
 
 ## What's proved
 
-These hold for every round of any election, once its file has been read. They take each name on
-the `candidates:` line to be a different person.
+The proofs take the election as it was read, and each name on the `candidates:` line as a different
+person. **Reading the file and printing the result are only tested, except as the last list here
+says.** So a rule can hold for the count, and still be broken by a line that was misread.
+
+In every round:
 
 - The voters' loads add up exactly to the number of positions filled.
-- Every eligible candidate contends, and nobody else. One whom nobody approved isn't eligible, and
-  in a held position, nor is one who's in no group that has a need. A fixed name is the only one
-  eligible for its position, and is eligible for no other.
-- A position is held just when the rule above says so, with that rule's N, needs and room. A held
-  position always has a contender.
+- Every eligible candidate contends, and nobody else. Someone whom nobody approved is never eligible.
+  A fixed name is the only one eligible for its position, and is eligible for no other.
+- A position is held just when the rule under [Quotas](#quotas) says so, with that rule's N, needs and
+  room. Only members of a group with a need are then eligible, and there's always at least one.
 - Bringing a contender's supporters up to that contender's level takes exactly one unit. Those who
   are above it already stay where they are (see [NOTES.md](NOTES.md)).
-- The winner has the lowest level. A round leaves its position vacant only if nobody is eligible.
-- A round's outcome names exactly those who share the lowest level. If there are several, the
-  first of them in the tiebreak wins, or nobody does if it doesn't name them all.
+- The winner has the lowest level. A position is left vacant only if nobody is eligible.
+- The count finds exactly who is tied for the lowest level. The first of them in the tiebreak wins,
+  or nobody does if it doesn't name them all.
 - Nobody is listed twice, or after withdrawing, or in a position that's reserved for others.
 - No voter's load goes down, and it only goes up for a winner whom that voter approved.
+- The round finishes without a crash, given enough memory and stack. How long it takes isn't proved.
 
-These hold for the count as a whole:
+In the count as a whole:
 
-- It never goes on past the last position, or past a tie that the tiebreak doesn't settle. Short of
-  such a tie, it never stops while a position could still be filled.
+- There's at most one round for each position. The count stops at a tie that the tiebreak doesn't
+  settle. Otherwise, it never stops while a position could still be filled.
 - Unless it stops at a tie before it, each fixed name is listed at its position, and nowhere else.
 - Unless it stops at a tie, each quota's top N has at least K members, or else every member who has
   an approval and hasn't withdrawn.
-- The quotas that it finds not met are just those whose groups have fewer than K members who have an
-  approval and haven't withdrawn, each with that number. Their order, and the lines that print them,
-  are only tested.
-- Every round finishes without a panic, for any file that's accepted, and the count takes at most
-  one round for each position. That supposes enough memory and stack, and says nothing of how long
-  a round takes.
-- The list is only printed once the count is over. The exit code that's then chosen is 0 or 5 just
-  if every position is filled, and 5 if a quota was then found not met. It's 3 just if the count
-  stopped at a tie, and otherwise 1. That the printed list is the count's, and that the command exits
-  with that code, is only tested.
+- A quota is found not met just when fewer than K of its members have an approval and haven't
+  withdrawn. The count has the right number of those members.
+- The exit code that the count chooses, 0, 1, 3 or 5, means what the table under
+  [The result](#the-result) says. That the command then exits with it is only tested.
 
-These hold for parts of the reading and the printing:
+In the reading and the printing:
 
-- The count that's printed has exactly as many voters as the file's ballot lines add up to, and as
-  its `voters:` line says, if it has one. Keeping each voter with the right names is only tested, and
-  so is that a correct `voters:` line is accepted and changes nothing.
-- Once a file is accepted, all the reservations that were read for one group have the same members.
-  So has the group's first quota line. Checking its later quota lines, reading each line, telling
-  which spellings are one group, and accepting lines that agree are only tested.
-- The check for too much asked passes just if, with every K in full but for the members fixed in its
-  top N, the needs for each quota's N fit in the open positions. No file is accepted without it. The
-  line and the figures in its message are only tested.
-- Once a file is accepted, each fixed name that was read has an approval and hasn't withdrawn, and
-  its position is on the list and isn't reserved. No name has two positions, and no position two
-  names. Reading each line, the limit by the number of candidates, which line is refused, and
-  accepting the lines that can be honored are only tested.
-- The text of a fraction has exactly the value of the load, level or sum that it was made from, and
-  its decimal is the nearest one. The common factor that reduces it is checked on every call, and a
-  wrong one would only leave it unreduced. Which figure goes where on the worksheet is only tested.
+- The count has exactly as many voters as the file's ballot lines add up to, and as its `voters:`
+  line says, if it has one. Keeping each voter with the right names is only tested.
+- In an accepted file, a group has the same members in all its reservations and on its first quota
+  line. Its later quota lines are only tested.
+- The check for room passes just when the quotas fit in the open positions, with each K taken in
+  full, less the members fixed in its top N. No file is accepted without passing it.
+- In an accepted file, each fixed name has an approval and hasn't withdrawn, and its position is on
+  the list and isn't reserved. No name has two positions, and no position two names. The limit by
+  the number of candidates is only tested.
+- The list is only printed once the count is over.
+- A printed fraction has exactly the value of the load, level or sum that it was made from, and its
+  decimal is the nearest one. Which figure goes where on the worksheet is only tested.
 
 The proofs rely on the claims of Stet's own libraries, such as those for big numbers.
 
 ## What's only tested
 
-- The rest of reading the file, including that a mistake is refused by its line and never causes a
-  panic, and that a name with an unpaired quotation mark is refused.
-- Which spellings are the same name. The tests try every cased letter, space and invisible character
-  in Unicode, and that which apostrophe was typed never changes what's counted.
-- The rest of what's printed, including that ties are announced, that fractions are in their lowest
-  terms, and that printing never panics. test/observer.py writes 1,200 random elections to files, and
-  draws quotas for over half of them and fixed names for a third. It checks that each worksheet
-  repeats the file's declarations and ballots, and then rechecks the rounds, the holds and every word
-  of the list from the worksheet alone. For the order and spelling of the `Quota not met` lines, it
-  goes by the file.
+- The rest of reading the file: that each line is read as it was meant, that a good file is
+  accepted, and that a mistake is refused with the right line number and reason.
+  [REVIEWS.md](REVIEWS.md) has cases where this goes wrong.
+- That nothing crashes outside the rounds: in reading the file, setting up the count or printing.
+- Which spellings are the same candidate or group. The tests try every cased letter, space and
+  invisible character in Unicode, and that which apostrophe was typed never changes what's counted.
+- The rest of what's printed, including that the list is the count's, that ties and unmet quotas are
+  announced, and that fractions are in their lowest terms. test/observer.py writes 1,200 random
+  elections to files, with quotas in over half of them and fixed names in a third. It checks that each
+  worksheet repeats the file's declarations and ballots, and then rechecks the rounds, the holds and
+  every word of the list from the worksheet alone. For the order and spelling of the `Quota not met`
+  lines, it goes by the file.
 - That a withdrawal counts as if the name had been on no ballot. src/model.tests counts both ways,
   and also compares each round with a slow model. It uses five candidates, up to three groups and
   any number of withdrawals and fixed names.
