@@ -1,11 +1,7 @@
 # Notes
 
 ## Open questions about the spec
-The ticket on fixed names doesn't speak of these. Each is decided so that the rules below still hold.
-- May a name that nobody approved be fixed? For now the line is refused, since no voter could carry
-  that position's load (rule 1).
-- Should a fixed name override a quota? For now the `fixed` line is refused if it leaves a quota too
-  little room, or puts a member past N whom the quota can't do without (rule 11).
+None.
 
 ## What must always hold
 1. After every round, the voters' loads add up exactly to the number of positions filled.
