@@ -454,6 +454,51 @@ test "a fixed name is in no tie" with scenarios {
   expect_list(tied + "fixed 1: Cy", "1  Cy   fixed\n2  Ann\n")
 }
 
+test "a rule that's written after the group's name prints no list" with scenarios {
+  file = "positions: 4\ncandidates: Ann, Bo, Cleo, Dev, Eli\nRULE: Cleo, Eli\n"
+    + "9: Ann\n7: Bo\n5: Cleo\n3: Dev\n1: Eli\n"
+  complaint = `line 3: a group's name can't hold a comma, a semicolon, "in top", `
+    + `or a number followed by "for". Put all the numbers before the name, in a line like`
+  for rule in [
+    "quota 1 in top 2 for women, 2 in top 4",
+    "quota 1 in top 2 for women and 2 in top 4",
+  ] {
+    expect_list(
+      file.replace("RULE", rule),
+      "",
+      exit_code: 2,
+      complaint: "{complaint} \"quota 2 in top 5, 4 in top 10 for women: Ann, Bo\"",
+    )
+  }
+
+  expect_list(
+    file.replace("RULE", "reserved 2 for women, 4 for women"),
+    "",
+    exit_code: 2,
+    complaint: "{complaint} \"reserved 2, 4 for youth: Ann, Bo\"",
+  )
+}
+
+test "a group's name may hold a number or a for, and a reservation's for may be in any case"
+    with scenarios {
+  file = """
+    positions: 4
+    candidates: Al, Bo, Cy, Di, Eve
+    Reserved 1 For under 30: Di, Eve
+    quota 1 in top 2, 2 in top 4 for under 30: Di, Eve
+    quota 1 in top 2 for Greens for Europe: Bo, Cy
+    9: Al
+    8: Bo
+    7: Cy
+    3: Di
+    2: Eve
+    """
+  expect_list(
+    file,
+    "1  Di   reserved for under 30\n2  Bo   held for Greens for Europe\n3  Al\n4  Eve  held for under 30\n",
+  )
+}
+
 test "a file with a mistake prints no list" with scenarios {
   expect_list(tied + "1: Di", "", exit_code: 2, complaint: "line 5: \"Di\" isn't a candidate")
   expect_list("", "", exit_code: 2, complaint: "there's no \"positions:\" line")
