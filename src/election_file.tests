@@ -355,6 +355,67 @@ test "a bad quota is refused" {
     == "4: the group \"X\" already has a quota for the top 2"
 }
 
+// Returns the number of quotas and reserved positions that are in force, or none if the line after
+// `start` is refused.
+fn rules_in_force(heading: Str) -> Int? {
+  election = parse(start + "{heading}: Bo") catch mistake {
+    expect mistake.line_number == 3
+    return none
+  }
+
+  election.quotas.size + election.reservations.sum(reservation => reservation.positions.size)
+}
+
+// Returns the words in several cases, and with several kinds of space between them.
+fn retypings(words: Str) -> List<Text> {
+  [" ", "  ", "\t", "\u{a0}", "\u{3000}", " \u{200b} "].flat_map(space => {
+    spaced = words.replace(" ", space)
+    [spaced, spaced.upper_ascii(), spaced.replace("i", "İ").replace("f", "F")]
+  })
+}
+
+test "both of a line's rules are in force, however they're joined, or the line is refused" {
+  first = each("quota 1 in top 1", "reserved 1")
+  joint = each(", ", ",", "; ", " and ", " & ", "/", " (", ". ", " - ", " ")
+  for group in ["women", "under 30", "Greens for Europe"] {
+    expect rules_in_force("{first} for {group}") == 1
+    for second in [
+      "2 in top 2",
+      "2in top2",
+      "2 intop 2",
+      "quota 2 in top 2 for {group}",
+      "2 for {group}",
+      "2for {group}",
+    ] {
+      for typed in retypings(second) {
+        expect rules_in_force("{first} for {group}{joint}{typed}") is none | some(2)
+        expect rules_in_force("{first}{joint}{typed} for {group}") is none | some(2)
+      }
+    }
+
+    expect rules_in_force("{first} for {group}{each(",", ";")} 2") is none | some(2)
+  }
+}
+
+test "a name that only resembles a rule is kept whole, after a for in any case" {
+  name = each(
+    "under 30",
+    "30 and over",
+    "Greens for Europe",
+    "for 2",
+    "top 10 in town",
+    "Berlin top team",
+    "Caféin top team",
+    "in topology",
+    "4 forwards",
+    "60+ for Europe",
+    "women and 4",
+  )
+  word = each("for", "For", "FOR")
+  election = parse(start + "reserved 1 {word} {name}: Bo\nquota 1 in top 2 {word} {name}: Bo")
+  expect election.reservations[0].group == name and election.groups[0].name == name
+}
+
 test "too much asked is refused at the first such line, with the smallest such N" {
   top = "positions: 9\ncandidates: Ann\nquota 2 in top 6, 1 in top 3 for x:\n"
   too_much = "the quotas so far ask too much of the top"
