@@ -75,6 +75,8 @@ None.
 - Letters that can share a capital are the same letter, such as ß and ss, or the Turkish ı and i.
   So Sıla and Sila can only both stand with something more in their names, such as an initial.
 - A name can't be invisible, or hold a comma or a control character. A group's can't hold a colon.
+- In a group's name, a digit or a punctuation mark ends a word. So `2in top4`, `intop` and
+  `U30 for Europe` are refused, while `Berlin top team`, `4 forwards` and `60+ for Europe` aren't.
 - A candidate's name can't hold an odd number of double quotation marks, counting " “ ” „ « and »
   together.
 - No candidate can be called (nobody), (none declared), (vacant) or (undecided), which are printed

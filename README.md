@@ -44,6 +44,12 @@ Every comma separates two names, so a name can't hold one, even in quotes. `"Lee
 for the unpaired quotation mark in `"Lee`, while `Robert "Bob" Lee` is a good name. But
 `Al King, Jr.` is two candidates, with no warning, so write `Al King Jr.` instead.
 
+All of a line's numbers go before `for`, which may be in any case. What follows is the group's name.
+So that a rule isn't taken for part of it, the line is refused if that name holds a comma, a
+semicolon, the words `in top`, or a number followed by the word `for`, in any case or spacing.
+`under 30` and `Greens for Europe` are good names. But `women and 4` passes for a name too, so
+`reserved 2 for women and 4` reserves only position 2, with no warning.
+
 A name's case doesn't matter, and ' ’ ‘ and ʼ are one apostrophe. A name is printed as the
 `candidates:` line has it. Letters of different alphabets stay different even if they look alike, so
 Ann with a Latin A and Ann with a Cyrillic one can both be candidates, and both be listed.

@@ -287,18 +287,56 @@ fn Line.check_voters(self, ballots: [Ballot]) {
   }
 }
 
+// Returns true if a group's name, given by its key, could be hiding a quota or a reservation.
+fn could_hide_a_rule(key: Str) -> Bool {
+  // Anything but a letter or an accent stands alone, so "(2in top4)" has the words "in" and "top".
+  // So does the key's apostrophe, which Unicode calls a letter.
+  var spaced = ""
+  for char in key.replace("\u{2bc}", "'").chars {
+    is_in_word = unicode.is_letter(char) or unicode.category(char) is :nonspacing_mark
+    if is_in_word { spaced.push_char(char) } else { spaced.add(" {char} ") }
+  }
+
+  var previous: Str = ""
+  for word in unicode.words(spaced) {
+    if word is "," | ";" | "intop" or (previous == "in" and word == "top") { return true }
+    if word == "for" and previous.chars.any(char => unicode.is_digit(char)) { return true }
+    previous = word
+  }
+
+  false
+}
+
+// Returns what a heading has between its keyword and "for", and the group's name that follows.
+// `form` shows how to write the line, for a message.
+fn Line.read_group_heading(self, keyword: Str, form: Str) -> (Str, Str) {
+  from self
+
+  rest = @heading[keyword.size..]
+  end = rest.lower_ascii().find_bytes(" for ") else fail @mistake("expected {form}")
+  name = rest[end + " for ".size..]
+  @check_printable(name)
+  if could_hide_a_rule(key_of(name)) {
+    fail @mistake(
+      `a group's name can't hold a comma, a semicolon, "in top", or a number followed by "for". `
+        + "Put all the numbers before the name, in {form}"
+    )
+  }
+
+  (rest[..end], unicode.trim(name))
+}
+
 // Reads a line such as "reserved 2, 4 for youth: Ann, Bo".
 fn Line.read_reservation(self, roll: Roll) -> Reservation {
-  (numbers, some(group)) = @heading["reserved".size..].cut_text(" for ")
-    else fail @mistake("expected a line like \"reserved 2, 4 for youth: Ann, Bo\"")
-  @check_printable(group)
+  form = "a line like \"reserved 2, 4 for youth: Ann, Bo\""
+  (numbers, group) = @read_group_heading("reserved", form)
 
   var positions = List<Int>()
   for number in numbers.split(',') {
     positions.push(@read_number(unicode.trim(number), "a position"))
   }
 
-  Reservation { positions, group: unicode.trim(group), members: @read_candidates(roll) }
+  Reservation { positions, group, members: @read_candidates(roll) }
 }
 
 // A line's group, and each K and N that it gives.
@@ -308,20 +346,17 @@ type QuotaLine { group: Group, targets: List<(Int, Int)> }
 fn Line.read_quota_line(self, roll: Roll) -> QuotaLine {
   claim if succeeds { result.group.members.all_distinct(member => member) }
 
-  form = "expected a line like \"quota 2 in top 5, 4 in top 10 for women: Ann, Bo\""
-  rest = @heading["quota".size..]
-  end = rest.lower_ascii().find_bytes(" for ") else fail @mistake(form)
-  name = rest[end + " for ".size..]
-  @check_printable(name)
+  form = "a line like \"quota 2 in top 5, 4 in top 10 for women: Ann, Bo\""
+  (numbers, name) = @read_group_heading("quota", form)
 
   var targets = List<(Int, Int)>()
-  for target in rest[..end].split(',') {
-    [least, in_word, top_word, top] = unicode.words(target) else fail @mistake(form)
-    if "{in_word} {top_word}".lower_ascii() != "in top" { fail @mistake(form) }
+  for target in numbers.split(',') {
+    [least, in_word, top_word, top] = unicode.words(target) else fail @mistake("expected {form}")
+    if "{in_word} {top_word}".lower_ascii() != "in top" { fail @mistake("expected {form}") }
     targets.push((@read_number(least, "a number of members"), @read_number(top, "a position")))
   }
 
-  QuotaLine { group: Group { name: unicode.trim(name), members: @read_candidates(roll) }, targets }
+  QuotaLine { group: Group { name, members: @read_candidates(roll) }, targets }
 }
 
 // A group has the same members wherever it's named.

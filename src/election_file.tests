@@ -382,6 +382,7 @@ test "both of a line's rules are in force, however they're joined, or the line i
     for second in [
       "2 in top 2",
       "2in top2",
+      "2 'in top' 2",
       "2 intop 2",
       "quota 2 in top 2 for {group}",
       "2 for {group}",

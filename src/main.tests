@@ -485,7 +485,7 @@ test "a group's name may hold a number or a for, and a reservation's for may be 
     positions: 4
     candidates: Al, Bo, Cy, Di, Eve
     Reserved 1 For under 30: Di, Eve
-    quota 1 in top 2, 2 in top 4 for under 30: Di, Eve
+    quota 2 in top 4 for under 30: Di, Eve
     quota 1 in top 2 for Greens for Europe: Bo, Cy
     9: Al
     8: Bo

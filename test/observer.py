@@ -292,7 +292,7 @@ def write_file(rng, election):
         [f"{heading('positions')}:{gap()}{election.positions}"],
         [f"{heading('candidates')}:{commas(election.candidates)}"],
         [
-            f"{heading('reserved')} {commas(positions)} for {group}{gap()}:{typed(members)}"
+            f"{heading('reserved')} {commas(positions)} {heading('for')} {group}{gap()}:{typed(members)}"
             for positions, group, members in election.reservations
         ],
         [
@@ -374,7 +374,7 @@ def recheck(rng, election):
 
 # Some of these look like each other, or like the file's own words.
 ODD_NAMES = ["Ann", "Ann Lee", "Zoë", "Zoe", "李明", "7", "#1", "Bo (Jr.)", "Cy: the elder", "tiebreak", "O’Neil", "«Bo»"]
-GROUPS = ["youth", "women", "Work for All", "districts 1, 2"]
+GROUPS = ["youth", "women", "Work for All", "districts 1 and 2"]
 
 
 def asks_too_much(election):
