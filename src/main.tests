@@ -186,6 +186,38 @@ test "a member in a reserved position counts, but only once listed" with scenari
   )
 }
 
+const al_to_eve =
+  "positions: 3\ncandidates: Al, Bo, Cy, Di, Eve\n9: Al\n8: Bo\n7: Cy\n3: Di\n2: Eve\n"
+
+test "a quota that a reservation is certain to meet costs nobody their place" with scenarios {
+  file = al_to_eve + "reserved 3 for women: Di, Eve\n"
+  list = "1  Al\n2  Bo\n3  Di  reserved for women\n"
+  expect_list(file, list)
+  expect_list(file + "quota 1 in top 3 for women: Di, Eve", list)
+}
+
+test "a quota doesn't use up the last member for its group's reserved position" with scenarios {
+  expect_list(
+    al_to_eve + "withdrawn: Di\nreserved 3 for women: Di, Eve\nquota 2 in top 3 for women: Di, Eve",
+    "1  Al\n2  Bo\n3  Eve  reserved for women\nQuota not met: 2 in top 3 for women (eligible members: 1)\n",
+    exit_code: 5,
+    complaint: "there are too few eligible members for 1 quota",
+  )
+}
+
+test "a quota that a reservation meets asks for no open position" with scenarios {
+  rules = """
+    quota 1 in top 2 for women: Di, Eve
+    quota 1 in top 2 for men: Al, Bo, Cy
+    reserved 1 for women: Di, Eve
+    """
+  expect_list(al_to_eve + rules, "1  Di  reserved for women\n2  Al\n3  Bo\n")
+  expect_list(
+    al_to_eve + rules + "\nfixed 2: Cy",
+    "1  Di  reserved for women\n2  Cy  fixed\n3  Al\n",
+  )
+}
+
 test "groups are ordered and spelled as on their first quota lines" with scenarios {
   quotas = """
     reserved 3 for WOMEN: Cy
@@ -485,7 +517,7 @@ test "a group's name may hold a number or a for, and a reservation's for may be 
     positions: 4
     candidates: Al, Bo, Cy, Di, Eve
     Reserved 1 For under 30: Di, Eve
-    quota 2 in top 4 for under 30: Di, Eve
+    quota 1 in top 2, 2 in top 4 for under 30: Di, Eve
     quota 1 in top 2 for Greens for Europe: Bo, Cy
     9: Al
     8: Bo
