@@ -366,6 +366,7 @@ test "a file is refused just if its quotas ask too much" (drawn: Rules) {
 fn file_of(election: Election) -> Text {
   var file = "positions: {election.positions}\ncandidates: {election.names.join(", ")}\n"
   file.add("withdrawn: {election.names_of(election.withdrawn)}\n")
+  file.add("tiebreak: {election.names_of(election.tiebreak)}\n")
   for one in election.ballots {
     file.add("{one.voters}: {election.names_of(one.approved)}\n")
   }
@@ -460,7 +461,7 @@ fn Rules.only_just_met(self, outcomes: [Outcome]) -> List<List<Target>> {
   List.filled_by(6, at => all.filter(quota => quota.top == at + 1)) + [all]
 }
 
-test "quotas that the list would meet anyway move nobody" (
+test "quotas that the list would meet anyway are accepted, and move nobody" (
   papers: Papers,
   drawn: Rules,
   group_of: [GroupNumber?; 5],
@@ -470,11 +471,12 @@ test "quotas that the list would meet anyway move nobody" (
     if owner is some(group) { members[group][who] = true }
   }
 
-  for rules in variations(Rules { ..drawn, members, reserved_for: [none; 6] }, papers) {
+  for rules in variations(Rules { ..drawn, members }, papers) {
     free = outcomes_under(Rules { ..rules, quotas: [] }, papers)
     drawn_quotas = rules.quotas.filter(quota => rules.is_met(quota, papers, free))
     for quotas in [drawn_quotas] + rules.only_just_met(free) {
-      expect outcomes_under(Rules { ..rules, quotas }, papers).map(outcome => outcome.winner())
+      election = election_file.parse(file_of(election_under(Rules { ..rules, quotas }, papers)))
+      expect history_of(election).map(round => round.0.winner())
         == free.map(outcome => outcome.winner())
     }
   }
