@@ -20,10 +20,11 @@ None.
 10. Which apostrophe was typed never changes who is listed where.
 11. Unless the count stops at a tie, each quota's top N has at least K members, or else every member
     who has an approval and hasn't withdrawn.
-12. With no reservations and nobody in two groups, quotas that the list would meet anyway move nobody.
+12. With nobody in two groups, quotas that the list would meet anyway move nobody, even with
+    reservations.
 13. Unless the count stops at a tie before it, each fixed name is listed at its position, and nowhere
     else.
-14. A file with no `fixed` line gives exactly the output that it gave before there were such lines.
+14. The rules on fixed names change nothing in the output for a file with no `fixed` line.
 
 ## Other rules
 - A supporter who already carries more than the new level keeps that load and takes no share, and

@@ -87,9 +87,11 @@ The fractions grow with each round, so it's about 25 MB long.
 steps in as late as it can. Before each open position (one that's neither reserved nor fixed), the
 count takes each quota's N from that position onward, smallest first.
 
-- A group's *need* is the most members still lacking from any of its quotas up to that N, but no
-  more than its members who are *left*: approved by someone, not withdrawn, not fixed and
-  not listed.
+- For each quota, take the members still lacking, but no more than are *left*: approved by someone,
+  not withdrawn, not fixed and not listed. Subtract the positions reserved for that group, from this
+  one through the quota's N.
+- A group's *need* is the largest of these among its quotas up to the N in question, and never
+  below 0.
 - The *room* is the number of open positions from this one through N.
 
 At the first N where the needs add up to the room, the position is *held* for the groups that have
@@ -100,14 +102,14 @@ left. The worksheet gives N, the needs and the room, as in [examples/quota.out](
     4  Fay  held for youth
 
 Once listed, in any position, a member counts for all their groups. **Until then, the count doesn't
-rely on one person filling two needs, or on a reserved position filling any.** So where groups share
-members, or a member could take a reserved position, a position may be held although the list would
-have met the quota anyway. That may use up the last member for a later reserved position, which then
-stays vacant.
+rely on one person filling two needs, or on a position that's reserved for another group filling
+any,** even if the two groups have the same members. So where groups share members, a position may be
+held although the list would have met the quota anyway. That may use up the last member for a later
+reserved position, which then stays vacant.
 
 For the same reason, a file may be refused although some list could meet its quotas. With every K
-taken in full, the needs for each N have to fit in the open positions from 1 to N. The first quota
-line at which they don't is refused.
+taken in full, less the positions reserved for its group in its top N, the needs for each N have to
+fit in the open positions from 1 to N. The first quota line at which they don't is refused.
 
 If a group has fewer than K members who have an approval and haven't withdrawn, its need is just
 those who are left, and no position is kept empty for it. A line follows the list, however the count
@@ -183,7 +185,8 @@ In the reading and the printing:
 - In an accepted file, a group has the same members in all its reservations and on its first quota
   line. Its later quota lines are only tested.
 - The check for room passes just when the quotas fit in the open positions, with each K taken in
-  full, less the members fixed in its top N. No file is accepted without passing it.
+  full, less the members fixed and the positions reserved for its group in its top N. No file is
+  accepted without passing it.
 - In an accepted file, each fixed name has an approval and hasn't withdrawn, and its position is on
   the list and isn't reserved. No name has two positions, and no position two names. The limit by
   the number of candidates is only tested.
@@ -210,8 +213,8 @@ The proofs rely on the claims of Stet's own libraries, such as those for big num
 - That a withdrawal counts as if the name had been on no ballot. src/model.tests counts both ways,
   and also compares each round with a slow model. It uses five candidates, up to three groups and
   any number of withdrawals and fixed names.
-- That with no reservations and nobody in two groups, quotas that the list would meet anyway move
-  nobody, with or without fixed names.
+- That with nobody in two groups, quotas that the list would meet anyway move nobody, with or without
+  reservations and fixed names.
 - That on a list with no reservations, quotas or fixed names, voters who agree get their share of
   each top part.
 - That the order of the ballots and of the `candidates:` line doesn't change who is listed where.

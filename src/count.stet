@@ -189,14 +189,16 @@ spec fn Count.has_hold(self, hold: Demand?) -> Bool {
     and @schedule.slack(position, @progress, demand.top) == 0
     and any candidate in 0..@election.names.size {
       is_left(@election, @outcomes, candidate)
-        and not is_needed(@election, @progress, candidate, demand.top)
+        and not is_needed(@election, @progress, candidate, position, demand.top)
     }
 }
 
 // The candidate may take the next position.
 spec fn Count.is_eligible(self, candidate: Candidate, hold: Demand?) -> Bool {
   could_take(@election, @outcomes, candidate, @outcomes.size + 1)
-    and if hold is some(demand) { is_needed(@election, @progress, candidate, demand.top) }
+    and if hold is some(demand) {
+      is_needed(@election, @progress, candidate, @outcomes.size + 1, demand.top)
+    }
 }
 
 // These are all the eligible candidates, once each, with the levels that they would reach.
@@ -399,7 +401,7 @@ fn Count.apply_quotas(self, take contenders: List<Contender>) -> (Demand?, List<
   members = contenders.filter(one => quotas.is_in_any(@election, groups, one.candidate))
   prove every one in contenders {
     quotas.is_in_any(@election, groups, one.candidate)
-      == is_needed(@election, @progress, one.candidate, demand.top)
+      == is_needed(@election, @progress, one.candidate, position, demand.top)
   }
 
   proof needed_may_take(self, demand)

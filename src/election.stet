@@ -18,7 +18,12 @@ pub data Ballot { voters: Voters, approved: List<Candidate> }
   where every i in 1..approved.size { approved[i - 1] < approved[i] }
 
 // Positions that only a group's members may take. They also contend for the open positions.
-pub data Reservation { positions: List<Int>, group: Text, members: List<Candidate> }
+pub data Reservation {
+  positions: List<Int>,
+  group: Text,
+  members: List<Candidate>,
+  quota_group: Size? = none,  // the group's place in the election's list of them, if it has quotas
+}
 
 // A position that's settled apart from the ballot. Its candidate contends for no other.
 pub data Fixed { position: Int, candidate: Candidate }
@@ -59,6 +64,24 @@ pub spec fn can_be_counted(ballots: [Ballot], candidate_count: Int) -> Bool {
 pub spec fn are_well_formed(quotas: [Quota], groups: [Group], positions: Int) -> Bool {
   (every quota in quotas { quota.group < groups.size and quota.top <= positions })
     and every group in groups { group.members.all_distinct(member => member) }
+}
+
+// Reservations that share a position are for the same members.
+pub spec fn are_apart(reservations: [Reservation]) -> Bool {
+  every one in reservations, other in reservations, position in one.positions {
+    if other.positions.has(position) { one.members == other.members }
+  }
+}
+
+// A reservation that counts toward a group's quotas is for just that group's members.
+pub spec fn are_linked(reservations: [Reservation], groups: [Group]) -> Bool {
+  every one in reservations {
+    if one.quota_group is some(at) {
+      at < groups.size
+        and (every member in one.members { groups[at].members.has(member) })
+        and every member in groups[at].members { one.members.has(member) }
+    }
+  }
 }
 
 // The candidate has an approval and hasn't withdrawn, and the position is on the list and isn't

@@ -1,8 +1,8 @@
 // Reads the clerk's file, whose format README.md describes.
 import unicode
 import ./election {
-  Ballot, Candidate, Election, Fixed, Group, Placeholder, Quota, Reservation, are_one_to_one,
-  are_well_formed, can_be_counted,
+  Ballot, Candidate, Election, Fixed, Group, Placeholder, Quota, Reservation, are_apart, are_linked,
+  are_one_to_one, are_well_formed, can_be_counted,
 }
 import ./quotas { Demand, Schedule, asks_of, can_be_met, is_within_reach, leave_room }
 
@@ -408,6 +408,9 @@ type LineEnd { line_number: Int, quota_count: Size }
 fn read_group_rules(lines: [Line], roll: Roll, last_position: Int) -> GroupRules {
   claim if succeeds { groups_agree(result.reservations, result.groups) }
   claim if succeeds { are_well_formed(result.quotas, result.groups, last_position) }
+  claim if succeeds {
+    are_apart(result.reservations) and are_linked(result.reservations, result.groups)
+  }
 
   var rules = GroupRules {}, known = Map<Text, Membership>(), reserved = Set<Int>()
   var places = Map<Text, Size>(), tops = Set<(Size, Int)>()
@@ -449,6 +452,10 @@ fn read_group_rules(lines: [Line], roll: Roll, last_position: Int) -> GroupRules
     }
 
     rules.quota_lines.push(LineEnd { line_number: line.number, quota_count: rules.quotas.size })
+  }
+
+  for edit reservation in rules.reservations {
+    reservation.quota_group = places.get(key_of(reservation.group))
   }
 
   rules

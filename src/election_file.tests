@@ -141,7 +141,7 @@ fn expect_one_candidate(declared: Str, typed: Str) {
     positions: 2,
     ballots: [Ballot { voters: 5, approved: [1] }],
     withdrawn: [1],
-    reservations: [Reservation { positions: [1], group: "youth", members: [1] }],
+    reservations: [Reservation { positions: [1], group: "youth", members: [1], quota_group: 0 }],
     groups: [Group { name: "youth", members: [1] }],
     quotas: [Quota { least: 1, top: 2, group: 0, spelling: "youth" }],
     tiebreak: [1],

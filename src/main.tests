@@ -177,12 +177,14 @@ test "a position isn't called held if that shuts out nobody who's left" with sce
   expect_list(file + "withdrawn: Di", "1  Ann\n2  Bo\n3  Cy\n")
 }
 
-test "a member in a reserved position counts, but only once listed" with scenarios {
+test "a position reserved for the group counts in advance, and another group's only once it's filled"
+    with scenarios {
   file = ranked + "quota 1 in top 3 for youth: Cy, Di\n"
   expect_list(file + "reserved 1 for north: Di", "1  Di   reserved for north\n2  Ann\n3  Bo\n")
+  expect_list(file + "reserved 3 for Youth: Di, Cy", "1  Ann\n2  Bo\n3  Cy   reserved for Youth\n")
   expect_list(
-    file + "reserved 3 for Youth: Di, Cy",
-    "1  Ann\n2  Cy   held for youth\n3  Di   reserved for Youth\n",
+    file + "reserved 3 for north: Di, Cy",
+    "1  Ann\n2  Cy   held for youth\n3  Di   reserved for north\n",
   )
 }
 
@@ -211,7 +213,7 @@ test "a quota that a reservation meets asks for no open position" with scenarios
     quota 1 in top 2 for men: Al, Bo, Cy
     reserved 1 for women: Di, Eve
     """
-  expect_list(al_to_eve + rules, "1  Di  reserved for women\n2  Al\n3  Bo\n")
+  expect_list(al_to_eve + rules, "1  Di  reserved for women\n2  Al  held for men\n3  Bo\n")
   expect_list(
     al_to_eve + rules + "\nfixed 2: Cy",
     "1  Di  reserved for women\n2  Cy  fixed\n3  Al\n",

@@ -56,6 +56,7 @@ fn election_under(rules: Rules, papers: [Paper]) -> Election {
       positions: chosen(rules.reserved_for.map(owner => owner == group)).map(at => at + 1),
       group: "group {group}",
       members: chosen(members),
+      quota_group: group,
     })
 
     election.groups.push(Group { name: "group {group}", members: chosen(members) })
@@ -91,6 +92,12 @@ fn Rules.fixed_for(self, quota: Target, position: Int) -> Int {
   )
 }
 
+// Returns how many positions are reserved for the quota's group, from the position through its N.
+fn Rules.reserved_in(self, quota: Target, position: Int) -> Int {
+  chosen(@reserved_for.map(owner => owner == quota.group))
+    .count(at => position <= at + 1 <= quota.top)
+}
+
 // Returns the group's members who have an approval and haven't withdrawn.
 fn Rules.eligible(self, group: GroupNumber, papers: [Paper]) -> List<Size> {
   chosen(@members[group])
@@ -112,7 +119,7 @@ fn Rules.overdemand(self) -> Int? {
       needs = [0, 1, 2].map(
         group => earlier
             .filter(one => one.group == group)
-            .map(one => max(one.least - @fixed_for(one, 1), 0))
+            .map(one => max(one.least - @fixed_for(one, 1) - @reserved_in(one, 1), 0))
             .max()
           else 0
       )
@@ -211,8 +218,9 @@ fn Rules.pinch(self, list: [Size?], left: [Size]) -> (Int, List<Int>, Int)? {
     for quota in @quotas.filter(quota => quota.top <= top) {
       members = @members[quota.group]
       found = list.first_items(quota.top).count(holder => holder is some(who) and members[who])
-      lacking = max(needs[quota.group], quota.least - found - @fixed_for(quota, position))
-      needs[quota.group] = min(lacking, left.count(who => members[who]))
+      lacking =
+        min(quota.least - found - @fixed_for(quota, position), left.count(who => members[who]))
+      needs[quota.group] = max(needs[quota.group], lacking - @reserved_in(quota, position))
     }
 
     if needs.sum() == @room(position, top) { return (top, needs, needs.sum()) }
@@ -351,8 +359,8 @@ test "a file is refused just if its quotas ask too much" (drawn: Rules) {
     }
 
     var file = quota_lines + "positions: 6\ncandidates: A\n", refusal = ""
-    for at in chosen(drawn.reserved_for.map(owner => owner is not none)) {
-      file.add("reserved {at + 1} for others: A\n")
+    for at, owner in drawn.reserved_for {
+      if owner is some(group) { file.add("reserved {at + 1} for GROUP {group}:\n") }
     }
 
     _ = election_file.parse(file) catch mistake {

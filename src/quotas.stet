@@ -2,7 +2,8 @@
 part proofs/quotas
 
 import ./election {
-  Candidate, Election, Fixed, Group, Quota, Reservation, are_well_formed, fixed_are_sound,
+  Candidate, Election, Fixed, Group, Quota, Reservation, are_apart, are_linked, are_well_formed,
+  fixed_are_sound,
 }
 
 // How many of a group's members are fixed, and how many of the others are listed and are left. One
@@ -27,6 +28,7 @@ pub data Unmet { quota: Quota, eligible: Members }
 pub type Schedule {
   due: List<Ask>,
   closed: List<Int>,
+  reserved: List<List<Int>>,  // for each group
   pub readonly asks: ProofOnly<List<Ask>>,
   pub readonly reservations: ProofOnly<List<Reservation>>,
   pub readonly fixed: ProofOnly<List<Fixed>>,
@@ -38,10 +40,22 @@ pub type Schedule {
     @closed.has(position) == not is_open(@reservations, @fixed, position)
   }
   claim is_rising(@closed)
+  claim every ask in @asks { ask.group < @reserved.size }
+  claim every group, positions in @reserved {
+    is_rising(positions) and every position: Int {
+      positions.has(position) == is_reserved_for(@reservations, group, position)
+    }
+  }
 
 pub spec fn is_open(reservations: [Reservation], fixed: [Fixed], position: Int) -> Bool {
   (every reservation in reservations { not reservation.positions.has(position) })
     and every one in fixed { one.position != position }
+}
+
+pub spec fn is_reserved_for(reservations: [Reservation], group: Int, position: Int) -> Bool {
+  any one in reservations {
+    one.quota_group is some(at) and at == group and one.positions.has(position)
+  }
 }
 
 pub spec fn is_fixed_by(fixed: [Fixed], candidate: Candidate, top: Int) -> Bool {
@@ -72,35 +86,78 @@ pub spec fn room_in(reservations: [Reservation], fixed: [Fixed], position: Int, 
   range_list(position, top + 1).count(at => is_open(reservations, fixed, at))
 }
 
-// The most that any of the group's quotas asks, up to `top`.
-pub spec fn most_asked(asks: [Ask], group: Int, top: Int) -> Int {
+// The positions from `position` through `top` that are reserved for the group.
+pub spec fn reserved_in(reservations: [Reservation], group: Int, position: Int, top: Int) -> Int {
+  range_list(position, top + 1).count(at => is_reserved_for(reservations, group, at))
+}
+
+// The members that a quota still lacks, but no more than are left, less the positions that are
+// reserved for its group from `position` through its N.
+pub spec fn Ask.need(
+  self,
+  reservations: [Reservation],
+  progress: [Progress],
+  position: Int,
+) -> Int {
+  members = progress.get(@group) else return 0
+  min(@least - members.listed, members.left) - reserved_in(reservations, @group, position, @top)
+}
+
+// The largest need among the group's quotas up to `top`, and never below 0.
+pub spec fn need_of(
+  asks: [Ask],
+  reservations: [Reservation],
+  progress: [Progress],
+  position: Int,
+  group: Int,
+  top: Int,
+) -> Int {
   claim result >= 0
   claim every ask in asks {
-    if ask.group == group and ask.top <= top { ask.least <= result }
+    if ask.group == group and ask.top <= top {
+      ask.need(reservations, progress, position) <= result
+    }
   }
 
   claim result == 0 or any ask in asks {
-    ask.group == group and ask.top <= top and ask.least == result
+    ask.group == group and ask.top <= top and ask.need(reservations, progress, position) == result
   }
 
   last = asks.last() else return 0
-  before = most_asked(asks[..asks.size - 1], group, top)
-  if last.group == group and last.top <= top { max(before, last.least) } else { before }
+  before = need_of(asks[..asks.size - 1], reservations, progress, position, group, top)
+  if last.group != group or last.top > top { return before }
+  max(before, last.need(reservations, progress, position))
 }
 
-// The most members that the group lacks up to `top`, but no more than are left.
-pub spec fn need_of(asks: [Ask], progress: [Progress], group: Int, top: Int) -> Int {
-  members = progress.get(group) else return 0
-  min(max(most_asked(asks, group, top) - members.listed, 0), members.left)
+pub spec fn needs_of(
+  asks: [Ask],
+  reservations: [Reservation],
+  progress: [Progress],
+  position: Int,
+  top: Int,
+) -> Int {
+  range_list(0, progress.size)
+    .sum(group => need_of(asks, reservations, progress, position, group, top))
 }
 
-pub spec fn needs_of(asks: [Ask], progress: [Progress], top: Int) -> Int {
-  range_list(0, progress.size).sum(group => need_of(asks, progress, group, top))
+pub spec fn need_in(
+  election: Election,
+  progress: [Progress],
+  position: Int,
+  group: Int,
+  top: Int,
+) -> Int {
+  need_of(asks_in(election), election.reservations, progress, position, group, top)
+}
+
+pub spec fn needs_in(election: Election, progress: [Progress], position: Int, top: Int) -> Int {
+  needs_of(asks_in(election), election.reservations, progress, position, top)
 }
 
 // The room that's left through `top` once the needs are met.
 pub spec fn Schedule.slack(self, position: Int, progress: [Progress], top: Int) -> Int {
-  room_in(@reservations, @fixed, position, top) - needs_of(@asks, progress, top)
+  room_in(@reservations, @fixed, position, top)
+    - needs_of(@asks, @reservations, progress, position, top)
 }
 
 // The demand has the figures for the first quota's N, from the position onward, whose slack is at
@@ -120,7 +177,14 @@ pub spec fn Schedule.is_first(
     })
     and demand.room == room_in(@reservations, @fixed, position, demand.top)
     and demand.needs.size == progress.size
-    and every group, need in demand.needs { need == need_of(@asks, progress, group, demand.top) }
+    and every group, need in demand.needs {
+      need == need_of(@asks, @reservations, progress, position, group, demand.top)
+    }
+}
+
+// With nobody listed and no end of members left, every K is taken in full.
+fn in_full(group_count: Size) -> List<Progress> {
+  List.filled(group_count, Progress { listed: 0, left: Int.max_value() })
 }
 
 // With all that's asked taken in full, no N has more needs than open positions.
@@ -128,10 +192,10 @@ pub spec fn leave_room(
   asks: [Ask],
   reservations: [Reservation],
   fixed: [Fixed],
-  group_count: Int,
+  group_count: Size,
 ) -> Bool {
   every ask in asks {
-    range_list(0, group_count).sum(group => most_asked(asks, group, ask.top))
+    needs_of(asks, reservations, in_full(group_count), 1, ask.top)
       <= room_in(reservations, fixed, 1, ask.top)
   }
 }
@@ -149,6 +213,8 @@ pub spec fn is_within_reach(quota: Quota, election: Election) -> Bool {
 pub spec fn can_be_met(election: Election) -> Bool {
   are_well_formed(election.quotas, election.groups, election.positions)
     and fixed_are_sound(election)
+    and are_apart(election.reservations)
+    and are_linked(election.reservations, election.groups)
     and (every quota in election.quotas { is_within_reach(quota, election) })
     and leave_room(asks_in(election), election.reservations, election.fixed, election.groups.size)
 }
@@ -156,7 +222,7 @@ pub spec fn can_be_met(election: Election) -> Bool {
 // No N has more needs than room, from the position onward.
 pub spec fn needs_fit(election: Election, progress: [Progress], position: Int) -> Bool {
   every ask in asks_in(election) {
-    needs_of(asks_in(election), progress, ask.top)
+    needs_in(election, progress, position, ask.top)
       <= room_in(election.reservations, election.fixed, position, ask.top)
   }
 }
@@ -166,10 +232,11 @@ pub spec fn is_needed(
   election: Election,
   progress: [Progress],
   candidate: Candidate,
+  position: Int,
   top: Int,
 ) -> Bool {
   any at, group in election.groups {
-    group.members.has(candidate) and need_of(asks_in(election), progress, at, top) > 0
+    group.members.has(candidate) and need_in(election, progress, position, at, top) > 0
   }
 }
 
@@ -182,8 +249,8 @@ pub spec fn may_take(
 ) -> Bool {
   not is_open(election.reservations, election.fixed, position) or every ask in asks_in(election) {
     room = room_in(election.reservations, election.fixed, position, ask.top)
-    if ask.top >= position and needs_of(asks_in(election), progress, ask.top) >= room {
-      is_needed(election, progress, candidate, ask.top)
+    if ask.top >= position and needs_in(election, progress, position, ask.top) >= room {
+      is_needed(election, progress, candidate, position, ask.top)
     }
   }
 }
@@ -313,12 +380,36 @@ pub fn first_out_of_reach(election: Election) -> (Size, Members)? {
   none
 }
 
+// Returns the positions in order, once each.
+fn rising(take positions: List<Int>) -> List<Int> {
+  claim is_rising(result)
+  claim every position: Int { result.has(position) == (old positions).has(position) }
+
+  positions.sort()
+  positions.dedup()
+  positions
+}
+
+// Returns how many of the positions are from `first` through `last`.
+fn count_between(positions: [Int], first: Int, last: Int) -> Size {
+  proved require is_rising(positions)
+  claim never panics
+  claim result == range_list(first, last + 1).count(at => positions.has(at))
+
+  if first > last { return 0 }
+  before = positions.partition_point(taken => taken < first)
+  through = positions.partition_point(taken => taken <= last)
+  proof count_by_search(positions, first, last, before, through)
+  through - before
+}
+
 pub fn Schedule.new(
   quotas: [Quota],
   groups: [Group],
   reservations: [Reservation],
   fixed: [Fixed],
 ) -> Schedule {
+  proved require every quota in quotas { quota.group < groups.size }
   claim result.asks == asks_of(quotas, groups, fixed)
   claim result.reservations == reservations and result.fixed == fixed
 
@@ -328,13 +419,17 @@ pub fn Schedule.new(
     group: quota.group,
   })
 
-  var closed =
+  closed =
     reservations.flat_map(reservation => reservation.positions) + fixed.map(one => one.position)
-  closed.sort()
-  closed.dedup()
+  var reserved = List.filled(groups.size, List<Int>())
+  for reservation in reservations {
+    if reservation.quota_group is some(group) { reserved[group].extend(reservation.positions) }
+  }
+
   Schedule {
     due: asks.sorted_by(ask => ask.top),
-    closed,
+    closed: rising(closed),
+    reserved: reserved.map(positions => rising(positions)),
     asks: proof_only(asks_of(quotas, groups, fixed)),
     reservations: proof_only(reservations),
     fixed: proof_only(fixed),
@@ -347,10 +442,18 @@ fn Schedule.room(self, position: Int, top: Int) -> Int {
   claim never panics
   claim result == room_in(@reservations, @fixed, position, top)
 
-  before = @closed.partition_point(taken => taken < position)
-  through = @closed.partition_point(taken => taken <= top)
-  proof room_by_search(self, position, top, before, through)
-  top - position + 1 - (through - before)
+  top - position + 1 - count_between(@closed, position, top)
+}
+
+// Returns what one quota needs of the open positions, from `position` through its N.
+fn Schedule.need(self, ask: Ask, position: Int, progress: [Progress]) -> Members {
+  proved require ask.group < progress.size and ask.group < @reserved.size
+  claim never panics
+  claim result == max(ask.need(@reservations, progress, position), 0)
+
+  lacking = min(ask.least - progress[ask.group].listed, progress[ask.group].left)
+  reserved = count_between(@reserved[ask.group], position, ask.top)
+  if lacking > reserved { lacking - reserved } else { 0 }
 }
 
 // Returns the first quota's N, from the position onward, at which the groups' needs add up to the
@@ -373,7 +476,7 @@ pub fn Schedule.first_reaching(self, position: Int, progress: [Progress], excess
       and total == needs.sum()
       and 0 <= total <= at * Int.max_value()
     invariant every group, need in needs {
-      need == need_of(@due[..at], progress, group, Int.max_value())
+      need == need_of(@due[..at], @reservations, progress, position, group, Int.max_value())
     }
 
     invariant every earlier in @due[..at] {
@@ -382,7 +485,7 @@ pub fn Schedule.first_reaching(self, position: Int, progress: [Progress], excess
       }
     }
 
-    need = min(ask.least - progress[ask.group].listed, progress[ask.group].left)
+    need = @need(ask, position, progress)
     if need > needs[ask.group] {
       total += need - needs[ask.group]
       needs[ask.group] = need
@@ -390,7 +493,7 @@ pub fn Schedule.first_reaching(self, position: Int, progress: [Progress], excess
 
     is_last_for_top = at + 1 == @due.size or @due[at + 1].top > ask.top
     if not is_last_for_top or ask.top < position { continue }
-    proof needs_so_far(self, progress, at, needs)
+    proof needs_so_far(self, progress, position, at, needs)
     room = @room(position, ask.top)
     if total - excess >= room { return Demand { top: ask.top, needs, room } }
   }
@@ -403,8 +506,7 @@ pub fn Schedule.overdemand(self, group_count: Size) -> Demand? {
   proved require every ask in @asks { ask.group < group_count }
   claim (result is none) == leave_room(@asks, @reservations, @fixed, group_count)
 
-  in_full = List.filled(group_count, Progress { listed: 0, left: Int.max_value() })
-  @first_reaching(1, in_full, excess: 1)
+  @first_reaching(1, in_full(group_count), excess: 1)
 }
 
 // Returns the groups that have a need, by their places in the election's list of them.

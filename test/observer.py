@@ -35,6 +35,11 @@ def names(text):
     return [] if text.startswith("(") else text.split(", ")
 
 
+def reserved_for(reservations, group):
+    """Returns the positions that are reserved for a group, in order."""
+    return sorted(at for positions, name, _ in reservations if name.lower() == group.lower() for at in positions)
+
+
 def read_election(opening):
     """Returns the election that a worksheet says it counted."""
     declarations, ballot_table = opening.split("\n\n")
@@ -85,6 +90,7 @@ class Observer:
         self.fixed = dict(election.fixed)
         self.standing = [name for name in eligible if name not in self.fixed.values()]
         self.quotas = election.quotas
+        self.in_advance = {group: reserved_for(election.reservations, group) for _, group, _ in self.quotas}
         self.eligible = {group: set(members) & set(eligible) for _, group, members in self.quotas}
         self.held_for = None  # the note for the position that's being checked
         self.carries = ["0"] * len(self.ballots)
@@ -140,10 +146,13 @@ class Observer:
             needs = {}
             for targets, group, members in self.quotas:
                 to_come = [at for at, name in self.fixed.items() if at > position and name in members]
-                lacking = [
-                    k - self.listed_in_top(n, members) - sum(at <= n for at in to_come) for k, n in targets if n <= top
-                ]
-                needs[group] = min(max([0] + lacking), len(set(members) & set(self.standing)))
+                left = len(set(members) & set(self.standing))
+                needs[group] = max([0] + [
+                    min(k - self.listed_in_top(n, members) - sum(at <= n for at in to_come), left)
+                    - sum(position <= at <= n for at in self.in_advance[group])
+                    for k, n in targets
+                    if n <= top
+                ])
             room = sum(at not in self.reserved and at not in self.fixed for at in range(position, top + 1))
             if sum(needs.values()) == room:
                 return top, needs, room
@@ -164,6 +173,8 @@ class Observer:
         seen.add(f"held for {'several groups' if len(needy) > 1 else 'one group'}")
         if any(position < at <= top for at in self.fixed):
             seen.add("held before a fixed position")
+        if any(position < at <= top for group in needy for at in self.in_advance[group]):
+            seen.add("held before the group's reserved position")
         self.held_for = f"held for {' or '.join(needy)}"
         reason, table, rest = body.split("\n\n", 2)
         assert reason == (
@@ -381,8 +392,12 @@ def asks_too_much(election):
     reserved = {position for positions, _, _ in election.reservations for position in positions}
     lines = with_a_line_for_each_group(election).quotas
     fixed_in = lambda n, members: sum(at <= n and name in members for at, name in election.fixed)
+    reserved_in = lambda n, group: sum(at <= n for at in reserved_for(election.reservations, group))
     return any(
-        sum(max([0] + [k - fixed_in(n, members) for k, n in targets if n <= top]) for targets, _, members in lines)
+        sum(
+            max([0] + [k - fixed_in(n, members) - reserved_in(n, group) for k, n in targets if n <= top])
+            for targets, group, members in lines
+        )
         > len(set(range(1, top + 1)) - reserved - dict(election.fixed).keys())
         for top in range(1, election.positions + 1)
     )
@@ -476,6 +491,7 @@ assert seen == {
     "supporters left out after a fixed position",
     "only fixed names left",
     "held before a fixed position",
+    "held before the group's reserved position",
     "held for one group",
     "held for several groups",
     "nobody shut out",

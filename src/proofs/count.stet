@@ -34,15 +34,22 @@ proof fn fixed_name_wins(count: Count, contenders: [Contender], hold: Demand?, o
 proof fn needed_may_take(count: Count, demand: Demand) {
   require count.schedule.is_first(demand, count.outcomes.size + 1, count.progress, 0)
   claim every candidate in 0..count.election.names.size {
-    if is_needed(count.election, count.progress, candidate, demand.top) {
+    if is_needed(count.election, count.progress, candidate, count.outcomes.size + 1, demand.top) {
       may_take(count.election, count.progress, candidate, count.outcomes.size + 1)
     }
   }
 
   // The other such N all come later, and a group that has a need here still has one there.
   prove every candidate in 0..count.election.names.size, ask in count.schedule.asks {
-    if demand.top <= ask.top and is_needed(count.election, count.progress, candidate, demand.top) {
-      is_needed(count.election, count.progress, candidate, ask.top)
+    if demand.top <= ask.top
+        and is_needed(
+          count.election,
+          count.progress,
+          candidate,
+          count.outcomes.size + 1,
+          demand.top,
+        ) {
+      is_needed(count.election, count.progress, candidate, count.outcomes.size + 1, ask.top)
     }
   }
 }
@@ -55,9 +62,9 @@ proof fn someone_is_needed(count: Count, demand: Demand) {
 
   election = count.election
   quotas.some_group_has_a_need(election, count.progress, count.outcomes.size + 1, demand.top)
-  if range_list(0, count.progress.size)
-        .first_where(at => quotas.need_of(count.schedule.asks, count.progress, at, demand.top) > 0)
-      is some(at) {
+  if range_list(0, count.progress.size).first_where(
+    at => quotas.need_in(election, count.progress, count.outcomes.size + 1, at, demand.top) > 0
+  ) is some(at) {
     count_range(
       election.groups[at].members,
       member => election.is_eligible(member)
@@ -197,6 +204,7 @@ proof fn stays_on_course(
 
   require match outcome {
     :filled(winner, _) => is_standing(election, outcomes, winner)
+      and election.allows(winner, outcomes.size + 1)
       and may_take(election, before, winner, outcomes.size + 1)
       and if election.is_fixed(winner) {
         after == before and not is_at_open
@@ -204,7 +212,9 @@ proof fn stays_on_course(
         is_credited(after, before, election.groups, winner)
       }
     :deadlocked(_) => after == before
-    :vacant => after == before and (not is_at_open or is_nobody_left(election, outcomes))
+    :vacant => after == before and every candidate in 0..election.names.size {
+      not could_take(election, outcomes, candidate, outcomes.size + 1)
+    }
     :exhausted => after == before and is_nobody_left(election, outcomes)
   }
 

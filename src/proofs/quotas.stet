@@ -6,39 +6,53 @@ spec fn is_rising(positions: [Int]) -> Bool {
   every later in 0..positions.size, at in 0..later { positions[at] < positions[later] }
 }
 
-// The room is all the positions but the closed ones that lie between two binary searches.
-proof fn room_by_search(schedule: Schedule, position: Int, top: Int, before: Int, through: Int) {
-  require position <= top + 1, top <= Int.max_value(), position >= 1
-  require 0 <= before <= schedule.closed.size, 0 <= through <= schedule.closed.size
-  require every at, taken in schedule.closed {
-    (at < before) == (taken < position) and (at < through) == (taken <= top)
+// The positions in a range are those that lie between two binary searches.
+proof fn count_by_search(positions: [Int], first: Int, last: Int, before: Int, through: Int) {
+  require is_rising(positions), first <= last + 1
+  require 0 <= before <= positions.size, 0 <= through <= positions.size
+  require every at, taken in positions {
+    (at < before) == (taken < first) and (at < through) == (taken <= last)
   }
 
-  decreases top - position + 1
-  claim room_in(schedule.reservations, schedule.fixed, position, top)
-    == top - position + 1 - (through - before)
-  claim before <= through
+  decreases last - first + 1
+  claim range_list(first, last + 1).count(at => positions.has(at)) == through - before
 
-  if position <= top {
-    if through > 0 and schedule.closed[through - 1] == top {
-      room_by_search(schedule, position, top - 1, before, through - 1)
+  if first <= last {
+    if through > 0 and positions[through - 1] == last {
+      count_by_search(positions, first, last - 1, before, through - 1)
     } else {
-      room_by_search(schedule, position, top - 1, before, through)
+      count_by_search(positions, first, last - 1, before, through)
     }
   }
 }
 
 // Once the last quota with some N is taken in, the needs are those for that N.
-proof fn needs_so_far(schedule: Schedule, progress: [Progress], at: Int, needs: [Int]) {
+proof fn needs_so_far(
+  schedule: Schedule,
+  progress: [Progress],
+  position: Int,
+  at: Int,
+  needs: [Int],
+) {
   require 0 <= at < schedule.due.size, needs.size == progress.size
   require at + 1 == schedule.due.size or schedule.due[at + 1].top > schedule.due[at].top
   require every group, need in needs {
-    need == need_of(schedule.due[..at + 1], progress, group, Int.max_value())
+    need == need_of(
+      schedule.due[..at + 1],
+      schedule.reservations,
+      progress,
+      position,
+      group,
+      Int.max_value(),
+    )
   }
 
   spec top = schedule.due[at].top
-  claim every group, need in needs { need == need_of(schedule.asks, progress, group, top) }
-  claim needs.sum() == needs_of(schedule.asks, progress, top)
+  claim every group, need in needs {
+    need == need_of(schedule.asks, schedule.reservations, progress, position, group, top)
+  }
+
+  claim needs.sum() == needs_of(schedule.asks, schedule.reservations, progress, position, top)
 }
 
 // Before position 1, no need is more than the K that it comes from.
@@ -53,27 +67,38 @@ proof fn room_shrinks(reservations: [Reservation], fixed: [Fixed], position: Int
       - if position <= top and is_open(reservations, fixed, position) { 1 } else { 0 }
 }
 
+// The winner is a member of any group that the position is reserved for.
+pub spec fn is_for_winner(election: Election, position: Int, winner: Candidate) -> Bool {
+  every at, group in election.groups {
+    if is_reserved_for(election.reservations, at, position) { group.members.has(winner) }
+  }
+}
+
 // A winner never raises a need, and lowers that of each of the winner's groups that has one.
 proof fn needs_fall(
   election: Election,
   before: [Progress],
   after: [Progress],
   winner: Candidate,
+  position: Int,
   top: Int,
   count: Int,
 ) {
   require is_credited(after, before, election.groups, winner), 0 <= count <= election.groups.size
+  require is_for_winner(election, position, winner)
   decreases count
 
-  spec helps = any at in 0..count {
-    election.groups[at].members.has(winner) and need_of(asks_in(election), before, at, top) > 0
+  spec helps = is_open(election.reservations, election.fixed, position) and any at in 0..count {
+    election.groups[at].members.has(winner) and need_in(election, before, position, at, top) > 0
   }
 
-  claim range_list(0, count).sum(group => need_of(asks_in(election), after, group, top))
+  claim range_list(0, count).sum(group => need_in(election, after, position + 1, group, top))
       + (if helps { 1 } else { 0 })
-    <= range_list(0, count).sum(group => need_of(asks_in(election), before, group, top))
+    <= range_list(0, count).sum(group => need_in(election, before, position, group, top))
 
-  if count > 0 { needs_fall(election, before, after, winner, top, count - 1) }
+  if count > 0 {
+    needs_fall(election, before, after, winner, position, top, count - 1)
+  }
 }
 
 // A position takes one from the room, so where there's none to spare, its winner has to meet a
@@ -87,19 +112,24 @@ pub proof fn needs_fit_after_win(
 ) {
   require needs_fit(election, before, position), may_take(election, before, winner, position)
   require is_credited(after, before, election.groups, winner)
+  require is_for_winner(election, position, winner)
   claim needs_fit(election, after, position + 1)
 
   prove every ask in asks_in(election) {
-    needs_of(asks_in(election), after, ask.top)
+    needs_in(election, after, position + 1, ask.top)
       <= room_in(election.reservations, election.fixed, position + 1, ask.top)
   } by {
-    needs_fall(election, before, after, winner, ask.top, election.groups.size)
+    needs_fall(election, before, after, winner, position, ask.top, election.groups.size)
   }
 }
 
 pub proof fn needs_fit_after_closed(election: Election, progress: [Progress], position: Int) {
   require needs_fit(election, progress, position),
     not is_open(election.reservations, election.fixed, position)
+  require every at, members in progress {
+    if is_reserved_for(election.reservations, at, position) { members.left == 0 }
+  }
+
   claim needs_fit(election, progress, position + 1)
 }
 
@@ -109,18 +139,21 @@ pub proof fn needs_fit_with_nobody_left(election: Election, progress: [Progress]
 }
 
 proof fn need_is_part_of_needs(
-  asks: [Ask],
+  election: Election,
   progress: [Progress],
+  position: Int,
   group: Int,
   top: Int,
   count: Int,
 ) {
   require 0 <= count
   decreases count
-  claim range_list(0, count).sum(one => need_of(asks, progress, one, top))
-    >= if 0 <= group < count { need_of(asks, progress, group, top) } else { 0 }
+  claim range_list(0, count).sum(one => need_in(election, progress, position, one, top))
+    >= if 0 <= group < count { need_in(election, progress, position, group, top) } else { 0 }
 
-  if count > 0 { need_is_part_of_needs(asks, progress, group, top, count - 1) }
+  if count > 0 {
+    need_is_part_of_needs(election, progress, position, group, top, count - 1)
+  }
 }
 
 // Past a quota's N there's no room, and so no need.
@@ -134,7 +167,7 @@ pub proof fn nothing_lacks_past_top(
   require ask.top < position, ask.group < progress.size
   claim progress[ask.group].listed >= ask.least or progress[ask.group].left == 0
 
-  need_is_part_of_needs(asks_in(election), progress, ask.group, ask.top, progress.size)
+  need_is_part_of_needs(election, progress, position, ask.group, ask.top, progress.size)
 }
 
 // At an open position, needs that fill the room can't all be 0.
@@ -145,9 +178,9 @@ pub proof fn some_group_has_a_need(
   top: Int,
 ) {
   require is_open(election.reservations, election.fixed, position), position <= top
-  require needs_of(asks_in(election), progress, top)
+  require needs_in(election, progress, position, top)
     >= room_in(election.reservations, election.fixed, position, top)
-  claim any group in 0..progress.size { need_of(asks_in(election), progress, group, top) > 0 }
+  claim any group in 0..progress.size { need_in(election, progress, position, group, top) > 0 }
 
   room_shrinks(election.reservations, election.fixed, position, top)
 }
