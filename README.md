@@ -97,6 +97,8 @@ count takes each quota's N from that position onward, smallest first.
 At the first N where the needs add up to the room, the position is *held* for the groups that have
 a need there, and only their members contend. It isn't called held if that shuts out nobody who's
 left. The worksheet gives N, the needs and the room, as in [examples/quota.out](examples/quota.out).
+It also lists the reserved positions that count in advance, as in
+[examples/reserved.out](examples/reserved.out).
 
     3  Bo
     4  Fay  held for youth

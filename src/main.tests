@@ -625,6 +625,17 @@ test "the whole worksheet of the example with a quota" with scenarios {
   })
 }
 
+const reserved: [u8] = embed "../examples/reserved.txt"
+const reserved_worksheet: [u8] = embed "../examples/reserved.out"
+
+test "the whole worksheet of the example with a reservation and a quota for one group"
+    with scenarios {
+  scenarios.run(main, autostart: false, () => {
+    expect run_command("-", input: reserved)
+      == CommandResult { stdout: reserved_worksheet.utf8_lossy() }
+  })
+}
+
 const fixed: [u8] = embed "../examples/fixed.txt"
 const fixed_worksheet: [u8] = embed "../examples/fixed.out"
 

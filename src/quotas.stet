@@ -390,6 +390,23 @@ fn rising(take positions: List<Int>) -> List<Int> {
   positions
 }
 
+// Returns the positions that are reserved for each group that has quotas, in order.
+pub fn reserved_by_group(reservations: [Reservation], group_count: Size) -> List<List<Int>> {
+  claim result.size == group_count
+  claim every group, positions in result {
+    is_rising(positions) and every position: Int {
+      positions.has(position) == is_reserved_for(reservations, group, position)
+    }
+  }
+
+  var reserved = List.filled(group_count, List<Int>())
+  for reservation in reservations {
+    if reservation.quota_group is some(group) { reserved[group].extend(reservation.positions) }
+  }
+
+  reserved.map(positions => rising(positions))
+}
+
 // Returns how many of the positions are from `first` through `last`.
 fn count_between(positions: [Int], first: Int, last: Int) -> Size {
   proved require is_rising(positions)
@@ -421,15 +438,10 @@ pub fn Schedule.new(
 
   closed =
     reservations.flat_map(reservation => reservation.positions) + fixed.map(one => one.position)
-  var reserved = List.filled(groups.size, List<Int>())
-  for reservation in reservations {
-    if reservation.quota_group is some(group) { reserved[group].extend(reservation.positions) }
-  }
-
   Schedule {
     due: asks.sorted_by(ask => ask.top),
     closed: rising(closed),
-    reserved: reserved.map(positions => rising(positions)),
+    reserved: reserved_by_group(reservations, groups.size),
     asks: proof_only(asks_of(quotas, groups, fixed)),
     reservations: proof_only(reservations),
     fixed: proof_only(fixed),

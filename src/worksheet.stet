@@ -43,6 +43,17 @@ const method_with_quotas = """
   fewer than K members left before position 1. No position is kept empty for it.
   """
 
+const method_with_reserved_quotas = """
+
+  A position that's reserved for a group counts toward that group's quotas in
+  advance, which lowers its need. For each quota, take the members still lacking,
+  but no more than are left. Subtract the positions reserved for that group, from
+  this one through the quota's own N. The group's need is the largest of these
+  among its quotas up to the N in question, and never below 0. The room stays the
+  same. A position reserved for another group fills no need in advance, even if
+  they share members. These are the positions that count in advance:
+  """
+
 const method_with_fixed = """
 
   A fixed name takes its position, whatever the levels, and contends for no other
@@ -66,6 +77,8 @@ fn voters_text(voters: Int) -> Text {
   if voters == 1 { "1 voter" } else { "{voters} voters" }
 }
 
+fn numbers_text(numbers: [Int]) -> Text { numbers.map(number => "{number}").join(", ") }
+
 fn indented(block: Str) -> Text {
   block.lines().map(line => if line.is_empty() { "\n" } else { "  {line}\n" }).join("")
 }
@@ -81,7 +94,7 @@ fn declarations(election: Election) -> Text {
   }
 
   for reservation in election.reservations {
-    positions = reservation.positions.map(position => "{position}").join(", ")
+    positions = numbers_text(reservation.positions)
     members = names_or(election, reservation.members, :nobody)
     text.add("Reserved {positions} for {reservation.group}: {members}\n")
   }
@@ -112,12 +125,28 @@ fn ballot_table(election: Election) -> Text {
   unicode.format_table(rows, [:right, :right])
 }
 
+// Returns a line for each group that has both quotas and reserved positions. The declarations may
+// spell such a group in several ways, and an observer shouldn't have to guess which are the same.
+fn reserved_lines(election: Election) -> Text {
+  var lines = ""
+  for at, positions in quotas.reserved_by_group(election.reservations, election.groups.size) {
+    if positions.is_empty() { continue }
+    lines.add("    Reserved for {election.groups[at].name}: {numbers_text(positions)}\n")
+  }
+
+  lines
+}
+
 // Returns what comes before the first round.
 pub fn opening(election: Election) -> Text {
   var text = "ELECTION\n{indented(declarations(election))}\n{indented(ballot_table(election))}\n"
   text.add("METHOD\n{indented(method)}")
   if not election.quotas.is_empty() {
     text.add(indented(method_with_quotas))
+    reserved = reserved_lines(election)
+    if not reserved.is_empty() {
+      text.add(indented("{method_with_reserved_quotas}\n\n{reserved}"))
+    }
   } else if not election.reservations.is_empty() {
     text.add(indented(method_with_reservations))
   }

@@ -369,6 +369,9 @@ def recheck(rng, election):
     assert ("a fixed position isn't open" in method) == bool(election.fixed and election.quotas)
 
     observer = Observer(printed)
+    in_advance = [(group, ", ".join(map(str, positions))) for group, positions in observer.in_advance.items() if positions]
+    assert re.findall(r"Reserved for (.+): (.+)", method) == in_advance
+    assert ("Subtract the positions reserved for that group" in method) == bool(in_advance)
     goes_on = [observer.check_round(page) for page in pages]
     assert all(goes_on[:-1]) and len(pages) <= election.positions
     assert len(pages) == election.positions or not goes_on[-1]
