@@ -599,6 +599,31 @@ test "a ballot counts whichever apostrophe it has" with scenarios {
   expect_list(file, "1  O'Neil\n2  Robert \"Bob\" Lee\n")
 }
 
+test "another hyphen or quotation mark can't nominate one person twice" with scenarios {
+  for (name, again) in [
+    ("Anne-Marie", "Anne\u{2011}Marie"),
+    (`Robert "Bob" Lee`, "Robert “Bob” Lee"),
+  ] {
+    file = "positions: 1\ncandidates: {name}, {again}, Cy\nwithdrawn: {name}\n9: {again}\n5: Cy\n"
+    expect_list(file, "", exit_code: 2, complaint: "line 2: \"{again}\" is named twice")
+  }
+}
+
+test "a withdrawal and a ballot count whichever hyphen or quotation mark they have" with scenarios {
+  file = """
+    positions: 2
+    candidates: Anne-Marie, Robert "Bob" Lee, Cy, Di
+    withdrawn: Anne\u{2011}Marie
+    9: Anne\u{2013}Marie
+    2: Robert "Bob" Lee
+    2: Robert “Bob” Lee
+    2: Robert «Bob» Lee
+    5: Cy
+    1: Di
+    """
+  expect_list(file, "1  Robert \"Bob\" Lee\n2  Cy\n")
+}
+
 test "a missing file or argument is reported" with scenarios {
   scenarios.run(main, autostart: false, () => {
     expect run_command("x")
