@@ -285,6 +285,76 @@ test "only a double quotation mark in a candidate's name has to be paired" {
   expect parse("positions: 1\ncandidates: Al King, Jr.").names == ["Al King", "Jr."]
 }
 
+const hyphens: List<Text> = [
+  "-",
+  "\u{2010}",
+  "\u{2011}",
+  "\u{2012}",
+  "\u{2013}",
+  "\u{2014}",
+  "\u{2015}",
+  "\u{2212}",
+]
+
+test "all hyphens are one character and all double quotation marks another, wherever they are" {
+  for form in ["Anne*Marie*Lee", "Robert *Bob* Lee", "*Lee*", "Al * Bo * Cy", "**"] {
+    for marks in [hyphens, quotation_marks] {
+      for declared in marks {
+        for typed in marks {
+          expect_one_candidate(form.replace("*", declared), form.replace("*", typed))
+        }
+      }
+    }
+  }
+}
+
+test "no other character is a hyphen or a double quotation mark" {
+  for code in 0..=0x30ff {
+    char = Char.of(u32(code)) else panic("the surrogates come later")
+    top = "positions: 1\ncandidates: A-B, \"C\"\n1: "
+    expect (mistake_in(top + "A{char}B") == "none") == hyphens.has("{char}")
+    expect (mistake_in(top + "{char}C{char}") == "none") == quotation_marks.has("{char}")
+  }
+}
+
+type MarkChoice = Int where 0 <= it < 24  // a multiple of the number of each kind of mark
+
+test "which hyphens and double quotation marks were typed never changes what's counted" (
+  choices: [MarkChoice; 40],
+) {
+  file = """
+    positions: 3
+    candidates: Anne-Marie, "Bob" Lee, Jo-Jo, Bo
+    withdrawn: Jo-Jo
+    reserved 2 for "under-30": "Bob" Lee, Anne-Marie
+    tiebreak: "Bob" Lee, Anne-Marie
+    3: Anne-Marie, Jo-Jo
+    2: Jo-Jo, Anne-Marie
+
+    """
+  for last_line in [
+    `reserved 3 for "under-30": Anne-Marie`,
+    `quota 1 in top 2 for "under-30": Anne-Marie, "Bob" Lee`,
+    `quota 1 in top 1 for "a-b": Anne-Marie` + "\n" + `quota 2 in top 3 for "a-b": Anne-Marie`,
+    `1: "Bob" Lee, "Bob" Lee`,
+    "fixed 1: Anne-Marie",
+    "fixed 1: Anne-Marie\nfixed 3: Anne-Marie",
+  ] {
+    var retyped = "", used = 0
+    for char in (file + last_line).chars {
+      if char is '-' | '"' {
+        marks = if char == '-' { hyphens } else { quotation_marks }
+        retyped.add(marks[choices[used] % marks.size])
+        used += 1
+      } else {
+        retyped.push_char(char)
+      }
+    }
+
+    expect reading_of(retyped) == reading_of(file + last_line)
+  }
+}
+
 test "a reservation has its positions, its group and the members" {
   expect parse(start + "Reserved 2,1 for Work for All: Bo, Ann").reservations
     == [Reservation { positions: [2, 1], group: "Work for All", members: [1, 0] }]
