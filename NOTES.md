@@ -17,7 +17,7 @@ None.
    exactly that many.
 9. In any file that's counted, a group has the same members wherever it's named, across quotas and
    reservations alike.
-10. Which apostrophe was typed never changes who is listed where.
+10. Which apostrophe, hyphen or double quotation mark was typed never changes who is listed where.
 11. Unless the count stops at a tie, each quota's top N has at least K members, or else every member
     who has an approval and hasn't withdrawn.
 12. With nobody in two groups, quotas that the list would meet anyway move nobody, even with

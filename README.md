@@ -50,9 +50,11 @@ semicolon, the words `in top`, or a number followed by the word `for`, in any ca
 `under 30` and `Greens for Europe` are good names. But `women and 4` passes for a name too, so
 `reserved 2 for women and 4` reserves only position 2, with no warning.
 
-A name's case doesn't matter, and ' ’ ‘ and ʼ are one apostrophe. A name is printed as the
-`candidates:` line has it. Letters of different alphabets stay different even if they look alike, so
-Ann with a Latin A and Ann with a Cyrillic one can both be candidates, and both be listed.
+In a candidate's or a group's name, case doesn't matter, and ' ’ ‘ and ʼ are one apostrophe. Likewise
+`-`, U+2010 to U+2015 and U+2212 are one hyphen, and " “ ” „ « and » are one mark. A candidate's name
+is printed as the `candidates:` line has it. Letters of different alphabets stay different even if
+they look alike, so Ann with a Latin A and Ann with a Cyrillic one can both be candidates, and both
+be listed.
 
 The `voters:` line catches ballots that were lost or entered twice. It can't catch errors that
 cancel out, or a ballot that has lost a name. Put it above the ballots, so that a file that's cut
@@ -205,7 +207,9 @@ The proofs rely on the claims of Stet's own libraries, such as those for big num
   [REVIEWS.md](REVIEWS.md) has cases where this goes wrong.
 - That nothing crashes outside the rounds: in reading the file, setting up the count or printing.
 - Which spellings are the same candidate or group. The tests try every cased letter, space and
-  invisible character in Unicode, and that which apostrophe was typed never changes what's counted.
+  invisible character in Unicode, apart from control characters and direction marks, which no name
+  may hold. They also try that which apostrophe, hyphen or double quotation mark was typed never
+  changes what's counted.
 - The rest of what's printed, including that the list is the count's, that ties and unmet quotas are
   announced, and that fractions are in their lowest terms. test/observer.py writes 1,200 random
   elections to files, with quotas in over half of them and fixed names in a third. It checks that each

@@ -172,9 +172,11 @@ fn Line.check_printable(self, name: Str) {
   }
 }
 
+fn is_double_quote(char: Char) -> Bool { char is '"' | '“' | '”' | '„' | '«' | '»' }
+
 // A quoted name that a comma has split leaves an odd number of marks in its first part.
 fn Line.check_quotes(self, name: Str) {
-  marks = name.char_list().count(char => char is '"' | '“' | '”' | '„' | '«' | '»')
+  marks = name.char_list().count(char => is_double_quote(char))
   if marks % 2 == 1 {
     fail @mistake(
       "{name} has an unpaired quotation mark. A name can't hold a comma, even in quotes"
@@ -183,13 +185,17 @@ fn Line.check_quotes(self, name: Str) {
 }
 
 // Spellings have the same key if they differ only in case, spacing, invisible characters or how an
-// accent or an apostrophe was typed. A direction mark stays in the key, since it changes how the
-// rest is shown.
+// accent, an apostrophe, a hyphen or a double quotation mark was typed. A direction mark stays in
+// the key, since it changes how the rest is shown.
 fn key_of(name: Str) -> Text {
   var visible = ""
   for char in name.chars {
     if char is '\'' | '\u{2018}' | '\u{2019}' {
       visible.push_char('\u{2bc}')  // the fourth apostrophe, which name_key also spells ŉ with
+    } else if char is '\u{2010}'..='\u{2015}' | '\u{2212}' {
+      visible.push('-')
+    } else if is_double_quote(char) {
+      visible.push('"')
     } else if char.is_unsafe_to_print() or not unicode.is_default_ignorable(char) {
       visible.push_char(char)
     }
