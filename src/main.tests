@@ -624,6 +624,21 @@ test "a withdrawal and a ballot count whichever hyphen or quotation mark they ha
   expect_list(file, "1  Robert \"Bob\" Lee\n2  Cy\n")
 }
 
+test "a blank braille cell can't put one person on the list twice" with scenarios {
+  file = "positions: 2\ncandidates: Ann, Bo, Ann\u{2800}\n5: Ann\u{2800}\n4: Ann\n3: Bo\n"
+  expect_list(file, "", exit_code: 2, complaint: "line 2: \"Ann\u{2800}\" is named twice")
+}
+
+test "a blank candidate prints no list" with scenarios {
+  file = "positions: 2\ncandidates: Ann, Bo, \u{2800}\n5: \u{2800}\n4: Ann\n3: Bo\n"
+  expect_list(file, "", exit_code: 2, complaint: "line 2: a name is invisible")
+}
+
+test "a blank group prints no list" with scenarios {
+  file = ranked + "quota 1 in top 2 for \u{200b}: Di"
+  expect_list(file, "", exit_code: 2, complaint: "line 7: a name is invisible")
+}
+
 test "a missing file or argument is reported" with scenarios {
   scenarios.run(main, autostart: false, () => {
     expect run_command("x")
