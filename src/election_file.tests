@@ -107,10 +107,13 @@ fn allowed_with(property: Str) -> List<Char> {
   chars
 }
 
+// Unicode calls this a symbol, but it prints as a space.
+const blank_braille = '\u{2800}'
+
 // Returns ways to type a name that a reader would take for the same name.
 fn lookalikes(name: Str) -> List<Text> {
-  var typed = List<Text>()
-  for space in allowed_with("White_Space") {
+  var typed: List<Text> = ["{blank_braille}{name}", "{name}{blank_braille}"]
+  for space in allowed_with("White_Space") + [blank_braille] {
     typed.push(name.replace(" ", "{space}"))
     typed.push(name.replace(" ", " {space}"))
   }
@@ -158,6 +161,27 @@ test "spacing and invisible characters never make a different name" {
 
   for name in lookalikes("(none declared)") + lookalikes("") {
     expect mistake_in("positions: 1\ncandidates: Ann, {name}").starts_with("2: ")
+  }
+}
+
+test "spacing and invisible characters never make a different group" {
+  for typed in lookalikes("young women") {
+    election = parse(start + "reserved 1 for {typed}: Bo\nquota 1 in top 2 for young women: Bo")
+    expect election.reservations[0].quota_group == 0
+  }
+}
+
+test "every line that gives a name refuses one that has nothing to see" {
+  top = "positions: 1\n"
+  for blank in allowed_with("White_Space")
+      + allowed_with("Default_Ignorable_Code_Point")
+      + [blank_braille] {
+    for name in ["{blank}", "{blank} {blank}", "{blank_braille}{blank}\u{200b}"] {
+      expect mistake_in(top + "candidates: Ann, {name}").starts_with("2: ")
+      expect mistake_in(top + "reserved 1 for {name}: Ann\ncandidates: Ann").starts_with("2: ")
+      expect mistake_in(top + "quota 1 in top 1 for {name}: Ann\ncandidates: Ann")
+        .starts_with("2: ")
+    }
   }
 }
 
@@ -438,7 +462,7 @@ fn rules_in_force(heading: Str) -> Int? {
 
 // Returns the words in several cases, and with several kinds of space between them.
 fn retypings(words: Str) -> List<Text> {
-  [" ", "  ", "\t", "\u{a0}", "\u{3000}", " \u{200b} "].flat_map(space => {
+  [" ", "  ", "\t", "\u{a0}", "\u{3000}", "\u{2800}", " \u{200b} "].flat_map(space => {
     spaced = words.replace(" ", space)
     [spaced, spaced.upper_ascii(), spaced.replace("i", "İ").replace("f", "F")]
   })
