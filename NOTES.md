@@ -72,10 +72,12 @@ None.
   feed, and for any control character but a tab in a comment. Either could make part of a comment
   look like a ballot.
 - Names match however their accents were typed, whatever spaces are between their words, and with
-  or without invisible characters. They're printed as the `candidates:` line has them.
+  or without invisible characters other than direction marks. The blank braille cell, U+2800, is a
+  space. They're printed as the `candidates:` line has them.
 - Letters that can share a capital are the same letter, such as ß and ss, or the Turkish ı and i.
   So Sıla and Sila can only both stand with something more in their names, such as an initial.
-- A name can't be invisible, or hold a comma or a control character. A group's can't hold a colon.
+- A candidate's or a group's name can't be invisible, or hold a comma, a control character or a
+  direction mark. A group's can't hold a colon.
 - In a group's name, a digit or a punctuation mark ends a word. So `2in top4`, `intop` and
   `U30 for Europe` are refused, while `Berlin top team`, `4 forwards` and `60+ for Europe` aren't.
 - A candidate's name can't hold an odd number of double quotation marks, counting " “ ” „ « and »

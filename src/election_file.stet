@@ -166,10 +166,15 @@ fn Line.read_names(self) -> List<Str> {
   names
 }
 
-fn Line.check_printable(self, name: Str) {
+// Returns the key of a candidate's or a group's name, which has to be fit to print.
+fn Line.read_key(self, name: Str) -> Text {
   if name.chars.any(char => char.is_unsafe_to_print()) {
     fail @mistake("a name has a tab or another control character in it")
   }
+
+  key = key_of(name)
+  if key.is_empty() { fail @mistake("a name is invisible") }
+  key
 }
 
 fn is_double_quote(char: Char) -> Bool { char is '"' | '“' | '”' | '„' | '«' | '»' }
@@ -196,6 +201,8 @@ fn key_of(name: Str) -> Text {
       visible.push('-')
     } else if is_double_quote(char) {
       visible.push('"')
+    } else if char == '\u{2800}' {
+      visible.push(' ')  // the blank braille cell, which Unicode doesn't call a space
     } else if char.is_unsafe_to_print() or not unicode.is_default_ignorable(char) {
       visible.push_char(char)
     }
@@ -220,10 +227,8 @@ fn Line.read_roll(self) -> Roll {
 
   var roll = Roll()
   for candidate, name in @read_names() {
-    @check_printable(name)
+    key = @read_key(name)
     @check_quotes(name)
-    key = key_of(name)
-    if key.is_empty() { fail @mistake("a name is invisible") }
     if Placeholder.all.any(placeholder => placeholder.words == key) {
       fail @mistake("\"{name}\" can't be a name, since it's printed where there is none")
     }
@@ -321,8 +326,7 @@ fn Line.read_group_heading(self, keyword: Str, form: Str) -> (Str, Str) {
   rest = @heading[keyword.size..]
   end = rest.lower_ascii().find_bytes(" for ") else fail @mistake("expected {form}")
   name = rest[end + " for ".size..]
-  @check_printable(name)
-  if could_hide_a_rule(key_of(name)) {
+  if could_hide_a_rule(@read_key(name)) {
     fail @mistake(
       `a group's name can't hold a comma, a semicolon, "in top", or a number followed by "for". `
         + "Put all the numbers before the name, in {form}"
