@@ -466,6 +466,46 @@ test "a fixed position can't be reserved, even by a line below" with scenarios {
   expect_list(file, "", exit_code: 2, complaint: "line 3: position 2 is reserved for youth")
 }
 
+test "the fixed line that's refused is one that takes room from the top in the message"
+    with scenarios {
+  file = """
+    positions: 4
+    candidates: Ann, Bo, Cleo, Dev, Eli, Fay
+    quota 1 in top 1, 3 in top 3 for women: Ann, Cleo, Fay
+    fixed 3: Dev
+    fixed 1: Bo
+    1: Ann, Bo, Cleo, Dev, Eli, Fay
+    """
+  top = "ask too much of the top 1, which has 0 open positions"
+  expect_list(
+    file,
+    "",
+    exit_code: 2,
+    complaint: "line 5: with the names that are fixed, the quotas up to line 3 {top}",
+  )
+}
+
+test "a harmless fixed line isn't refused in place of another" with scenarios {
+  file = """
+    positions: 4
+    candidates: Ann, Cleo, Dev, Eli
+    quota 2 in top 4 for youth: Dev, Eli
+    quota 2 in top 4 for women: Cleo, Dev
+    quota 1 in top 1 for women: Cleo, Dev
+    fixed 4: Ann
+    fixed 1: Eli
+    fixed 3: Dev
+    1: Ann, Cleo, Dev, Eli
+    """
+  top = "ask too much of the top 1, which has 0 open positions"
+  expect_list(
+    file,
+    "",
+    exit_code: 2,
+    complaint: "line 7: with the names that are fixed, the quotas up to line 5 {top}",
+  )
+}
+
 test "a reserved position whose members are all fixed stays vacant" with scenarios {
   expect_list(
     ranked + "reserved 1 for youth: Di\nfixed 2: Di",
