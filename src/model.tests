@@ -111,22 +111,21 @@ fn Rules.starves(self, quota: Target, papers: [Paper]) -> Bool {
   within_reach < min(quota.least, eligible.size)
 }
 
-// Returns the smallest N for which the quotas ask too much.
-fn Rules.overdemand(self) -> Int? {
-  [1, 2, 3, 4, 5, 6]
-    .find_where(top => {
-      earlier = @quotas.filter(one => one.top <= top)
-      needs = [0, 1, 2].map(
-        group => earlier
-            .filter(one => one.group == group)
-            .map(one => max(one.least - @fixed_for(one, 1) - @reserved_in(one, 1), 0))
-            .max()
-          else 0
-      )
-      needs.sum() > @room(1, top)
-    })
-    .map(at => at + 1)
+// Returns how many more open positions the top would need, with every K taken in full.
+fn Rules.excess(self, top: Int) -> Int {
+  earlier = @quotas.filter(one => one.top <= top)
+  needs = [0, 1, 2].map(
+    group => earlier
+        .filter(one => one.group == group)
+        .map(one => max(one.least - @fixed_for(one, 1) - @reserved_in(one, 1), 0))
+        .max()
+      else 0
+  )
+  needs.sum() - @room(1, top)
 }
+
+// Returns the smallest N for which the quotas ask too much.
+fn Rules.overdemand(self) -> Int? { [1, 2, 3, 4, 5, 6].first_where(top => @excess(top) > 0) }
 
 // Leaves out each quota that a file would be refused for.
 fn Rules.acceptable(self) -> Rules {
@@ -415,6 +414,48 @@ test "one more fixed name is refused just if it can't be honored, and by a fixed
       }
 
       expect is_refused == (rules.fixing(wanted, papers) != more)
+    }
+  }
+}
+
+// Returns the number that follows some words in a message.
+fn number_after(message: Str, words: Str) -> Int? {
+  rest = try message.cut_text(words).1
+  rest[..rest.skip(0, digits)].to_int()
+}
+
+const digits = ascii_set("0123456789")
+
+test "a fixed line that's refused for lack of room leaves less of it in the top that's named" (
+  drawn: Rules,
+  order: [Who; 5],
+) {
+  papers = [Paper { copies: 1, approves: [true; 5] }]
+  unfixed = Rules { ..drawn, withdrawn: [], fixed: [none; 5] }
+  for start in [unfixed, Rules { ..unfixed, reserved_for: [none; 6] }] {
+    // The names are fixed in the drawn order, whatever room they take.
+    var rules = start.acceptable(), places = List<Size>()
+    var file = file_of(election_under(rules, papers))
+    lines_above = file.lines().size
+    for who, at in order {
+      if rules.fixed[at] is not none or rules.reserved_for[at] is not none { continue }
+      rules.fixed[at] = who
+      places.push(at)
+      file.add("fixed {at + 1}: {"ABCDE"[who..who + 1]}\n")
+      _ = election_file.parse(file) catch mistake {
+        top = number_after(mistake.message, "too much of the top ") else continue
+        blamed = places[(mistake.line_number else 0) - lines_above - 1]
+        last_line = number_after(mistake.message, "up to line ") else panic("a fixed line says so")
+        so_far = Rules {
+          ..rules,
+          quotas: rules.quotas[..rules.quotas.size - (lines_above - last_line)],
+        }
+
+        var without = copy so_far
+        without.fixed[blamed] = none
+        expect blamed + 1 <= top
+        expect so_far.excess(top) > max(without.excess(top), 0)
+      }
     }
   }
 }
