@@ -25,6 +25,8 @@ None.
 13. Unless the count stops at a tie before it, each fixed name is listed at its position, and nowhere
     else.
 14. The rules on fixed names change nothing in the output for a file with no `fixed` line.
+15. A `fixed` line that's refused for lack of room itself takes room from the top that its message
+    names.
 
 ## Other rules
 - A supporter who already carries more than the new level keeps that load and takes no share, and
@@ -60,7 +62,8 @@ None.
   them. So any other mistake on a quota's or a reservation's line is reported first. So is any
   other mistake on a `fixed` line.
 - Where the quotas up to the line that asks too much would fit without some `fixed` line and those
-  below it, the last such `fixed` line is refused in that line's place.
+  below it, a `fixed` line is refused in that line's place. The message names the smallest top that's
+  short of room, and the line is the last one at which that top goes from enough room to too little.
 - Where too many of a group are fixed past a quota's N, the line that's refused is the first one too
   many, for the first such quota. That holds even if the group has fewer than K eligible members.
 - The file is refused for a name that isn't a candidate's, a name that's twice on one line, a

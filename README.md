@@ -145,7 +145,8 @@ A `fixed` line that can't be honored is refused, with its line number and the re
 - The position is reserved, or the candidate has withdrawn.
 - A line above has already fixed that position or that candidate.
 - Nobody approved the candidate, so no voter could carry the position's load.
-- It leaves too few open positions for the quotas, with every K taken in full.
+- It leaves too few open positions for the quotas, with every K taken in full. The message names a
+  top that this line takes room from.
 - It puts a member past a quota's N, and leaves fewer than K eligible members for the top N.
 
 ## What's proved
@@ -203,8 +204,8 @@ The proofs rely on the claims of Stet's own libraries, such as those for big num
 ## What's only tested
 
 - The rest of reading the file: that each line is read as it was meant, that a good file is
-  accepted, and that a mistake is refused with the right line number and reason.
-  [REVIEWS.md](REVIEWS.md) has cases where this goes wrong.
+  accepted, and that a mistake is refused with the right line number and reason. That includes which
+  reservations and quotas are for the same group, and which `fixed` line is blamed for a lack of room.
 - That nothing crashes outside the rounds: in reading the file, setting up the count or printing.
 - Which spellings are the same candidate or group. The tests try every cased letter, space and
   invisible character in Unicode, apart from control characters and direction marks, which no name

@@ -543,6 +543,20 @@ fn GroupRules.overdemand(self, quota_count: Size, fixed: [Fixed]) -> Demand? {
   Schedule(@quotas[..quota_count], @groups, @reservations, fixed).overdemand(@groups.size)
 }
 
+// Returns the place of the last fixed name that makes `top` too small, after those above it left
+// it room. Returns none if the quotas ask too much wherever the fixed names are cut off.
+fn GroupRules.find_culprit(self, quota_count: Size, fixed: [Fixed], top: Int) -> Size? {
+  proved require every quota in @quotas { quota.group < @groups.size }
+
+  // Fixing a member of two groups can make room, so a binary search wouldn't do.
+  cuts = List.filled_by(fixed.size, at => at)
+  if not cuts.any(at => @overdemand(quota_count, fixed[..at]) is none) { return none }
+  cuts.find_last_where(
+    at => Schedule(@quotas[..quota_count], @groups, @reservations, fixed[..at])
+      .has_room(top, @groups.size)
+  )
+}
+
 fn cramped_top(demand: Demand) -> Text {
   open = if demand.room == 1 { "1 open position" } else { "{demand.room} open positions" }
   "the top {demand.top}, which has {open}"
@@ -561,13 +575,10 @@ fn GroupRules.check_room(self, fixed: [Fixed], fixed_lines: [Line]) {
     @quota_lines[@quota_lines.partition_point(end => @overdemand(end.quota_count, fixed) is none)]
   demand = @overdemand(line.quota_count, fixed) else panic("this line asks too much")
 
-  // Fixing a member of two groups can make room, so these have no such order.
-  for at, fixed_line in reverse fixed_lines {
-    if @overdemand(line.quota_count, fixed[..at]) is none {
-      fail fixed_line.mistake(
-        "with the names that are fixed, the quotas up to line {line.line_number} ask too much of {cramped_top(demand)}"
-      )
-    }
+  if @find_culprit(line.quota_count, fixed, demand.top) is some(at) {
+    fail fixed_lines[at].mistake(
+      "with the names that are fixed, the quotas up to line {line.line_number} ask too much of {cramped_top(demand)}"
+    )
   }
 
   fail Mistake {

@@ -521,6 +521,22 @@ pub fn Schedule.overdemand(self, group_count: Size) -> Demand? {
   @first_reaching(1, in_full(group_count), excess: 1)
 }
 
+// Returns true if the needs up to `top` fit in its open positions, with every K taken in full.
+pub fn Schedule.has_room(self, top: Int, group_count: Size) -> Bool {
+  require top >= 1
+  proved require every ask in @asks { ask.group < group_count }
+
+  progress = in_full(group_count)
+  var needs = List.filled(group_count, 0)
+  for ask in @due {
+    if ask.top <= top {
+      needs[ask.group] = max(needs[ask.group], @need(ask, 1, progress))
+    }
+  }
+
+  needs.sum(need => i128(need)) <= @room(1, top)
+}
+
 // Returns the groups that have a need, by their places in the election's list of them.
 pub fn Demand.groups(self) -> List<Size> {
   claim every group in result { group < @needs.size and @needs[group] > 0 }
