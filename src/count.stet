@@ -404,6 +404,9 @@ fn Count.apply_quotas(self, take contenders: List<Contender>) -> (Demand?, List<
       == is_needed(@election, @progress, one.candidate, position, demand.top)
   }
 
+  prove every one in contenders { is_left(@election, @outcomes, one.candidate) }
+  prove members.size == contenders.size
+    or any one in contenders { not quotas.is_in_any(@election, groups, one.candidate) }
   proof needed_may_take(self, demand)
   proof someone_is_needed(self, demand)
   if members.size == contenders.size { (none, contenders) } else { (demand, members) }

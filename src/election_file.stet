@@ -434,11 +434,24 @@ fn read_group_rules(lines: [Line], roll: Roll, last_position: Int) -> GroupRules
     }
 
     invariant are_well_formed(rules.quotas, rules.groups, last_position)
-    invariant every _, place in places { place < rules.groups.size }
+    invariant every key, place in places {
+      place < rules.groups.size and key_of(rules.groups[place].name) == key
+    }
+
+    invariant are_apart(rules.reservations)
+    invariant every earlier in rules.reservations, position in earlier.positions {
+      reserved.has(position)
+    }
 
     if line.heading.lower_ascii().starts_with("reserved") {
       reservation = line.read_reservation(roll)
-      for position in reservation.positions {
+      for at, position in reservation.positions {
+        invariant every earlier in rules.reservations, taken in earlier.positions {
+          reserved.has(taken) and not reservation.positions[..at].has(taken)
+        }
+
+        invariant every taken in reservation.positions[..at] { reserved.has(taken) }
+
         line.check_position(position, last_position)
         if not reserved.add(position) { fail line.mistake("position {position} is reserved twice") }
       }
@@ -464,9 +477,8 @@ fn read_group_rules(lines: [Line], roll: Roll, last_position: Int) -> GroupRules
     rules.quota_lines.push(LineEnd { line_number: line.number, quota_count: rules.quotas.size })
   }
 
-  for edit reservation in rules.reservations {
-    reservation.quota_group = places.get(key_of(reservation.group))
-  }
+  rules.reservations =
+    rules.reservations.map(one => Reservation { ..one, quota_group: places.get(key_of(one.group)) })
 
   rules
 }

@@ -400,7 +400,11 @@ pub fn reserved_by_group(reservations: [Reservation], group_count: Size) -> List
   }
 
   var reserved = List.filled(group_count, List<Int>())
-  for reservation in reservations {
+  for at, reservation in reservations {
+    invariant reserved.size == group_count and every group, positions in reserved, position: Int {
+      positions.has(position) == is_reserved_for(reservations[..at], group, position)
+    }
+
     if reservation.quota_group is some(group) { reserved[group].extend(reservation.positions) }
   }
 
@@ -525,13 +529,22 @@ pub fn Schedule.overdemand(self, group_count: Size) -> Demand? {
 pub fn Schedule.has_room(self, top: Int, group_count: Size) -> Bool {
   require top >= 1
   proved require every ask in @asks { ask.group < group_count }
+  claim result == (@slack(1, in_full(group_count), top) >= 0)
 
   progress = in_full(group_count)
   var needs = List.filled(group_count, 0)
-  for ask in @due {
+  for at, ask in @due {
+    invariant needs.size == group_count and every group, need in needs {
+      need == need_of(@due[..at], @reservations, progress, 1, group, top)
+    }
+
     if ask.top <= top {
       needs[ask.group] = max(needs[ask.group], @need(ask, 1, progress))
     }
+  }
+
+  prove every group, need in needs {
+    need == need_of(@asks, @reservations, progress, 1, group, top)
   }
 
   needs.sum(need => i128(need)) <= @room(1, top)
