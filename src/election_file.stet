@@ -439,9 +439,6 @@ fn read_group_rules(lines: [Line], roll: Roll, last_position: Int) -> GroupRules
     }
 
     invariant are_apart(rules.reservations)
-    invariant every earlier in rules.reservations, position in earlier.positions {
-      reserved.has(position)
-    }
 
     if line.heading.lower_ascii().starts_with("reserved") {
       reservation = line.read_reservation(roll)

@@ -61,12 +61,6 @@ pub proof fn needs_fit_at_first(election: Election, progress: [Progress]) {
   claim needs_fit(election, progress, 1)
 }
 
-proof fn room_shrinks(reservations: [Reservation], fixed: [Fixed], position: Int, top: Int) {
-  claim room_in(reservations, fixed, position + 1, top)
-    == room_in(reservations, fixed, position, top)
-      - if position <= top and is_open(reservations, fixed, position) { 1 } else { 0 }
-}
-
 // The winner is a member of any group that the position is reserved for.
 pub spec fn is_for_winner(election: Election, position: Int, winner: Candidate) -> Bool {
   every at, group in election.groups {
@@ -181,6 +175,4 @@ pub proof fn some_group_has_a_need(
   require needs_in(election, progress, position, top)
     >= room_in(election.reservations, election.fixed, position, top)
   claim any group in 0..progress.size { need_in(election, progress, position, group, top) > 0 }
-
-  room_shrinks(election.reservations, election.fixed, position, top)
 }
