@@ -183,7 +183,7 @@ pub spec fn Schedule.is_first(
 }
 
 // With nobody listed and no end of members left, every K is taken in full.
-fn in_full(group_count: Size) -> List<Progress> {
+spec fn in_full(group_count: Size) -> List<Progress> {
   List.filled(group_count, Progress { listed: 0, left: Int.max_value() })
 }
 
@@ -517,12 +517,14 @@ pub fn Schedule.first_reaching(self, position: Int, progress: [Progress], excess
   none
 }
 
+const unlimited = Progress { listed: 0, left: Int.max_value() }
+
 // Returns the smallest N for which the quotas ask too much, with every K taken in full.
 pub fn Schedule.overdemand(self, group_count: Size) -> Demand? {
   proved require every ask in @asks { ask.group < group_count }
   claim (result is none) == leave_room(@asks, @reservations, @fixed, group_count)
 
-  @first_reaching(1, in_full(group_count), excess: 1)
+  @first_reaching(1, List.filled(group_count, unlimited), excess: 1)
 }
 
 // Returns true if the needs up to `top` fit in its open positions, with every K taken in full.
@@ -531,7 +533,7 @@ pub fn Schedule.has_room(self, top: Int, group_count: Size) -> Bool {
   proved require every ask in @asks { ask.group < group_count }
   claim result == (@slack(1, in_full(group_count), top) >= 0)
 
-  progress = in_full(group_count)
+  progress = List.filled(group_count, unlimited)
   var needs = List.filled(group_count, 0)
   for at, ask in @due {
     invariant needs.size == group_count and every group, need in needs {
