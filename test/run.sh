@@ -60,6 +60,20 @@ echo 'fixed 1: Ann' | cat crowded - | "$PROGRAM" - 2> complaint || code=$?
 [ "$code" -eq 2 ]
 grep -q 'line 200005: .* up to line 5 .* the top 2, which has 0 open positions' complaint
 
+# 100,000 groups, whose quotas only fit because each has a reserved position
+awk 'BEGIN {
+  print "positions: 200000\ncandidates: Ann, Bo\n2: Ann\n1: Bo"
+  for (n = 1; n <= 100000; n++) {
+    print "quota 2 in top " (2 * n) " for group " n ": Bo"
+    print "reserved " (2 * n) " for GROUP " n ": Bo"
+  }
+}' > helped
+code=0
+"$PROGRAM" helped > worksheet 2> complaint || code=$?
+[ "$code" -eq 1 ]
+[ "$(grep -c '^ *Reserved for group' worksheet)" -eq 100000 ]
+grep -q '^ *2  Bo  *reserved for GROUP 1$' worksheet
+
 if [ -c /dev/full ]; then
   code=0
   printf 'positions: 1\ncandidates: Ann\n1: Ann\n' | "$PROGRAM" - > /dev/full 2> complaint || code=$?
