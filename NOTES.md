@@ -81,8 +81,9 @@ None.
   So Sıla and Sila can only both stand with something more in their names, such as an initial.
 - A candidate's or a group's name can't be invisible, or hold a comma, a control character or a
   direction mark. A group's can't hold a colon.
-- In a group's name, a digit or a punctuation mark ends a word. So `2in top4`, `intop` and
-  `U30 for Europe` are refused, while `Berlin top team`, `4 forwards` and `60+ for Europe` aren't.
+- In a group's name, a digit or a punctuation mark ends a word, and `intop` is taken for `in top`.
+  So `2in top4` and `U30 for Europe` are refused, while `Berlin top team`, `4 forwards` and
+  `60+ for Europe` aren't.
 - A candidate's name can't hold an odd number of double quotation marks, counting " “ ” „ « and »
   together.
 - No candidate can be called (nobody), (none declared), (vacant) or (undecided), which are printed

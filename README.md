@@ -188,7 +188,8 @@ In the reading and the printing:
 - The count has exactly as many voters as the file's ballot lines add up to, and as its `voters:`
   line says, if it has one. Keeping each voter with the right names is only tested.
 - In an accepted file, a group has the same members in all its reservations and on its first quota
-  line. Its later quota lines are only tested.
+  line. Its later quota lines are only tested. A reserved position only counts in advance for a
+  group with just those members.
 - The check for room passes just when the quotas fit in the open positions, with each K taken in
   full, less the members fixed and the positions reserved for its group in its top N. No file is
   accepted without passing it.
@@ -208,9 +209,8 @@ The proofs rely on the claims of Stet's own libraries, such as those for big num
   reservations and quotas are for the same group, and which `fixed` line is blamed for a lack of room.
 - That nothing crashes outside the rounds: in reading the file, setting up the count or printing.
 - Which spellings are the same candidate or group. The tests try every cased letter, space and
-  invisible character in Unicode, apart from control characters and direction marks, which no name
-  may hold. They also try that which apostrophe, hyphen or double quotation mark was typed never
-  changes what's counted.
+  invisible character in Unicode, apart from control characters and direction marks. They also try
+  that which apostrophe, hyphen or double quotation mark was typed never changes what's counted.
 - The rest of what's printed, including that the list is the count's, that ties and unmet quotas are
   announced, and that fractions are in their lowest terms. test/observer.py writes 1,200 random
   elections to files, with quotas in over half of them and fixed names in a third. It checks that each
