@@ -30,11 +30,11 @@ Give `-` as the file to read standard input.
 |-|-|
 | `positions: N` | The length of the list. Required. |
 | `candidates: NAMES` | All who were nominated, including any who withdrew. Required. |
-| `withdrawn: NAMES` | They're passed over. The rest of each ballot still counts. |
+| `withdrawn: NAMES` | They're passed over, as if they had been on no ballot. The rest of each ballot still counts. |
 | `reserved 2, 4 for GROUP: NAMES` | Only these may take those positions. They contend for the open ones too. Several lines may name one group, if they have the same members in any order. Different groups may share members. |
 | `fixed 5: NAME` | This candidate takes position 5, whatever the levels, and contends for no other (see [Fixed names](#fixed-names)). |
 | `quota 2 in top 5, 4 in top 10 for GROUP: NAMES` | At least 2 of these are to be in positions 1 to 5, and 4 in positions 1 to 10 (see [Quotas](#quotas)). A group has the same members on all its quota and reservation lines. |
-| `tiebreak: NAMES` | Of those in a tie, the one who's first here wins. Unless it names all of them, the count stops. |
+| `tiebreak: NAMES` | An order of candidates, such as one drawn by lot. Of those in a tie, the one who's first here wins. Unless it names all of them, the count stops. |
 | `voters: N` | How many voted, including blank ballots and those that name only withdrawn candidates. The file is refused unless its ballot lines add up to N. |
 | `N: NAMES` | N voters approved these candidates. With no names, their ballots were blank. |
 
@@ -54,7 +54,7 @@ In a candidate's or a group's name, case doesn't matter, and ' ’ ‘ and ʼ ar
 `-`, U+2010 to U+2015 and U+2212 are one hyphen, and " “ ” „ « and » are one mark. A candidate's name
 is printed as the `candidates:` line has it. Letters of different alphabets stay different even if
 they look alike, so Ann with a Latin A and Ann with a Cyrillic one can both be candidates, and both
-be listed.
+be listed. A name with a direction mark, as often comes with pasted Hebrew or Arabic, is refused.
 
 The `voters:` line catches ballots that were lost or entered twice. It can't catch errors that
 cancel out, or a ballot that has lost a name. Put it above the ballots, so that a file that's cut
