@@ -56,9 +56,13 @@ is printed as the `candidates:` line has it. Letters of different alphabets stay
 they look alike, so Ann with a Latin A and Ann with a Cyrillic one can both be candidates, and both
 be listed. A name with a direction mark, as often comes with pasted Hebrew or Arabic, is refused.
 
-The `voters:` line catches ballots that were lost or entered twice. It can't catch errors that
-cancel out, or a ballot that has lost a name. Put it above the ballots, so that a file that's cut
-short still has it. Without that line, nothing shows whether the file is complete.
+A misspelled group is a second group, and there's no warning. If one quota is for `women` and another
+for `woman`, the second group's needs add to the first's, which can change the list.
+
+The `voters:` line catches ballots that were lost or entered twice. Without that line, nothing shows
+whether the file is complete. It can't catch errors that cancel out, or a ballot that has lost a
+name. Nor does it notice a lost declaration: if the last line is `withdrawn: Al` and it's cut off, Al
+may be listed. So put all the declarations above the ballots, `voters:` included.
 
 ## The result
 
