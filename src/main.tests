@@ -1,12 +1,21 @@
 // These tests run the real main on a simulated machine.
 import server/scenarios { CommandResult, run_command }
 
-fn expect_list(file: Str, list: Str, exit_code: u8 = 0, complaint: Str = "") {
-  stderr = if complaint.is_empty() { "" } else { "phragmen: {complaint}\n" }
-  scenarios.run(main, autostart: false, files: [("in", file.bytes)], () => {
-    expect run_command("--list-only in") == CommandResult { exit_code, stdout: list, stderr }
-    expect run_command("--list-only -", input: file)
-      == CommandResult { exit_code, stdout: list, stderr }
+// Runs `scene` on a machine that has the command and these files.
+pub fn with_command(files: [(Str, [u8])] = [], scene: fn()) {
+  scenarios.run(main, autostart: false, files: files, scene)
+}
+
+pub fn stderr_of(complaint: Str) -> Text {
+  if complaint.is_empty() { "" } else { "phragmen: {complaint}\n" }
+}
+
+// Counts the election with --list-only, both from a file and from standard input.
+pub fn expect_list(file: Str, list: Str, exit_code: u8 = 0, complaint: Str = "") {
+  expected = CommandResult { exit_code, stdout: list, stderr: stderr_of(complaint) }
+  with_command(files: [("in", file.bytes)], () => {
+    expect run_command("--list-only in") == expected
+    expect run_command("--list-only -", input: file) == expected
   })
 }
 
@@ -23,7 +32,8 @@ test "Phragmén's own example of 1894" with scenarios {
   expect_list(file, "1  A\n2  Q\n3  B\n")
 }
 
-const tied = "positions: 2\ncandidates: Ann, Bo, Cy\n3: Ann\n2: Bo, Cy\n"
+// Ann wins position 1, and then Bo and Cy are tied.
+pub const tied = "positions: 2\ncandidates: Ann, Bo, Cy\n3: Ann\n2: Bo, Cy\n"
 
 test "a settled tie is announced" with scenarios {
   expect_list(tied + "tiebreak: Cy, Bo", "1  Ann\n2  Cy   tied with Bo; won by the tiebreak\n")
@@ -680,61 +690,9 @@ test "a blank group prints no list" with scenarios {
 }
 
 test "a missing file or argument is reported" with scenarios {
-  scenarios.run(main, autostart: false, () => {
+  with_command(() => {
     expect run_command("x")
       == CommandResult { exit_code: 2, stderr: "phragmen: \"x\": no such file or folder\n" }
     expect run_command("").exit_code == 2
-  })
-}
-
-const board: [u8] = embed "../examples/board.txt"
-const board_worksheet: [u8] = embed "../examples/board.out"
-
-test "the example's whole worksheet" with scenarios {
-  scenarios.run(main, autostart: false, () => {
-    expect run_command("-", input: board) == CommandResult { stdout: board_worksheet.utf8_lossy() }
-  })
-}
-
-const quota: [u8] = embed "../examples/quota.txt"
-const quota_worksheet: [u8] = embed "../examples/quota.out"
-
-test "the whole worksheet of the example with a quota" with scenarios {
-  scenarios.run(main, autostart: false, () => {
-    expect run_command("-", input: quota) == CommandResult { stdout: quota_worksheet.utf8_lossy() }
-  })
-}
-
-const reserved: [u8] = embed "../examples/reserved.txt"
-const reserved_worksheet: [u8] = embed "../examples/reserved.out"
-
-test "the whole worksheet of the example with a reservation and a quota for one group"
-    with scenarios {
-  scenarios.run(main, autostart: false, () => {
-    expect run_command("-", input: reserved)
-      == CommandResult { stdout: reserved_worksheet.utf8_lossy() }
-  })
-}
-
-const fixed: [u8] = embed "../examples/fixed.txt"
-const fixed_worksheet: [u8] = embed "../examples/fixed.out"
-
-test "the whole worksheet of the example with a fixed name" with scenarios {
-  scenarios.run(main, autostart: false, () => {
-    expect run_command("-", input: fixed) == CommandResult { stdout: fixed_worksheet.utf8_lossy() }
-  })
-}
-
-test "the worksheet says why a position wasn't filled" with scenarios {
-  scenarios.run(main, autostart: false, () => {
-    expect run_command("-", input: tied).stdout.contains(
-      "  TIE at the lowest level: Bo, Cy.\n  No declared tiebreak names them all, so the count stops here.\n"
-    )
-
-    file = "positions: 9\ncandidates: Ann, Bo\nreserved 1 for youth:\n3: Ann"
-    sheet = run_command("-", input: file).stdout
-    expect sheet.contains("POSITION 1, reserved for youth\n  Each of the group is listed")
-    expect sheet.contains("Ballots that now carry L2: 1\n")
-    expect sheet.contains("POSITION 3\n  Each candidate is listed")
   })
 }
