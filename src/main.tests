@@ -38,3 +38,22 @@ test "a missing file or argument is reported" with scenarios {
     expect run_command("").exit_code == 2
   })
 }
+
+test "a file from Windows is read from another folder" with scenarios {
+  file = """
+    \u{feff}positions: 3
+    candidates: Al, Bo, Cy, Di, Eve
+    reserved 3 for north: Di, Eve
+    quota 1 in top 3 for women: Di, Eve
+    9: Al
+    8: Bo
+    7: Cy
+    3: Di
+    2: Eve
+
+    """.replace("\n", "\r\n")
+  with_command(files: [("spring/list.txt", file.bytes)], () => {
+    expect run_command("--list-only spring/list.txt")
+      == CommandResult { stdout: "1  Al\n2  Di   held for women\n3  Eve  reserved for north\n" }
+  })
+}

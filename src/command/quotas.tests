@@ -106,12 +106,15 @@ test "a position reserved for the group counts in advance, and another group's o
   )
 }
 
-// Al, Bo, Cy, Di and Eve have the most votes in that order.
-const al_to_eve =
-  "positions: 3\ncandidates: Al, Bo, Cy, Di, Eve\n9: Al\n8: Bo\n7: Cy\n3: Di\n2: Eve\n"
+// Returns an election with these rules from line 3, in which Al has the most votes and Eve the
+// fewest.
+fn al_to_eve(positions: Int, rules: Str) -> Text {
+  "positions: {positions}\ncandidates: Al, Bo, Cy, Di, Eve\n{rules}\n"
+    + "9: Al\n8: Bo\n7: Cy\n3: Di\n2: Eve\n"
+}
 
 test "a quota that a reservation is certain to meet costs nobody their place" with scenarios {
-  file = al_to_eve + "reserved 3 for women: Di, Eve\n"
+  file = al_to_eve(3, "reserved 3 for women: Di, Eve")
   list = "1  Al\n2  Bo\n3  Di  reserved for women\n"
   expect_list(file, list)
   expect_list(file + "quota 1 in top 3 for women: Di, Eve", list)
@@ -119,7 +122,10 @@ test "a quota that a reservation is certain to meet costs nobody their place" wi
 
 test "a quota doesn't use up the last member for its group's reserved position" with scenarios {
   expect_list(
-    al_to_eve + "withdrawn: Di\nreserved 3 for women: Di, Eve\nquota 2 in top 3 for women: Di, Eve",
+    al_to_eve(
+      3,
+      "withdrawn: Di\nreserved 3 for women: Di, Eve\nquota 2 in top 3 for women: Di, Eve",
+    ),
     "1  Al\n2  Bo\n3  Eve  reserved for women\nQuota not met: 2 in top 3 for women (eligible members: 1)\n",
     exit_code: 5,
     complaint: "there are too few eligible members for 1 quota",
@@ -132,9 +138,9 @@ test "a quota that a reservation meets asks for no open position" with scenarios
     quota 1 in top 2 for men: Al, Bo, Cy
     reserved 1 for women: Di, Eve
     """
-  expect_list(al_to_eve + rules, "1  Di  reserved for women\n2  Al  held for men\n3  Bo\n")
+  expect_list(al_to_eve(3, rules), "1  Di  reserved for women\n2  Al  held for men\n3  Bo\n")
   expect_list(
-    al_to_eve + rules + "\nfixed 2: Cy",
+    al_to_eve(3, rules) + "fixed 2: Cy",
     "1  Di  reserved for women\n2  Cy  fixed\n3  Al\n",
   )
 }
@@ -244,4 +250,38 @@ test "quotas that can't be met keep the file's order and spelling, and a vacancy
     exit_code: 1,
     complaint: "filled only 2 of 9,223,372,036,854,775,807 positions",
   )
+}
+
+test "a misspelled group is a second group, whose needs add to the first's" with scenarios {
+  expect_list(
+    al_to_eve(4, "quota 1 in top 3 for women: Di, Eve\nquota 2 in top 4 for woman: Di, Eve"),
+    "1  Al\n2  Di   held for women or woman\n3  Bo\n4  Eve  held for woman\n",
+  )
+}
+
+test "of the mistakes on quotas' and reservations' lines, the first is reported" with scenarios {
+  file = al_to_eve(3, "quota 1 in top 4 for women: Di, Eve\nreserved 2 for youth: Flo")
+  expect_list(file, "", exit_code: 2, complaint: "line 3: the list has no position 4")
+}
+
+test "any other mistake is reported before a quota that asks too much" with scenarios {
+  rules = """
+    quota 3 in top 2 for men: Al, Bo, Cy
+    reserved 2 for youth: Flo
+    quota 1 in top 4 for women: Di, Eve
+    """
+  expect_list(al_to_eve(3, rules), "", exit_code: 2, complaint: "line 4: \"Flo\" isn't a candidate")
+}
+
+test "the first fixed line too many past a quota's N is refused" with scenarios {
+  file = al_to_eve(4, "quota 2 in top 2 for men: Al, Bo, Cy\nfixed 4: Al\nfixed 3: Cy")
+  complaint = "line 5: the quota on line 3 needs \"Cy\" in the top 2"
+  expect_list(file, "", exit_code: 2, complaint)
+}
+
+test "the room in a long list is given with no comma in its digits" with scenarios {
+  rules = "quota 600 in top 1200 for men: Al, Bo, Cy\nquota 601 in top 1200 for women: Di, Eve"
+  complaint =
+    "line 4: the quotas so far ask too much of the top 1200, which has 1200 open positions"
+  expect_list(al_to_eve(1200, rules), "", exit_code: 2, complaint)
 }

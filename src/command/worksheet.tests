@@ -15,6 +15,8 @@ table Example | exit_code: u8 | complaint: Str {
   quota       | 0             | ""
   reserved    | 0             | ""
   fixed       | 0             | ""
+  combined    | 0             | ""
+  vacant      | 1             | "filled only 2 of 3 positions"
 }
 
 test "each example's whole worksheet" with scenarios {
