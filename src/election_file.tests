@@ -1,4 +1,5 @@
-const start = "positions: 2\ncandidates: Ann, Bo, Zoë\n"
+// The first two lines of a file, so a line that's added to them is line 3.
+const three_candidates = "positions: 2\ncandidates: Ann, Bo, Zoë\n"
 
 fn mistake_in(file: [u8]) -> Text {
   _ = parse(file) catch mistake { return "{mistake.line_number else 0}: {mistake.message}" }
@@ -25,36 +26,42 @@ test "lines may come in any order, and equal ballots are put together" {
 }
 
 test "a name matches whatever its case, and however its accent was typed" {
-  expect parse(start + "1: ANN, zoe\u{308}").ballots == [Ballot { voters: 1, approved: [0, 2] }]
+  expect parse(three_candidates + "1: ANN, zoe\u{308}").ballots
+    == [Ballot { voters: 1, approved: [0, 2] }]
 }
 
 test "a file from Windows is read the same" {
-  file = start + "1: Bo\n"
+  file = three_candidates + "1: Bo\n"
   expect parse("\u{feff}" + file.replace("\n", "\r\n")) == parse(file)
 }
 
 test "a bad ballot is refused" {
-  expect mistake_in(start + "1: Anne") == "3: \"Anne\" isn't a candidate"
-  expect mistake_in(start + "1: Ann, ann") == "3: \"ann\" is named twice"
-  expect mistake_in(start + "1: Ann,, Bo") == "3: a name is missing beside a comma"
-  expect mistake_in(start + "\nAnn, Bo") == "4: expected a colon, as in \"3: Ann, Bo\""
-  expect mistake_in(start + "0: Ann") == "3: a number of voters has to be at least 1"
-  expect mistake_in(start + "1.5: Ann") == "3: expected a number of voters, but found \"1.5\""
-  expect mistake_in(start + "-1: Ann") == "3: \"-1\" is neither a heading nor a number of voters"
-  expect mistake_in(start + "9223372036854775808: Ann") == "3: 9223372036854775808 is too large"
-  expect mistake_in(start + "9223372036854775807: Ann\n1: Bo") == "4: there are too many voters"
-  expect mistake_in(concat([start, "1: Zo", [0xeb]])) == "3: this isn't UTF-8 text"
+  expect mistake_in(three_candidates + "1: Anne") == "3: \"Anne\" isn't a candidate"
+  expect mistake_in(three_candidates + "1: Ann, ann") == "3: \"ann\" is named twice"
+  expect mistake_in(three_candidates + "1: Ann,, Bo") == "3: a name is missing beside a comma"
+  expect mistake_in(three_candidates + "\nAnn, Bo") == "4: expected a colon, as in \"3: Ann, Bo\""
+  expect mistake_in(three_candidates + "0: Ann") == "3: a number of voters has to be at least 1"
+  expect mistake_in(three_candidates + "1.5: Ann")
+    == "3: expected a number of voters, but found \"1.5\""
+  expect mistake_in(three_candidates + "-1: Ann")
+    == "3: \"-1\" is neither a heading nor a number of voters"
+  expect mistake_in(three_candidates + "9223372036854775808: Ann")
+    == "3: 9223372036854775808 is too large"
+  expect mistake_in(three_candidates + "9223372036854775807: Ann\n1: Bo")
+    == "4: there are too many voters"
+  expect mistake_in(concat([three_candidates, "1: Zo", [0xeb]])) == "3: this isn't UTF-8 text"
 }
 
 test "a ballot can't hide in a comment" {
   line_break = each("\r", "\u{b}", "\u{c}", "\u{85}", "\u{2028}", "\u{2029}")
-  expect mistake_in(start + "# late{line_break}9: Bo") == "3: lines have to end with LF or CR LF"
+  expect mistake_in(three_candidates + "# late{line_break}9: Bo")
+    == "3: lines have to end with LF or CR LF"
 }
 
 test "a ballot can't hide behind a terminal's control codes" {
   // A terminal shows "9: Bo" on a line of its own, after a backspace or the code for a new line.
   comment = each("#\u{8}9: Bo", "# late\u{1b}E9: Bo")
-  expect mistake_in(start + comment) == "3: this line has a control character in it"
+  expect mistake_in(three_candidates + comment) == "3: this line has a control character in it"
 }
 
 test "a comment may hold any text, and no control character but a tab" {
@@ -62,7 +69,7 @@ test "a comment may hold any text, and no control character but a tab" {
     char = Char.of(u32(code)) else panic("the surrogates come later")
     if char == '\n' { continue }
     is_control = unicode.category(char) is :control | :line_separator | :paragraph_separator
-    mistake = mistake_in(start + "# late{char}9: Bo")
+    mistake = mistake_in(three_candidates + "# late{char}9: Bo")
     expect if is_control and char != '\t' { mistake.starts_with("3: ") } else { mistake == "none" }
   }
 }
@@ -70,9 +77,10 @@ test "a comment may hold any text, and no control character but a tab" {
 test "a bad declaration is refused" {
   expect mistake_in("") == "0: there's no \"positions:\" line"
   expect mistake_in("positions: 1") == "0: there's no \"candidates:\" line"
-  expect mistake_in(start + "positions: 3") == "3: \"positions\" was already given on line 1"
-  expect mistake_in(start + "withdrawn: Di") == "3: \"Di\" isn't a candidate"
-  expect mistake_in(start + "tiebreak: Bo, Bo") == "3: \"Bo\" is named twice"
+  expect mistake_in(three_candidates + "positions: 3")
+    == "3: \"positions\" was already given on line 1"
+  expect mistake_in(three_candidates + "withdrawn: Di") == "3: \"Di\" isn't a candidate"
+  expect mistake_in(three_candidates + "tiebreak: Bo, Bo") == "3: \"Bo\" is named twice"
   expect mistake_in("positions: 0\ncandidates: A")
     == "1: a number of positions has to be at least 1"
   expect mistake_in("positions: 1\ncandidates:") == "2: there are no candidates"
@@ -166,7 +174,8 @@ test "spacing and invisible characters never make a different name" {
 
 test "spacing and invisible characters never make a different group" {
   for typed in lookalikes("young women") {
-    election = parse(start + "reserved 1 for {typed}: Bo\nquota 1 in top 2 for young women: Bo")
+    election =
+      parse(three_candidates + "reserved 1 for {typed}: Bo\nquota 1 in top 2 for young women: Bo")
     expect election.reservations[0].quota_group == 0
   }
 }
@@ -303,7 +312,7 @@ test "only a double quotation mark in a candidate's name has to be paired" {
   for mark in allowed_with("Quotation_Mark") {
     is_refused = mistake_in("positions: 1\ncandidates: Ann{mark}") != "none"
     expect is_refused == quotation_marks.has("{mark}")
-    expect mistake_in(start + "# {mark}\nreserved 1 for 6{mark} and over: Bo") == "none"
+    expect mistake_in(three_candidates + "# {mark}\nreserved 1 for 6{mark} and over: Bo") == "none"
   }
 
   expect parse("positions: 1\ncandidates: Al King, Jr.").names == ["Al King", "Jr."]
@@ -380,18 +389,19 @@ test "which hyphens and double quotation marks were typed never changes what's c
 }
 
 test "a reservation has its positions, its group and the members" {
-  expect parse(start + "Reserved 2,1 for Work for All: Bo, Ann").reservations
+  expect parse(three_candidates + "Reserved 2,1 for Work for All: Bo, Ann").reservations
     == [Reservation { positions: [2, 1], group: "Work for All", members: [1, 0] }]
 }
 
 test "a bad reservation is refused" {
   form = "3: expected a line like \"reserved 2, 4 for youth: Ann, Bo\""
-  expect mistake_in(start + "reserved 2: Bo") == form
-  expect mistake_in(start + "reserved 2 for : Bo") == form
-  expect mistake_in(start + "reserved for x: Bo") == "3: expected a position, but found \"\""
-  expect mistake_in(start + "reserved 3 for x: Bo") == "3: the list has no position 3"
-  expect mistake_in(start + "reserved 1 for x: Di") == "3: \"Di\" isn't a candidate"
-  expect mistake_in(start + "reserved 1 for x: Bo\nreserved 2, 1 for y: Ann")
+  expect mistake_in(three_candidates + "reserved 2: Bo") == form
+  expect mistake_in(three_candidates + "reserved 2 for : Bo") == form
+  expect mistake_in(three_candidates + "reserved for x: Bo")
+    == "3: expected a position, but found \"\""
+  expect mistake_in(three_candidates + "reserved 3 for x: Bo") == "3: the list has no position 3"
+  expect mistake_in(three_candidates + "reserved 1 for x: Di") == "3: \"Di\" isn't a candidate"
+  expect mistake_in(three_candidates + "reserved 1 for x: Bo\nreserved 2, 1 for y: Ann")
     == "4: position 1 is reserved twice"
 }
 
@@ -428,31 +438,35 @@ test "a quota line that has another form is refused" {
     "quota 1 in top 1, 2 for x",
     "quota 1 in top 1 2 in top 2 for x",
   )
-  expect mistake_in(start + "{heading}: Bo")
+  expect mistake_in(three_candidates + "{heading}: Bo")
     == "3: expected a line like \"quota 2 in top 5, 4 in top 10 for women: Ann, Bo\""
 }
 
 test "a bad quota is refused" {
-  expect mistake_in(start + "quota 0 in top 2 for x: Bo")
+  expect mistake_in(three_candidates + "quota 0 in top 2 for x: Bo")
     == "3: a number of members has to be at least 1"
-  expect mistake_in(start + "quota 1 in top 0 for x: Bo") == "3: a position has to be at least 1"
-  expect mistake_in(start + "quota One in top 2 for x: Bo")
+  expect mistake_in(three_candidates + "quota 1 in top 0 for x: Bo")
+    == "3: a position has to be at least 1"
+  expect mistake_in(three_candidates + "quota One in top 2 for x: Bo")
     == "3: expected a number of members, but found \"One\""
-  expect mistake_in(start + "quota 1 in top 3 for x: Bo") == "3: the list has no position 3"
-  expect mistake_in(start + "quota 1 in top 2 for x: Di") == "3: \"Di\" isn't a candidate"
-  expect mistake_in(start + "quota 1 in top 2 for x: Bo, bo") == "3: \"bo\" is named twice"
-  expect mistake_in(start + "quota 1 in top 2 for x\u{1b}: Bo")
+  expect mistake_in(three_candidates + "quota 1 in top 3 for x: Bo")
+    == "3: the list has no position 3"
+  expect mistake_in(three_candidates + "quota 1 in top 2 for x: Di")
+    == "3: \"Di\" isn't a candidate"
+  expect mistake_in(three_candidates + "quota 1 in top 2 for x: Bo, bo")
+    == "3: \"bo\" is named twice"
+  expect mistake_in(three_candidates + "quota 1 in top 2 for x\u{1b}: Bo")
     == "3: a name has a tab or another control character in it"
-  expect mistake_in(start + "quota 1 in top 2, 2 in top 2 for x: Bo")
+  expect mistake_in(three_candidates + "quota 1 in top 2, 2 in top 2 for x: Bo")
     == "3: the group \"x\" already has a quota for the top 2"
-  expect mistake_in(start + "quota 1 in top 2 for x: Bo\nquota 1 in top 02 for X: Bo")
+  expect mistake_in(three_candidates + "quota 1 in top 2 for x: Bo\nquota 1 in top 02 for X: Bo")
     == "4: the group \"X\" already has a quota for the top 2"
 }
 
 // Returns the number of quotas and reserved positions that are in force, or none if the line after
-// `start` is refused.
+// `three_candidates` is refused.
 fn rules_in_force(heading: Str) -> Int? {
-  election = parse(start + "{heading}: Bo") catch mistake {
+  election = parse(three_candidates + "{heading}: Bo") catch mistake {
     expect mistake.line_number == 3
     return none
   }
@@ -507,7 +521,8 @@ test "a name that only resembles a rule is kept whole, after a for in any case" 
     "women and 4",
   )
   word = each("for", "For", "FOR")
-  election = parse(start + "reserved 1 {word} {name}: Bo\nquota 1 in top 2 {word} {name}: Bo")
+  election =
+    parse(three_candidates + "reserved 1 {word} {name}: Bo\nquota 1 in top 2 {word} {name}: Bo")
   expect election.reservations[0].group == name and election.groups[0].name == name
 }
 
@@ -533,10 +548,11 @@ test "the largest quotas are added up exactly" {
     == "4: the quotas so far ask too much of the top {most}, which has {most} open positions"
 }
 
-const voted = start + "1: Ann, Bo\n"
+// Three lines, in which Zoë is the only candidate with no approval.
+const with_a_ballot = three_candidates + "1: Ann, Bo\n"
 
 test "fixed names keep the file's order" {
-  expect parse(voted + "FIXED\t02 : ann\nFixed  1:Bo").fixed
+  expect parse(with_a_ballot + "FIXED\t02 : ann\nFixed  1:Bo").fixed
     == [Fixed { position: 2, candidate: 0 }, Fixed { position: 1, candidate: 1 }]
 }
 
@@ -549,21 +565,21 @@ test "a fixed line has just one position and one candidate" {
     "fixed 1:",
     "fixed 1: Ann, Bo",
   )
-  expect mistake_in(voted + line)
+  expect mistake_in(with_a_ballot + line)
     == "4: expected one position and one candidate, as in \"fixed 5: Dev\""
 }
 
 test "a fixed line that can't be honored is refused" {
-  expect mistake_in(voted + "fixed 1,2: Bo") == "4: expected a position, but found \"1,2\""
-  expect mistake_in(voted + "fixed 0: Bo") == "4: a position has to be at least 1"
-  expect mistake_in(voted + "fixed 1: Di") == "4: \"Di\" isn't a candidate"
-  expect mistake_in(voted + "fixed 3: Bo") == "4: the list has no position 3"
-  expect mistake_in(voted + "reserved 1, 2 for x: Bo\nfixed 2: Bo")
+  expect mistake_in(with_a_ballot + "fixed 1,2: Bo") == "4: expected a position, but found \"1,2\""
+  expect mistake_in(with_a_ballot + "fixed 0: Bo") == "4: a position has to be at least 1"
+  expect mistake_in(with_a_ballot + "fixed 1: Di") == "4: \"Di\" isn't a candidate"
+  expect mistake_in(with_a_ballot + "fixed 3: Bo") == "4: the list has no position 3"
+  expect mistake_in(with_a_ballot + "reserved 1, 2 for x: Bo\nfixed 2: Bo")
     == "5: position 2 is reserved for x"
-  expect mistake_in(voted + "fixed 1: Bo\nwithdrawn: Bo") == "4: \"Bo\" has withdrawn"
-  expect mistake_in(voted + "fixed 1: Bo\nfixed 1: {each("Ann", "Bo")}")
+  expect mistake_in(with_a_ballot + "fixed 1: Bo\nwithdrawn: Bo") == "4: \"Bo\" has withdrawn"
+  expect mistake_in(with_a_ballot + "fixed 1: Bo\nfixed 1: {each("Ann", "Bo")}")
     == "5: position 1 was already fixed on line 4"
-  expect mistake_in(voted + "fixed 1: Zoë")
+  expect mistake_in(with_a_ballot + "fixed 1: Zoë")
     == "4: nobody approved \"Zoë\", so no voter could carry the position's load"
 }
 
@@ -575,10 +591,11 @@ test "a fixed position is at most the number of candidates, with those who withd
     == "5: position {position} is greater than the number of candidates, which is 2"
 }
 
-const five = "positions: 5\ncandidates: Ann, Bo, Cy, Di, Eli\n1: Ann, Bo, Cy, Di\n"
+// Three lines, in which Eli is the only candidate with no approval.
+const five_candidates = "positions: 5\ncandidates: Ann, Bo, Cy, Di, Eli\n1: Ann, Bo, Cy, Di\n"
 
 test "a fixed line is refused if it takes the room that the quotas need" {
-  top = five + "quota 1 in top 2 for x: Ann, Bo\nquota 1 in top 2 for y: Bo, Cy\n"
+  top = five_candidates + "quota 1 in top 2 for x: Ann, Bo\nquota 1 in top 2 for y: Bo, Cy\n"
   too_much = "with the names that are fixed, the quotas up to line 5 ask too much of the top 2"
   expect mistake_in(top + "fixed 1: Di\nfixed 5: Ann") == "6: {too_much}, which has 1 open position"
   expect mistake_in(top + "fixed 1: Ann") == "none"
@@ -588,12 +605,13 @@ test "a fixed line is refused if it takes the room that the quotas need" {
 }
 
 test "quotas that ask too much by themselves are refused by their own line" {
-  expect mistake_in(five + "fixed 1: Ann\nquota 3 in top 2 for x: Ann, Bo, Cy")
+  expect mistake_in(five_candidates + "fixed 1: Ann\nquota 3 in top 2 for x: Ann, Bo, Cy")
     == "5: the quotas so far ask too much of the top 2, which has 1 open position"
 }
 
 test "a member can't be fixed past a top that can't do without them" {
-  top = five + "quota 1 in top 5 for y: Bo\nquota 3 in top 5, 2 in top 2 for x: Ann, Bo, Cy, Eli\n"
+  top = five_candidates
+    + "quota 1 in top 5 for y: Bo\nquota 3 in top 5, 2 in top 2 for x: Ann, Bo, Cy, Eli\n"
   expect mistake_in(top + "fixed 3: Ann\nfixed 2: Bo\nfixed 4: Di") == "none"
   expect mistake_in(top + "fixed 5: Ann\nfixed 3: Cy\nfixed 4: Bo")
     == "7: the quota on line 5 needs \"Cy\" in the top 2"
@@ -729,15 +747,16 @@ test "a file is counted just if its ballot lines add up to the declared number" 
 
 test "the number of voters is written as on a ballot line" {
   for number in ["007", "9223372036854775807"] {
-    expect mistake_in(start + "voters: {number}\n{number}: Ann") == "none"
+    expect mistake_in(three_candidates + "voters: {number}\n{number}: Ann") == "none"
   }
 
   for number in ["0", "1.5", "1,000", "1 2", "9223372036854775808"] {
-    expect mistake_in(start + "voters: {number}") == mistake_in(start + "{number}: Ann")
+    expect mistake_in(three_candidates + "voters: {number}")
+      == mistake_in(three_candidates + "{number}: Ann")
   }
 
   for number in ["", "+1", "-1", "one"] {
-    expect mistake_in(start + "voters: {number}\n1: Ann")
+    expect mistake_in(three_candidates + "voters: {number}\n1: Ann")
       == "3: expected a number of voters, but found \"{number}\""
   }
 }
