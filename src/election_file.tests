@@ -214,15 +214,20 @@ test "a ballot in capitals is never guessed to be for one of two candidates" {
   expect mistake_in("positions: 1\ncandidates: Sıla, Sila\n5: SILA") == "2: \"Sila\" is named twice"
 }
 
-table Apostrophe | mark: Str {
-  straight       | "'"
-  right          | "\u{2019}"
-  left           | "\u{2018}"
-  letter         | "\u{2bc}"
+// The marks that can be typed in several ways, which all count as one character. The first way is
+// the plain one.
+table Mark     | ways: Str {
+  apostrophe   | "'\u{2019}\u{2018}\u{2bc}"
+  hyphen       | "-\u{2010}\u{2011}\u{2012}\u{2013}\u{2014}\u{2015}\u{2212}"
+  double_quote | "\"“”„«»"
 }
 
+fn Mark.forms(self) -> List<Text> { @ways.chars.map(char => "{char}") }
+
+fn Mark.each_form(self) -> Text { @forms()[each(0..@forms().size)] }
+
 test "the four apostrophes are one character, wherever they are in a name" {
-  (declared, typed) = (each(Apostrophe.all).mark, each(Apostrophe.all).mark)
+  (declared, typed) = (Mark.apostrophe.each_form(), Mark.apostrophe.each_form())
   for name in ["O'Neil", "'t Hooft", "Nicolo'", "Ka'ahu'ula", "ΟΔΟΣ'Α", "Ali'\u{301}i", "'"] {
     expect_one_candidate(name.replace("'", declared), unicode.lower(name.replace("'", typed)))
   }
@@ -231,13 +236,28 @@ test "the four apostrophes are one character, wherever they are in a name" {
   expect_one_candidate("ŉ Ann", "{typed}N Ann")
 }
 
-test "no other character is an apostrophe, and letters of different alphabets stay different" {
+test "all hyphens are one character and all double quotation marks another, wherever they are" {
+  forms = each(Mark.hyphen, Mark.double_quote).forms()
+  for name in ["Anne*Marie*Lee", "Robert *Bob* Lee", "*Lee*", "Al * Bo * Cy", "**"] {
+    for declared in forms {
+      for typed in forms {
+        expect_one_candidate(name.replace("*", declared), name.replace("*", typed))
+      }
+    }
+  }
+}
+
+test "no other character is an apostrophe, a hyphen or a double quotation mark" {
+  top = "positions: 1\ncandidates: O'Neil, A-B, \"C\"\n1: "
+  (mark, name) = each((Mark.apostrophe, "O*Neil"), (Mark.hyphen, "A*B"), (Mark.double_quote, "*C*"))
   for code in 0..=0x30ff {
     char = Char.of(u32(code)) else panic("the surrogates come later")
-    is_counted = mistake_in("positions: 1\ncandidates: O'Neil\n1: O{char}Neil") == "none"
-    expect is_counted == Apostrophe.all.any(apostrophe => apostrophe.mark == "{char}")
+    is_counted = mistake_in(top + name.replace("*", "{char}")) == "none"
+    expect is_counted == mark.forms().has("{char}")
   }
+}
 
+test "an apostrophe makes a different name, and so does a letter of another alphabet" {
   expect mistake_in("positions: 1\ncandidates: O'Neil, ONeil, Ann, \u{410}nn") == "none"
 }
 
@@ -251,32 +271,51 @@ fn reading_of(file: Str) -> (Election?, Int?) {
   (election, none)
 }
 
-test "which apostrophes were typed never changes what's counted" (apostrophes: [Apostrophe; 19]) {
+type FormChoice = Int where 0 <= it < 24  // a multiple of the number of each mark's forms
+
+// Returns the file with each plain mark in the form that the next choice picks.
+fn with_marks_retyped(file: Str, choices: [FormChoice]) -> Text {
+  var retyped = "", used = 0
+  for char in file.chars {
+    if Mark.all.first_where(mark => mark.ways.starts_with("{char}")) is some(mark) {
+      retyped.add(mark.forms()[choices[used] % mark.forms().size])
+      used += 1
+    } else {
+      retyped.push_char(char)
+    }
+  }
+
+  retyped
+}
+
+test "which apostrophes, hyphens and quotation marks were typed never changes what's counted" (
+  choices: [FormChoice; 64],
+) {
+  (ann, bob, jo) = ("Anne-Marie O'Neil", `"Bob" D'Arcy`, "Jo-Jo N'Dour")
+  (league, club) = (`women's "under-30"`, `"a-b"`)
   file = """
     positions: 3
-    candidates: O'Neil, D'Arcy, N'Dour, Bo
-    withdrawn: N'Dour
-    reserved 2 for women's league: D'Arcy, O'Neil
-    tiebreak: D'Arcy, O'Neil
-    3: O'Neil, N'Dour
-    2: N'Dour, O'Neil
+    candidates: {ann}, {bob}, {jo}, Bo
+    withdrawn: {jo}
+    reserved 2 for {league}: {bob}, {ann}
+    tiebreak: {bob}, {ann}
+    3: {ann}, {jo}
+    2: {jo}, {ann}
 
     """
-  for last_line in [
-    "reserved 3 for women's league: O'Neil, D'Arcy",
-    "reserved 3 for women's league: O'Neil",
-    "quota 1 in top 1 for women's league: O'Neil, D'Arcy\nquota 2 in top 3 for women's league: O'Neil, D'Arcy",
-    "quota 1 in top 1 for women's league: O'Neil",
-    "1: D'Arcy, D'Arcy",
-    "fixed 1: O'Neil",
-    "fixed 1: O'Neil\nfixed 3: O'Neil",
+  for last_lines in [
+    "reserved 3 for {league}: {ann}, {bob}",
+    "reserved 3 for {league}: {ann}",
+    "quota 1 in top 1 for {league}: {ann}",
+    "quota 1 in top 2 for {league}: {ann}, {bob}",
+    "quota 1 in top 1 for {league}: {ann}, {bob}\nquota 2 in top 3 for {league}: {ann}, {bob}",
+    "quota 1 in top 1 for {club}: {ann}\nquota 2 in top 3 for {club}: {ann}",
+    "1: {bob}, {bob}",
+    "fixed 1: {ann}",
+    "fixed 1: {ann}\nfixed 3: {ann}",
   ] {
-    var retyped = ""
-    for at, piece in (file + last_line).split('\'').list() {
-      retyped.add(if at == 0 { piece } else { apostrophes[at - 1].mark + piece })
-    }
-
-    expect reading_of(retyped) == reading_of(file + last_line)
+    plain = file + last_lines
+    expect reading_of(with_marks_retyped(plain, choices)) == reading_of(plain)
   }
 }
 
@@ -292,10 +331,8 @@ test "a name has to have something to print" {
   expect mistake_in("positions: 1\ncandidates: Ann, \u{200b}") == "2: a name is invisible"
 }
 
-const quotation_marks: List<Text> = ["\"", "“", "”", "„", "«", "»"]
-
 test "a name in quotes stays one candidate, or the file is refused" {
-  (open, close) = (quotation_marks[each(0..6)], quotation_marks[each(0..6)])
+  (open, close) = (Mark.double_quote.each_form(), Mark.double_quote.each_form())
   declaring = "positions: 1\ncandidates: Bo, "
   for form in ["<Lee>", "Robert <Bob> Lee", "<Al> <Bob> Lee", "Lee<>"] {
     name = form.replace("<", open).replace(">", close)
@@ -311,81 +348,11 @@ test "a name in quotes stays one candidate, or the file is refused" {
 test "only a double quotation mark in a candidate's name has to be paired" {
   for mark in allowed_with("Quotation_Mark") {
     is_refused = mistake_in("positions: 1\ncandidates: Ann{mark}") != "none"
-    expect is_refused == quotation_marks.has("{mark}")
+    expect is_refused == Mark.double_quote.forms().has("{mark}")
     expect mistake_in(three_candidates + "# {mark}\nreserved 1 for 6{mark} and over: Bo") == "none"
   }
 
   expect parse("positions: 1\ncandidates: Al King, Jr.").names == ["Al King", "Jr."]
-}
-
-const hyphens: List<Text> = [
-  "-",
-  "\u{2010}",
-  "\u{2011}",
-  "\u{2012}",
-  "\u{2013}",
-  "\u{2014}",
-  "\u{2015}",
-  "\u{2212}",
-]
-
-test "all hyphens are one character and all double quotation marks another, wherever they are" {
-  for form in ["Anne*Marie*Lee", "Robert *Bob* Lee", "*Lee*", "Al * Bo * Cy", "**"] {
-    for marks in [hyphens, quotation_marks] {
-      for declared in marks {
-        for typed in marks {
-          expect_one_candidate(form.replace("*", declared), form.replace("*", typed))
-        }
-      }
-    }
-  }
-}
-
-test "no other character is a hyphen or a double quotation mark" {
-  for code in 0..=0x30ff {
-    char = Char.of(u32(code)) else panic("the surrogates come later")
-    top = "positions: 1\ncandidates: A-B, \"C\"\n1: "
-    expect (mistake_in(top + "A{char}B") == "none") == hyphens.has("{char}")
-    expect (mistake_in(top + "{char}C{char}") == "none") == quotation_marks.has("{char}")
-  }
-}
-
-type MarkChoice = Int where 0 <= it < 24  // a multiple of the number of each kind of mark
-
-test "which hyphens and double quotation marks were typed never changes what's counted" (
-  choices: [MarkChoice; 40],
-) {
-  file = """
-    positions: 3
-    candidates: Anne-Marie, "Bob" Lee, Jo-Jo, Bo
-    withdrawn: Jo-Jo
-    reserved 2 for "under-30": "Bob" Lee, Anne-Marie
-    tiebreak: "Bob" Lee, Anne-Marie
-    3: Anne-Marie, Jo-Jo
-    2: Jo-Jo, Anne-Marie
-
-    """
-  for last_line in [
-    `reserved 3 for "under-30": Anne-Marie`,
-    `quota 1 in top 2 for "under-30": Anne-Marie, "Bob" Lee`,
-    `quota 1 in top 1 for "a-b": Anne-Marie` + "\n" + `quota 2 in top 3 for "a-b": Anne-Marie`,
-    `1: "Bob" Lee, "Bob" Lee`,
-    "fixed 1: Anne-Marie",
-    "fixed 1: Anne-Marie\nfixed 3: Anne-Marie",
-  ] {
-    var retyped = "", used = 0
-    for char in (file + last_line).chars {
-      if char is '-' | '"' {
-        marks = if char == '-' { hyphens } else { quotation_marks }
-        retyped.add(marks[choices[used] % marks.size])
-        used += 1
-      } else {
-        retyped.push_char(char)
-      }
-    }
-
-    expect reading_of(retyped) == reading_of(file + last_line)
-  }
 }
 
 test "a reservation has its positions, its group and the members" {
