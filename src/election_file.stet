@@ -1,263 +1,16 @@
 // Reads the clerk's file, whose format README.md describes.
 import unicode
 import ./election {
-  Ballot, Candidate, Election, Fixed, Group, Placeholder, Quota, Reservation, are_apart, are_linked,
+  Ballot, Candidate, Election, Fixed, Group, Quota, Reservation, are_apart, are_linked,
   are_one_to_one, are_well_formed, can_be_counted,
 }
 import ./quotas { Demand, Schedule, asks_of, can_be_met, is_within_reach, leave_room }
-
-pub data Mistake { line_number: Int?, message: Text }
-
-// A line is `heading: body`.
-type Line { number: Int, heading: Str, body: Str }
-
-fn Line.mistake(self, take message: Text) -> Mistake { Mistake { line_number: @number, message } }
-
-// The file's lines, by what they declare.
-type Sections {
-  positions: Line? = none,
-  candidates: Line? = none,
-  withdrawn: Line? = none,
-  groups: List<Line> = [],  // reservations and quotas
-  fixed: List<Line> = [],
-  tiebreak: Line? = none,
-  voters: Line? = none,
-  ballots: List<Line> = [],
-}
-
-// The claims' own reading of the file, which only has to be right for a file that's accepted.
-spec fn lines_of(file: [u8]) -> List<List<u8>> {
-  (file.strip_prefix("\u{feff}") else file).parts('\n')
-}
-
-// What a line has before and after its colon. A blank line or a comment has neither.
-spec fn halves_of(bytes: [u8]) -> ([u8], [u8])? {
-  if bytes.size > Size.max_items() { return none }  // No real line is that long.
-  text = unicode.trim(try bytes.utf8())
-  if text.starts_with("#") { return none }
-  (heading, body) = text.cut(':')
-  (unicode.trim(heading).bytes, unicode.trim(try body).bytes)
-}
-
-spec fn voters_cast(bytes: [u8]) -> Int {
-  (heading, _) = halves_of(bytes) else return 0
-  if heading.get(0) is some('0'..='9') { parsed_int(heading) else 0 } else { 0 }
-}
-
-// The voters on all of the file's ballot lines.
-pub spec fn voters_in(file: [u8]) -> Int { lines_of(file).sum(bytes => voters_cast(bytes)) }
-
-// What a "voters:" line says, or none for any other line.
-spec fn voters_declared(bytes: [u8]) -> [u8]? {
-  (heading, body) = try halves_of(bytes)
-  if heading.lower_ascii() == "voters".bytes { body } else { none }
-}
-
-// No "voters:" line of the file gives any other number.
-pub spec fn agrees_with(file: [u8], voters: Int) -> Bool {
-  every bytes in lines_of(file) {
-    if voters_declared(bytes) is some(number) { parsed_int(number) == voters }
-  }
-}
-
-// Returns none for a blank line or a comment.
-fn read_line(number: Int, bytes: [u8]) -> Line? {
-  claim if succeeds {
-    if result is some(line) {
-      halves_of(bytes) == (line.heading.bytes, line.body.bytes)
-    } else {
-      halves_of(bytes) is none
-    }
-  }
-
-  text = bytes.utf8() else fail Mistake { line_number: number, message: "this isn't UTF-8 text" }
-  trimmed = unicode.trim(text)
-
-  // Checked before comments, since an editor may show what follows such a character as a new line.
-  if trimmed.chars.any(
-    char => char is '\u{b}' | '\u{c}' | '\r' | '\u{85}' | '\u{2028}' | '\u{2029}'
-  ) {
-    fail Mistake { line_number: number, message: "lines have to end with LF or CR LF" }
-  }
-
-  if trimmed.is_empty() { return none }
-  if trimmed.starts_with("#") {
-    // A backspace or an escape code could make a terminal show the comment as a ballot.
-    if trimmed.chars.any(char => char != '\t' and unicode.category(char) is :control) {
-      fail Mistake { line_number: number, message: "this line has a control character in it" }
-    }
-
-    return none
-  }
-
-  (heading, some(body)) = trimmed.cut(':')
-    else fail Mistake { line_number: number, message: "expected a colon, as in \"3: Ann, Bo\"" }
-  Line { number, heading: unicode.trim(heading), body: unicode.trim(body) }
-}
-
-fn only_one(earlier: Line?, line: Line) -> Line {
-  from line
-
-  if earlier is some(first) {
-    fail line.mistake("\"{line.heading}\" was already given on line {first.number}")
-  }
-
-  line
-}
-
-fn read_sections(file: [u8]) -> Sections {
-  claim if succeeds { voters_on(result.ballots) == voters_in(file) }
-  claim if succeeds {
-    every bytes in lines_of(file) {
-      if voters_declared(bytes) is some(number) {
-        result.voters is some(line) and line.body.bytes == number
-      }
-    }
-  }
-
-  var sections = Sections {}, number = 0
-  for bytes in (file.strip_prefix("\u{feff}") else file).split('\n') {
-    invariant voters_on(sections.ballots) + _rest.remaining().sum(later => voters_cast(later))
-      == voters_in(file)
-    invariant number <= lines_of(file).size and _rest.remaining() == lines_of(file)[number..]
-    invariant every earlier in lines_of(file)[..number] {
-      if voters_declared(earlier) is some(said) {
-        sections.voters is some(kept) and kept.body.bytes == said
-      }
-    }
-
-    number += 1
-    line = read_line(number, bytes) else continue
-    match line.heading.lower_ascii() {
-      "positions" => sections.positions = only_one(sections.positions, line)
-      "candidates" => sections.candidates = only_one(sections.candidates, line)
-      "withdrawn" => sections.withdrawn = only_one(sections.withdrawn, line)
-      "tiebreak" => sections.tiebreak = only_one(sections.tiebreak, line)
-      "voters" => sections.voters = only_one(sections.voters, line)
-      heading if heading.words().first() is some("reserved" | "quota") => sections.groups.push(line)
-      heading if heading.words().first() is some("fixed") => sections.fixed.push(line)
-      _ if line.heading.get(0) is some('0'..='9') => sections.ballots.push(line)
-      else => fail line.mistake("\"{line.heading}\" is neither a heading nor a number of voters")
-    }
-  }
-
-  sections
-}
+import ./reading/lines { Line, Mistake, agrees_with, read_sections, voters_in, voters_on }
+import ./reading/names { Roll, is_on, key_of, read_candidates, read_key, read_roll }
 
 fn missing(heading: Str) -> Mistake {
   Mistake { line_number: none, message: "there's no \"{heading}:\" line" }
 }
-
-// `what` says what the number is, for a message.
-fn Line.read_number(self, text: Str, what: Str) -> Int {
-  claim if succeeds { result >= 1 and parsed_int(text) == result }
-
-  is_digits = not text.is_empty() and text.bytes.all(byte => byte.is_digit())
-  if not is_digits { fail @mistake("expected {what}, but found \"{text}\"") }
-  number = text.to_int() else fail @mistake("{text} is too large")
-  if number < 1 { fail @mistake("{what} has to be at least 1") }
-  number
-}
-
-fn Line.read_names(self) -> List<Str> {
-  if @body.is_empty() { return [] }
-  names = @body.split(',').map(name => unicode.trim(name))
-  if names.any(name => name.is_empty()) { fail @mistake("a name is missing beside a comma") }
-  names
-}
-
-// Returns the key of a candidate's or a group's name, which has to be fit to print.
-fn Line.read_key(self, name: Str) -> Text {
-  if name.chars.any(char => char.is_unsafe_to_print()) {
-    fail @mistake("a name has a tab or another control character in it")
-  }
-
-  key = key_of(name)
-  if key.is_empty() { fail @mistake("a name is invisible") }
-  key
-}
-
-fn is_double_quote(char: Char) -> Bool { char is '"' | '“' | '”' | '„' | '«' | '»' }
-
-// A quoted name that a comma has split leaves an odd number of marks in its first part.
-fn Line.check_quotes(self, name: Str) {
-  marks = name.char_list().count(char => is_double_quote(char))
-  if marks % 2 == 1 {
-    fail @mistake(
-      "{name} has an unpaired quotation mark. A name can't hold a comma, even in quotes"
-    )
-  }
-}
-
-// Spellings have the same key if they differ only in case, spacing, invisible characters or how an
-// accent, an apostrophe, a hyphen or a double quotation mark was typed. A direction mark stays in
-// the key, since it changes how the rest is shown.
-fn key_of(name: Str) -> Text {
-  var visible = ""
-  for char in name.chars {
-    if char is '\'' | '\u{2018}' | '\u{2019}' {
-      visible.push_char('\u{2bc}')  // the fourth apostrophe, which name_key also spells ŉ with
-    } else if char is '\u{2010}'..='\u{2015}' | '\u{2212}' {
-      visible.push('-')
-    } else if is_double_quote(char) {
-      visible.push('"')
-    } else if char == '\u{2800}' {
-      visible.push(' ')  // the blank braille cell, which Unicode doesn't call a space
-    } else if char.is_unsafe_to_print() or not unicode.is_default_ignorable(char) {
-      visible.push_char(char)
-    }
-  }
-
-  // I is the capital of both i and the Turkish ı, and in Turkish the capital of i is İ. So all four
-  // have to be one letter. name_key leaves İ as an i with a second dot.
-  unicode.name_key(unicode.words(visible).join(" ").replace("ı", "i")).replace("i\u{307}", "i")
-}
-
-// Each candidate, by the key of the name.
-type Roll = Map<Text, Candidate>
-
-spec fn is_on(roll: Roll, candidate: Candidate) -> Bool {
-  any _, one in roll { one == candidate }
-}
-
-fn Line.read_roll(self) -> Roll {
-  claim if succeeds {
-    every _, candidate in result { candidate < @read_names().size }
-  }
-
-  var roll = Roll()
-  for candidate, name in @read_names() {
-    key = @read_key(name)
-    @check_quotes(name)
-    if Placeholder.all.any(placeholder => placeholder.words == key) {
-      fail @mistake("\"{name}\" can't be a name, since it's printed where there is none")
-    }
-
-    if roll.has(key) { fail @mistake("\"{name}\" is named twice") }
-    roll[key] = candidate
-  }
-
-  if roll.is_empty() { fail @mistake("there are no candidates") }
-  roll
-}
-
-// Returns the candidates that the line names, in its order.
-fn Line.read_candidates(self, roll: Roll) -> List<Candidate> {
-  claim if succeeds { result.all_distinct(candidate => candidate) }
-  claim if succeeds {
-    every candidate in result { is_on(roll, candidate) }
-  }
-
-  var named = Set<Candidate>()
-  for name in @read_names() {
-    candidate = roll.get(key_of(name)) else fail @mistake("\"{name}\" isn't a candidate")
-    if not named.add(candidate) { fail @mistake("\"{name}\" is named twice") }
-  }
-
-  named.keys()
-}
-
-spec fn voters_on(lines: [Line]) -> Int { lines.sum(line => parsed_int(line.heading) else 0) }
 
 // Ballots that approve the same candidates are put together, where the first of them was.
 fn read_ballots(lines: [Line], roll: Roll) -> List<Ballot> {
@@ -279,7 +32,7 @@ fn read_ballots(lines: [Line], roll: Roll) -> List<Ballot> {
 
     voters = line.read_number(line.heading, "a number of voters")
     all_voters = all_voters.checked_add(voters) else fail line.mistake("there are too many voters")
-    voters_by_choice.get_or_insert(line.read_candidates(roll).sorted(), 0) += voters
+    voters_by_choice.get_or_insert(read_candidates(line, roll).sorted(), 0) += voters
   }
 
   var ballots = List<Ballot>()
@@ -288,11 +41,11 @@ fn read_ballots(lines: [Line], roll: Roll) -> List<Ballot> {
 }
 
 // Checks the ballots against a line such as "voters: 30".
-fn Line.check_voters(self, ballots: [Ballot]) {
-  declared = @read_number(@body, "a number of voters")
+fn check_voters(line: Line, ballots: [Ballot]) {
+  declared = line.read_number(line.body, "a number of voters")
   entered = ballots.sum(ballot => ballot.voters)
   if entered != declared {
-    fail @mistake(
+    fail line.mistake(
       "the number of voters is given as {declared}, but the ballot lines add up to {entered}"
     )
   }
@@ -320,14 +73,14 @@ fn could_hide_a_rule(key: Str) -> Bool {
 
 // Returns what a heading has between its keyword and "for", and the group's name that follows.
 // `form` shows how to write the line, for a message.
-fn Line.read_group_heading(self, keyword: Str, form: Str) -> (Str, Str) {
-  from self
+fn read_group_heading(line: Line, keyword: Str, form: Str) -> (Str, Str) {
+  from line
 
-  rest = @heading[keyword.size..]
-  end = rest.lower_ascii().find_bytes(" for ") else fail @mistake("expected {form}")
+  rest = line.heading[keyword.size..]
+  end = rest.lower_ascii().find_bytes(" for ") else fail line.mistake("expected {form}")
   name = rest[end + " for ".size..]
-  if could_hide_a_rule(@read_key(name)) {
-    fail @mistake(
+  if could_hide_a_rule(read_key(line, name)) {
+    fail line.mistake(
       `a group's name can't hold a comma, a semicolon, "in top", or a number followed by "for". `
         + "Put all the numbers before the name, in {form}"
     )
@@ -337,36 +90,39 @@ fn Line.read_group_heading(self, keyword: Str, form: Str) -> (Str, Str) {
 }
 
 // Reads a line such as "reserved 2, 4 for youth: Ann, Bo".
-fn Line.read_reservation(self, roll: Roll) -> Reservation {
+fn read_reservation(line: Line, roll: Roll) -> Reservation {
   form = "a line like \"reserved 2, 4 for youth: Ann, Bo\""
-  (numbers, group) = @read_group_heading("reserved", form)
+  (numbers, group) = read_group_heading(line, "reserved", form)
 
   var positions = List<Int>()
   for number in numbers.split(',') {
-    positions.push(@read_number(unicode.trim(number), "a position"))
+    positions.push(line.read_number(unicode.trim(number), "a position"))
   }
 
-  Reservation { positions, group, members: @read_candidates(roll) }
+  Reservation { positions, group, members: read_candidates(line, roll) }
 }
 
 // A line's group, and each K and N that it gives.
 type QuotaLine { group: Group, targets: List<(Int, Int)> }
 
 // Reads a line such as "quota 2 in top 5, 4 in top 10 for women: Ann, Bo".
-fn Line.read_quota_line(self, roll: Roll) -> QuotaLine {
+fn read_quota_line(line: Line, roll: Roll) -> QuotaLine {
   claim if succeeds { result.group.members.all_distinct(member => member) }
 
   form = "a line like \"quota 2 in top 5, 4 in top 10 for women: Ann, Bo\""
-  (numbers, name) = @read_group_heading("quota", form)
+  (numbers, name) = read_group_heading(line, "quota", form)
 
   var targets = List<(Int, Int)>()
   for target in numbers.split(',') {
-    [least, in_word, top_word, top] = unicode.words(target) else fail @mistake("expected {form}")
-    if "{in_word} {top_word}".lower_ascii() != "in top" { fail @mistake("expected {form}") }
-    targets.push((@read_number(least, "a number of members"), @read_number(top, "a position")))
+    [least, in_word, top_word, top] =
+      unicode.words(target) else fail line.mistake("expected {form}")
+    if "{in_word} {top_word}".lower_ascii() != "in top" { fail line.mistake("expected {form}") }
+    targets.push(
+      (line.read_number(least, "a number of members"), line.read_number(top, "a position"))
+    )
   }
 
-  QuotaLine { group: Group { name, members: @read_candidates(roll) }, targets }
+  QuotaLine { group: Group { name, members: read_candidates(line, roll) }, targets }
 }
 
 // A group has the same members wherever it's named.
@@ -392,16 +148,12 @@ spec fn is_known(known: Map<Text, Membership>, key: Text, members: [Candidate]) 
     and every candidate: Candidate { first.members.has(candidate) == members.has(candidate) }
 }
 
-fn Line.check_members(self, edit known: Map<Text, Membership>, group: Str, named: [Candidate]) {
+fn check_members(line: Line, edit known: Map<Text, Membership>, group: Str, named: [Candidate]) {
   members = Set.of(named)
-  first = known.get_or_insert(key_of(group), Membership { line_number: @number, members })
+  first = known.get_or_insert(key_of(group), Membership { line_number: line.number, members })
   if members != first.members {
-    fail @mistake("the group \"{group}\" has different members on line {first.line_number}")
+    fail line.mistake("the group \"{group}\" has different members on line {first.line_number}")
   }
-}
-
-fn Line.check_position(self, position: Int, last_position: Int) {
-  if position > last_position { fail @mistake("the list has no position {position}") }
 }
 
 // What the lines that name a group declare.
@@ -441,7 +193,7 @@ fn read_group_rules(lines: [Line], roll: Roll, last_position: Int) -> GroupRules
     invariant are_apart(rules.reservations)
 
     if line.heading.lower_ascii().starts_with("reserved") {
-      reservation = line.read_reservation(roll)
+      reservation = read_reservation(line, roll)
       for at, position in reservation.positions {
         invariant every earlier in rules.reservations, taken in earlier.positions {
           reserved.has(taken) and not reservation.positions[..at].has(taken)
@@ -453,13 +205,13 @@ fn read_group_rules(lines: [Line], roll: Roll, last_position: Int) -> GroupRules
         if not reserved.add(position) { fail line.mistake("position {position} is reserved twice") }
       }
 
-      line.check_members(edit known, reservation.group, reservation.members)
+      check_members(line, edit known, reservation.group, reservation.members)
       rules.reservations.push(reservation)
       continue
     }
 
-    QuotaLine { group, targets } = line.read_quota_line(roll)
-    line.check_members(edit known, group.name, group.members)
+    QuotaLine { group, targets } = read_quota_line(line, roll)
+    check_members(line, edit known, group.name, group.members)
     place = places.get_or_insert(key_of(group.name), rules.groups.size)
     if place == rules.groups.size { rules.groups.push(group) }
     for (least, top) in targets {
@@ -481,14 +233,14 @@ fn read_group_rules(lines: [Line], roll: Roll, last_position: Int) -> GroupRules
 }
 
 // Reads a line such as "fixed 5: Dev".
-fn Line.read_fixed(self, roll: Roll, last_position: Int) -> Fixed {
+fn read_fixed(line: Line, roll: Roll, last_position: Int) -> Fixed {
   form = "expected one position and one candidate, as in \"fixed 5: Dev\""
-  [_, number] = unicode.words(@heading) else fail @mistake(form)
-  position = @read_number(number, "a position")
-  [candidate] = @read_candidates(roll) else fail @mistake(form)
-  @check_position(position, last_position)
+  [_, number] = unicode.words(line.heading) else fail line.mistake(form)
+  position = line.read_number(number, "a position")
+  [candidate] = read_candidates(line, roll) else fail line.mistake(form)
+  line.check_position(position, last_position)
   if position > roll.size {
-    fail @mistake(
+    fail line.mistake(
       "position {position} is greater than the number of candidates, which is {roll.size}"
     )
   }
@@ -514,7 +266,7 @@ fn read_fixed_names(
 
   var fixed = List<Fixed>()
   for line in lines {
-    Fixed { position, candidate } = line.read_fixed(roll, last_position)
+    Fixed { position, candidate } = read_fixed(line, roll, last_position)
     if reservations.first_where(rule => rule.positions.has(position)) is some(rule) {
       fail line.mistake("position {position} is reserved for {rule.group}")
     }
@@ -629,10 +381,10 @@ pub fn parse(file: [u8]) -> Election {
   size_line = sections.positions else fail missing("positions")
   positions = size_line.read_number(size_line.body, "a number of positions")
   candidates = sections.candidates else fail missing("candidates")
-  roll = candidates.read_roll()
+  roll = read_roll(candidates)
   ballots = read_ballots(sections.ballots, roll)
-  if sections.voters is some(line) { line.check_voters(ballots) }
-  withdrawn = if sections.withdrawn is some(line) { line.read_candidates(roll) } else { [] }
+  if sections.voters is some(line) { check_voters(line, ballots) }
+  withdrawn = if sections.withdrawn is some(line) { read_candidates(line, roll) } else { [] }
   rules = read_group_rules(sections.groups, roll, positions)
   fixed = read_fixed_names(sections.fixed, roll, positions, ballots, withdrawn, rules.reservations)
   rules.check_room(fixed, sections.fixed)
@@ -646,7 +398,7 @@ pub fn parse(file: [u8]) -> Election {
     fixed,
     groups: rules.groups,
     quotas: rules.quotas,
-    tiebreak: if sections.tiebreak is some(line) { line.read_candidates(roll) } else { [] },
+    tiebreak: if sections.tiebreak is some(line) { read_candidates(line, roll) } else { [] },
   }
 
   check_reach(election, sections.fixed, rules.quota_lines)

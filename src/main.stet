@@ -7,6 +7,7 @@ import system
 import ./count { Count }
 import ./election_file
 import ./listing
+import ./reading/lines { agrees_with, voters_in }
 import ./worksheet
 
 // Orders candidates from approval ballots by Phragmén's load-sharing method.
@@ -71,7 +72,7 @@ fn main() -> u8 {
   claim before listing.text(count) {
     any io.Reader.read_all(_, _) returned file {
       voters = count.election.ballots.sum(ballot => ballot.voters)
-      voters == election_file.voters_in(file) and election_file.agrees_with(file, voters)
+      voters == voters_in(file) and agrees_with(file, voters)
     }
   }
 
