@@ -1,54 +1,17 @@
 // Reads the clerk's file, whose format README.md describes.
 import unicode
 import ./election {
-  Ballot, Candidate, Election, Fixed, Group, Quota, Reservation, are_apart, are_linked,
-  are_one_to_one, are_well_formed, can_be_counted,
+  Candidate, Election, Fixed, Group, Quota, Reservation, are_apart, are_linked, are_well_formed,
+  can_be_counted,
 }
 import ./quotas { Demand, Schedule, asks_of, can_be_met, is_within_reach, leave_room }
-import ./reading/lines { Line, Mistake, agrees_with, read_sections, voters_in, voters_on }
-import ./reading/names { Roll, is_on, key_of, read_candidates, read_key, read_roll }
+import ./reading/ballots { check_voters, read_ballots }
+import ./reading/fixed_names { read_fixed_names }
+import ./reading/lines { Line, Mistake, agrees_with, read_sections, voters_in }
+import ./reading/names { Roll, key_of, read_candidates, read_key, read_roll }
 
 fn missing(heading: Str) -> Mistake {
   Mistake { line_number: none, message: "there's no \"{heading}:\" line" }
-}
-
-// Ballots that approve the same candidates are put together, where the first of them was.
-fn read_ballots(lines: [Line], roll: Roll) -> List<Ballot> {
-  // No voter is dropped or made up.
-  claim if succeeds { result.sum(ballot => ballot.voters) == voters_on(lines) }
-  claim if succeeds { voters_on(lines) <= Int.max_value() }
-  claim if succeeds {
-    every ballot in result, candidate in ballot.approved { is_on(roll, candidate) }
-  }
-
-  var voters_by_choice = Map<List<Candidate>, Int>(), all_voters = 0
-  for at, line in lines {
-    invariant voters_by_choice.values().sum() == all_voters and all_voters == voters_on(lines[..at])
-    invariant every approved, voters in voters_by_choice {
-      voters >= 1
-        and (every i in 1..approved.size { approved[i - 1] < approved[i] })
-        and every candidate in approved { is_on(roll, candidate) }
-    }
-
-    voters = line.read_number(line.heading, "a number of voters")
-    all_voters = all_voters.checked_add(voters) else fail line.mistake("there are too many voters")
-    voters_by_choice.get_or_insert(read_candidates(line, roll).sorted(), 0) += voters
-  }
-
-  var ballots = List<Ballot>()
-  for approved, voters in voters_by_choice { ballots.push(Ballot { voters, approved }) }
-  ballots
-}
-
-// Checks the ballots against a line such as "voters: 30".
-fn check_voters(line: Line, ballots: [Ballot]) {
-  declared = line.read_number(line.body, "a number of voters")
-  entered = ballots.sum(ballot => ballot.voters)
-  if entered != declared {
-    fail line.mistake(
-      "the number of voters is given as {declared}, but the ballot lines add up to {entered}"
-    )
-  }
 }
 
 // Returns true if a group's name, given by its key, could be hiding a quota or a reservation.
@@ -230,66 +193,6 @@ fn read_group_rules(lines: [Line], roll: Roll, last_position: Int) -> GroupRules
     rules.reservations.map(one => Reservation { ..one, quota_group: places.get(key_of(one.group)) })
 
   rules
-}
-
-// Reads a line such as "fixed 5: Dev".
-fn read_fixed(line: Line, roll: Roll, last_position: Int) -> Fixed {
-  form = "expected one position and one candidate, as in \"fixed 5: Dev\""
-  [_, number] = unicode.words(line.heading) else fail line.mistake(form)
-  position = line.read_number(number, "a position")
-  [candidate] = read_candidates(line, roll) else fail line.mistake(form)
-  line.check_position(position, last_position)
-  if position > roll.size {
-    fail line.mistake(
-      "position {position} is greater than the number of candidates, which is {roll.size}"
-    )
-  }
-
-  Fixed { position, candidate }
-}
-
-// Returns a fixed name for each line.
-fn read_fixed_names(
-  lines: [Line],
-  roll: Roll,
-  last_position: Int,
-  ballots: [Ballot],
-  withdrawn: [Candidate],
-  reservations: [Reservation],
-) -> List<Fixed> {
-  claim if succeeds { result.size == lines.size and are_one_to_one(result) }
-  claim if succeeds {
-    every one in result {
-      one.can_be_honored(last_position, ballots, withdrawn, reservations)
-    }
-  }
-
-  var fixed = List<Fixed>()
-  for line in lines {
-    Fixed { position, candidate } = read_fixed(line, roll, last_position)
-    if reservations.first_where(rule => rule.positions.has(position)) is some(rule) {
-      fail line.mistake("position {position} is reserved for {rule.group}")
-    }
-
-    if withdrawn.has(candidate) { fail line.mistake("\"{line.body}\" has withdrawn") }
-    if fixed.find_where(one => one.position == position) is some(at) {
-      fail line.mistake("position {position} was already fixed on line {lines[at].number}")
-    }
-
-    if fixed.find_where(one => one.candidate == candidate) is some(at) {
-      fail line.mistake("\"{line.body}\" was already fixed on line {lines[at].number}")
-    }
-
-    if not ballots.any(ballot => ballot.approved.has(candidate)) {
-      fail line.mistake(
-        "nobody approved \"{line.body}\", so no voter could carry the position's load"
-      )
-    }
-
-    fixed.push(Fixed { position, candidate })
-  }
-
-  fixed
 }
 
 fn GroupRules.overdemand(self, quota_count: Size, fixed: [Fixed]) -> Demand? {

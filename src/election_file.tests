@@ -21,26 +21,12 @@ test "lines may come in any order, and equal ballots are put together" {
   expect parse(file) == Election {
     names: ["Ann", "Bo", "Zoë"],
     positions: 2,
-    ballots: [Ballot { voters: 5, approved: [0, 2] }, Ballot { voters: 1, approved: [] }],
+    ballots: [
+      election.Ballot { voters: 5, approved: [0, 2] },
+      election.Ballot { voters: 1, approved: [] },
+    ],
     tiebreak: [1, 0],
   }
-}
-
-test "a bad ballot is refused" {
-  expect mistake_in(three_candidates + "1: Anne") == "3: \"Anne\" isn't a candidate"
-  expect mistake_in(three_candidates + "1: Ann, ann") == "3: \"ann\" is named twice"
-  expect mistake_in(three_candidates + "1: Ann,, Bo") == "3: a name is missing beside a comma"
-  expect mistake_in(three_candidates + "\nAnn, Bo") == "4: expected a colon, as in \"3: Ann, Bo\""
-  expect mistake_in(three_candidates + "0: Ann") == "3: a number of voters has to be at least 1"
-  expect mistake_in(three_candidates + "1.5: Ann")
-    == "3: expected a number of voters, but found \"1.5\""
-  expect mistake_in(three_candidates + "-1: Ann")
-    == "3: \"-1\" is neither a heading nor a number of voters"
-  expect mistake_in(three_candidates + "9223372036854775808: Ann")
-    == "3: 9223372036854775808 is too large"
-  expect mistake_in(three_candidates + "9223372036854775807: Ann\n1: Bo")
-    == "4: there are too many voters"
-  expect mistake_in(concat([three_candidates, "1: Zo", [0xeb]])) == "3: this isn't UTF-8 text"
 }
 
 test "a bad declaration is refused" {
@@ -218,49 +204,6 @@ test "the largest quotas are added up exactly" {
     == "4: the quotas so far ask too much of the top {most}, which has {most} open positions"
 }
 
-// Three lines, in which Zoë is the only candidate with no approval.
-const with_a_ballot = three_candidates + "1: Ann, Bo\n"
-
-test "fixed names keep the file's order" {
-  expect parse(with_a_ballot + "FIXED\t02 : ann\nFixed  1:Bo").fixed
-    == [Fixed { position: 2, candidate: 0 }, Fixed { position: 1, candidate: 1 }]
-}
-
-test "a fixed line has just one position and one candidate" {
-  line = each(
-    "fixed: Bo",
-    "fixed 1 2: Bo",
-    "fixed 1, 2: Bo",
-    "fixed 1 for x: Bo",
-    "fixed 1:",
-    "fixed 1: Ann, Bo",
-  )
-  expect mistake_in(with_a_ballot + line)
-    == "4: expected one position and one candidate, as in \"fixed 5: Dev\""
-}
-
-test "a fixed line that can't be honored is refused" {
-  expect mistake_in(with_a_ballot + "fixed 1,2: Bo") == "4: expected a position, but found \"1,2\""
-  expect mistake_in(with_a_ballot + "fixed 0: Bo") == "4: a position has to be at least 1"
-  expect mistake_in(with_a_ballot + "fixed 1: Di") == "4: \"Di\" isn't a candidate"
-  expect mistake_in(with_a_ballot + "fixed 3: Bo") == "4: the list has no position 3"
-  expect mistake_in(with_a_ballot + "reserved 1, 2 for x: Bo\nfixed 2: Bo")
-    == "5: position 2 is reserved for x"
-  expect mistake_in(with_a_ballot + "fixed 1: Bo\nwithdrawn: Bo") == "4: \"Bo\" has withdrawn"
-  expect mistake_in(with_a_ballot + "fixed 1: Bo\nfixed 1: {each("Ann", "Bo")}")
-    == "5: position 1 was already fixed on line 4"
-  expect mistake_in(with_a_ballot + "fixed 1: Zoë")
-    == "4: nobody approved \"Zoë\", so no voter could carry the position's load"
-}
-
-test "a fixed position is at most the number of candidates, with those who withdrew" {
-  top = "positions: {Int.max_value()}\ncandidates: Ann, Bo\nwithdrawn: Bo\n1: Ann\n"
-  expect mistake_in(top + "fixed 2: Ann") == "none"
-  position = each(3, Int.max_value())
-  expect mistake_in(top + "fixed {position}: Ann")
-    == "5: position {position} is greater than the number of candidates, which is 2"
-}
-
 // Three lines, in which Eli is the only candidate with no approval.
 const five_candidates = "positions: 5\ncandidates: Ann, Bo, Cy, Di, Eli\n1: Ann, Bo, Cy, Di\n"
 
@@ -378,50 +321,4 @@ test "a mistake is refused by its line's number, wherever it is" {
   var lines = copy good_lines
   lines.insert(at, bad_lines[each(0..bad_lines.size)])
   expect mistake_in(lines.join(ending)).starts_with("{at + 1}: ")
-}
-
-// A ballot line, and how often it ended up in the file.
-type Entry { voters: Few, names: Few, copies: Few }
-type Few = Int where 0 <= it <= 3
-type Entries = List<Entry> where 1 <= it.size <= 6
-
-test "a file is counted just if its ballot lines add up to the declared number" (entries: Entries) {
-  var lines: List<Text> = ["positions: 2", "candidates: Ann, Bo", "withdrawn: Bo", "# 9: Ann"]
-  var cast = 0, entered = 0
-  for entry in entries {
-    voters = entry.voters + 1
-    lines.grow_by(entry.copies, "{voters}: {["", "Ann", "Bo", "Bo, Ann"][entry.names]}")
-    cast += voters
-    entered += voters * entry.copies
-  }
-
-  undeclared = parse(lines.join("\n"))
-  for declared in [cast, max(entered - 1, 1), max(entered, 1), entered + 1] {
-    for at in 0..=lines.size {
-      var file = copy lines
-      file.insert(at, "{["voters", "Voters", "VOTERS "][at % 3]}: {declared}")
-      if declared == entered {
-        expect parse(file.join("\n")) == undeclared
-      } else {
-        expect mistake_in(file.join("\n"))
-          == "{at + 1}: the number of voters is given as {declared}, but the ballot lines add up to {entered}"
-      }
-    }
-  }
-}
-
-test "the number of voters is written as on a ballot line" {
-  for number in ["007", "9223372036854775807"] {
-    expect mistake_in(three_candidates + "voters: {number}\n{number}: Ann") == "none"
-  }
-
-  for number in ["0", "1.5", "1,000", "1 2", "9223372036854775808"] {
-    expect mistake_in(three_candidates + "voters: {number}")
-      == mistake_in(three_candidates + "{number}: Ann")
-  }
-
-  for number in ["", "+1", "-1", "one"] {
-    expect mistake_in(three_candidates + "voters: {number}\n1: Ann")
-      == "3: expected a number of voters, but found \"{number}\""
-  }
 }
