@@ -46,7 +46,7 @@ test "a bad declaration is refused" {
 
 test "a reservation has its positions, its group and the members" {
   expect parse(three_candidates + "Reserved 2,1 for Work for All: Bo, Ann").reservations
-    == [Reservation { positions: [2, 1], group: "Work for All", members: [1, 0] }]
+    == [election.Reservation { positions: [2, 1], group: "Work for All", members: [1, 0] }]
 }
 
 test "a bad reservation is refused" {
@@ -70,13 +70,15 @@ test "a group's quotas are gathered from all its lines, whose words may be in an
     quota 1 in top 4 for youth: Bo
     Quota 1 In Top 6 For work for all: Ann, Zoë
     """)
-  expect election.groups
-    == [Group { name: "Work For All", members: [2, 0] }, Group { name: "youth", members: [1] }]
+  expect election.groups == [
+    election.Group { name: "Work For All", members: [2, 0] },
+    election.Group { name: "youth", members: [1] },
+  ]
   expect election.quotas == [
-    Quota { least: 3, top: 9, group: 0, spelling: "Work For All" },
-    Quota { least: 1, top: 4, group: 0, spelling: "Work For All" },
-    Quota { least: 1, top: 4, group: 1, spelling: "youth" },
-    Quota { least: 1, top: 6, group: 0, spelling: "work for all" },
+    election.Quota { least: 3, top: 9, group: 0, spelling: "Work For All" },
+    election.Quota { least: 1, top: 4, group: 0, spelling: "Work For All" },
+    election.Quota { least: 1, top: 4, group: 1, spelling: "youth" },
+    election.Quota { least: 1, top: 6, group: 0, spelling: "work for all" },
   ]
 }
 

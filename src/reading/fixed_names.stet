@@ -1,4 +1,4 @@
-// Reads the "fixed" lines. Whether they leave enough for the quotas is checked afterward.
+// Reads the "fixed" lines. Whether they leave enough for the quotas is checked in blame.stet.
 import unicode
 import ../election { Ballot, Candidate, Fixed, Reservation, are_one_to_one }
 import ./lines { Line }
