@@ -59,7 +59,7 @@ pub type Count {
   // Nobody is listed after withdrawing, or in a position that's reserved or fixed for others. A
   // fixed name is listed in no other position.
   claim every at, outcome in @outcomes {
-    if outcome is :filled(winner, _) { @election.allows(winner, at + 1) }
+    if outcome is :filled(winner, _) { @election.spec_allows(winner, at + 1) }
   }
 
   // Each fixed position that the count has reached has its name, and the count isn't given up with
@@ -122,7 +122,7 @@ spec fn is_standing(election: Election, earlier: [Outcome], candidate: Candidate
 
 // The candidate is standing, and isn't fixed.
 spec fn is_left(election: Election, earlier: [Outcome], candidate: Candidate) -> Bool {
-  is_standing(election, earlier, candidate) and not election.is_fixed(candidate)
+  is_standing(election, earlier, candidate) and not election.is_name_fixed(candidate)
 }
 
 spec fn could_take(
@@ -131,26 +131,28 @@ spec fn could_take(
   candidate: Candidate,
   position: Int,
 ) -> Bool {
-  is_standing(election, earlier, candidate) and election.allows(candidate, position)
+  is_standing(election, earlier, candidate) and election.spec_allows(candidate, position)
 }
 
-spec fn listed_among(members: [Candidate], election: Election, outcomes: [Outcome]) -> Int {
-  members.count(member => lists(outcomes, member) and not election.is_fixed(member))
+// The members who are listed, apart from fixed names, which the quotas count from the start.
+spec fn unfixed_listed_among(members: [Candidate], election: Election, outcomes: [Outcome]) -> Int {
+  members.count(member => lists(outcomes, member) and not election.is_name_fixed(member))
 }
 
+// The members who are eligible, and are neither listed nor fixed.
 spec fn left_among(members: [Candidate], election: Election, outcomes: [Outcome]) -> Int {
   members.count(
     member => election.is_eligible(member)
       and not lists(outcomes, member)
-      and not election.is_fixed(member)
+      and not election.is_name_fixed(member)
   )
 }
 
 // Each group's fixed, listed and left members are counted correctly.
 spec fn is_progress(progress: [Progress], election: Election, outcomes: [Outcome]) -> Bool {
   progress.size == election.groups.size and every at, group in election.groups {
-    progress[at].fixed == group.members.count(member => election.is_fixed(member))
-      and progress[at].listed == listed_among(group.members, election, outcomes)
+    progress[at].fixed == group.members.count(member => election.is_name_fixed(member))
+      and progress[at].listed == unfixed_listed_among(group.members, election, outcomes)
       and progress[at].left == left_among(group.members, election, outcomes)
   }
 }
@@ -193,8 +195,8 @@ spec fn Count.has_hold(self, hold: Demand?) -> Bool {
     }
 }
 
-// The candidate may take the next position.
-spec fn Count.is_eligible(self, candidate: Candidate, hold: Demand?) -> Bool {
+// The candidate is eligible for the next position, under its hold if it has one.
+spec fn Count.may_contend(self, candidate: Candidate, hold: Demand?) -> Bool {
   could_take(@election, @outcomes, candidate, @outcomes.size + 1)
     and if hold is some(demand) {
       is_needed(@election, @progress, candidate, @outcomes.size + 1, demand.top)
@@ -204,12 +206,12 @@ spec fn Count.is_eligible(self, candidate: Candidate, hold: Demand?) -> Bool {
 // These are all the eligible candidates, once each, with the levels that they would reach.
 spec fn Count.has_contenders(self, contenders: [Contender], hold: Demand?) -> Bool {
   (every candidate in 0..@election.names.size {
-    if @is_eligible(candidate, hold) {
+    if @may_contend(candidate, hold) {
       any contender in contenders { contender.candidate == candidate }
     }
   })
     and (every contender in contenders {
-      @is_eligible(contender.candidate, hold)
+      @may_contend(contender.candidate, hold)
         and @loads.is_level(@election.ballots, contender.candidate, contender.level)
     })
     and is_in_order(contenders)
@@ -328,7 +330,7 @@ spec fn eligible_members(election: Election, quota: Quota) -> Int {
   group.members.count(member => election.is_eligible(member))
 }
 
-// Returns just the quotas whose groups had fewer than K members left before position 1.
+// Returns just the quotas whose groups have fewer than K eligible members, fixed ones included.
 pub fn Count.unmet_quotas(self) -> List<Unmet> {
   claim every one in result {
     @election.quotas.has(one.quota)
@@ -364,12 +366,12 @@ fn Count.contenders(self) -> List<Contender> {
   for candidate, support in @loads.tally(@election.ballots, @election.names.size) {
     invariant every contender in contenders {
       contender.candidate < candidate
-        and @is_eligible(contender.candidate, none)
+        and @may_contend(contender.candidate, none)
         and @loads.is_level(@election.ballots, contender.candidate, contender.level)
     }
 
     proof no_support_means_no_approvals(@loads, @election.ballots, candidate, support)
-    if @is_listed(candidate) or not @election.admits(candidate, @outcomes.size + 1) { continue }
+    if @is_listed(candidate) or not @election.allows(candidate, @outcomes.size + 1) { continue }
     proof support_is_bounded(@loads, @election.ballots, candidate, support)
     level = @loads.solve(support) else continue
     proof regroup(@loads, @election.ballots, candidate, support, level)
@@ -392,7 +394,7 @@ fn Count.apply_quotas(self, take contenders: List<Contender>) -> (Demand?, List<
   position = @outcomes.size + 1
   if @election.quotas.is_empty()
       or @election.reserved_for(position) is not none
-      or @election.fixes(position) {
+      or @election.is_position_fixed(position) {
     return (none, contenders)
   }
 
@@ -497,7 +499,9 @@ pub fn Count.next_round(edit self) -> Round {
   if outcome.winner() is some(winner) {
     chosen = contenders.first_where(contender => contender.candidate == winner)
       else panic("the winner is a contender")
-    if not @election.fixes(position) { quotas.credit(edit @progress, @election.groups, winner) }
+    if not @election.is_position_fixed(position) {
+      quotas.credit(edit @progress, @election.groups, winner)
+    }
 
     @loads.raise(@election.ballots, winner, chosen.level)
     proof adds_one_unit(

@@ -66,8 +66,8 @@ pub spec fn are_well_formed(quotas: [Quota], groups: [Group], positions: Int) ->
     and every group in groups { group.members.all_distinct(member => member) }
 }
 
-// Reservations that share a position are for the same members.
-pub spec fn are_apart(reservations: [Reservation]) -> Bool {
+// Any two reservations that share a position are for the same members.
+pub spec fn no_position_has_two_groups(reservations: [Reservation]) -> Bool {
   every one in reservations, other in reservations, position in one.positions {
     if other.positions.has(position) { one.members == other.members }
   }
@@ -114,7 +114,7 @@ pub spec fn fixed_are_sound(election: Election) -> Bool {
   }
 }
 
-// Returns the group that a position is reserved for, or none if it's open.
+// Returns the name of the group that a position is reserved for, or none if it's open or fixed.
 pub fn Election.reserved_for(self, position: Int) -> Str? {
   claim (result is none)
     == every reservation in @reservations { not reservation.positions.has(position) }
@@ -122,23 +122,26 @@ pub fn Election.reserved_for(self, position: Int) -> Str? {
   (try @reservations.first_where(reservation => reservation.positions.has(position))).group
 }
 
-// Returns true if a name is fixed at the position.
-pub fn Election.fixes(self, position: Int) -> Bool {
+// Returns true if some name is fixed at the position.
+pub fn Election.is_position_fixed(self, position: Int) -> Bool {
   claim result == any one in @fixed { one.position == position }
 
   @fixed.any(one => one.position == position)
 }
 
-pub spec fn Election.is_fixed(self, candidate: Candidate) -> Bool {
+// The candidate is fixed at some position.
+pub spec fn Election.is_name_fixed(self, candidate: Candidate) -> Bool {
   any one in @fixed { one.candidate == candidate }
 }
 
-// The candidate has an approval, and hasn't withdrawn.
+// The candidate has an approval and hasn't withdrawn, which doesn't change during the count. For
+// whether they can take the next position, see Count.may_contend.
 pub spec fn Election.is_eligible(self, candidate: Candidate) -> Bool {
   not @withdrawn.has(candidate) and any ballot in @ballots { ballot.approved.has(candidate) }
 }
 
-pub spec fn Election.allows(self, candidate: Candidate, position: Int) -> Bool {
+// The claims' own statement of `allows`, which is kept apart so that one slip can't change both.
+pub spec fn Election.spec_allows(self, candidate: Candidate, position: Int) -> Bool {
   not @withdrawn.has(candidate)
     and (every reservation in @reservations {
       if reservation.positions.has(position) { reservation.members.has(candidate) }
@@ -152,8 +155,8 @@ pub spec fn Election.allows(self, candidate: Candidate, position: Int) -> Bool {
 }
 
 // Returns true if no withdrawal, reservation or fixed name keeps the candidate from the position.
-pub fn Election.admits(self, candidate: Candidate, position: Int) -> Bool {
-  claim result == @allows(candidate, position)
+pub fn Election.allows(self, candidate: Candidate, position: Int) -> Bool {
+  claim result == @spec_allows(candidate, position)
 
   not @withdrawn.has(candidate)
     and @reservations.all(rule => not rule.positions.has(position) or rule.members.has(candidate))

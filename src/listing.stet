@@ -38,7 +38,7 @@ fn row(election: Election, position: Int, outcome: Outcome, held_for: [Size]) ->
 
   var notes = List<Text>()
   if election.reserved_for(position) is some(group) { notes.push("reserved for {group}") }
-  if election.fixes(position) { notes.push("fixed") }
+  if election.is_position_fixed(position) { notes.push("fixed") }
   if not held_for.is_empty() { notes.push(election.held_note(held_for)) }
   if remark(election, position, outcome) is some(note) { notes.push(note) }
   if not notes.is_empty() { cells.push(notes.join("; ")) }

@@ -2,8 +2,8 @@
 part proofs/quotas
 
 import ./election {
-  Candidate, Election, Fixed, Group, Quota, Reservation, are_apart, are_linked, are_well_formed,
-  fixed_are_sound,
+  Candidate, Election, Fixed, Group, Quota, Reservation, are_linked, are_well_formed,
+  fixed_are_sound, no_position_has_two_groups,
 }
 
 // How many of a group's members are fixed, and how many of the others are listed and are left. One
@@ -21,7 +21,7 @@ pub data Demand {
   room: Int,
 }
 
-// A quota, and how many of its group's members were left before position 1.
+// A quota, and how many of its group have an approval and haven't withdrawn, fixed or not.
 pub data Unmet { quota: Quota, eligible: Members }
 
 // The quotas in the order that they fall due, and the reserved and fixed positions in theirs.
@@ -204,16 +204,18 @@ pub spec fn leave_room(
 pub spec fn is_within_reach(quota: Quota, election: Election) -> Bool {
   group = election.groups.get(quota.group) else return false
   early = fixed_for(quota, election.groups, election.fixed)
-  left =
-    group.members.count(member => election.is_eligible(member) and not election.is_fixed(member))
-  early == group.members.count(member => election.is_fixed(member)) or early + left >= quota.least
+  left = group.members.count(
+    member => election.is_eligible(member) and not election.is_name_fixed(member)
+  )
+  early == group.members.count(member => election.is_name_fixed(member))
+    or early + left >= quota.least
 }
 
 // The fixed names and the quotas can all be honored together.
 pub spec fn can_be_met(election: Election) -> Bool {
   are_well_formed(election.quotas, election.groups, election.positions)
     and fixed_are_sound(election)
-    and are_apart(election.reservations)
+    and no_position_has_two_groups(election.reservations)
     and are_linked(election.reservations, election.groups)
     and (every quota in election.quotas { is_within_reach(quota, election) })
     and leave_room(asks_in(election), election.reservations, election.fixed, election.groups.size)
@@ -260,9 +262,9 @@ pub fn first_progress(election: Election) -> List<Progress> {
   claim result.size == election.groups.size
   claim every at, group in election.groups {
     result[at].listed == 0
-      and result[at].fixed == group.members.count(member => election.is_fixed(member))
+      and result[at].fixed == group.members.count(member => election.is_name_fixed(member))
       and result[at].left == group.members.count(
-        member => election.is_eligible(member) and not election.is_fixed(member)
+        member => election.is_eligible(member) and not election.is_name_fixed(member)
       )
   }
 
@@ -285,7 +287,7 @@ pub fn first_progress(election: Election) -> List<Progress> {
   var is_fixed = List.filled(election.names.size, false)
   for one in election.fixed { is_fixed[one.candidate] = true }
 
-  prove every candidate, mark in is_fixed { mark == election.is_fixed(candidate) }
+  prove every candidate, mark in is_fixed { mark == election.is_name_fixed(candidate) }
   election.groups.map(group => Progress {
     fixed: group.members.count(member => is_fixed[member]),
     listed: 0,

@@ -214,7 +214,7 @@ fn contender_table(election: Election, round: Round, names: [Text]) -> Text {
 
 fn verdict(election: Election, round: Round) -> Text {
   match round.outcome {
-    :filled(winner, _) if election.fixes(round.position) => "{election.names[winner]} is fixed here, and takes position {round.position} whatever the level."
+    :filled(winner, _) if election.is_position_fixed(round.position) => "{election.names[winner]} is fixed here, and takes position {round.position} whatever the level."
     :filled(winner, [_]) =>
       "{election.names[winner]} has the lowest level, and takes position {round.position}."
     :filled(winner, tied) => "TIE at the lowest level: {election.names_of(tied)}.\n"
@@ -256,7 +256,7 @@ pub fn page(count: Count, round: Round) -> Text {
   names = tier_names(count)
   var text = "POSITION {round.position}"
   if election.reserved_for(round.position) is some(group) { text.add(", reserved for {group}") }
-  if election.fixes(round.position) { text.add(", fixed") }
+  if election.is_position_fixed(round.position) { text.add(", fixed") }
   if round.hold is some(demand) {
     text.add(", {election.held_note(demand.groups())}\n")
     text.add(indented(need_table(election, round.position, demand)))

@@ -23,7 +23,7 @@ proof fn fixed_name_wins(count: Count, contenders: [Contender], hold: Demand?, o
   }
 
   if count.election.fixed.first_where(one => one.position == count.outcomes.size + 1) is some(one) {
-    prove count.is_eligible(one.candidate, hold)
+    prove count.may_contend(one.candidate, hold)
     prove every contender in contenders { contender.candidate == one.candidate }
   }
 }
@@ -58,7 +58,7 @@ proof fn needed_may_take(count: Count, demand: Demand) {
 proof fn someone_is_needed(count: Count, demand: Demand) {
   require count.schedule.is_first(demand, count.outcomes.size + 1, count.progress, 0)
   require is_open(count.election.reservations, count.election.fixed, count.outcomes.size + 1)
-  claim any candidate in 0..count.election.names.size { count.is_eligible(candidate, demand) }
+  claim any candidate in 0..count.election.names.size { count.may_contend(candidate, demand) }
 
   election = count.election
   quotas.some_group_has_a_need(election, count.progress, count.outcomes.size + 1, demand.top)
@@ -69,7 +69,7 @@ proof fn someone_is_needed(count: Count, demand: Demand) {
       election.groups[at].members,
       member => election.is_eligible(member)
         and not lists(count.outcomes, member)
-        and not election.is_fixed(member),
+        and not election.is_name_fixed(member),
     )
   }
 }
@@ -86,13 +86,14 @@ proof fn one_member_moves(
   spec after = outcomes + [outcome]
   spec moved = if outcome is :filled(winner, _)
       and members.has(winner)
-      and not election.is_fixed(winner) {
+      and not election.is_name_fixed(winner) {
     1
   } else {
     0
   }
 
-  claim listed_among(members, election, after) == listed_among(members, election, outcomes) + moved
+  claim unfixed_listed_among(members, election, after)
+    == unfixed_listed_among(members, election, outcomes) + moved
   claim left_among(members, election, after) == left_among(members, election, outcomes) - moved
 
   if members.last() is some(last) {
@@ -112,7 +113,7 @@ proof fn top_has_its_fixed_members(
   }
 
   claim members.count(member => lists(outcomes, member))
-    >= listed_among(members, election, outcomes)
+    >= unfixed_listed_among(members, election, outcomes)
       + members.count(member => quotas.is_fixed_by(election.fixed, member, top))
 
   if members.size > 0 {
@@ -127,10 +128,10 @@ proof fn eligible_add_up(members: [Candidate], election: Election, outcomes: [Ou
     if outcome is :filled(winner, _) { election.is_eligible(winner) }
   }
 
-  claim listed_among(members, election, outcomes) + left_among(members, election, outcomes)
-    == members.count(member => election.is_eligible(member) and not election.is_fixed(member))
-  claim members.count(member => election.is_fixed(member))
-      + listed_among(members, election, outcomes)
+  claim unfixed_listed_among(members, election, outcomes) + left_among(members, election, outcomes)
+    == members.count(member => election.is_eligible(member) and not election.is_name_fixed(member))
+  claim members.count(member => election.is_name_fixed(member))
+      + unfixed_listed_among(members, election, outcomes)
       + left_among(members, election, outcomes)
     == members.count(member => election.is_eligible(member))
 
@@ -146,7 +147,7 @@ proof fn all_are_listed(members: [Candidate], election: Election, outcomes: [Out
   }
 
   spec early = members.count(member => quotas.is_fixed_by(election.fixed, member, top))
-  spec fixed = members.count(member => election.is_fixed(member))
+  spec fixed = members.count(member => election.is_name_fixed(member))
   claim early <= fixed and left_among(members, election, outcomes) >= 0
   claim if early == fixed and left_among(members, election, outcomes) == 0 {
     every member in members {
@@ -204,9 +205,9 @@ proof fn stays_on_course(
 
   require match outcome {
     :filled(winner, _) => is_standing(election, outcomes, winner)
-      and election.allows(winner, outcomes.size + 1)
+      and election.spec_allows(winner, outcomes.size + 1)
       and may_take(election, before, winner, outcomes.size + 1)
-      and if election.is_fixed(winner) {
+      and if election.is_name_fixed(winner) {
         after == before and not is_at_open
       } else {
         is_credited(after, before, election.groups, winner)
@@ -221,14 +222,14 @@ proof fn stays_on_course(
   claim is_progress(after, election, longer) and is_on_course(election, longer, after)
 
   prove every at, group in election.groups {
-    after[at].listed == listed_among(group.members, election, longer)
+    after[at].listed == unfixed_listed_among(group.members, election, longer)
       and after[at].left == left_among(group.members, election, longer)
   } by {
     one_member_moves(group.members, election, outcomes, outcome)
   }
 
   if outcome is :deadlocked(_) { return }
-  if outcome is :filled(winner, _) and not election.is_fixed(winner) {
+  if outcome is :filled(winner, _) and not election.is_name_fixed(winner) {
     quotas.needs_fit_after_win(election, before, after, winner, outcomes.size + 1)
   } else if not is_at_open {
     quotas.needs_fit_after_closed(election, before, outcomes.size + 1)

@@ -1,6 +1,8 @@
 // Reads the lines that name a group, which are reservations and quotas.
 import unicode
-import ../election { Candidate, Group, Quota, Reservation, are_apart, are_linked, are_well_formed }
+import ../election {
+  Candidate, Group, Quota, Reservation, are_linked, are_well_formed, no_position_has_two_groups,
+}
 import ./lines { Line }
 import ./names { Roll, key_of, read_candidates, read_key }
 
@@ -124,7 +126,8 @@ pub fn read_group_rules(lines: [Line], roll: Roll, last_position: Int) -> GroupR
   claim if succeeds { groups_agree(result.reservations, result.groups) }
   claim if succeeds { are_well_formed(result.quotas, result.groups, last_position) }
   claim if succeeds {
-    are_apart(result.reservations) and are_linked(result.reservations, result.groups)
+    no_position_has_two_groups(result.reservations)
+      and are_linked(result.reservations, result.groups)
   }
 
   var rules = GroupRules {}, known = Map<Text, Membership>(), reserved = Set<Int>()
@@ -143,7 +146,7 @@ pub fn read_group_rules(lines: [Line], roll: Roll, last_position: Int) -> GroupR
       place < rules.groups.size and key_of(rules.groups[place].name) == key
     }
 
-    invariant are_apart(rules.reservations)
+    invariant no_position_has_two_groups(rules.reservations)
 
     if line.heading.lower_ascii().starts_with("reserved") {
       reservation = read_reservation(line, roll)
