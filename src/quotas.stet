@@ -104,7 +104,7 @@ pub spec fn Ask.need(
 }
 
 // The largest need among the group's quotas up to `top`, and never below 0.
-pub spec fn need_of(
+pub spec fn group_need_from_asks(
   asks: [Ask],
   reservations: [Reservation],
   progress: [Progress],
@@ -124,12 +124,13 @@ pub spec fn need_of(
   }
 
   last = asks.last() else return 0
-  before = need_of(asks[..asks.size - 1], reservations, progress, position, group, top)
+  before = group_need_from_asks(asks[..asks.size - 1], reservations, progress, position, group, top)
   if last.group != group or last.top > top { return before }
   max(before, last.need(reservations, progress, position))
 }
 
-pub spec fn needs_of(
+// All the groups' needs up to `top`, added up.
+pub spec fn total_need_from_asks(
   asks: [Ask],
   reservations: [Reservation],
   progress: [Progress],
@@ -137,27 +138,29 @@ pub spec fn needs_of(
   top: Int,
 ) -> Int {
   range_list(0, progress.size)
-    .sum(group => need_of(asks, reservations, progress, position, group, top))
+    .sum(group => group_need_from_asks(asks, reservations, progress, position, group, top))
 }
 
-pub spec fn need_in(
+// The group's need up to `top`, under the election's own quotas.
+pub spec fn group_need(
   election: Election,
   progress: [Progress],
   position: Int,
   group: Int,
   top: Int,
 ) -> Int {
-  need_of(asks_in(election), election.reservations, progress, position, group, top)
+  group_need_from_asks(asks_in(election), election.reservations, progress, position, group, top)
 }
 
-pub spec fn needs_in(election: Election, progress: [Progress], position: Int, top: Int) -> Int {
-  needs_of(asks_in(election), election.reservations, progress, position, top)
+// All the groups' needs up to `top`, under the election's own quotas.
+pub spec fn total_need(election: Election, progress: [Progress], position: Int, top: Int) -> Int {
+  total_need_from_asks(asks_in(election), election.reservations, progress, position, top)
 }
 
 // The room that's left through `top` once the needs are met.
 pub spec fn Schedule.slack(self, position: Int, progress: [Progress], top: Int) -> Int {
   room_in(@reservations, @fixed, position, top)
-    - needs_of(@asks, @reservations, progress, position, top)
+    - total_need_from_asks(@asks, @reservations, progress, position, top)
 }
 
 // The demand has the figures for the first quota's N, from the position onward, whose slack is at
@@ -178,7 +181,7 @@ pub spec fn Schedule.is_first(
     and demand.room == room_in(@reservations, @fixed, position, demand.top)
     and demand.needs.size == progress.size
     and every group, need in demand.needs {
-      need == need_of(@asks, @reservations, progress, position, group, demand.top)
+      need == group_need_from_asks(@asks, @reservations, progress, position, group, demand.top)
     }
 }
 
@@ -195,7 +198,7 @@ pub spec fn leave_room(
   group_count: Size,
 ) -> Bool {
   every ask in asks {
-    needs_of(asks, reservations, in_full(group_count), 1, ask.top)
+    total_need_from_asks(asks, reservations, in_full(group_count), 1, ask.top)
       <= room_in(reservations, fixed, 1, ask.top)
   }
 }
@@ -224,7 +227,7 @@ pub spec fn can_be_met(election: Election) -> Bool {
 // No N has more needs than room, from the position onward.
 pub spec fn needs_fit(election: Election, progress: [Progress], position: Int) -> Bool {
   every ask in asks_in(election) {
-    needs_in(election, progress, position, ask.top)
+    total_need(election, progress, position, ask.top)
       <= room_in(election.reservations, election.fixed, position, ask.top)
   }
 }
@@ -238,7 +241,7 @@ pub spec fn is_needed(
   top: Int,
 ) -> Bool {
   any at, group in election.groups {
-    group.members.has(candidate) and need_in(election, progress, position, at, top) > 0
+    group.members.has(candidate) and group_need(election, progress, position, at, top) > 0
   }
 }
 
@@ -251,7 +254,7 @@ pub spec fn may_take(
 ) -> Bool {
   not is_open(election.reservations, election.fixed, position) or every ask in asks_in(election) {
     room = room_in(election.reservations, election.fixed, position, ask.top)
-    if ask.top >= position and needs_in(election, progress, position, ask.top) >= room {
+    if ask.top >= position and total_need(election, progress, position, ask.top) >= room {
       is_needed(election, progress, candidate, position, ask.top)
     }
   }
@@ -494,7 +497,14 @@ pub fn Schedule.first_reaching(self, position: Int, progress: [Progress], excess
       and total == needs.sum()
       and 0 <= total <= at * Int.max_value()
     invariant every group, need in needs {
-      need == need_of(@due[..at], @reservations, progress, position, group, Int.max_value())
+      need == group_need_from_asks(
+        @due[..at],
+        @reservations,
+        progress,
+        position,
+        group,
+        Int.max_value(),
+      )
     }
 
     invariant every earlier in @due[..at] {
@@ -539,7 +549,7 @@ pub fn Schedule.has_room(self, top: Int, group_count: Size) -> Bool {
   var needs = List.filled(group_count, 0)
   for at, ask in @due {
     invariant needs.size == group_count and every group, need in needs {
-      need == need_of(@due[..at], @reservations, progress, 1, group, top)
+      need == group_need_from_asks(@due[..at], @reservations, progress, 1, group, top)
     }
 
     if ask.top <= top {
@@ -548,7 +558,7 @@ pub fn Schedule.has_room(self, top: Int, group_count: Size) -> Bool {
   }
 
   prove every group, need in needs {
-    need == need_of(@asks, @reservations, progress, 1, group, top)
+    need == group_need_from_asks(@asks, @reservations, progress, 1, group, top)
   }
 
   needs.sum(need => i128(need)) <= @room(1, top)

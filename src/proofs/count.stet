@@ -63,7 +63,7 @@ proof fn someone_is_needed(count: Count, demand: Demand) {
   election = count.election
   quotas.some_group_has_a_need(election, count.progress, count.outcomes.size + 1, demand.top)
   if range_list(0, count.progress.size).first_where(
-    at => quotas.need_in(election, count.progress, count.outcomes.size + 1, at, demand.top) > 0
+    at => quotas.group_need(election, count.progress, count.outcomes.size + 1, at, demand.top) > 0
   ) is some(at) {
     count_range(
       election.groups[at].members,

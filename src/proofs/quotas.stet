@@ -37,7 +37,7 @@ proof fn needs_so_far(
   require 0 <= at < schedule.due.size, needs.size == progress.size
   require at + 1 == schedule.due.size or schedule.due[at + 1].top > schedule.due[at].top
   require every group, need in needs {
-    need == need_of(
+    need == group_need_from_asks(
       schedule.due[..at + 1],
       schedule.reservations,
       progress,
@@ -49,10 +49,12 @@ proof fn needs_so_far(
 
   spec top = schedule.due[at].top
   claim every group, need in needs {
-    need == need_of(schedule.asks, schedule.reservations, progress, position, group, top)
+    need
+      == group_need_from_asks(schedule.asks, schedule.reservations, progress, position, group, top)
   }
 
-  claim needs.sum() == needs_of(schedule.asks, schedule.reservations, progress, position, top)
+  claim needs.sum()
+    == total_need_from_asks(schedule.asks, schedule.reservations, progress, position, top)
 }
 
 // Before position 1, no need is more than the K that it comes from.
@@ -83,12 +85,12 @@ proof fn needs_fall(
   decreases count
 
   spec helps = is_open(election.reservations, election.fixed, position) and any at in 0..count {
-    election.groups[at].members.has(winner) and need_in(election, before, position, at, top) > 0
+    election.groups[at].members.has(winner) and group_need(election, before, position, at, top) > 0
   }
 
-  claim range_list(0, count).sum(group => need_in(election, after, position + 1, group, top))
+  claim range_list(0, count).sum(group => group_need(election, after, position + 1, group, top))
       + (if helps { 1 } else { 0 })
-    <= range_list(0, count).sum(group => need_in(election, before, position, group, top))
+    <= range_list(0, count).sum(group => group_need(election, before, position, group, top))
 
   if count > 0 {
     needs_fall(election, before, after, winner, position, top, count - 1)
@@ -110,7 +112,7 @@ pub proof fn needs_fit_after_win(
   claim needs_fit(election, after, position + 1)
 
   prove every ask in asks_in(election) {
-    needs_in(election, after, position + 1, ask.top)
+    total_need(election, after, position + 1, ask.top)
       <= room_in(election.reservations, election.fixed, position + 1, ask.top)
   } by {
     needs_fall(election, before, after, winner, position, ask.top, election.groups.size)
@@ -142,8 +144,8 @@ proof fn need_is_part_of_needs(
 ) {
   require 0 <= count
   decreases count
-  claim range_list(0, count).sum(one => need_in(election, progress, position, one, top))
-    >= if 0 <= group < count { need_in(election, progress, position, group, top) } else { 0 }
+  claim range_list(0, count).sum(one => group_need(election, progress, position, one, top))
+    >= if 0 <= group < count { group_need(election, progress, position, group, top) } else { 0 }
 
   if count > 0 {
     need_is_part_of_needs(election, progress, position, group, top, count - 1)
@@ -172,7 +174,7 @@ pub proof fn some_group_has_a_need(
   top: Int,
 ) {
   require is_open(election.reservations, election.fixed, position), position <= top
-  require needs_in(election, progress, position, top)
+  require total_need(election, progress, position, top)
     >= room_in(election.reservations, election.fixed, position, top)
-  claim any group in 0..progress.size { need_in(election, progress, position, group, top) > 0 }
+  claim any group in 0..progress.size { group_need(election, progress, position, group, top) > 0 }
 }
