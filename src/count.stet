@@ -445,8 +445,7 @@ fn decide(election: Election, position: Int, contenders: [Contender]) -> Outcome
   claim result.follows_from(election, position, contenders)
 
   level = lowest_level(contenders) else {
-    goes_on = election.reserved_for(position) is not none
-      or election.fixed.any(one => one.position > position)
+    goes_on = election.reserved_for(position) is not none or election.is_any_fixed_after(position)
     return if goes_on { :vacant } else { :exhausted }
   }
 

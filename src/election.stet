@@ -129,6 +129,10 @@ pub fn Election.is_position_fixed(self, position: Int) -> Bool {
   @fixed.any(one => one.position == position)
 }
 
+pub fn Election.is_any_fixed_after(self, position: Int) -> Bool {
+  @fixed.any(one => one.position > position)
+}
+
 // The candidate is fixed at some position.
 pub spec fn Election.is_name_fixed(self, candidate: Candidate) -> Bool {
   any one in @fixed { one.candidate == candidate }
@@ -161,11 +165,6 @@ pub fn Election.allows(self, candidate: Candidate, position: Int) -> Bool {
   not @withdrawn.has(candidate)
     and @reservations.all(rule => not rule.positions.has(position) or rule.members.has(candidate))
     and @fixed.all(one => (one.position == position) == (one.candidate == candidate))
-}
-
-// Returns what's said of a position that's held for these groups.
-pub fn Election.held_note(self, groups: [Size]) -> Text {
-  "held for {groups.map(group => @groups[group].name).join(" or ")}"
 }
 
 pub fn Election.names_of(self, candidates: [Candidate]) -> Text {

@@ -2,6 +2,7 @@
 import unicode
 import ./count { Count, Outcome }
 import ./election { Election, Placeholder }
+import ./notes { restriction, vacancy }
 import ./quotas { Unmet }
 
 fn holder(election: Election, outcome: Outcome) -> Text {
@@ -23,8 +24,7 @@ fn remark(election: Election, position: Int, outcome: Outcome) -> Text? {
       }
     }
     :deadlocked(lowest) => "tied: {election.names_of(lowest)}"
-    :vacant if election.reserved_for(position) is none => "nobody else is left"
-    :vacant => "none of them is eligible"
+    :vacant => vacancy(election, position).remark
     :exhausted => "no candidate with any approvals is left"
   }
 }
@@ -37,9 +37,7 @@ fn row(election: Election, position: Int, outcome: Outcome, held_for: [Size]) ->
   ]
 
   var notes = List<Text>()
-  if election.reserved_for(position) is some(group) { notes.push("reserved for {group}") }
-  if election.is_position_fixed(position) { notes.push("fixed") }
-  if not held_for.is_empty() { notes.push(election.held_note(held_for)) }
+  if restriction(election, position, held_for) is some(note) { notes.push(note) }
   if remark(election, position, outcome) is some(note) { notes.push(note) }
   if not notes.is_empty() { cells.push(notes.join("; ")) }
   cells

@@ -3,6 +3,7 @@ import unicode
 import ./count { Contender, Count, Round }
 import ./election { Candidate, Election, Placeholder }
 import ./loads { Headcount }
+import ./notes { restriction, vacancy }
 import ./quotas { Demand }
 
 const method = """
@@ -221,11 +222,7 @@ fn verdict(election: Election, round: Round) -> Text {
       + "{election.names[winner]} is first of these in the tiebreak, and takes position {round.position}."
     :deadlocked(tied) => "TIE at the lowest level: {election.names_of(tied)}.\n"
       + "No declared tiebreak names them all, so the count stops here."
-    :vacant if election.reserved_for(round.position) is none =>
-      "Only names fixed further down are left.\nThe position stays vacant."
-    :vacant if election.fixed.any(one => one.position > round.position) => "Each of the group is listed, is fixed further down, has withdrawn or has no approvals.\nThe position stays vacant."
-    :vacant =>
-      "Each of the group is listed, has withdrawn or has no approvals.\nThe position stays vacant."
+    :vacant => "{vacancy(election, round.position).reason}\nThe position stays vacant."
     :exhausted => "Each candidate is listed, has withdrawn or has no approvals.\nThe rest of the list stays vacant."
   }
 }
@@ -255,14 +252,13 @@ pub fn page(count: Count, round: Round) -> Text {
   election = count.election
   names = tier_names(count)
   var text = "POSITION {round.position}"
-  if election.reserved_for(round.position) is some(group) { text.add(", reserved for {group}") }
-  if election.is_position_fixed(round.position) { text.add(", fixed") }
+  held_for = count.held_for[round.position - 1]
+  if restriction(election, round.position, held_for) is some(note) { text.add(", {note}") }
+  text.add("\n")
   if round.hold is some(demand) {
-    text.add(", {election.held_note(demand.groups())}\n")
-    text.add(indented(need_table(election, round.position, demand)))
+    text.add("{indented(need_table(election, round.position, demand))}\n")
   }
 
-  text.add("\n")
   if not round.contenders.is_empty() {
     text.add("{indented(contender_table(election, round, names))}\n")
   }

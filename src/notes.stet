@@ -1,0 +1,26 @@
+// What both the list and the worksheet say about a position.
+import ./election { Election }
+
+// Returns what limits who may take a position, or none if nothing does. `held_for` has the groups
+// that it's held for, if any. Only an open position is held, and no fixed one is reserved, so at
+// most one of these applies.
+pub fn restriction(election: Election, position: Int, held_for: [Size]) -> Text? {
+  if election.reserved_for(position) is some(group) { return "reserved for {group}" }
+  if election.is_position_fixed(position) { return "fixed" }
+  if held_for.is_empty() { return none }
+  "held for {held_for.map(group => election.groups[group].name).join(" or ")}"
+}
+
+// Why a position stays vacant while the count goes on, with the list's remark and the worksheet's
+// reason.
+pub table Vacancy   | remark: Str                | reason: Str {
+  only_fixed_left   | "nobody else is left"      | "Only names fixed further down are left."
+  no_member         | "none of them is eligible" | "Each of the group is listed, has withdrawn or has no approvals."
+  no_unfixed_member | "none of them is eligible" | "Each of the group is listed, is fixed further down, has withdrawn or has no approvals."
+}
+
+// Returns the reason for a position whose outcome was :vacant.
+pub fn vacancy(election: Election, position: Int) -> Vacancy {
+  if election.reserved_for(position) is none { return :only_fixed_left }
+  if election.is_any_fixed_after(position) { :no_unfixed_member } else { :no_member }
+}
