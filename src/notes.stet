@@ -1,4 +1,4 @@
-// What both the list and the worksheet say about a position.
+// What the list and the worksheet say about positions, so that each thing is decided once.
 import ./election { Election }
 
 // Returns what limits who may take a position, or none if nothing does. `held_for` has the groups
@@ -23,4 +23,8 @@ pub table Vacancy   | remark: Str                | reason: Str {
 pub fn vacancy(election: Election, position: Int) -> Vacancy {
   if election.reserved_for(position) is none { return :only_fixed_left }
   if election.is_any_fixed_after(position) { :no_unfixed_member } else { :no_member }
+}
+
+pub fn positions_text(positions: [Int]) -> Text {
+  positions.map(position => "{position}").join(", ")
 }

@@ -3,82 +3,15 @@ import unicode
 import ./count { Contender, Count, Round }
 import ./election { Candidate, Election, Placeholder }
 import ./loads { Headcount }
-import ./notes { restriction, vacancy }
+import ./method
+import ./notes { positions_text, restriction, vacancy }
 import ./quotas { Demand }
-
-const method = """
-  The contenders for a position are the candidates who have an approval, haven't
-  withdrawn and aren't listed yet. If it's reserved, they must be in its group.
-
-  Every voter starts with a load of 0. Each winner adds 1, shared among the
-  winner's supporters so that their loads come out level. A contender's level is
-
-      (1 + the loads that the supporters already carry) / the number of supporters
-
-  and the lowest level wins. L1 is the winning level for position 1, and so on.
-  Only the exact fractions are compared. The decimals are there to guide the eye.
-  """
-
-const method_with_reservations = """
-  After a reserved position, a supporter may already carry more than a level.
-  That voter keeps the load, and is left out of both the sum and the number.
-  """
-
-const method_with_quotas = """
-  After a reserved or held position, a supporter may already carry more than a
-  level. That voter keeps the load, and is left out of the sum and the number.
-
-  A quota of K in top N asks for at least K of a group in positions 1 to N. Once
-  listed, in any position, a member counts for all their groups. Before each open
-  (unreserved) position, take each quota's N from there onward, smallest first.
-
-      A group's need is the most members still lacking from any of its quotas up
-      to that N, but no more than its members who are left: those who have an
-      approval, haven't withdrawn and aren't listed.
-
-      The room is the number of open positions from this one through N.
-
-  At the first N where the needs add up to the room, the position is held for the
-  groups that have a need there, and only their members contend. It isn't called
-  held if that shuts out nobody who's left. A quota is not met if its group had
-  fewer than K members left before position 1. No position is kept empty for it.
-  """
-
-const method_with_reserved_quotas = """
-
-  A position that's reserved for a group counts toward that group's quotas in
-  advance, which lowers its need. For each quota, take the members still lacking,
-  but no more than are left. Subtract the positions reserved for that group, from
-  this one through the quota's own N. The group's need is the largest of these
-  among its quotas up to the N in question, and never below 0. The room stays the
-  same. A position reserved for another group fills no need in advance, even if
-  they share members. These are the positions that count in advance:
-  """
-
-const method_with_fixed = """
-
-  A fixed name takes its position, whatever the levels, and contends for no other
-  position, open or reserved. When the count reaches that position, and not
-  before, the name's supporters share 1, as for any winner. There or later, a
-  supporter may already carry more than a level. That voter keeps the load, and
-  is left out of the sum and the number. If only names fixed further down are
-  left for an open position, it stays vacant and the count goes on.
-  """
-
-const method_with_fixed_and_quotas = """
-
-  For the quotas, a fixed position isn't open, and a fixed name isn't among those
-  who are left. A member who's fixed in a quota's top N counts toward it from the
-  start, both for its need and for whether it's met.
-  """
 
 fn voter_count(election: Election) -> Int { election.ballots.sum(ballot => ballot.voters) }
 
 fn voters_text(voters: Int) -> Text {
   if voters == 1 { "1 voter" } else { "{voters} voters" }
 }
-
-fn numbers_text(numbers: [Int]) -> Text { numbers.map(number => "{number}").join(", ") }
 
 fn indented(block: Str) -> Text {
   block.lines().map(line => if line.is_empty() { "\n" } else { "  {line}\n" }).join("")
@@ -95,7 +28,7 @@ fn declarations(election: Election) -> Text {
   }
 
   for reservation in election.reservations {
-    positions = numbers_text(reservation.positions)
+    positions = positions_text(reservation.positions)
     members = names_or(election, reservation.members, :nobody)
     text.add("Reserved {positions} for {reservation.group}: {members}\n")
   }
@@ -126,38 +59,10 @@ fn ballot_table(election: Election) -> Text {
   unicode.format_table(rows, [:right, :right])
 }
 
-// Returns a line for each group that has both quotas and reserved positions. The declarations may
-// spell such a group in several ways, and an observer shouldn't have to guess which are the same.
-fn reserved_lines(election: Election) -> Text {
-  var lines = ""
-  for at, positions in quotas.reserved_by_group(election.reservations, election.groups.size) {
-    if positions.is_empty() { continue }
-    lines.add("    Reserved for {election.groups[at].name}: {numbers_text(positions)}\n")
-  }
-
-  lines
-}
-
 // Returns what comes before the first round.
 pub fn opening(election: Election) -> Text {
-  var text = "ELECTION\n{indented(declarations(election))}\n{indented(ballot_table(election))}\n"
-  text.add("METHOD\n{indented(method)}")
-  if not election.quotas.is_empty() {
-    text.add(indented(method_with_quotas))
-    reserved = reserved_lines(election)
-    if not reserved.is_empty() {
-      text.add(indented("{method_with_reserved_quotas}\n\n{reserved}"))
-    }
-  } else if not election.reservations.is_empty() {
-    text.add(indented(method_with_reservations))
-  }
-
-  if not election.fixed.is_empty() {
-    text.add(indented(method_with_fixed))
-    if not election.quotas.is_empty() { text.add(indented(method_with_fixed_and_quotas)) }
-  }
-
-  text + "\n"
+  "ELECTION\n{indented(declarations(election))}\n{indented(ballot_table(election))}\n"
+    + "METHOD\n{indented(method.text(election))}\n"
 }
 
 // Returns each tier's name. A vacant position adds no tier, so a level is named by its position.
