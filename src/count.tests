@@ -1,4 +1,4 @@
-import ./election { Ballot, Fixed, Group }
+import ./election { Ballot, Fixed, Group, Wording }
 
 fn outcomes_of(take election: Election) -> List<Outcome> {
   var count = Count(election)
@@ -54,8 +54,15 @@ fn with_quota(least: Int, top: Int, take fixed: List<Fixed>) -> List<Candidate> 
   election = Election {
     ..among_four(4, ballots),
     fixed,
-    groups: [Group { name: "youth", members: [2, 3] }],
-    quotas: [Quota { least, top, group: 0, spelling: "youth" }],
+    groups: [Group { members: [2, 3] }],
+    quotas: [
+      Quota {
+        least,
+        top,
+        group: 0,
+        wording: Frozen.of(Wording { name: "youth", member_order: [2, 3] }),
+      },
+    ],
   }
 
   outcomes_of(election).filter_map(outcome => outcome.winner())

@@ -17,30 +17,30 @@ pub type Voters = Int where it >= 1
 pub data Ballot { voters: Voters, approved: List<Candidate> }
   where every i in 1..approved.size { approved[i - 1] < approved[i] }
 
+// The members of a group that the file names, kept once however many lines name it. A reservation's
+// or a quota's `group` is a place in the election's list of these.
+pub data Group { members: List<Candidate> }
+
+// How one line wrote its group, since lines may differ in spelling and order. It's only for
+// printing, and the count goes by the Group.
+pub data Wording { name: Text, member_order: List<Candidate> }
+
 // Positions that only a group's members may take. They also contend for the open positions.
-pub data Reservation {
-  positions: List<Int>,
-  group: Text,
-  members: List<Candidate>,
-  quota_group: Size? = none,  // the group's place in the election's list of them, if it has quotas
-}
-
-// A position that's settled apart from the ballot. Its candidate contends for no other.
-pub data Fixed { position: Int, candidate: Candidate }
-
-// A group that has quotas, as the first of their lines gives it.
-pub data Group { name: Text, members: List<Candidate> }
+pub data Reservation { positions: List<Int>, group: Size, wording: Wording }
 
 // At least this many of a group's members are to be in positions 1 to `top`.
 pub data Quota {
   least: Int,
   top: Int,
-  group: Size,     // a place in the election's list of groups
-  spelling: Text,  // of the group, on the quota's own line
+  group: Size,
+  wording: Frozen<Wording>,  // shared by all the quotas on its line
 } where least >= 1 and top >= 1
 
 // Returns what the quota asks, as in "2 in top 5".
 pub fn Quota.target(self) -> Text { "{@least} in top {@top}" }
+
+// A position that's settled apart from the ballot. Its candidate contends for no other.
+pub data Fixed { position: Int, candidate: Candidate }
 
 pub data Election {
   names: List<Text>,
@@ -60,27 +60,23 @@ pub spec fn can_be_counted(ballots: [Ballot], candidate_count: Int) -> Bool {
     and every ballot in ballots, candidate in ballot.approved { candidate < candidate_count }
 }
 
-// Each quota is for one of the groups, and within the list, and no group has a member twice.
-pub spec fn are_well_formed(quotas: [Quota], groups: [Group], positions: Int) -> Bool {
-  (every quota in quotas { quota.group < groups.size and quota.top <= positions })
+// Each reservation and quota is for one of the groups, each quota is within the list, and no group
+// has a member twice.
+pub spec fn are_well_formed(
+  reservations: [Reservation],
+  quotas: [Quota],
+  groups: [Group],
+  positions: Int,
+) -> Bool {
+  (every reservation in reservations { reservation.group < groups.size })
+    and (every quota in quotas { quota.group < groups.size and quota.top <= positions })
     and every group in groups { group.members.all_distinct(member => member) }
 }
 
-// Any two reservations that share a position are for the same members.
+// Any two reservations that share a position are for the same group.
 pub spec fn no_position_has_two_groups(reservations: [Reservation]) -> Bool {
   every one in reservations, other in reservations, position in one.positions {
-    if other.positions.has(position) { one.members == other.members }
-  }
-}
-
-// A reservation that counts toward a group's quotas is for just that group's members.
-pub spec fn are_linked(reservations: [Reservation], groups: [Group]) -> Bool {
-  every one in reservations {
-    if one.quota_group is some(at) {
-      at < groups.size
-        and (every member in one.members { groups[at].members.has(member) })
-        and every member in groups[at].members { one.members.has(member) }
-    }
+    if other.positions.has(position) { one.group == other.group }
   }
 }
 
@@ -119,7 +115,7 @@ pub fn Election.reserved_for(self, position: Int) -> Str? {
   claim (result is none)
     == every reservation in @reservations { not reservation.positions.has(position) }
 
-  (try @reservations.first_where(reservation => reservation.positions.has(position))).group
+  (try @reservations.first_where(reservation => reservation.positions.has(position))).wording.name
 }
 
 // Returns true if some name is fixed at the position.
@@ -148,7 +144,9 @@ pub spec fn Election.is_eligible(self, candidate: Candidate) -> Bool {
 pub spec fn Election.spec_allows(self, candidate: Candidate, position: Int) -> Bool {
   not @withdrawn.has(candidate)
     and (every reservation in @reservations {
-      if reservation.positions.has(position) { reservation.members.has(candidate) }
+      if reservation.positions.has(position) {
+        @groups.get(reservation.group) is some(group) and group.members.has(candidate)
+      }
     })
     and (every one in @fixed {
       if one.position == position { one.candidate == candidate }
@@ -160,11 +158,26 @@ pub spec fn Election.spec_allows(self, candidate: Candidate, position: Int) -> B
 
 // Returns true if no withdrawal, reservation or fixed name keeps the candidate from the position.
 pub fn Election.allows(self, candidate: Candidate, position: Int) -> Bool {
+  proved require every reservation in @reservations { reservation.group < @groups.size }
   claim result == @spec_allows(candidate, position)
 
   not @withdrawn.has(candidate)
-    and @reservations.all(rule => not rule.positions.has(position) or rule.members.has(candidate))
+    and @reservations.all(
+      rule => not rule.positions.has(position) or @groups[rule.group].members.has(candidate)
+    )
     and @fixed.all(one => (one.position == position) == (one.candidate == candidate))
+}
+
+// Returns the first quota of each group that has any, in the file's order. Wherever such groups are
+// printed together, they have this order and these quotas' wording.
+pub fn Election.first_quotas(self) -> List<read Quota> {
+  var is_seen = List.filled(@groups.size, false), firsts = List<read Quota>()
+  for quota in @quotas {
+    if not is_seen[quota.group] { firsts.push(quota) }
+    is_seen[quota.group] = true
+  }
+
+  firsts
 }
 
 pub fn Election.names_of(self, candidates: [Candidate]) -> Text {

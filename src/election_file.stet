@@ -21,7 +21,10 @@ pub fn parse(file: [u8]) -> Election {
       and agrees_with(file, voters_in(file))
   }
 
-  claim if succeeds { groups_agree(result.reservations, result.groups) }
+  claim if succeeds {
+    groups_agree(result.reservations, result.quotas, result.groups)
+  }
+
   claim if succeeds { can_be_met(result) }
 
   sections = read_sections(file)

@@ -53,7 +53,7 @@ pub fn text(count: Count) -> Text {
   var lines = unicode.format_table(rows, [:right])
   for Unmet { quota, eligible } in count.unmet_quotas() {
     lines.add(
-      "Quota not met: {quota.target()} for {quota.spelling} (eligible members: {eligible})\n"
+      "Quota not met: {quota.target()} for {quota.wording.name} (eligible members: {eligible})\n"
     )
   }
 

@@ -78,9 +78,11 @@ const on_fixed_names_with_quotas = """
 // spell such a group in several ways, and an observer shouldn't have to guess which are the same.
 fn reserved_lines(election: Election) -> List<Text> {
   var lines = List<Text>()
-  for at, positions in quotas.reserved_by_group(election.reservations, election.groups.size) {
+  reserved = quotas.reserved_by_group(election.reservations, election.groups.size)
+  for quota in election.first_quotas() {
+    positions = reserved[quota.group]
     if positions.is_empty() { continue }
-    lines.push("    Reserved for {election.groups[at].name}: {positions_text(positions)}")
+    lines.push("    Reserved for {quota.wording.name}: {positions_text(positions)}")
   }
 
   lines

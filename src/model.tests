@@ -3,7 +3,7 @@
 // count.
 import ./count { Count, Outcome }
 import ./election_file
-import ./election { Ballot, Election, Fixed, Group, Quota, Reservation }
+import ./election { Ballot, Election, Fixed, Group, Quota, Reservation, Wording }
 
 // Small numbers make ties and overlaps common, and keep the model's fractions within an Int.
 const candidate_count = 5
@@ -48,18 +48,21 @@ fn once_each(some_of_them: [Who]) -> List<Size> {
   Set.of(some_of_them.map(who => Size(who))).keys()
 }
 
+fn Rules.wording(self, group: Size) -> Wording {
+  Wording { name: "group {group}", member_order: chosen(@members[group]) }
+}
+
 fn election_under(rules: Rules, papers: [Paper]) -> Election {
   var election = election_of(papers, once_each(rules.tiebreak))
   election.withdrawn = once_each(rules.withdrawn)
   for group, members in rules.members {
     election.reservations.push(Reservation {
       positions: chosen(rules.reserved_for.map(owner => owner == group)).map(at => at + 1),
-      group: "group {group}",
-      members: chosen(members),
-      quota_group: group,
+      group,
+      wording: rules.wording(group),
     })
 
-    election.groups.push(Group { name: "group {group}", members: chosen(members) })
+    election.groups.push(Group { members: chosen(members) })
   }
 
   for at, holder in rules.fixed {
@@ -72,7 +75,7 @@ fn election_under(rules: Rules, papers: [Paper]) -> Election {
     least: one.least,
     top: one.top,
     group: one.group,
-    spelling: "group {one.group}",
+    wording: Frozen.of(rules.wording(one.group)),
   })
 
   election
@@ -383,14 +386,15 @@ fn file_of(election: Election) -> Text {
   }
 
   for one in election.reservations {
+    members = election.names_of(election.groups[one.group].members)
     for position in one.positions {
-      file.add("reserved {position} for {one.group}: {election.names_of(one.members)}\n")
+      file.add("reserved {position} for {one.wording.name}: {members}\n")
     }
   }
 
   for one in election.quotas {
     members = election.names_of(election.groups[one.group].members)
-    file.add("quota {one.target()} for {one.spelling}: {members}\n")
+    file.add("quota {one.target()} for {one.wording.name}: {members}\n")
   }
 
   file

@@ -8,7 +8,11 @@ pub fn restriction(election: Election, position: Int, held_for: [Size]) -> Text?
   if election.reserved_for(position) is some(group) { return "reserved for {group}" }
   if election.is_position_fixed(position) { return "fixed" }
   if held_for.is_empty() { return none }
-  "held for {held_for.map(group => election.groups[group].name).join(" or ")}"
+
+  held = Set.of(held_for)
+  names = election.first_quotas()
+    .filter_map(quota => if held.has(quota.group) { quota.wording.name } else { none })
+  "held for {names.join(" or ")}"
 }
 
 // Why a position stays vacant while the count goes on, with the list's remark and the worksheet's

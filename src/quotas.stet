@@ -2,8 +2,8 @@
 part proofs/quotas
 
 import ./election {
-  Candidate, Election, Fixed, Group, Quota, Reservation, are_linked, are_well_formed,
-  fixed_are_sound, no_position_has_two_groups,
+  Candidate, Election, Fixed, Group, Quota, Reservation, are_well_formed, fixed_are_sound,
+  no_position_has_two_groups,
 }
 
 // How many of a group's members are fixed, and how many of the others are listed and are left. One
@@ -53,9 +53,7 @@ pub spec fn is_open(reservations: [Reservation], fixed: [Fixed], position: Int) 
 }
 
 pub spec fn is_reserved_for(reservations: [Reservation], group: Int, position: Int) -> Bool {
-  any one in reservations {
-    one.quota_group is some(at) and at == group and one.positions.has(position)
-  }
+  any one in reservations { one.group == group and one.positions.has(position) }
 }
 
 pub spec fn is_fixed_by(fixed: [Fixed], candidate: Candidate, top: Int) -> Bool {
@@ -216,10 +214,9 @@ pub spec fn is_within_reach(quota: Quota, election: Election) -> Bool {
 
 // The fixed names and the quotas can all be honored together.
 pub spec fn can_be_met(election: Election) -> Bool {
-  are_well_formed(election.quotas, election.groups, election.positions)
+  are_well_formed(election.reservations, election.quotas, election.groups, election.positions)
     and fixed_are_sound(election)
     and no_position_has_two_groups(election.reservations)
-    and are_linked(election.reservations, election.groups)
     and (every quota in election.quotas { is_within_reach(quota, election) })
     and leave_room(asks_in(election), election.reservations, election.fixed, election.groups.size)
 }
@@ -371,7 +368,9 @@ fn count_fixed(quota: Quota, groups: [Group], fixed: [Fixed]) -> Members {
 // Returns the place of the first quota that can't do without a member who's fixed past its N, and
 // how many members it can do without.
 pub fn first_out_of_reach(election: Election) -> (Size, Members)? {
-  proved require are_well_formed(election.quotas, election.groups, election.positions)
+  proved require are_well_formed(
+    election.reservations, election.quotas, election.groups, election.positions,
+  )
   claim (result is none) == every quota in election.quotas { is_within_reach(quota, election) }
 
   if election.fixed.is_empty() { return none }
@@ -395,7 +394,7 @@ fn rising(take positions: List<Int>) -> List<Int> {
   positions
 }
 
-// Returns the positions that are reserved for each group that has quotas, in order.
+// Returns the positions that are reserved for each group, in order.
 pub fn reserved_by_group(reservations: [Reservation], group_count: Size) -> List<List<Int>> {
   claim result.size == group_count
   claim every group, positions in result {
@@ -410,7 +409,7 @@ pub fn reserved_by_group(reservations: [Reservation], group_count: Size) -> List
       positions.has(position) == is_reserved_for(reservations[..at], group, position)
     }
 
-    if reservation.quota_group is some(group) { reserved[group].extend(reservation.positions) }
+    reserved[reservation.group].extend(reservation.positions)
   }
 
   reserved.map(positions => rising(positions))

@@ -29,8 +29,8 @@ fn declarations(election: Election) -> Text {
 
   for reservation in election.reservations {
     positions = positions_text(reservation.positions)
-    members = names_or(election, reservation.members, :nobody)
-    text.add("Reserved {positions} for {reservation.group}: {members}\n")
+    members = names_or(election, reservation.wording.member_order, :nobody)
+    text.add("Reserved {positions} for {reservation.wording.name}: {members}\n")
   }
 
   for one in election.fixed {
@@ -39,9 +39,9 @@ fn declarations(election: Election) -> Text {
 
   var targets = List.filled(election.groups.size, List<Text>())
   for quota in election.quotas { targets[quota.group].push(quota.target()) }
-  for at, group in election.groups {
-    members = names_or(election, group.members, :nobody)
-    text.add("Quota {targets[at].join(", ")} for {group.name}: {members}\n")
+  for quota in election.first_quotas() {
+    members = names_or(election, quota.wording.member_order, :nobody)
+    text.add("Quota {targets[quota.group].join(", ")} for {quota.wording.name}: {members}\n")
   }
 
   tiebreak = names_or(election, election.tiebreak, :no_tiebreak)
@@ -95,7 +95,10 @@ fn working(round: Round, contender: Contender, names: [Text]) -> Text {
 // Returns why a position is held. The total is added up from the rows, as an observer would.
 fn need_table(election: Election, position: Int, demand: Demand) -> Text {
   var rows: List<List<Text>> = [["Group", "Need"]]
-  for at, group in election.groups { rows.push([group.name, "{demand.needs[at]}"]) }
+  for quota in election.first_quotas() {
+    rows.push([quota.wording.name, "{demand.needs[quota.group]}"])
+  }
+
   rows.push(["Total", "{demand.needs.sum()}"])
   "At N = {demand.top}, the needs add up to the room.\n"
     + "Room (open positions from {position} through {demand.top}): {demand.room}\n\n"

@@ -69,7 +69,9 @@ pub fn check_room(rules: GroupRules, fixed: [Fixed], fixed_lines: [Line]) {
 
 // Refuses the fixed line that puts one member too many past a quota's N.
 pub fn check_reach(election: Election, fixed_lines: [Line], quota_lines: [LineEnd]) {
-  proved require are_well_formed(election.quotas, election.groups, election.positions)
+  proved require are_well_formed(
+    election.reservations, election.quotas, election.groups, election.positions,
+  )
   claim succeeds == every quota in election.quotas { is_within_reach(quota, election) }
 
   (place, spare) = quotas.first_out_of_reach(election) else return

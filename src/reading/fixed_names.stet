@@ -40,7 +40,7 @@ pub fn read_fixed_names(
   for line in lines {
     Fixed { position, candidate } = read_fixed(line, roll, last_position)
     if reservations.first_where(rule => rule.positions.has(position)) is some(rule) {
-      fail line.mistake("position {position} is reserved for {rule.group}")
+      fail line.mistake("position {position} is reserved for {rule.wording.name}")
     }
 
     if withdrawn.has(candidate) { fail line.mistake("\"{line.body}\" has withdrawn") }

@@ -1,7 +1,7 @@
 // Reads the lines that name a group, which are reservations and quotas.
 import unicode
 import ../election {
-  Candidate, Group, Quota, Reservation, are_linked, are_well_formed, no_position_has_two_groups,
+  Candidate, Group, Quota, Reservation, Wording, are_well_formed, no_position_has_two_groups,
 }
 import ./lines { Line }
 import ./names { Roll, key_of, read_candidates, read_key }
@@ -44,25 +44,25 @@ fn read_group_heading(line: Line, keyword: Str, form: Str) -> (Str, Str) {
   (rest[..end], unicode.trim(name))
 }
 
-// Reads a line such as "reserved 2, 4 for youth: Ann, Bo".
-fn read_reservation(line: Line, roll: Roll) -> Reservation {
+// Returns the positions and the group of a line such as "reserved 2, 4 for youth: Ann, Bo".
+fn read_reservation_line(line: Line, roll: Roll) -> (List<Int>, Wording) {
+  claim if succeeds { result.1.member_order.all_distinct(member => member) }
+
   form = "a line like \"reserved 2, 4 for youth: Ann, Bo\""
-  (numbers, group) = read_group_heading(line, "reserved", form)
+  (numbers, name) = read_group_heading(line, "reserved", form)
 
   var positions = List<Int>()
   for number in numbers.split(',') {
     positions.push(line.read_number(unicode.trim(number), "a position"))
   }
 
-  Reservation { positions, group, members: read_candidates(line, roll) }
+  (positions, Wording { name, member_order: read_candidates(line, roll) })
 }
 
-// A line's group, and each K and N that it gives.
-type QuotaLine { group: Group, targets: List<(Int, Int)> }
-
-// Reads a line such as "quota 2 in top 5, 4 in top 10 for women: Ann, Bo".
-fn read_quota_line(line: Line, roll: Roll) -> QuotaLine {
-  claim if succeeds { result.group.members.all_distinct(member => member) }
+// Returns each K and N, and the group, of a line such as
+// "quota 2 in top 5, 4 in top 10 for women: Ann, Bo".
+fn read_quota_line(line: Line, roll: Roll) -> (List<(Int, Int)>, Wording) {
+  claim if succeeds { result.1.member_order.all_distinct(member => member) }
 
   form = "a line like \"quota 2 in top 5, 4 in top 10 for women: Ann, Bo\""
   (numbers, name) = read_group_heading(line, "quota", form)
@@ -77,38 +77,57 @@ fn read_quota_line(line: Line, roll: Roll) -> QuotaLine {
     )
   }
 
-  QuotaLine { group: Group { name, members: read_candidates(line, roll) }, targets }
+  (targets, Wording { name, member_order: read_candidates(line, roll) })
 }
 
-// A group has the same members wherever it's named.
-pub spec fn groups_agree(reservations: [Reservation], groups: [Group]) -> Bool {
-  (every one in reservations, other in reservations {
-    if key_of(one.group) == key_of(other.group) {
-      every member in one.members { other.members.has(member) }
-    }
-  })
-    and every one in reservations, other in groups {
-      if key_of(one.group) == key_of(other.name) {
-        (every member in one.members { other.members.has(member) })
-          and every member in other.members { one.members.has(member) }
-      }
-    }
-}
-
-// A group's members, and the first line that names it.
-type Membership { line_number: Int, members: Set<Candidate> }
-
-spec fn is_known(known: Map<Text, Membership>, key: Text, members: [Candidate]) -> Bool {
-  known.get(key) is some(first)
-    and every candidate: Candidate { first.members.has(candidate) == members.has(candidate) }
-}
-
-fn check_members(line: Line, edit known: Map<Text, Membership>, group: Str, named: [Candidate]) {
-  members = Set.of(named)
-  first = known.get_or_insert(key_of(group), Membership { line_number: line.number, members })
-  if members != first.members {
-    fail line.mistake("the group \"{group}\" has different members on line {first.line_number}")
+// The group at this place has just the members that the line gave.
+spec fn has_members_of(groups: [Group], place: Size, wording: Wording) -> Bool {
+  groups.get(place) is some(group) and every candidate: Candidate {
+    group.members.has(candidate) == wording.member_order.has(candidate)
   }
+}
+
+// Each rule's group has just the members on the rule's line, and rules whose names match are for
+// one group. So a group has the same members wherever it's named.
+pub spec fn groups_agree(reservations: [Reservation], quotas: [Quota], groups: [Group]) -> Bool {
+  (every one in reservations { has_members_of(groups, one.group, one.wording) })
+    and (every one in quotas { has_members_of(groups, one.group, one.wording.value) })
+    and (every one in reservations, other in reservations {
+      if key_of(one.wording.name) == key_of(other.wording.name) { one.group == other.group }
+    })
+    and (every one in reservations, other in quotas {
+      if key_of(one.wording.name) == key_of(other.wording.name) { one.group == other.group }
+    })
+    and every one in quotas, other in quotas {
+      if key_of(one.wording.name) == key_of(other.wording.name) { one.group == other.group }
+    }
+}
+
+// The first line that names a group, and the group's place in the list of them.
+type FirstMention { line_number: Int, place: Size }
+
+// Returns the place of the line's group, which is added if it's new.
+fn enter_group(
+  edit groups: List<Group>,
+  edit mentions: Map<Text, FirstMention>,
+  line: Line,
+  wording: Wording,
+) -> Size {
+  members = wording.member_order.sorted()
+  first = mentions.get_or_insert(key_of(wording.name), FirstMention {
+    line_number: line.number,
+    place: groups.size,
+  })
+
+  if first.place == groups.size {
+    groups.push(Group { members })
+  } else if members != groups[first.place].members {
+    fail line.mistake(
+      "the group \"{wording.name}\" has different members on line {first.line_number}"
+    )
+  }
+
+  first.place
 }
 
 // What the lines that name a group declare.
@@ -123,67 +142,45 @@ pub data GroupRules {
 pub data LineEnd { line_number: Int, quota_count: Size }
 
 pub fn read_group_rules(lines: [Line], roll: Roll, last_position: Int) -> GroupRules {
-  claim if succeeds { groups_agree(result.reservations, result.groups) }
-  claim if succeeds { are_well_formed(result.quotas, result.groups, last_position) }
   claim if succeeds {
-    no_position_has_two_groups(result.reservations)
-      and are_linked(result.reservations, result.groups)
+    groups_agree(result.reservations, result.quotas, result.groups)
   }
 
-  var rules = GroupRules {}, known = Map<Text, Membership>(), reserved = Set<Int>()
-  var places = Map<Text, Size>(), tops = Set<(Size, Int)>()
+  claim if succeeds {
+    are_well_formed(result.reservations, result.quotas, result.groups, last_position)
+  }
+
+  claim if succeeds { no_position_has_two_groups(result.reservations) }
+
+  var rules = GroupRules {}, mentions = Map<Text, FirstMention>()
+  var reserved = Set<Int>(), tops = Set<(Size, Int)>()
   for line in lines {
-    invariant every earlier in rules.reservations {
-      is_known(known, key_of(earlier.group), earlier.members)
-    }
-
-    invariant every earlier in rules.groups {
-      is_known(known, key_of(earlier.name), earlier.members)
-    }
-
-    invariant are_well_formed(rules.quotas, rules.groups, last_position)
-    invariant every key, place in places {
-      place < rules.groups.size and key_of(rules.groups[place].name) == key
-    }
-
-    invariant no_position_has_two_groups(rules.reservations)
-
     if line.heading.lower_ascii().starts_with("reserved") {
-      reservation = read_reservation(line, roll)
-      for at, position in reservation.positions {
-        invariant every earlier in rules.reservations, taken in earlier.positions {
-          reserved.has(taken) and not reservation.positions[..at].has(taken)
-        }
-
-        invariant every taken in reservation.positions[..at] { reserved.has(taken) }
-
+      (positions, wording) = read_reservation_line(line, roll)
+      for position in positions {
         line.check_position(position, last_position)
         if not reserved.add(position) { fail line.mistake("position {position} is reserved twice") }
       }
 
-      check_members(line, edit known, reservation.group, reservation.members)
-      rules.reservations.push(reservation)
+      group = enter_group(edit rules.groups, edit mentions, line, wording)
+      rules.reservations.push(Reservation { positions, group, wording })
       continue
     }
 
-    QuotaLine { group, targets } = read_quota_line(line, roll)
-    check_members(line, edit known, group.name, group.members)
-    place = places.get_or_insert(key_of(group.name), rules.groups.size)
-    if place == rules.groups.size { rules.groups.push(group) }
+    (targets, own_wording) = read_quota_line(line, roll)
+    group = enter_group(edit rules.groups, edit mentions, line, own_wording)
+    wording = Frozen.of(own_wording)
     for (least, top) in targets {
       line.check_position(top, last_position)
-      if not tops.add((place, top)) {
-        fail line.mistake("the group \"{group.name}\" already has a quota for the top {top}")
+      if not tops.add((group, top)) {
+        fail line.mistake("the group \"{wording.name}\" already has a quota for the top {top}")
       }
 
-      rules.quotas.push(Quota { least, top, group: place, spelling: group.name })
+      rules.quotas.push(Quota { least, top, group, wording })
     }
 
     rules.quota_lines.push(LineEnd { line_number: line.number, quota_count: rules.quotas.size })
   }
-
-  rules.reservations =
-    rules.reservations.map(one => Reservation { ..one, quota_group: places.get(key_of(one.group)) })
 
   rules
 }

@@ -1,8 +1,15 @@
+import ../election { Candidate, Group, Quota, Reservation, Wording }
 import ../election_file { mistake_in, parse, three_candidates }
 
-test "a reservation has its positions, its group and the members" {
-  expect parse(three_candidates + "Reserved 2,1 for Work for All: Bo, Ann").reservations
-    == [election.Reservation { positions: [2, 1], group: "Work for All", members: [1, 0] }]
+test "a reservation has its positions, its group and its line's wording" {
+  election = parse(three_candidates + "Reserved 2,1 for Work for All: Bo, Ann")
+  wording = Wording { name: "Work for All", member_order: [1, 0] }
+  expect election.reservations == [Reservation { positions: [2, 1], group: 0, wording }]
+  expect election.groups == [Group { members: [0, 1] }]
+}
+
+fn worded(name: Str, member_order: [Candidate]) -> Frozen<Wording> {
+  Frozen.of(Wording { name, member_order })
 }
 
 test "a bad reservation is refused" {
@@ -26,16 +33,14 @@ test "a group's quotas are gathered from all its lines, whose words may be in an
     quota 1 in top 4 for youth: Bo
     Quota 1 In Top 6 For work for all: Ann, Zoë
     """)
-  expect election.groups == [
-    election.Group { name: "Work For All", members: [2, 0] },
-    election.Group { name: "youth", members: [1] },
-  ]
+  expect election.groups == [Group { members: [1] }, Group { members: [0, 2] }]
   expect election.quotas == [
-    election.Quota { least: 3, top: 9, group: 0, spelling: "Work For All" },
-    election.Quota { least: 1, top: 4, group: 0, spelling: "Work For All" },
-    election.Quota { least: 1, top: 4, group: 1, spelling: "youth" },
-    election.Quota { least: 1, top: 6, group: 0, spelling: "work for all" },
+    Quota { least: 3, top: 9, group: 1, wording: worded("Work For All", [2, 0]) },
+    Quota { least: 1, top: 4, group: 1, wording: worded("Work For All", [2, 0]) },
+    Quota { least: 1, top: 4, group: 0, wording: worded("youth", [1]) },
+    Quota { least: 1, top: 6, group: 1, wording: worded("work for all", [0, 2]) },
   ]
+  expect election.first_quotas().map(quota => quota.wording.name) == ["Work For All", "youth"]
 }
 
 test "a quota line that has another form is refused" {
@@ -137,7 +142,7 @@ test "a name that only resembles a rule is kept whole, after a for in any case" 
   word = each("for", "For", "FOR")
   election =
     parse(three_candidates + "reserved 1 {word} {name}: Bo\nquota 1 in top 2 {word} {name}: Bo")
-  expect election.reservations[0].group == name and election.groups[0].name == name
+  expect election.reservations[0].wording.name == name and election.quotas[0].wording.name == name
 }
 
 // Each row is one group, or one set of members, typed in two ways.

@@ -1,4 +1,4 @@
-import ../election { Ballot, Election, Group, Quota, Reservation }
+import ../election { Ballot, Election, Group, Quota, Reservation, Wording }
 import ../election_file { mistake_in, parse, three_candidates }
 
 test "a name matches whatever its case, and however its accent was typed" {
@@ -64,14 +64,15 @@ fn expect_one_candidate(declared: Str, typed: Str) {
     2: {typed}
     3: {declared}
     """
+  wording = Wording { name: "youth", member_order: [1] }
   expect parse(file) == Election {
     names: ["Bo", declared],
     positions: 2,
     ballots: [Ballot { voters: 5, approved: [1] }],
     withdrawn: [1],
-    reservations: [Reservation { positions: [1], group: "youth", members: [1], quota_group: 0 }],
-    groups: [Group { name: "youth", members: [1] }],
-    quotas: [Quota { least: 1, top: 2, group: 0, spelling: "youth" }],
+    reservations: [Reservation { positions: [1], group: 0, wording }],
+    groups: [Group { members: [1] }],
+    quotas: [Quota { least: 1, top: 2, group: 0, wording: Frozen.of(wording) }],
     tiebreak: [1],
   }
 
@@ -93,7 +94,7 @@ test "spacing and invisible characters never make a different group" {
   for typed in lookalikes("young women") {
     election =
       parse(three_candidates + "reserved 1 for {typed}: Bo\nquota 1 in top 2 for young women: Bo")
-    expect election.reservations[0].quota_group == 0
+    expect election.reservations[0].group == election.quotas[0].group
   }
 }
 
@@ -182,9 +183,11 @@ test "an apostrophe makes a different name, and so does a letter of another alph
 fn reading_of(file: Str) -> (Election?, Int?) {
   var election = parse(file) catch mistake { return (none, mistake.line_number) }
   for edit name in election.names { name = "" }
-  for edit reservation in election.reservations { reservation.group = "" }
-  for edit group in election.groups { group.name = "" }
-  for edit quota in election.quotas { quota.spelling = "" }
+  for edit reservation in election.reservations { reservation.wording.name = "" }
+  for edit quota in election.quotas {
+    quota.wording = Frozen.of(Wording { ..quota.wording.value, name: "" })
+  }
+
   (election, none)
 }
 
