@@ -1,9 +1,10 @@
 // Refuses quotas and fixed names that can't all be honored, and works out which line is at fault.
 import ../election { Election, Fixed, are_well_formed }
 import ../quotas { Demand, Schedule, asks_of, is_within_reach, leave_room }
-import ./groups { GroupRules, LineEnd }
+import ./groups { GroupRules, QuotaLine }
 import ./lines { Line, Mistake }
 
+// Returns the smallest top of which the first `quota_count` quotas ask too much.
 fn overdemand(rules: GroupRules, quota_count: Size, fixed: [Fixed]) -> Demand? {
   proved require every quota in rules.quotas { quota.group < rules.groups.size }
   claim (result is none) == leave_room(
@@ -51,24 +52,24 @@ pub fn check_room(rules: GroupRules, fixed: [Fixed], fixed_lines: [Line]) {
 
   // Another line never lowers a need, so all the lines that fit come first.
   line = rules.quota_lines[
-    rules.quota_lines.partition_point(end => overdemand(rules, end.quota_count, fixed) is none)
+    rules.quota_lines.partition_point(one => overdemand(rules, one.quotas_so_far, fixed) is none)
   ]
-  demand = overdemand(rules, line.quota_count, fixed) else panic("this line asks too much")
+  demand = overdemand(rules, line.quotas_so_far, fixed) else panic("this line asks too much")
 
-  if find_culprit(rules, line.quota_count, fixed, demand.top) is some(at) {
+  if find_culprit(rules, line.quotas_so_far, fixed, demand.top) is some(at) {
     fail fixed_lines[at].mistake(
-      "with the names that are fixed, the quotas up to line {line.line_number} ask too much of {cramped_top(demand)}"
+      "with the names that are fixed, the quotas up to line {line.number} ask too much of {cramped_top(demand)}"
     )
   }
 
   fail Mistake {
-    line_number: line.line_number,
+    line_number: line.number,
     message: "the quotas so far ask too much of {cramped_top(demand)}",
   }
 }
 
 // Refuses the fixed line that puts one member too many past a quota's N.
-pub fn check_reach(election: Election, fixed_lines: [Line], quota_lines: [LineEnd]) {
+pub fn check_reach(election: Election, fixed_lines: [Line], quota_lines: [QuotaLine]) {
   proved require are_well_formed(
     election.reservations, election.quotas, election.groups, election.positions,
   )
@@ -82,8 +83,8 @@ pub fn check_reach(election: Election, fixed_lines: [Line], quota_lines: [LineEn
     if one.position > quota.top and members.has(one.candidate) { late.push(fixed_lines[at]) }
   }
 
-  quota_line = quota_lines[quota_lines.partition_point(end => end.quota_count <= place)]
+  quota_line = quota_lines[quota_lines.partition_point(one => one.quotas_so_far <= place)]
   fail late[spare].mistake(
-    "the quota on line {quota_line.line_number} needs \"{late[spare].body}\" in the top {quota.top}"
+    "the quota on line {quota_line.number} needs \"{late[spare].body}\" in the top {quota.top}"
   )
 }

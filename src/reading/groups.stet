@@ -3,7 +3,7 @@ import unicode
 import ../election {
   Candidate, Group, Quota, Reservation, Wording, are_well_formed, no_position_has_two_groups,
 }
-import ./lines { Line }
+import ./lines { GroupLine, Line }
 import ./names { Roll, key_of, read_candidates, read_key }
 
 // Returns true if a group's name, given by its key, could be hiding a quota or a reservation.
@@ -103,45 +103,78 @@ pub spec fn groups_agree(reservations: [Reservation], quotas: [Quota], groups: [
     }
 }
 
-// The first line that names a group, and the group's place in the list of them.
-type FirstMention { line_number: Int, place: Size }
-
-// Returns the place of the line's group, which is added if it's new.
-fn enter_group(
-  edit groups: List<Group>,
-  edit mentions: Map<Text, FirstMention>,
-  line: Line,
-  wording: Wording,
-) -> Size {
-  members = wording.member_order.sorted()
-  first = mentions.get_or_insert(key_of(wording.name), FirstMention {
-    line_number: line.number,
-    place: groups.size,
-  })
-
-  if first.place == groups.size {
-    groups.push(Group { members })
-  } else if members != groups[first.place].members {
-    fail line.mistake(
-      "the group \"{wording.name}\" has different members on line {first.line_number}"
-    )
-  }
-
-  first.place
-}
-
 // What the lines that name a group declare.
 pub data GroupRules {
   reservations: List<Reservation> = [],
   groups: List<Group> = [],
   quotas: List<Quota> = [],
-  quota_lines: List<LineEnd> = [],
+  quota_lines: List<QuotaLine> = [],
 }
 
-// A quota line, and how many quotas there are on it and above it.
-pub data LineEnd { line_number: Int, quota_count: Size }
+// A quota line's number, and how many quotas there are on it and above it.
+pub data QuotaLine { number: Int, quotas_so_far: Size }
 
-pub fn read_group_rules(lines: [Line], roll: Roll, last_position: Int) -> GroupRules {
+// The first line that names a group, and the group's place in the list of them.
+type FirstMention { line_number: Int, place: Size }
+
+// The rules from the lines so far, and what a later line is checked against.
+type GroupReader {
+  last_position: Int,
+  rules: GroupRules = GroupRules {},
+  mentions: Map<Text, FirstMention> = Map(),  // by the key of the group's name
+  reserved: Set<Int> = Set(),                 // the positions that are reserved
+  tops: Set<(Size, Int)> = Set(),             // each quota's group and N
+}
+
+// Returns the place of the line's group, which is added if it's new.
+fn GroupReader.enter_group(edit self, line: Line, wording: Wording) -> Size {
+  members = wording.member_order.sorted()
+  key = key_of(wording.name)
+  if @mentions.get(key) is some(first) {
+    if members != @rules.groups[first.place].members {
+      fail line.mistake(
+        "the group \"{wording.name}\" has different members on line {first.line_number}"
+      )
+    }
+
+    return first.place
+  }
+
+  place = @rules.groups.size
+  @rules.groups.push(Group { members })
+  @mentions[key] = FirstMention { line_number: line.number, place }
+  place
+}
+
+fn GroupReader.add_reservation(edit self, line: Line, roll: Roll) {
+  (positions, wording) = read_reservation_line(line, roll)
+  for position in positions {
+    line.check_position(position, @last_position)
+    if not @reserved.add(position) { fail line.mistake("position {position} is reserved twice") }
+  }
+
+  group = @enter_group(line, wording)
+  @rules.reservations.push(Reservation { positions, group, wording })
+}
+
+fn GroupReader.add_quotas(edit self, line: Line, roll: Roll) {
+  (targets, wording) = read_quota_line(line, roll)
+  group = @enter_group(line, wording)
+  shared_wording = Frozen.of(wording)
+  for (least, top) in targets {
+    line.check_position(top, @last_position)
+    if not @tops.add((group, top)) {
+      fail line.mistake("the group \"{shared_wording.name}\" already has a quota for the top {top}")
+    }
+
+    @rules.quotas.push(Quota { least, top, group, wording: shared_wording })
+  }
+
+  @rules.quota_lines.push(QuotaLine { number: line.number, quotas_so_far: @rules.quotas.size })
+}
+
+// Both kinds of line are read together, so that the first mistake among them is the one reported.
+pub fn read_group_rules(lines: [GroupLine], roll: Roll, last_position: Int) -> GroupRules {
   claim if succeeds {
     groups_agree(result.reservations, result.quotas, result.groups)
   }
@@ -152,35 +185,13 @@ pub fn read_group_rules(lines: [Line], roll: Roll, last_position: Int) -> GroupR
 
   claim if succeeds { no_position_has_two_groups(result.reservations) }
 
-  var rules = GroupRules {}, mentions = Map<Text, FirstMention>()
-  var reserved = Set<Int>(), tops = Set<(Size, Int)>()
-  for line in lines {
-    if line.heading.lower_ascii().starts_with("reserved") {
-      (positions, wording) = read_reservation_line(line, roll)
-      for position in positions {
-        line.check_position(position, last_position)
-        if not reserved.add(position) { fail line.mistake("position {position} is reserved twice") }
-      }
-
-      group = enter_group(edit rules.groups, edit mentions, line, wording)
-      rules.reservations.push(Reservation { positions, group, wording })
-      continue
+  var reader = GroupReader { last_position }
+  for group_line in lines {
+    match group_line {
+      :reservation(line) => reader.add_reservation(line, roll)
+      :quota(line) => reader.add_quotas(line, roll)
     }
-
-    (targets, own_wording) = read_quota_line(line, roll)
-    group = enter_group(edit rules.groups, edit mentions, line, own_wording)
-    wording = Frozen.of(own_wording)
-    for (least, top) in targets {
-      line.check_position(top, last_position)
-      if not tops.add((group, top)) {
-        fail line.mistake("the group \"{wording.name}\" already has a quota for the top {top}")
-      }
-
-      rules.quotas.push(Quota { least, top, group, wording })
-    }
-
-    rules.quota_lines.push(LineEnd { line_number: line.number, quota_count: rules.quotas.size })
   }
 
-  rules
+  reader.rules
 }

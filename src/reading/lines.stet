@@ -10,12 +10,15 @@ pub fn Line.mistake(self, take message: Text) -> Mistake {
   Mistake { line_number: @number, message }
 }
 
+// A line that names a group.
+pub type GroupLine = reservation(Line) | quota(Line)
+
 // The file's lines, by what they declare.
 pub data Sections {
   positions: Line? = none,
   candidates: Line? = none,
   withdrawn: Line? = none,
-  groups: List<Line> = [],  // reservations and quotas
+  groups: List<GroupLine> = [],
   fixed: List<Line> = [],
   tiebreak: Line? = none,
   voters: Line? = none,
@@ -131,7 +134,9 @@ pub fn read_sections(file: [u8]) -> Sections {
       "withdrawn" => sections.withdrawn = only_one(sections.withdrawn, line)
       "tiebreak" => sections.tiebreak = only_one(sections.tiebreak, line)
       "voters" => sections.voters = only_one(sections.voters, line)
-      heading if heading.words().first() is some("reserved" | "quota") => sections.groups.push(line)
+      heading if heading.words().first() is some("reserved") =>
+        sections.groups.push(:reservation(line))
+      heading if heading.words().first() is some("quota") => sections.groups.push(:quota(line))
       heading if heading.words().first() is some("fixed") => sections.fixed.push(line)
       _ if line.heading.get(0) is some('0'..='9') => sections.ballots.push(line)
       else => fail line.mistake("\"{line.heading}\" is neither a heading nor a number of voters")
