@@ -187,7 +187,7 @@ spec fn Count.has_hold(self, hold: Demand?) -> Bool {
   }
 
   is_open(@election.reservations, @election.fixed, position)
-    and @schedule.is_first(demand, position, @progress, 0)
+    and @schedule.is_first(:full, demand, position, @progress)
     and @schedule.slack(position, @progress, demand.top) == 0
     and any candidate in 0..@election.names.size {
       is_left(@election, @outcomes, candidate)
@@ -398,7 +398,7 @@ fn Count.apply_quotas(self, take contenders: List<Contender>) -> (Demand?, List<
     return (none, contenders)
   }
 
-  demand = @schedule.first_reaching(position, @progress, excess: 0) else return (none, contenders)
+  demand = @schedule.first_crowded(:full, position, @progress) else return (none, contenders)
   groups = demand.groups()
   members = contenders.filter(one => quotas.is_in_any(@election, groups, one.candidate))
   prove every one in contenders {

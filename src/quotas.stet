@@ -161,20 +161,36 @@ pub spec fn Schedule.slack(self, position: Int, progress: [Progress], top: Int) 
     - total_need_from_asks(@asks, @reservations, progress, position, top)
 }
 
-// The demand has the figures for the first quota's N, from the position onward, whose slack is at
-// most `slack`.
+// What may be asked of a top's room. It's full if the needs leave none to spare, which holds a
+// position, and overfull if they don't fit, which refuses a file.
+pub type Crowding = full | overfull
+
+pub spec fn Schedule.is_crowded(
+  self,
+  crowding: Crowding,
+  position: Int,
+  progress: [Progress],
+  top: Int,
+) -> Bool {
+  match crowding {
+    :full => @slack(position, progress, top) <= 0
+    :overfull => @slack(position, progress, top) < 0
+  }
+}
+
+// The demand has the figures for the first quota's N, from the position onward, that's so crowded.
 pub spec fn Schedule.is_first(
   self,
+  crowding: Crowding,
   demand: Demand,
   position: Int,
   progress: [Progress],
-  slack: Int,
 ) -> Bool {
   demand.top >= position
     and (any ask in @asks { ask.top == demand.top })
-    and @slack(position, progress, demand.top) <= slack
+    and @is_crowded(crowding, position, progress, demand.top)
     and (every ask in @asks {
-      if position <= ask.top < demand.top { @slack(position, progress, ask.top) > slack }
+      if position <= ask.top < demand.top { not @is_crowded(crowding, position, progress, ask.top) }
     })
     and demand.room == room_in(@reservations, @fixed, position, demand.top)
     and demand.needs.size == progress.size
@@ -476,58 +492,82 @@ fn Schedule.need(self, ask: Ask, position: Int, progress: [Progress]) -> Members
   if lacking > reserved { lacking - reserved } else { 0 }
 }
 
-// Returns the first quota's N, from the position onward, at which the groups' needs add up to the
-// room and `excess` more, or to more than that.
-pub fn Schedule.first_reaching(self, position: Int, progress: [Progress], excess: u8) -> Demand? {
+// Each group's need from the first `taken` quotas to fall due, and the sum of those needs.
+type Tally { taken: Size = 0, needs: List<Int>, total: i128 = 0 }
+
+// Takes in the rest of the quotas that fall due by `top`. A tally only moves forward, so going
+// through all the tops takes each quota once.
+fn Schedule.tally_through(self, edit tally: Tally, position: Int, progress: [Progress], top: Int) {
+  proved require every ask in @asks { ask.group < progress.size }
+  proved require @is_tally(tally, position, progress)
+  proved require every ask in @due[..tally.taken] { ask.top <= top }
+  claim never panics
+  claim @is_tally(tally, position, progress) and @has_taken_through(tally.taken, top)
+  claim tally.total == total_need_from_asks(@asks, @reservations, progress, position, top)
+  claim every group, need in tally.needs {
+    need == group_need_from_asks(@asks, @reservations, progress, position, group, top)
+  }
+
+  while @due.get(tally.taken) is some(ask) and ask.top <= top {
+    invariant @is_tally(tally, position, progress)
+    invariant every earlier in @due[..tally.taken] { earlier.top <= top }
+    decreases @due.size - tally.taken
+
+    need = @need(ask, position, progress)
+    if need > tally.needs[ask.group] {
+      tally.total += need - tally.needs[ask.group]
+      tally.needs[ask.group] = need
+    }
+
+    tally.taken += 1
+  }
+
+  proof tally_is_for_top(self, tally, position, progress, top)
+}
+
+// Returns the first quota's N, from the position onward, whose room is full or overfull, as asked.
+pub fn Schedule.first_crowded(
+  self,
+  crowding: Crowding,
+  position: Int,
+  progress: [Progress],
+) -> Demand? {
   require position >= 1
   proved require every ask in @asks { ask.group < progress.size }
   claim never panics
   claim if result is some(demand) {
-    @is_first(demand, position, progress, 0 - excess)
+    @is_first(crowding, demand, position, progress)
   } else {
     every ask in @asks {
-      if ask.top >= position { @slack(position, progress, ask.top) > 0 - excess }
+      if ask.top >= position { not @is_crowded(crowding, position, progress, ask.top) }
     }
   }
 
-  var needs = List.filled(progress.size, 0), total: i128 = 0
-  for at, ask in @due {
-    invariant needs.size == progress.size
-      and total == needs.sum()
-      and 0 <= total <= at * Int.max_value()
-    invariant every group, need in needs {
-      need == group_need_from_asks(
-        @due[..at],
-        @reservations,
-        progress,
-        position,
-        group,
-        Int.max_value(),
-      )
+  var tally = Tally { needs: List.filled(progress.size, 0) }
+  while @due.get(tally.taken) is some(next) {
+    invariant @is_tally(tally, position, progress)
+    invariant every earlier in @due[..tally.taken] {
+      earlier.top < position or not @is_crowded(crowding, position, progress, earlier.top)
     }
 
-    invariant every earlier in @due[..at] {
-      if earlier.top >= position and (at == @due.size or earlier.top < @due[at].top) {
-        @slack(position, progress, earlier.top) > 0 - excess
-      }
+    decreases @due.size - tally.taken
+
+    @tally_through(edit tally, position, progress, next.top)
+    if next.top < position { continue }
+    room = @room(position, next.top)
+    is_crowded = match crowding {
+      :full => tally.total >= room
+      :overfull => tally.total > room
     }
 
-    need = @need(ask, position, progress)
-    if need > needs[ask.group] {
-      total += need - needs[ask.group]
-      needs[ask.group] = need
-    }
-
-    is_last_for_top = at + 1 == @due.size or @due[at + 1].top > ask.top
-    if not is_last_for_top or ask.top < position { continue }
-    proof needs_so_far(self, progress, position, at, needs)
-    room = @room(position, ask.top)
-    if total - excess >= room { return Demand { top: ask.top, needs, room } }
+    if is_crowded { return Demand { top: next.top, needs: tally.needs, room } }
   }
 
   none
 }
 
+// The code's own "every K in full". It's kept apart from the claims' `in_full`, so that one slip
+// can't change both.
 const unlimited = Progress { listed: 0, left: Int.max_value() }
 
 // Returns the smallest N for which the quotas ask too much, with every K taken in full.
@@ -535,32 +575,18 @@ pub fn Schedule.overdemand(self, group_count: Size) -> Demand? {
   proved require every ask in @asks { ask.group < group_count }
   claim (result is none) == leave_room(@asks, @reservations, @fixed, group_count)
 
-  @first_reaching(1, List.filled(group_count, unlimited), excess: 1)
+  @first_crowded(:overfull, 1, List.filled(group_count, unlimited))
 }
 
 // Returns true if the needs up to `top` fit in its open positions, with every K taken in full.
 pub fn Schedule.has_room(self, top: Int, group_count: Size) -> Bool {
   require top >= 1
   proved require every ask in @asks { ask.group < group_count }
-  claim result == (@slack(1, in_full(group_count), top) >= 0)
+  claim result == not @is_crowded(:overfull, 1, in_full(group_count), top)
 
-  progress = List.filled(group_count, unlimited)
-  var needs = List.filled(group_count, 0)
-  for at, ask in @due {
-    invariant needs.size == group_count and every group, need in needs {
-      need == group_need_from_asks(@due[..at], @reservations, progress, 1, group, top)
-    }
-
-    if ask.top <= top {
-      needs[ask.group] = max(needs[ask.group], @need(ask, 1, progress))
-    }
-  }
-
-  prove every group, need in needs {
-    need == group_need_from_asks(@asks, @reservations, progress, 1, group, top)
-  }
-
-  needs.sum(need => i128(need)) <= @room(1, top)
+  var tally = Tally { needs: List.filled(group_count, 0) }
+  @tally_through(edit tally, 1, List.filled(group_count, unlimited), top)
+  tally.total <= @room(1, top)
 }
 
 // Returns the groups that have a need, by their places in the election's list of them.

@@ -32,7 +32,7 @@ proof fn fixed_name_wins(count: Count, contenders: [Contender], hold: Demand?, o
 
 // Whoever is needed at the first N that has no room to spare is needed at all such N.
 proof fn needed_may_take(count: Count, demand: Demand) {
-  require count.schedule.is_first(demand, count.outcomes.size + 1, count.progress, 0)
+  require count.schedule.is_first(:full, demand, count.outcomes.size + 1, count.progress)
   claim every candidate in 0..count.election.names.size {
     if is_needed(count.election, count.progress, candidate, count.outcomes.size + 1, demand.top) {
       may_take(count.election, count.progress, candidate, count.outcomes.size + 1)
@@ -56,7 +56,7 @@ proof fn needed_may_take(count: Count, demand: Demand) {
 
 // A need is never more than the members who are left, so a held position always has a contender.
 proof fn someone_is_needed(count: Count, demand: Demand) {
-  require count.schedule.is_first(demand, count.outcomes.size + 1, count.progress, 0)
+  require count.schedule.is_first(:full, demand, count.outcomes.size + 1, count.progress)
   require is_open(count.election.reservations, count.election.fixed, count.outcomes.size + 1)
   claim any candidate in 0..count.election.names.size { count.may_contend(candidate, demand) }
 

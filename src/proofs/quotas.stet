@@ -26,34 +26,44 @@ proof fn count_by_search(positions: [Int], first: Int, last: Int, before: Int, t
   }
 }
 
-// Once the last quota with some N is taken in, the needs are those for that N.
-proof fn needs_so_far(
-  schedule: Schedule,
-  progress: [Progress],
-  position: Int,
-  at: Int,
-  needs: [Int],
-) {
-  require 0 <= at < schedule.due.size, needs.size == progress.size
-  require at + 1 == schedule.due.size or schedule.due[at + 1].top > schedule.due[at].top
-  require every group, need in needs {
-    need == group_need_from_asks(
-      schedule.due[..at + 1],
-      schedule.reservations,
-      progress,
-      position,
-      group,
-      Int.max_value(),
-    )
-  }
+// The tally's figures are right for the quotas that it has taken.
+spec fn Schedule.is_tally(self, tally: Tally, position: Int, progress: [Progress]) -> Bool {
+  tally.taken <= @due.size
+    and tally.needs.size == progress.size
+    and tally.total == tally.needs.sum()
+    and 0 <= tally.total <= tally.taken * Int.max_value()
+    and every group, need in tally.needs {
+      need == group_need_from_asks(
+        @due[..tally.taken],
+        @reservations,
+        progress,
+        position,
+        group,
+        Int.max_value(),
+      )
+    }
+}
 
-  spec top = schedule.due[at].top
-  claim every group, need in needs {
+// The first `taken` quotas are just those that fall due by `top`.
+spec fn Schedule.has_taken_through(self, taken: Int, top: Int) -> Bool {
+  every at, ask in @due { (at < taken) == (ask.top <= top) }
+}
+
+// Once the last quota that's due by some N is taken in, the needs are those for that N.
+proof fn tally_is_for_top(
+  schedule: Schedule,
+  tally: Tally,
+  position: Int,
+  progress: [Progress],
+  top: Int,
+) {
+  require schedule.is_tally(tally, position, progress), schedule.has_taken_through(tally.taken, top)
+  claim every group, need in tally.needs {
     need
       == group_need_from_asks(schedule.asks, schedule.reservations, progress, position, group, top)
   }
 
-  claim needs.sum()
+  claim tally.total
     == total_need_from_asks(schedule.asks, schedule.reservations, progress, position, top)
 }
 
