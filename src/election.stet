@@ -19,7 +19,10 @@ pub data Ballot { voters: Voters, approved: List<Candidate> }
 
 // The members of a group that the file names, kept once however many lines name it. A reservation's
 // or a quota's `group` is a place in the election's list of these.
-pub data Group { members: List<Candidate> }
+pub data Group {
+  members: List<Candidate>,
+  first_quota: Size? = none,  // a place in the election's list of quotas, if the group has any
+}
 
 // How one line wrote its group, since lines may differ in spelling and order. It's only for
 // printing, and the count goes by the Group.
@@ -168,16 +171,10 @@ pub fn Election.allows(self, candidate: Candidate, position: Int) -> Bool {
     and @fixed.all(one => (one.position == position) == (one.candidate == candidate))
 }
 
-// Returns the first quota of each group that has any, in the file's order. Wherever such groups are
-// printed together, they have this order and these quotas' wording.
-pub fn Election.first_quotas(self) -> List<read Quota> {
-  var is_seen = List.filled(@groups.size, false), firsts = List<read Quota>()
-  for quota in @quotas {
-    if not is_seen[quota.group] { firsts.push(quota) }
-    is_seen[quota.group] = true
-  }
-
-  firsts
+// Returns the place of each group's first quota, in the file's order. Groups that are printed for
+// their quotas have this order, and these quotas' wording.
+pub fn Election.first_quotas(self) -> List<Size> {
+  @groups.filter_map(group => group.first_quota).sorted()
 }
 
 pub fn Election.names_of(self, candidates: [Candidate]) -> Text {

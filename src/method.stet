@@ -79,7 +79,8 @@ const on_fixed_names_with_quotas = """
 fn reserved_lines(election: Election) -> List<Text> {
   var lines = List<Text>()
   reserved = quotas.reserved_by_group(election.reservations, election.groups.size)
-  for quota in election.first_quotas() {
+  for first in election.first_quotas() {
+    quota = election.quotas[first]
     positions = reserved[quota.group]
     if positions.is_empty() { continue }
     lines.push("    Reserved for {quota.wording.name}: {positions_text(positions)}")

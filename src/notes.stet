@@ -9,10 +9,9 @@ pub fn restriction(election: Election, position: Int, held_for: [Size]) -> Text?
   if election.is_position_fixed(position) { return "fixed" }
   if held_for.is_empty() { return none }
 
-  held = Set.of(held_for)
-  names = election.first_quotas()
-    .filter_map(quota => if held.has(quota.group) { quota.wording.name } else { none })
-  "held for {names.join(" or ")}"
+  // The groups have the order and the spelling of their first quota lines.
+  firsts = held_for.filter_map(group => election.groups[group].first_quota).sorted()
+  "held for {firsts.map(first => election.quotas[first].wording.name).join(" or ")}"
 }
 
 // Why a position stays vacant while the count goes on, with the list's remark and the worksheet's

@@ -39,7 +39,8 @@ fn declarations(election: Election) -> Text {
 
   var targets = List.filled(election.groups.size, List<Text>())
   for quota in election.quotas { targets[quota.group].push(quota.target()) }
-  for quota in election.first_quotas() {
+  for first in election.first_quotas() {
+    quota = election.quotas[first]
     members = names_or(election, quota.wording.member_order, :nobody)
     text.add("Quota {targets[quota.group].join(", ")} for {quota.wording.name}: {members}\n")
   }
@@ -95,7 +96,8 @@ fn working(round: Round, contender: Contender, names: [Text]) -> Text {
 // Returns why a position is held. The total is added up from the rows, as an observer would.
 fn need_table(election: Election, position: Int, demand: Demand) -> Text {
   var rows: List<List<Text>> = [["Group", "Need"]]
-  for quota in election.first_quotas() {
+  for first in election.first_quotas() {
+    quota = election.quotas[first]
     rows.push([quota.wording.name, "{demand.needs[quota.group]}"])
   }
 

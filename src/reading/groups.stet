@@ -160,6 +160,9 @@ fn GroupReader.add_reservation(edit self, line: Line, roll: Roll) {
 fn GroupReader.add_quotas(edit self, line: Line, roll: Roll) {
   (targets, wording) = read_quota_line(line, roll)
   group = @enter_group(line, wording)
+  edit first_quota = @rules.groups[group].first_quota
+  if first_quota is none { first_quota = @rules.quotas.size }
+
   shared_wording = Frozen.of(wording)
   for (least, top) in targets {
     line.check_position(top, @last_position)

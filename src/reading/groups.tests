@@ -33,14 +33,15 @@ test "a group's quotas are gathered from all its lines, whose words may be in an
     quota 1 in top 4 for youth: Bo
     Quota 1 In Top 6 For work for all: Ann, Zoë
     """)
-  expect election.groups == [Group { members: [1] }, Group { members: [0, 2] }]
+  expect election.groups
+    == [Group { members: [1], first_quota: 2 }, Group { members: [0, 2], first_quota: 0 }]
   expect election.quotas == [
     Quota { least: 3, top: 9, group: 1, wording: worded("Work For All", [2, 0]) },
     Quota { least: 1, top: 4, group: 1, wording: worded("Work For All", [2, 0]) },
     Quota { least: 1, top: 4, group: 0, wording: worded("youth", [1]) },
     Quota { least: 1, top: 6, group: 1, wording: worded("work for all", [0, 2]) },
   ]
-  expect election.first_quotas().map(quota => quota.wording.name) == ["Work For All", "youth"]
+  expect election.first_quotas() == [0, 2]
 }
 
 test "a quota line that has another form is refused" {

@@ -71,7 +71,7 @@ fn expect_one_candidate(declared: Str, typed: Str) {
     ballots: [Ballot { voters: 5, approved: [1] }],
     withdrawn: [1],
     reservations: [Reservation { positions: [1], group: 0, wording }],
-    groups: [Group { members: [1] }],
+    groups: [Group { members: [1], first_quota: 0 }],
     quotas: [Quota { least: 1, top: 2, group: 0, wording: Frozen.of(wording) }],
     tiebreak: [1],
   }
