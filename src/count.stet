@@ -6,8 +6,8 @@ import ./loads {
   Level, Loads, Support, adds_one_unit, no_support_means_no_approvals, regroup, support_is_bounded,
 }
 import ./quotas {
-  Demand, Progress, Schedule, Unmet, asks_in, can_be_met, is_credited, is_needed, is_open, may_take,
-  needs_fit,
+  Demand, Progress, Reserved, Schedule, Unmet, asks_in, can_be_met, is_credited, is_needed, is_open,
+  may_take, needs_fit,
 }
 
 // An eligible candidate in one round.
@@ -279,7 +279,8 @@ pub fn Count.new(take election: Election) -> Count {
   loads = Loads(election.ballots)
   progress = quotas.first_progress(election)
   proof quotas.needs_fit_at_first(election, progress)
-  schedule = Schedule(election.quotas, election.groups, election.reservations, election.fixed)
+  reserved = Frozen.of(Reserved(election.reservations, election.groups.size))
+  schedule = Schedule(election.quotas, election.groups, reserved, election.fixed)
   Count { election, loads, progress, schedule }
 }
 

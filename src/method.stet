@@ -4,7 +4,7 @@
 // a lower one. So `basics` doesn't mention it, and the texts for those three rules each do.
 import ./election { Election }
 import ./notes { positions_text }
-import ./quotas
+import ./quotas { Reserved }
 
 // A text that begins with an empty line is a new paragraph. The others go on from the one before.
 const basics = """
@@ -77,11 +77,13 @@ const on_fixed_names_with_quotas = """
 // Returns a line for each group that has both quotas and reserved positions. The declarations may
 // spell such a group in several ways, and an observer shouldn't have to guess which are the same.
 fn reserved_lines(election: Election) -> List<Text> {
+  if election.quotas.is_empty() { return [] }
+
   var lines = List<Text>()
-  reserved = quotas.reserved_by_group(election.reservations, election.groups.size)
+  reserved = Reserved(election.reservations, election.groups.size)
   for first in election.first_quotas() {
     quota = election.quotas[first]
-    positions = reserved[quota.group]
+    positions = reserved.by_group[quota.group]
     if positions.is_empty() { continue }
     lines.push("    Reserved for {quota.wording.name}: {positions_text(positions)}")
   }

@@ -24,11 +24,27 @@ pub data Demand {
 // A quota, and how many of its group have an approval and haven't withdrawn, fixed or not.
 pub data Unmet { quota: Quota, eligible: Members }
 
+// The reserved positions, in order. Choosing a line to blame tries many schedules, which share
+// this.
+pub type Reserved {
+  all: List<Int>,
+  pub readonly by_group: List<List<Int>>,
+  pub readonly reservations: ProofOnly<List<Reservation>>,
+}
+  claim every position: Int {
+    @all.has(position) == any one in @reservations { one.positions.has(position) }
+  }
+  claim every group, positions in @by_group {
+    is_rising(positions) and every position: Int {
+      positions.has(position) == is_reserved_for(@reservations, group, position)
+    }
+  }
+
 // The quotas in the order that they fall due, and the reserved and fixed positions in theirs.
 pub type Schedule {
   due: List<Ask>,
   closed: List<Int>,
-  reserved: List<List<Int>>,  // for each group
+  reserved: Frozen<Reserved>,
   pub readonly asks: ProofOnly<List<Ask>>,
   pub readonly reservations: ProofOnly<List<Reservation>>,
   pub readonly fixed: ProofOnly<List<Fixed>>,
@@ -40,12 +56,8 @@ pub type Schedule {
     @closed.has(position) == not is_open(@reservations, @fixed, position)
   }
   claim is_rising(@closed)
-  claim every ask in @asks { ask.group < @reserved.size }
-  claim every group, positions in @reserved {
-    is_rising(positions) and every position: Int {
-      positions.has(position) == is_reserved_for(@reservations, group, position)
-    }
-  }
+  claim every ask in @asks { ask.group < @reserved.by_group.size }
+  claim @reserved.reservations == @reservations
 
 pub spec fn is_open(reservations: [Reservation], fixed: [Fixed], position: Int) -> Bool {
   (every reservation in reservations { not reservation.positions.has(position) })
@@ -410,25 +422,23 @@ fn rising(take positions: List<Int>) -> List<Int> {
   positions
 }
 
-// Returns the positions that are reserved for each group, in order.
-pub fn reserved_by_group(reservations: [Reservation], group_count: Size) -> List<List<Int>> {
-  claim result.size == group_count
-  claim every group, positions in result {
-    is_rising(positions) and every position: Int {
-      positions.has(position) == is_reserved_for(reservations, group, position)
-    }
-  }
+pub fn Reserved.new(reservations: [Reservation], group_count: Size) -> Reserved {
+  claim result.by_group.size == group_count and result.reservations == reservations
 
-  var reserved = List.filled(group_count, List<Int>())
+  var by_group = List.filled(group_count, List<Int>())
   for at, reservation in reservations {
-    invariant reserved.size == group_count and every group, positions in reserved, position: Int {
+    invariant by_group.size == group_count and every group, positions in by_group, position: Int {
       positions.has(position) == is_reserved_for(reservations[..at], group, position)
     }
 
-    reserved[reservation.group].extend(reservation.positions)
+    by_group[reservation.group].extend(reservation.positions)
   }
 
-  reserved.map(positions => rising(positions))
+  Reserved {
+    all: rising(reservations.flat_map(reservation => reservation.positions)),
+    by_group: by_group.map(positions => rising(positions)),
+    reservations: proof_only(reservations),
+  }
 }
 
 // Returns how many of the positions are from `first` through `last`.
@@ -447,12 +457,13 @@ fn count_between(positions: [Int], first: Int, last: Int) -> Size {
 pub fn Schedule.new(
   quotas: [Quota],
   groups: [Group],
-  reservations: [Reservation],
+  take reserved: Frozen<Reserved>,
   fixed: [Fixed],
 ) -> Schedule {
+  proved require reserved.by_group.size == groups.size
   proved require every quota in quotas { quota.group < groups.size }
   claim result.asks == asks_of(quotas, groups, fixed)
-  claim result.reservations == reservations and result.fixed == fixed
+  claim result.reservations == (old reserved).reservations and result.fixed == fixed
 
   asks = quotas.map(quota => Ask {
     least: max(quota.least - count_fixed(quota, groups, fixed), 0),
@@ -460,15 +471,13 @@ pub fn Schedule.new(
     group: quota.group,
   })
 
-  closed =
-    reservations.flat_map(reservation => reservation.positions) + fixed.map(one => one.position)
   Schedule {
     due: asks.sorted_by(ask => ask.top),
-    closed: rising(closed),
-    reserved: reserved_by_group(reservations, groups.size),
+    closed: rising(reserved.all + fixed.map(one => one.position)),
     asks: proof_only(asks_of(quotas, groups, fixed)),
-    reservations: proof_only(reservations),
+    reservations: proof_only(reserved.reservations),
     fixed: proof_only(fixed),
+    reserved,
   }
 }
 
@@ -483,12 +492,12 @@ fn Schedule.room(self, position: Int, top: Int) -> Int {
 
 // Returns what one quota needs of the open positions, from `position` through its N.
 fn Schedule.need(self, ask: Ask, position: Int, progress: [Progress]) -> Members {
-  proved require ask.group < progress.size and ask.group < @reserved.size
+  proved require ask.group < progress.size and ask.group < @reserved.by_group.size
   claim never panics
   claim result == max(ask.need(@reservations, progress, position), 0)
 
   lacking = min(ask.least - progress[ask.group].listed, progress[ask.group].left)
-  reserved = count_between(@reserved[ask.group], position, ask.top)
+  reserved = count_between(@reserved.by_group[ask.group], position, ask.top)
   if lacking > reserved { lacking - reserved } else { 0 }
 }
 

@@ -1,34 +1,41 @@
 // Refuses quotas and fixed names that can't all be honored, and works out which line is at fault.
-import ../election { Election, Fixed, are_well_formed }
-import ../quotas { Demand, Schedule, asks_of, is_within_reach, leave_room }
+import ../election { Election, Fixed, Group, Quota, are_well_formed }
+import ../quotas { Demand, Reserved, Schedule, asks_of, is_within_reach, leave_room }
 import ./groups { GroupRules, QuotaLine }
 import ./lines { Line, Mistake }
 
-// Returns the smallest top of which the first `quota_count` quotas ask too much.
-fn overdemand(rules: GroupRules, quota_count: Size, fixed: [Fixed]) -> Demand? {
-  proved require every quota in rules.quotas { quota.group < rules.groups.size }
-  claim (result is none) == leave_room(
-    asks_of(rules.quotas[..quota_count], rules.groups, fixed),
-    rules.reservations,
-    fixed,
-    rules.groups.size,
-  )
+// Returns the smallest top of which these quotas ask too much.
+fn overdemand(
+  asked: [Quota],
+  groups: [Group],
+  reserved: Frozen<Reserved>,
+  fixed: [Fixed],
+) -> Demand? {
+  proved require reserved.by_group.size == groups.size
+  proved require every quota in asked { quota.group < groups.size }
+  claim (result is none)
+    == leave_room(asks_of(asked, groups, fixed), reserved.reservations, fixed, groups.size)
 
-  Schedule(rules.quotas[..quota_count], rules.groups, rules.reservations, fixed)
-    .overdemand(rules.groups.size)
+  Schedule(asked, groups, reserved, fixed).overdemand(groups.size)
 }
 
 // Returns the place of the last fixed name that makes `top` too small, after those above it left
 // it room. Returns none if the quotas ask too much wherever the fixed names are cut off.
-fn find_culprit(rules: GroupRules, quota_count: Size, fixed: [Fixed], top: Int) -> Size? {
-  proved require every quota in rules.quotas { quota.group < rules.groups.size }
+fn find_culprit(
+  asked: [Quota],
+  groups: [Group],
+  reserved: Frozen<Reserved>,
+  fixed: [Fixed],
+  top: Int,
+) -> Size? {
+  proved require reserved.by_group.size == groups.size
+  proved require every quota in asked { quota.group < groups.size }
 
   // Fixing a member of two groups can make room, so a binary search wouldn't do.
   cuts = List.filled_by(fixed.size, at => at)
-  if not cuts.any(at => overdemand(rules, quota_count, fixed[..at]) is none) { return none }
+  if not cuts.any(at => overdemand(asked, groups, reserved, fixed[..at]) is none) { return none }
   cuts.find_last_where(
-    at => Schedule(rules.quotas[..quota_count], rules.groups, rules.reservations, fixed[..at])
-      .has_room(top, rules.groups.size)
+    at => Schedule(asked, groups, reserved, fixed[..at]).has_room(top, groups.size)
   )
 }
 
@@ -48,15 +55,20 @@ pub fn check_room(rules: GroupRules, fixed: [Fixed], fixed_lines: [Line]) {
     rules.groups.size,
   )
 
-  if rules.quotas.is_empty() or overdemand(rules, rules.quotas.size, fixed) is none { return }
+  if rules.quotas.is_empty() { return }
+  groups = rules.groups
+  reserved = Frozen.of(Reserved(rules.reservations, groups.size))
+  if overdemand(rules.quotas, groups, reserved, fixed) is none { return }
 
   // Another line never lowers a need, so all the lines that fit come first.
-  line = rules.quota_lines[
-    rules.quota_lines.partition_point(one => overdemand(rules, one.quotas_so_far, fixed) is none)
-  ]
-  demand = overdemand(rules, line.quotas_so_far, fixed) else panic("this line asks too much")
+  lines_that_fit = rules.quota_lines.partition_point(
+    one => overdemand(rules.quotas[..one.quotas_so_far], groups, reserved, fixed) is none
+  )
+  line = rules.quota_lines[lines_that_fit]
+  asked = rules.quotas[..line.quotas_so_far]
+  demand = overdemand(asked, groups, reserved, fixed) else panic("this line asks too much")
 
-  if find_culprit(rules, line.quotas_so_far, fixed, demand.top) is some(at) {
+  if find_culprit(asked, groups, reserved, fixed, demand.top) is some(at) {
     fail fixed_lines[at].mistake(
       "with the names that are fixed, the quotas up to line {line.number} ask too much of {cramped_top(demand)}"
     )
