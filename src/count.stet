@@ -363,6 +363,8 @@ fn Count.is_listed(self, candidate: Candidate) -> Bool {
 fn Count.contenders(self) -> List<Contender> {
   claim @has_contenders(result, none)
 
+  position = @outcomes.size + 1
+  reservation = @election.reservation_at(position)
   var contenders = List<Contender>()
   for candidate, support in @loads.tally(@election.ballots, @election.names.size) {
     invariant every contender in contenders {
@@ -372,7 +374,7 @@ fn Count.contenders(self) -> List<Contender> {
     }
 
     proof no_support_means_no_approvals(@loads, @election.ballots, candidate, support)
-    if @is_listed(candidate) or not @election.allows(candidate, @outcomes.size + 1) { continue }
+    if @is_listed(candidate) or not @election.allows(candidate, position, reservation) { continue }
     proof support_is_bounded(@loads, @election.ballots, candidate, support)
     level = @loads.solve(support) else continue
     proof regroup(@loads, @election.ballots, candidate, support, level)
@@ -394,7 +396,7 @@ fn Count.apply_quotas(self, take contenders: List<Contender>) -> (Demand?, List<
 
   position = @outcomes.size + 1
   if @election.quotas.is_empty()
-      or @election.reserved_for(position) is not none
+      or @election.reservation_at(position) is not none
       or @election.is_position_fixed(position) {
     return (none, contenders)
   }
@@ -446,7 +448,7 @@ fn decide(election: Election, position: Int, contenders: [Contender]) -> Outcome
   claim result.follows_from(election, position, contenders)
 
   level = lowest_level(contenders) else {
-    goes_on = election.reserved_for(position) is not none or election.is_any_fixed_after(position)
+    goes_on = election.reservation_at(position) is not none or election.is_any_fixed_after(position)
     return if goes_on { :vacant } else { :exhausted }
   }
 

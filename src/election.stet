@@ -113,12 +113,12 @@ pub spec fn fixed_are_sound(election: Election) -> Bool {
   }
 }
 
-// Returns the name of the group that a position is reserved for, or none if it's open or fixed.
-pub fn Election.reserved_for(self, position: Int) -> Str? {
+// Returns the reservation that has the position, or none if the position is open or fixed.
+pub fn Election.reservation_at(self, position: Int) -> read Reservation? {
   claim (result is none)
     == every reservation in @reservations { not reservation.positions.has(position) }
 
-  (try @reservations.first_where(reservation => reservation.positions.has(position))).wording.name
+  @reservations.first_where(reservation => reservation.positions.has(position))
 }
 
 // Returns true if some name is fixed at the position.
@@ -160,14 +160,20 @@ pub spec fn Election.spec_allows(self, candidate: Candidate, position: Int) -> B
 }
 
 // Returns true if no withdrawal, reservation or fixed name keeps the candidate from the position.
-pub fn Election.allows(self, candidate: Candidate, position: Int) -> Bool {
-  proved require every reservation in @reservations { reservation.group < @groups.size }
+// The caller finds the position's reservation, once for all the candidates.
+pub fn Election.allows(
+  self,
+  candidate: Candidate,
+  position: Int,
+  reservation: read Reservation?,
+) -> Bool {
+  proved require reservation == @reservation_at(position)
+  proved require no_position_has_two_groups(@reservations)
+  proved require every one in @reservations { one.group < @groups.size }
   claim result == @spec_allows(candidate, position)
 
+  if reservation is some(one) and not @groups[one.group].members.has(candidate) { return false }
   not @withdrawn.has(candidate)
-    and @reservations.all(
-      rule => not rule.positions.has(position) or @groups[rule.group].members.has(candidate)
-    )
     and @fixed.all(one => (one.position == position) == (one.candidate == candidate))
 }
 

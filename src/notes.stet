@@ -5,7 +5,10 @@ import ./election { Election }
 // that it's held for, if any. Only an open position is held, and no fixed one is reserved, so at
 // most one of these applies.
 pub fn restriction(election: Election, position: Int, held_for: [Size]) -> Text? {
-  if election.reserved_for(position) is some(group) { return "reserved for {group}" }
+  if election.reservation_at(position) is some(reservation) {
+    return "reserved for {reservation.wording.name}"
+  }
+
   if election.is_position_fixed(position) { return "fixed" }
   if held_for.is_empty() { return none }
 
@@ -24,7 +27,7 @@ pub table Vacancy   | remark: Str                | reason: Str {
 
 // Returns the reason for a position whose outcome was :vacant.
 pub fn vacancy(election: Election, position: Int) -> Vacancy {
-  if election.reserved_for(position) is none { return :only_fixed_left }
+  if election.reservation_at(position) is none { return :only_fixed_left }
   if election.is_any_fixed_after(position) { :no_unfixed_member } else { :no_member }
 }
 
