@@ -125,9 +125,40 @@ type GroupReader {
   reserved: Set<Int> = Set(),                 // the positions that are reserved
   tops: Set<(Size, Int)> = Set(),             // each quota's group and N
 }
+  claim are_well_formed(@rules.reservations, @rules.quotas, @rules.groups, @last_position)
+  claim no_position_has_two_groups(@rules.reservations)
+  claim every one in @rules.reservations, position in one.positions { @reserved.has(position) }
+  claim every _, first in @mentions { first.place < @rules.groups.size }
+
+// The wording's name leads to the group at this place, which has its members.
+spec fn is_entered(
+  groups: [Group],
+  mentions: Map<Text, FirstMention>,
+  place: Size,
+  wording: Wording,
+) -> Bool {
+  mentions.get(key_of(wording.name)) is some(first)
+    and first.place == place
+    and has_members_of(groups, place, wording)
+}
+
+// Each rule so far is entered. As a claim of the type, or a `proved require`, this would make the
+// count's proofs assume that key_of returns.
+spec fn GroupReader.has_entered_all(self) -> Bool {
+  (every one in @rules.reservations {
+    is_entered(@rules.groups, @mentions, one.group, one.wording)
+  })
+    and every one in @rules.quotas {
+      is_entered(@rules.groups, @mentions, one.group, one.wording.value)
+    }
+}
 
 // Returns the place of the line's group, which is added if it's new.
 fn GroupReader.enter_group(edit self, line: Line, wording: Wording) -> Size {
+  proved require wording.member_order.all_distinct(member => member)
+  claim if succeeds { is_entered(@rules.groups, @mentions, result, wording) }
+  claim if succeeds and (old self).has_entered_all() { @has_entered_all() }
+
   members = wording.member_order.sorted()
   key = key_of(wording.name)
   if @mentions.get(key) is some(first) {
@@ -147,8 +178,16 @@ fn GroupReader.enter_group(edit self, line: Line, wording: Wording) -> Size {
 }
 
 fn GroupReader.add_reservation(edit self, line: Line, roll: Roll) {
+  claim if succeeds and (old self).has_entered_all() { @has_entered_all() }
+
   (positions, wording) = read_reservation_line(line, roll)
-  for position in positions {
+  for at, position in positions {
+    invariant every earlier in @rules.reservations, taken in earlier.positions {
+      @reserved.has(taken) and not positions[..at].has(taken)
+    }
+
+    invariant every taken in positions[..at] { @reserved.has(taken) }
+
     line.check_position(position, @last_position)
     if not @reserved.add(position) { fail line.mistake("position {position} is reserved twice") }
   }
@@ -158,6 +197,8 @@ fn GroupReader.add_reservation(edit self, line: Line, roll: Roll) {
 }
 
 fn GroupReader.add_quotas(edit self, line: Line, roll: Roll) {
+  claim if succeeds and (old self).has_entered_all() { @has_entered_all() }
+
   (targets, wording) = read_quota_line(line, roll)
   group = @enter_group(line, wording)
   edit first_quota = @rules.groups[group].first_quota
@@ -190,6 +231,8 @@ pub fn read_group_rules(lines: [GroupLine], roll: Roll, last_position: Int) -> G
 
   var reader = GroupReader { last_position }
   for group_line in lines {
+    invariant reader.has_entered_all() and reader.last_position == last_position
+
     match group_line {
       :reservation(line) => reader.add_reservation(line, roll)
       :quota(line) => reader.add_quotas(line, roll)
