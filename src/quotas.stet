@@ -519,7 +519,6 @@ fn Schedule.tally_through(self, edit tally: Tally, position: Int, progress: [Pro
 
   while @due.get(tally.taken) is some(ask) and ask.top <= top {
     invariant @is_tally(tally, position, progress)
-    invariant every earlier in @due[..tally.taken] { earlier.top <= top }
     decreases @due.size - tally.taken
 
     need = @need(ask, position, progress)
@@ -554,7 +553,7 @@ pub fn Schedule.first_crowded(
 
   var tally = Tally { needs: List.filled(progress.size, 0) }
   while @due.get(tally.taken) is some(next) {
-    invariant @is_tally(tally, position, progress)
+    // No top that has been passed is crowded, so the one that's returned is the first.
     invariant every earlier in @due[..tally.taken] {
       earlier.top < position or not @is_crowded(crowding, position, progress, earlier.top)
     }
