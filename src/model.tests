@@ -231,80 +231,131 @@ fn Rules.pinch(self, list: [Size?], left: [Size]) -> (Int, List<Int>, Int)? {
   none
 }
 
-fn check_against_model(papers: [Paper], rules: Rules) {
-  tiebreak = once_each(rules.tiebreak)
-  var count = Count(election_under(rules, papers)), voters = List<Voter>(), listed = List<Size>()
-  var list = List<Size?>()
-  for paper in papers {
-    voters.grow_by(paper.copies, Voter { approves: paper.approves, load: ratio(0, 1) })
+// The model's own count.
+type Model {
+  rules: Rules,
+  papers: List<Paper>,
+  voters: List<Voter>,
+  list: List<Size?> = [],  // who has each position so far, or none if it's vacant
+}
+
+fn Model.new(take rules: Rules, papers: [Paper]) -> Model {
+  voters = papers.flat_map(paper => List.filled(paper.copies, Voter {
+    approves: paper.approves,
+    load: ratio(0, 1),
+  }))
+
+  Model { rules, papers, voters }
+}
+
+fn Model.is_listed(self, who: Size) -> Bool { @list.has(who) }
+
+// These two are about the next position.
+fn Model.reserved_for(self) -> GroupNumber? { @rules.reserved_for[@list.size] }
+fn Model.fixed_here(self) -> Who? { @rules.fixed_at(@list.size + 1) }
+
+// Returns those who could take an open position.
+fn Model.left(self) -> List<Size> {
+  List
+    .filled_by(candidate_count, who => Size(who))
+    .filter(
+      who => not @is_listed(who)
+        and not @rules.withdrawn.has(who)
+        and not @rules.fixed.has(who)
+        and @papers.any(paper => paper.approves[who])
+    )
+}
+
+// The N, needs and room of a held position, the groups that it's held for, and who can't contend.
+type Hold { pinch: (Int, List<Int>, Int), groups: List<Size>, shut_out: List<Size> }
+
+fn Model.hold(self) -> Hold? {
+  if @reserved_for() is not none or @fixed_here() is not none { return none }
+  pinch = try @rules.pinch(@list, @left())
+  groups = chosen(pinch.1.map(need => need > 0))
+  shut_out = @left().filter(who => not groups.any(group => @rules.members[group][who]))
+  if shut_out.is_empty() { none } else { Hold { pinch, groups, shut_out } }
+}
+
+// Returns each contender for the next position, with the level that they would reach.
+fn Model.levels(self, hold: Hold?) -> List<(Size, Ratio)> {
+  var levels = List<(Size, Ratio)>()
+  for candidate in 0..candidate_count {
+    if @is_listed(candidate) or @rules.withdrawn.has(candidate) { continue }
+    if @reserved_for() is some(group) and not @rules.members[group][candidate] { continue }
+    if hold is some(held) and held.shut_out.has(candidate) { continue }
+    if @fixed_here() is some(who) and who != candidate { continue }
+    if @fixed_here() is none and @rules.fixed.has(candidate) { continue }
+    if poured_level(@voters, candidate) is some(level) { levels.push((candidate, level)) }
   }
 
-  for owner in rules.reserved_for {
-    is_reserved = owner is not none
-    fixed_here = rules.fixed_at(list.size + 1)
-    left = [0, 1, 2, 3, 4]
-      .map(who => Size(who))
-      .filter(
-        who => not listed.has(who)
-          and not rules.withdrawn.has(who)
-          and not rules.fixed.has(who)
-          and papers.any(paper => paper.approves[who])
-      )
-    pinch = if is_reserved or fixed_here is not none { none } else { rules.pinch(list, left) }
-    needy = if pinch is some((_, needs, _)) { chosen(needs.map(need => need > 0)) } else { [] }
-    shut_out =
-      left.filter(who => pinch is not none and not needy.any(group => rules.members[group][who]))
+  levels
+}
 
-    var levels = List<(Size, Ratio)>()
-    for candidate in 0..candidate_count {
-      if listed.has(candidate) or rules.withdrawn.has(candidate) { continue }
-      if owner is some(group) and not rules.members[group][candidate] { continue }
-      if shut_out.has(candidate) { continue }
-      if fixed_here is some(who) and who != candidate { continue }
-      if fixed_here is none and rules.fixed.has(candidate) { continue }
-      if poured_level(voters, candidate) is some(level) { levels.push((candidate, level)) }
+fn Model.outcome(self, levels: [(Size, Ratio)]) -> Outcome {
+  lowest = levels.filter(one => not levels.any(other => other.1.is_below(one.1))).map(one => one.0)
+  if lowest.is_empty() {
+    has_fixed_to_come = @rules.fixed.any(holder => holder is some(who) and not @is_listed(who))
+    return if @reserved_for() is not none or has_fixed_to_come { :vacant } else { :exhausted }
+  }
+
+  in_order = if lowest.size == 1 {
+    lowest
+  } else {
+    once_each(@rules.tiebreak).filter(who => lowest.has(who))
+  }
+
+  if in_order.size < lowest.size { :deadlocked(lowest) } else { :filled(in_order[0], lowest) }
+}
+
+// Lists the winner, and brings the winner's supporters up to their level.
+fn Model.fill(edit self, winner: Size) {
+  level = poured_level(@voters, winner) else panic("a winner has supporters")
+  for edit voter in @voters {
+    if voter.approves[winner] and voter.load.is_below(level) { voter.load = level }
+  }
+
+  @list.push(winner)
+}
+
+// Runs the count's next round, and returns the outcome that it has to share with the model.
+fn expect_same_round(edit count: Count, model: Model) -> Outcome {
+  round = count.next_round()
+  hold = model.hold()
+  expect round.hold.map(demand => (demand.top, demand.needs, demand.room)) == hold?.pinch
+  expect count.held_for[model.list.size] == (hold?.groups else [])
+
+  levels = model.levels(hold)
+  expect round.contenders.map(one => (one.candidate, round.loads_before.of_level(one.level).text()))
+    == levels.map(one => (one.0, one.1.shown()))
+
+  outcome = model.outcome(levels)
+  expect round.outcome == outcome
+  outcome
+}
+
+// Each voter has the model's load, and the loads add up to the number of positions filled.
+fn expect_same_loads(count: Count, model: Model) {
+  var loads = List<Text>(), total = ratio(0, 1)
+  for at, paper in model.papers {
+    loads.grow_by(paper.copies, count.loads.of_tier(count.loads.tiers[at]).text())
+  }
+
+  for voter in model.voters { total = total.plus(voter.load) }
+  expect loads == model.voters.map(voter => voter.load.shown())
+  expect total == ratio(model.list.count(holder => holder is not none), 1)
+}
+
+fn check_against_model(papers: [Paper], rules: Rules) {
+  var count = Count(election_under(rules, papers)), model = Model(rules, papers)
+  while model.list.size < rules.reserved_for.size {
+    match expect_same_round(edit count, model) {
+      :filled(winner, _) => model.fill(winner)
+      :vacant => model.list.push(none)
+      :deadlocked(_) | :exhausted => break
     }
 
-    round = count.next_round()
-    expect round.hold.map(hold => (hold.top, hold.needs, hold.room))
-      == if shut_out.is_empty() { none } else { pinch }
-    expect count.held_for[list.size] == if shut_out.is_empty() { [] } else { needy }
-    expect round.contenders.map(
-      one => (one.candidate, round.loads_before.of_level(one.level).text())
-    ) == levels.map(one => (one.0, one.1.shown()))
-
-    best = levels.filter(one => not levels.any(other => other.1.is_below(one.1)))
-    lowest = best.map(one => one.0)
-    if lowest.is_empty() {
-      goes_on =
-        is_reserved or rules.fixed.any(holder => holder is some(who) and not listed.has(who))
-      expect round.outcome == if goes_on { Outcome.vacant } else { Outcome.exhausted }
-      list.push(none)
-      if goes_on { continue } else { break }
-    }
-
-    in_order = if lowest.size == 1 { lowest } else { tiebreak.filter(who => lowest.has(who)) }
-    if in_order.size < lowest.size {
-      expect round.outcome == :deadlocked(lowest)
-      break
-    }
-
-    winner = in_order[0]
-    expect round.outcome == :filled(winner, lowest)
-    listed.push(winner)
-    list.push(winner)
-    var total = ratio(0, 1), loads = List<Text>()
-    for edit voter in voters {
-      if voter.approves[winner] and voter.load.is_below(best[0].1) { voter.load = best[0].1 }
-      total = total.plus(voter.load)
-    }
-
-    for at, paper in papers {
-      loads.grow_by(paper.copies, count.loads.of_tier(count.loads.tiers[at]).text())
-    }
-
-    expect loads == voters.map(voter => voter.load.shown())
-    expect total == ratio(listed.size, 1)
+    expect_same_loads(count, model)
   }
 
   expect count.is_over()
