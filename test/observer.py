@@ -203,73 +203,106 @@ class Observer:
         notes += [note for note in (self.held_for, remark) if note]
         self.listing.append([label, holder] + (["; ".join(notes)] if notes else []))
 
-    def check_round(self, page):
-        """Returns whether the count may go on."""
-        position = len(self.listing) + 1
-        group, members = self.reserved.get(position, (None, self.standing))
+    def check_heading(self, position, page):
+        """Returns who's eligible for the position, and the page without its heading or any hold."""
         heading, body = page.split("\n", 1)
         self.held_for = None
-        fixed = self.fixed.get(position)
-        is_fixed_later = any(at > position for at in self.fixed)
-        if not group and not fixed:
+        if position in self.fixed:
+            assert heading == f"POSITION {position}, fixed"
+            return [self.fixed[position]], body
+        if position in self.reserved:
+            group, members = self.reserved[position]
+            assert heading == f"POSITION {position}, reserved for {group}"
+        else:
             members, body = self.check_hold(position, body)
-        note = "fixed" if fixed else f"reserved for {group}" if group else self.held_for
-        assert heading == f"POSITION {position}" + (f", {note}" if note else "")
-        eligible = [fixed] if fixed else [name for name in self.standing if name in members]
-        if not eligible and group:
+            assert heading == f"POSITION {position}" + (f", {self.held_for}" if self.held_for else "")
+        return [name for name in self.standing if name in members], body
+
+    def check_vacancy(self, position, body):
+        """Returns whether the count may go on, after a position that nobody is eligible for."""
+        is_fixed_later = any(at > position for at in self.fixed)
+        if position in self.reserved:
             assert body.endswith("The position stays vacant.")
             assert ("is fixed further down" in body) == is_fixed_later
             self.expect_row("(vacant)", "none of them is eligible")
             return True
-        if not eligible and is_fixed_later:
+        if is_fixed_later:
             seen.add("only fixed names left")
             assert body == "  Only names fixed further down are left.\n  The position stays vacant."
             self.expect_row("(vacant)", "nobody else is left")
             return True
-        if not eligible:
-            assert body.endswith("The rest of the list stays vacant.")
-            self.expect_row("(vacant)", "no candidate with any approvals is left", self.positions)
-            return False
+        assert body.endswith("The rest of the list stays vacant.")
+        self.expect_row("(vacant)", "no candidate with any approvals is left", self.positions)
+        return False
 
-        table, verdict, *loads = body.split("\n\n")
+    def check_contenders(self, eligible, table):
+        """Returns the lowest level, and all who have it."""
         levels = {row[0]: self.check_contender(*row) for row in rows(table)}
         assert [row[0] for row in rows(table)] == sorted(eligible, key=levels.get)
         level = min(levels.values())
-        lowest = [name for name in eligible if levels[name] == level]
-        said = [line.strip() for line in verdict.splitlines()]
-        tie = f"TIE at the lowest level: {', '.join(lowest)}."
-        kind = f"tie of {'many' if len(lowest) > 2 else 'two'}, {'reserved' if group else 'held' if self.held_for else 'open'}"
-        if fixed:
-            winner = fixed
+        return level, [name for name in eligible if levels[name] == level]
+
+    def check_verdict(self, position, lowest, said):
+        """Returns the winner, or None at a tie that isn't settled."""
+        if len(lowest) > 1:
+            return self.check_tie(position, lowest, said)
+        winner = lowest[0]
+        if position in self.fixed:
             assert said[:-1] == [f"{winner} is fixed here, and takes position {position} whatever the level."]
             self.expect_row(winner, "fixed")
-        elif len(lowest) == 1:
-            winner = lowest[0]
+        else:
             assert said[:-1] == [f"{winner} has the lowest level, and takes position {position}."]
             self.expect_row(winner)
-        elif set(lowest) <= set(self.tiebreak):
-            seen.add(f"settled {kind}")
-            winner = min(lowest, key=self.tiebreak.index)
-            assert said[:-1] == [tie, f"{winner} is first of these in the tiebreak, and takes position {position}."]
-            others = ", ".join(name for name in lowest if name != winner)
-            self.expect_row(winner, f"tied with {others}; won by the tiebreak")
-        else:
-            seen.add(f"unsettled {kind}")
-            assert said == [tie, "No declared tiebreak names them all, so the count stops here."] and not loads
-            self.expect_row("(undecided)", f"tied: {', '.join(lowest)}")
-            self.open_tie = lowest
-            return False
+        return winner
 
+    def check_tie(self, position, tied, said):
+        """Returns the winner, or None if the tiebreak doesn't name all who are tied."""
+        announcement = f"TIE at the lowest level: {', '.join(tied)}."
+        where = "reserved" if position in self.reserved else "held" if self.held_for else "open"
+        kind = f"tie of {'many' if len(tied) > 2 else 'two'}, {where}"
+        if not set(tied) <= set(self.tiebreak):
+            seen.add(f"unsettled {kind}")
+            assert said == [announcement, "No declared tiebreak names them all, so the count stops here."]
+            self.expect_row("(undecided)", f"tied: {', '.join(tied)}")
+            self.open_tie = tied
+            return None
+
+        seen.add(f"settled {kind}")
+        winner = min(tied, key=self.tiebreak.index)
+        assert said[:-1] == [announcement, f"{winner} is first of these in the tiebreak, and takes position {position}."]
+        others = ", ".join(name for name in tied if name != winner)
+        self.expect_row(winner, f"tied with {others}; won by the tiebreak")
+        return winner
+
+    def raise_supporters(self, position, winner, level, line):
+        """Brings the winner's supporters up to the level, and checks the line that lists their ballots."""
         raised = [
             at for at, (_, choice) in enumerate(self.ballots)
             if winner in choice and self.values[self.carries[at]] <= level
         ]
-        assert said[-1] == f"Ballots that now carry L{position}: {', '.join(str(at + 1) for at in raised)}"
+        assert line == f"Ballots that now carry L{position}: {', '.join(str(at + 1) for at in raised)}"
         for at in raised:
             self.carries[at] = f"L{position}"
         self.values[f"L{position}"] = level
+
+    def check_round(self, page):
+        """Returns whether the count may go on."""
+        position = len(self.listing) + 1
+        eligible, body = self.check_heading(position, page)
+        if not eligible:
+            return self.check_vacancy(position, body)
+
+        table, verdict, *loads = body.split("\n\n")
+        said = [line.strip() for line in verdict.splitlines()]
+        level, lowest = self.check_contenders(eligible, table)
+        winner = self.check_verdict(position, lowest, said)
+        if winner is None:
+            assert not loads
+            return False
+
+        self.raise_supporters(position, winner, level, said[-1])
         self.check_loads(loads[0])
-        if not fixed:
+        if position not in self.fixed:
             self.standing.remove(winner)
         return True
 
@@ -460,34 +493,52 @@ def random_election(rng, candidates, lines, most_voters):
     return Election(positions, everyone, withdrawn, reservations, tiebreak, ballots)
 
 
-rng = random.Random(1894)
-small = [recheck(rng, random_election(rng, rng.randint(1, 8), rng.randint(0, 12), 4)) for _ in range(400)]
-assert set(small) == {0, 1, 3}
+def draw_plain(rng, _number):
+    return random_election(rng, rng.randint(1, 8), rng.randint(0, 12), 4)
 
-# Half of these have no reservations, which leaves the quotas more room.
-codes = set()
-for number in range(400):
-    election = random_election(rng, rng.randint(1, 10), rng.randint(0, 14), rng.choice([4, 40]))
-    codes.add(recheck(rng, with_quotas(rng, replace(election, reservations=[]) if number % 2 else election)))
-assert codes == {0, 1, 3, 5}
 
-# These have fixed names, with or without reservations and quotas.
-codes = set()
-for number in range(400):
-    election = random_election(rng, rng.randint(1, 10), rng.randint(1, 14), rng.choice([4, 40]))
-    election = replace(election, reservations=[]) if number % 2 else election
-    codes.add(recheck(rng, with_fixed(rng, with_quotas(rng, election) if number % 3 else election)))
-assert codes == {0, 1, 3, 5}
+def draw_roomy(rng, number, fewest_lines):
+    """Every other one has no reservations, which leaves more room for quotas and fixed names."""
+    election = random_election(rng, rng.randint(1, 10), rng.randint(fewest_lines, 14), rng.choice([4, 40]))
+    return replace(election, reservations=[]) if number % 2 else election
 
-# Some kinds of tie are drawn less than once in a thousand elections, so each has one of its own.
-for tied in ODD_NAMES[:2], ODD_NAMES[:3]:
-    for tiebreak in tied[::-1], tied[1:]:
-        for reservations in [], [([1], "youth", tied)]:
-            recheck(rng, Election(2, ODD_NAMES, [], reservations, tiebreak, [(2, tied)]))
-        ballots = [(2, tied), (3, ODD_NAMES[3:4])]
-        recheck(rng, Election(2, ODD_NAMES, [], [], tiebreak, ballots, [([(1, 1)], "youth", tied)]))
 
-assert seen == {
+def draw_with_quotas(rng, number):
+    return with_quotas(rng, draw_roomy(rng, number, fewest_lines=0))
+
+
+def draw_with_fixed(rng, number):
+    """Two in three have quotas as well."""
+    election = draw_roomy(rng, number, fewest_lines=1)
+    return with_fixed(rng, with_quotas(rng, election) if number % 3 else election)
+
+
+def recheck_small_elections(rng):
+    """Each kind of election has to end with every exit code that it can."""
+    for draw, exit_codes in (draw_plain, {0, 1, 3}), (draw_with_quotas, {0, 1, 3, 5}), (draw_with_fixed, {0, 1, 3, 5}):
+        assert {recheck(rng, draw(rng, number)) for number in range(400)} == exit_codes, draw.__name__
+
+
+def recheck_ties(rng):
+    """Some kinds of tie are drawn less than once in a thousand elections, so each has one of its own."""
+    for tied in ODD_NAMES[:2], ODD_NAMES[:3]:
+        for tiebreak in tied[::-1], tied[1:]:
+            for reservations in [], [([1], "youth", tied)]:
+                recheck(rng, Election(2, ODD_NAMES, [], reservations, tiebreak, [(2, tied)]))
+            ballots = [(2, tied), (3, ODD_NAMES[3:4])]
+            recheck(rng, Election(2, ODD_NAMES, [], [], tiebreak, ballots, [([(1, 1)], "youth", tied)]))
+
+
+def recheck_large_elections(rng):
+    """These have fractions of hundreds of digits, and the second has nearly the most voters there can be."""
+    recheck(rng, random_election(rng, 60, 1500, 1000))
+    recheck(rng, random_election(rng, 25, 64, 2**57 - 1))
+    recheck(rng, with_quotas(rng, random_election(rng, 40, 300, 1000)))
+    recheck(rng, with_fixed(rng, random_election(rng, 40, 300, 1000)))
+
+
+# The kinds of round that the small elections and the ties have to reach between them
+ROUND_KINDS = {
     "supporters left out",
     "supporters left out after a held position",
     "supporters left out at a fixed position",
@@ -503,10 +554,15 @@ assert seen == {
     for fate in ("settled", "unsettled")
     for size in ("two", "many")
     for position in ("open", "reserved", "held")
-}, seen
+}
 
-# These have fractions of hundreds of digits, and the second has nearly the most voters there can be.
-recheck(rng, random_election(rng, 60, 1500, 1000))
-recheck(rng, random_election(rng, 25, 64, 2**57 - 1))
-recheck(rng, with_quotas(rng, random_election(rng, 40, 300, 1000)))
-recheck(rng, with_fixed(rng, random_election(rng, 40, 300, 1000)))
+
+def main():
+    rng = random.Random(1894)
+    recheck_small_elections(rng)
+    recheck_ties(rng)
+    assert seen == ROUND_KINDS, seen
+    recheck_large_elections(rng)
+
+
+main()
