@@ -1,6 +1,22 @@
 #!/bin/sh
-# Runs the built program on a large election, and with an output that can't be written.
+# Runs the built program on what's too large or too real for the simulated tests:
+# - an election with 100,000 ballots, by itself, with quotas, and with fixed names too
+# - 100,000 quotas and reservations, which are counted, and refused with one more line
+# - 100,000 groups that each have both a quota and a reservation
+# - an output that can't be written
 set -eu
+
+# expect_exit CODE ARGUMENT... runs the program, and keeps its standard error in `complaint`.
+expect_exit() {
+  expected=$1
+  shift
+  code=0
+  "$PROGRAM" "$@" 2> complaint || code=$?
+  if [ "$code" -ne "$expected" ]; then
+    echo "phragmen $*: exited with $code, and not $expected" >&2
+    return 1
+  fi
+}
 
 # 100 candidates, 100 positions and 100,000 ballots, of which nearly all differ
 awk 'BEGIN {
@@ -47,17 +63,11 @@ awk 'BEGIN {
     print "reserved " (2 * n) " for nobody:"
   }
 }' > crowded
-code=0
-"$PROGRAM" --list-only crowded > list 2> complaint || code=$?
-[ "$code" -eq 1 ]
+expect_exit 1 --list-only crowded > list
 grep -q '^ *1  Bo  *held for group 1$' list
-code=0
-echo 'quota 1 in top 77777 for one more: Ann' | cat crowded - | "$PROGRAM" - 2> complaint || code=$?
-[ "$code" -eq 2 ]
+echo 'quota 1 in top 77777 for one more: Ann' | cat crowded - | expect_exit 2 -
 grep -q 'line 200005: .* the top 77778, which has 38889 open positions' complaint
-code=0
-echo 'fixed 1: Ann' | cat crowded - | "$PROGRAM" - 2> complaint || code=$?
-[ "$code" -eq 2 ]
+echo 'fixed 1: Ann' | cat crowded - | expect_exit 2 -
 grep -q 'line 200005: .* up to line 5 .* the top 2, which has 0 open positions' complaint
 
 # 100,000 groups, whose quotas only fit because each has a reserved position
@@ -68,15 +78,11 @@ awk 'BEGIN {
     print "reserved " (2 * n) " for GROUP " n ": Bo"
   }
 }' > helped
-code=0
-"$PROGRAM" helped > worksheet 2> complaint || code=$?
-[ "$code" -eq 1 ]
+expect_exit 1 helped > worksheet
 [ "$(grep -c '^ *Reserved for group' worksheet)" -eq 100000 ]
 grep -q '^ *2  Bo  *reserved for GROUP 1$' worksheet
 
 if [ -c /dev/full ]; then
-  code=0
-  printf 'positions: 1\ncandidates: Ann\n1: Ann\n' | "$PROGRAM" - > /dev/full 2> complaint || code=$?
-  [ "$code" -eq 4 ]
+  printf 'positions: 1\ncandidates: Ann\n1: Ann\n' | expect_exit 4 - > /dev/full
   grep -q 'the output is incomplete' complaint
 fi
