@@ -34,9 +34,11 @@ fn find_culprit(
   // Fixing a member of two groups can make room, so a binary search wouldn't do.
   cuts = List.filled_by(fixed.size, at => at)
   if not cuts.any(at => overdemand(asked, groups, reserved, fixed[..at]) is none) { return none }
-  cuts.find_last_where(
-    at => Schedule(asked, groups, reserved, fixed[..at]).has_room(top, groups.size)
-  )
+  for at in reverse 0..fixed.size {
+    if Schedule(asked, groups, reserved, fixed[..at]).has_room(top, groups.size) { return at }
+  }
+
+  none
 }
 
 fn cramped_top(demand: Demand) -> Text {
