@@ -1,16 +1,19 @@
 # phragmen
 
-Orders candidates from approval ballots by Phragmén's load-sharing method, and prints a worksheet
-in exact fractions that observers can recheck. Each winner adds one unit of load, shared so that
-the winner's supporters come out level. Each position goes to the contender whose level is lowest.
+This command is for a nomination clerk who has to turn members' ballots into an ordered list of
+candidates that represents minorities fairly. Each member approves any number of candidates. The
+command prints the list, along with a worksheet in exact fractions from which observers can recheck
+every position. It handles withdrawals, reserved positions, quotas and names that are fixed in advance.
 
-    stet build                                 # writes tmp/main
-    tmp/main examples/board.txt                # the worksheet, and then the list
-    tmp/main --list-only examples/board.txt    # just the list
+It counts by Phragmén's method, one position at a time. Each winner adds one unit of *load*, which is
+shared among the voters who approved that winner so that their loads come out equal. The load that
+they reach is the winner's *level*, and each position goes to the candidate whose level would be
+lowest. So voters who already have someone on the list weigh less for the next position.
 
-Give `-` as the file to read standard input.
+## Counting an election
 
-## The election file
+Write the election in a text file. This one is [examples/board.txt](examples/board.txt), in which 14
+members approved Ann, Bo and Cleo, and one left the ballot blank:
 
     # The list for the board, from 30 members' ballots
     positions: 4
@@ -26,16 +29,49 @@ Give `-` as the file to read standard input.
     2: Dev, Eli
     1:
 
+From the top of this project, build the command and run it:
+
+    stet build
+    tmp/main --list-only examples/board.txt
+
+It prints the list:
+
+    1  Ann
+    2  Eli   reserved for youth
+    3  Dev
+    4  Cleo  tied with Bo; won by the tiebreak
+
+Leave out `--list-only` to get the worksheet before the list. For each position, it shows every
+contender's level and the sum that gives it, any tie, and the loads afterward.
+[examples/board.out](examples/board.out) has all of it. Give `-` as the file to read standard input.
+
+The exit code says how the run ended.
+
+| Exit code | Meaning |
+|-|-|
+| 0 | Every position is filled, and every quota is met. |
+| 1 | Some positions are vacant, because nobody was eligible. |
+| 2 | The file or the command line has a mistake, or the file can't be read. Nothing is counted. |
+| 3 | The count stopped at a tie that no declared tiebreak settles. |
+| 4 | The output couldn't be written. |
+| 5 | Every position is filled, but a quota's group has too few eligible members. |
+| 141 | The output went to a pipe that was closed early, as by `head`. |
+
+A worksheet for 100 candidates, 100 positions and 100,000 different ballots takes about two seconds.
+The fractions grow with each round, so it's about 25 MB long.
+
+## The election file
+
 | Line | Meaning |
 |-|-|
-| `positions: N` | The length of the list. Required. |
-| `candidates: NAMES` | All who were nominated, including any who withdrew. Required. |
+| `positions: N` | The list has N positions. This line is required. |
+| `candidates: NAMES` | These were nominated, including any who withdrew. This line is required. |
 | `withdrawn: NAMES` | They're passed over, as if they had been on no ballot. The rest of each ballot still counts. |
 | `reserved 2, 4 for GROUP: NAMES` | Only these may take those positions. They contend for the open ones too. Several lines may name one group, if they have the same members in any order. Different groups may share members. |
 | `fixed 5: NAME` | This candidate takes position 5, whatever the levels, and contends for no other (see [Fixed names](#fixed-names)). |
 | `quota 2 in top 5, 4 in top 10 for GROUP: NAMES` | At least 2 of these are to be in positions 1 to 5, and 4 in positions 1 to 10 (see [Quotas](#quotas)). A group has the same members on all its quota and reservation lines. |
-| `tiebreak: NAMES` | An order of candidates, such as one drawn by lot. Of those in a tie, the one who's first here wins. Unless it names all of them, the count stops. |
-| `voters: N` | How many voted, including blank ballots and those that name only withdrawn candidates. The file is refused unless its ballot lines add up to N. |
+| `tiebreak: NAMES` | Of those in a tie, the one who's first in this order wins. The order may be drawn by lot. Unless it names all who are tied, the count stops. |
+| `voters: N` | N members voted, counting blank ballots and those that name only withdrawn candidates. The file is refused unless its ballot lines add up to N. |
 | `N: NAMES` | N voters approved these candidates. With no names, their ballots were blank. |
 
 The file is UTF-8, and its lines may be in any order. A line that starts with `#` is a comment.
@@ -63,29 +99,6 @@ The `voters:` line catches ballots that were lost or entered twice. Without that
 whether the file is complete. It can't catch errors that cancel out, or a ballot that has lost a
 name. Nor does it notice a lost declaration: if the last line is `withdrawn: Al` and it's cut off, Al
 may be listed. So put all the declarations above the ballots, `voters:` included.
-
-## The result
-
-    1  Ann
-    2  Eli   reserved for youth
-    3  Dev
-    4  Cleo  tied with Bo; won by the tiebreak
-
-For each position, the worksheet shows every contender's level and the sum that gives it, any tie,
-and the loads afterward. [examples/board.out](examples/board.out) has all of it.
-
-| Exit code | Meaning |
-|-|-|
-| 0 | Every position is filled, and every quota is met. |
-| 1 | Some positions are vacant, because nobody was eligible. |
-| 2 | The file or the command line has a mistake, or the file can't be read. Nothing is counted. |
-| 3 | The count stopped at a tie that no declared tiebreak settles. |
-| 4 | The output couldn't be written. |
-| 5 | Every position is filled, but a quota's group has too few eligible members. |
-| 141 | The output went to a pipe that was closed early, as by `head`. |
-
-A worksheet for 100 candidates, 100 positions and 100,000 different ballots takes about two seconds.
-The fractions grow with each round, so it's about 25 MB long.
 
 ## Quotas
 
@@ -159,7 +172,7 @@ The proofs take the election as it was read, and each name on the `candidates:` 
 person. **Reading the file and printing the result are only tested, except as the last list here
 says.** So a rule can hold for the count, and still be broken by a line that was misread.
 
-In every round:
+These things are proved of every round:
 
 - The voters' loads add up exactly to the number of positions filled.
 - Every eligible candidate contends, and nobody else. Someone whom nobody approved is never eligible.
@@ -175,7 +188,7 @@ In every round:
 - No voter's load goes down, and it only goes up for a winner whom that voter approved.
 - The round finishes without a crash, given enough memory and stack. How long it takes isn't proved.
 
-In the count as a whole:
+These are proved of the count as a whole:
 
 - There's at most one round for each position. The count stops at a tie that the tiebreak doesn't
   settle. Otherwise, it never stops while a position could still be filled.
@@ -185,15 +198,16 @@ In the count as a whole:
 - A quota is found not met just when fewer than K of its members have an approval and haven't
   withdrawn. The count has the right number of those members.
 - The exit code that the count chooses, 0, 1, 3 or 5, means what the table under
-  [The result](#the-result) says. That the command then exits with it is only tested.
+  [Counting an election](#counting-an-election) says. That the command then exits with it is only
+  tested.
 
-In the reading and the printing:
+These are proved of the reading and the printing:
 
 - The count has exactly as many voters as the file's ballot lines add up to, and as its `voters:`
   line says, if it has one. Keeping each voter with the right names is only tested.
-- In an accepted file, a group has the same members in all its reservations and on its first quota
-  line. Its later quota lines are only tested. A reserved position only counts in advance for a
-  group with just those members.
+- In an accepted file, reservations and quotas whose groups' names match are for one group, with the
+  same members. A reserved position only counts in advance for its own group. Which names match is
+  only tested, and so is that names which don't match are different groups.
 - The check for room passes just when the quotas fit in the open positions, with each K taken in
   full, less the members fixed and the positions reserved for its group in its top N. No file is
   accepted without passing it.
@@ -208,24 +222,28 @@ The proofs rely on the claims of Stet's own libraries, such as those for big num
 
 ## What's only tested
 
-- The rest of reading the file: that each line is read as it was meant, that a good file is
-  accepted, and that a mistake is refused with the right line number and reason. That includes which
-  reservations and quotas are for the same group, and which `fixed` line is blamed for a lack of room.
-- That nothing crashes outside the rounds: in reading the file, setting up the count or printing.
-- Which spellings are the same candidate or group. The tests try every cased letter, space and
-  invisible character in Unicode, apart from control characters and direction marks. They also try
+- The rest of reading the file is only tested: that each line is read as it was meant, that a good
+  file is accepted, and that a mistake is refused with the right line number and reason. That includes
+  which reservations and quotas are for the same group, and which `fixed` line is blamed for a lack of
+  room.
+- Only tests show that nothing crashes outside the rounds, in reading the file, setting up the count
+  or printing.
+- Tests check which spellings are the same candidate or group. They try every cased letter, space and
+  invisible character in Unicode, apart from control characters and direction marks. They also check
   that which apostrophe, hyphen or double quotation mark was typed never changes what's counted.
-- The rest of what's printed, including that the list is the count's, that ties and unmet quotas are
-  announced, and that fractions are in their lowest terms. test/observer.py writes 1,200 random
-  elections to files, with quotas in over half of them and fixed names in a third. It checks that each
-  worksheet repeats the file's declarations and ballots, and then rechecks the rounds, the holds and
-  every word of the list from the worksheet alone. For the order and spelling of the `Quota not met`
-  lines, it goes by the file.
-- That a withdrawal counts as if the name had been on no ballot. src/model.tests counts both ways,
-  and also compares each round with a slow model. It uses five candidates, up to three groups and
-  any number of withdrawals and fixed names.
-- That with nobody in two groups, quotas that the list would meet anyway move nobody, with or without
-  reservations and fixed names.
-- That on a list with no reservations, quotas or fixed names, voters who agree get their share of
-  each top part.
-- That the order of the ballots and of the `candidates:` line doesn't change who is listed where.
+- The rest of what's printed is only tested, including that the list is the count's, that ties and
+  unmet quotas are announced, and that fractions are in their lowest terms. test/observer.py writes
+  1,200 random elections to files, with quotas in over half of them and fixed names in a third. It
+  checks that each worksheet repeats the file's declarations and ballots, and then rechecks the rounds,
+  the holds and every word of the list from the worksheet alone. For the order and spelling of the
+  `Quota not met` lines, it goes by the file.
+- src/model.tests compares each round with a slow model, using five candidates, up to three groups and
+  any number of withdrawals and fixed names. It also tests these four things, none of which is proved:
+  - A withdrawal counts as if the name had been on no ballot.
+  - With nobody in two groups, quotas that the list would meet anyway move nobody, with or without
+    reservations and fixed names.
+  - On a list with no reservations, quotas or fixed names, voters who agree get their share of each
+    top part.
+  - The order of the ballots and of the `candidates:` line doesn't change who is listed where.
+
+To check all of this, run `stet prove --thorough`, and then `stet test --thorough --scripts`.
