@@ -62,6 +62,8 @@ The fractions grow with each round, so it's about 25 MB long.
 
 ## The election file
 
+The file has these kinds of line, in which NAMES is a list of candidates with commas between them.
+
 | Line | Meaning |
 |-|-|
 | `positions: N` | The list has N positions. This line is required. |
